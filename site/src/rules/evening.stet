@@ -1,0 +1,137 @@
+// An evening with one troupe: the practice, the choice of heights, and the show.
+import random
+import ./odds { Height, Talent }
+import ./practice { Kick, Practice }
+import ./troupe { Member, Person, Place, TroupeNumber, troupe_size }
+
+// The talent and the luck are private, so other files can't read them until the show gives them
+// out.
+pub type Dancer {
+  pub readonly person: Person,
+  pub readonly practice: Practice,
+  pub readonly show_height: Height?,
+  talent: Talent,
+  luck: u64,
+}
+
+pub type Evening { pub readonly dancers: List<Dancer>, pub readonly is_over: Bool }
+  claim @dancers.size == troupe_size
+  claim if @is_over {
+    every dancer in @dancers { dancer.show_height is not none }
+  }
+
+pub type Move = kick(place: Place, height: Height) | choose(place: Place, height: Height) | perform
+
+// The whole truth about a dancer's part in the show.
+pub data Performance {
+  person: Person,
+  talent: Talent,
+  practice: Practice,
+  height: Height,
+  is_hit: Bool,
+}
+
+// Practice kicks take the throws of the dice from 1 on, so practice can't change the show's luck.
+const show_throw = 0
+
+fn Dancer.new(member: Member) -> Dancer {
+  Member { person, talent, luck } = member
+  Dancer { person, practice: Practice(person.stamina), show_height: none, talent, luck }
+}
+
+// Each throw is fixed by the troupe's number, so loading the page again doesn't give a second try.
+fn Dancer.throw(self, number: Int) -> Int {
+  var dice = random.stream(@luck, number)
+  dice.below(100)
+}
+
+fn Dancer.hits(self, height: Height, throw: Int) -> Bool {
+  @throw(throw) < @talent.chance(height, @practice.fatigue())
+}
+
+proof fn a_kick_that_hits_would_hit_a_lower_hat(
+  dancer: Dancer,
+  low: Height,
+  high: Height,
+  throw: Int,
+) {
+  claim if low <= high and dancer.hits(high, throw) { dancer.hits(low, throw) }
+
+  odds.raising_the_hat_never_helps(dancer.talent, low, high, dancer.practice.fatigue())
+}
+
+pub fn Evening.new(number: TroupeNumber) -> Evening {
+  claim not result.is_over
+  claim every dancer in result.dancers {
+    dancer.practice.kicks.is_empty() and dancer.show_height is none
+  }
+
+  Evening { dancers: troupe.draw(number).map(member => Dancer(member)), is_over: false }
+}
+
+pub fn Evening.allows(self, move: Move) -> Bool {
+  not @is_over and match move {
+    :kick(place, _) => not @dancers[place].practice.is_worn_out()
+    :choose(_, _) => true
+    :perform => @dancers.all(dancer => dancer.show_height is not none)
+  }
+}
+
+// Returns false, and changes nothing, if the move isn't allowed.
+pub fn Evening.play(edit self, move: Move) -> Bool {
+  claim result == old @allows(move)
+  claim if not result { identical(self, old self) }
+  claim if old @is_over { identical(self, old self) }
+  claim @is_over == (old @is_over or (result and move is :perform))
+  claim every place, before in old @dancers {
+    after = @dancers[place]
+    after.talent == before.talent and after.practice.fatigue() >= before.practice.fatigue()
+  }
+
+  claim if result and move is :kick(place, height) {
+    before = old @dancers[place]
+    is_hit = before.hits(height, before.practice.kicks.size + 1)
+    @dancers[place].practice.kicks == before.practice.kicks + [Kick { height, is_hit }]
+  }
+
+  claim if result and move is :choose(place, height) {
+    @dancers[place] == Dancer { ..old @dancers[place], show_height: height }
+  }
+
+  claim if move is :kick(place, _) | :choose(place, _) {
+    every other, dancer in old @dancers { other == place or @dancers[other] == dancer }
+  }
+
+  if not @allows(move) { return false }
+  match move {
+    :kick(place, height) => {
+      edit dancer = @dancers[place]
+      is_hit = dancer.hits(height, dancer.practice.kicks.size + 1)
+      dancer.practice.record(Kick { height, is_hit })
+    }
+    :choose(place, height) => @dancers[place].show_height = height
+    :perform => @is_over = true
+  }
+
+  true
+}
+
+// This is the only way to get a dancer's talent from an evening. It's empty before the show.
+pub fn Evening.performances(self) -> List<Performance> {
+  claim result.size == if @is_over { troupe_size } else { 0 }
+  claim every place, performance in result {
+    dancer = @dancers[place]
+    performance.talent == dancer.talent
+      and performance.practice == dancer.practice
+      and dancer.show_height == performance.height
+  }
+
+  if not @is_over { return [] }
+  @dancers.map(dancer => dancer.perform())
+}
+
+fn Dancer.perform(self) -> Performance {
+  height = @show_height else panic("the show began before every height was chosen")
+  is_hit = @hits(height, show_throw)
+  Performance { person: @person, talent: @talent, practice: @practice, height, is_hit }
+}
