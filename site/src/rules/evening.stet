@@ -49,7 +49,7 @@ fn Dancer.hits(self, height: Height, throw: Int) -> Bool {
   @throw(throw) < @talent.chance(height, @practice.fatigue())
 }
 
-proof fn a_kick_that_hits_would_hit_a_lower_hat(
+pub proof fn a_kick_that_hits_would_hit_a_lower_hat(
   dancer: Dancer,
   low: Height,
   high: Height,

@@ -1,0 +1,104 @@
+// What a choice of height is worth. Nothing here but `points_won` looks at how the show went.
+import ./evening { Performance }
+import ./odds { Fatigue, Height, Talent, lowest_height }
+
+// Points, in hundredths. A whole percentage of a whole number of points is exact in these.
+pub type Worth = Int where 0 <= it <= 4800
+
+// A hit in the show wins a point for each inch above six feet.
+pub fn points_for(height: Height) -> Int { height - lowest_height }
+
+// Returns what a kick at this height wins on average.
+pub fn worth(talent: Talent, height: Height, fatigue: Fatigue) -> Worth {
+  claim result == talent.chance(height, fatigue) * (height - 72)
+
+  talent.chance(height, fatigue) * points_for(height)
+}
+
+// If several heights tie, this gives the lowest, which is the safest.
+pub fn best_height(talent: Talent, fatigue: Fatigue) -> Height {
+  claim every other: Height {
+    worth(talent, other, fatigue) <= worth(talent, result, fatigue)
+  }
+
+  var best: Height = lowest_height
+  for height in lowest_height..=odds.highest_height {
+    if worth(talent, height, fatigue) > worth(talent, best, fatigue) { best = height }
+  }
+
+  best
+}
+
+// A choice beside the best that could have been made. `perfect` is the best height's worth for a
+// dancer who's still fresh, so tiring a dancer out never lowers the bar.
+pub type Mark {
+  pub readonly earned: Worth,
+  pub readonly lost_to_height: Worth,
+  pub readonly lost_to_tiring: Worth,
+  pub readonly perfect: Worth,
+}
+  claim @earned + @lost_to_height + @lost_to_tiring == @perfect
+  claim @perfect > 0
+
+pub fn mark(performance: Performance) -> Mark {
+  claim never panics
+  spec true_odds = performance.talent.chance(performance.height, performance.practice.fatigue())
+  claim result.earned == true_odds * (performance.height - 72)
+  claim every height: Height { worth(performance.talent, height, 0) <= result.perfect }
+  claim any height: Height { worth(performance.talent, height, 0) == result.perfect }
+  claim if performance.practice.fatigue() == 0 { result.lost_to_tiring == 0 }
+
+  talent = performance.talent
+  fatigue = performance.practice.fatigue()
+  earned = worth(talent, performance.height, fatigue)
+  best_when_tired = worth(talent, best_height(talent, fatigue), fatigue)
+  perfect = worth(talent, best_height(talent, 0), 0)
+  proof odds.tiring_never_helps(talent, best_height(talent, fatigue), 0, fatigue)
+  Mark {
+    earned,
+    lost_to_height: best_when_tired - earned,
+    lost_to_tiring: perfect - best_when_tired,
+    perfect,
+  }
+}
+
+pub proof fn luck_never_changes_a_mark(performance: Performance, is_hit: Bool) {
+  claim mark(Performance { ..performance, is_hit }) == mark(performance)
+}
+
+// The share of a perfect evening that these choices earned. It's rounded down, so that only a
+// perfect evening gets 100.
+pub fn percent_of_perfect(marks: [Mark]) -> Int {
+  require not marks.is_empty()
+  claim 0 <= result <= 100
+  claim (result == 100) == (marks.sum(mark => mark.earned) == marks.sum(mark => mark.perfect))
+
+  100 * marks.sum(mark => mark.earned) / marks.sum(mark => mark.perfect)
+}
+
+pub fn points_won(performance: Performance) -> Int {
+  if performance.is_hit { points_for(performance.height) } else { 0 }
+}
+
+// One of the totals that the show could have had, and how likely it was, from 0 to 1.
+pub data Outcome { points: Int, chance: F64 }
+
+// Returns every total that had any chance, from the lowest to the highest.
+pub fn outcomes(performances: [Performance]) -> List<Outcome> {
+  var chances: Map<Int, F64> = Map.of([0], points => (points, 1.0))
+  for performance in performances {
+    hit = F64(performance.talent.chance(performance.height, performance.practice.fatigue())) / 100.0
+    var next = Map<Int, F64>()
+    for points, chance in chances {
+      next.get_or_insert(points, 0.0) += chance * (1.0 - hit)
+      next.get_or_insert(points + points_for(performance.height), 0.0) += chance * hit
+    }
+
+    chances = next
+  }
+
+  chances
+    .map((points, chance) => Outcome { points, chance })
+    .filter(outcome => outcome.chance > 0.0)
+    .sorted_by(outcome => outcome.points)
+}

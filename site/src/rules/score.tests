@@ -1,0 +1,50 @@
+import ./odds { Reach, Temperament }
+import ./practice { Kick, Practice }
+
+// The dancer has two free kicks.
+fn performed(reach: Reach, temperament: Temperament, kicks: Int, height: Height) -> Performance {
+  var practice = Practice(2)
+  for _ in 0..kicks { practice.record(Kick { height: 90, is_hit: true }) }
+  Performance {
+    person: :ola,
+    talent: Talent { reach, temperament },
+    practice,
+    height,
+    is_hit: true,
+  }
+}
+
+test "an erratic dancer is best given a lower hat than a steady one of the same reach" {
+  // 98% of 21 points beats 99% of 20 and 92% of 22, and 78% of 19 beats 82% of 18 and 73% of 20.
+  expect best_height(Talent { reach: 96, temperament: :steady }, 0) == 93
+  expect best_height(Talent { reach: 96, temperament: :erratic }, 0) == 91
+}
+
+test "a mark tells what was lost by the height from what was lost by tiring" {
+  // Six kicks cost 2½ inches. Then 94 inches is a 35% shot at 22 points, and 91 a 96% shot at 19.
+  expect mark(performed(96, :steady, 6, 94))
+    == Mark { earned: 770, lost_to_height: 1054, lost_to_tiring: 234, perfect: 2058 }
+}
+
+test "the evening's share is of the total, and is rounded down" {
+  best = mark(performed(96, :steady, 0, 93))
+  expect percent_of_perfect([best]) == 100
+  expect percent_of_perfect([best, best, mark(performed(96, :steady, 0, 94))]) == 99
+
+  // This is 20.58 out of 20.58 + 5.52, or 78.9%.
+  expect percent_of_perfect([best, mark(performed(80, :steady, 0, 120))]) == 78
+}
+
+test "two even chances give four totals, and a hopeless kick adds none" {
+  show = [
+    performed(82, :steady, 0, 82),
+    performed(97, :erratic, 0, 97),
+    performed(80, :steady, 0, 120),
+  ]
+  expect outcomes(show) == [0, 10, 25, 35].map(points => Outcome { points, chance: 0.25 })
+}
+
+test "the show's totals average to what its heights earned" (show: [Performance; 5]) {
+  average = outcomes(show).sum(outcome => F64(outcome.points) * outcome.chance)
+  expect average.is_near(F64(show.sum(performance => mark(performance).earned)) / 100.0, 1e-9)
+}
