@@ -1,0 +1,81 @@
+import ./evening { Evening }
+import ./practice { Kick, Stamina }
+
+fn hit(height: Height) -> Kick { Kick { height, is_hit: true } }
+fn miss(height: Height) -> Kick { Kick { height, is_hit: false } }
+
+fn advice_after(stamina: Stamina, kicks: [Kick]) -> Advice {
+  var practice = Practice(stamina)
+  for kick in kicks {
+    if not practice.is_worn_out() { practice.record(kick) }
+  }
+
+  advise(practice)
+}
+
+fn summary(advice: Advice) -> Text {
+  (low, high) = advice.hunch.likely_reach()
+  trial = advice.trial_height.map(height => "try {height}") else "stop"
+  "{trial}, show {advice.show_height}, reach {low}-{high}, {advice.hunch.chance(90).to_fixed(3)} at 90"
+}
+
+// These answers and the next test's were worked out by a separate program, straight from Bayes'
+// rule.
+test "the coach goes up after a hit, and down after a miss" {
+  expect summary(advice_after(4, [])) == "try 96, show 92, reach 83-109, 0.676 at 90"
+  expect summary(advice_after(4, [hit(96)])) == "try 104, show 97, reach 96-111, 0.954 at 90"
+  expect summary(advice_after(4, [miss(96)])) == "try 89, show 85, reach 81-96, 0.400 at 90"
+}
+
+test "the coach spends reach only while there's much to learn, and allows for what's been spent" {
+  kicks = [hit(96), miss(104), hit(100), miss(102), hit(99), miss(99)]
+  expect summary(advice_after(2, kicks[..2])) == "try 100, show 95, reach 94-105, 0.925 at 90"
+  expect summary(advice_after(2, kicks)) == "stop, show 94, reach 98-103, 0.940 at 90"
+  expect summary(advice_after(5, kicks)) == "stop, show 95, reach 97-103, 0.949 at 90"
+}
+
+fn expect_sense(hunch: Hunch) {
+  beliefs = List.filled_by(33, i => hunch.belief_in(shortest_reach + i))
+  expect beliefs.sum().is_near(1.0, 1e-9)
+  for height in 72..120 {
+    expect 0.0 <= hunch.chance(height + 1) <= hunch.chance(height) < 1.0
+  }
+}
+
+test "the coach's beliefs add up, and never favor a higher hat" (
+  stamina: Stamina,
+  kicks: List<Kick>,
+) {
+  expect_sense(advice_after(stamina, kicks).hunch)
+}
+
+test "kicks that no dancer could make don't throw the coach" {
+  expect_sense(
+    advice_after(2, List.filled_by(8, i => if i < 4 { miss(72) } else { hit(120) })).hunch
+  )
+}
+
+test "following the coach earns about 94% of a perfect score, and its ranges are honest" {
+  set_time_limit(120s)
+  var marks = List<score.Mark>(), reaches_in_range = 0
+  for number in 1..=40 {
+    var evening = Evening(number)
+    for place in 0..5 {
+      while advise(evening.dancers[place].practice).trial_height is some(height) {
+        expect evening.play(:kick(place, height))
+      }
+
+      expect evening.play(:choose(place, advise(evening.dancers[place].practice).show_height))
+    }
+
+    expect evening.play(:perform)
+    for performance in evening.performances() {
+      marks.push(score.mark(performance))
+      (low, high) = Hunch(performance.practice).likely_reach()
+      if low <= performance.talent.reach <= high { reaches_in_range += 1 }
+    }
+  }
+
+  expect 92 <= score.percent_of_perfect(marks) <= 96
+  expect reaches_in_range >= 160
+}
