@@ -1,7 +1,8 @@
 import site
 import ./practice/controls { Controls }
+import ./scene { Scene }
 import ./session
-import ./stage/stage { HatGrip, Stage }
+import ./stage/stage { HatGrip }
 
 const config = site.Config { base: "./" }
 
@@ -15,9 +16,7 @@ view Page() {
     </header>
     <main class="hall">
       <div class="panel">
-        <Stage person={session.dancer.person} height={session.height}>
-          <HatGrip on.move={session.move_hat(value)}/>
-        </Stage>
+        <Scene><HatGrip on.move={session.move_hat(value)}/></Scene>
         <Controls/>
       </div>
     </main>

@@ -1,4 +1,5 @@
 // The state of the page: the evening that's being played, and where the player is in it.
+import ./leaping
 import ./rules/evening { Evening }
 import ./rules/odds { Height, highest_height, lowest_height }
 import ./rules/troupe { Place }
@@ -13,3 +14,14 @@ pub live dancer = @evening.dancers[@place]
 
 // The stick stops at the ends of its range.
 pub fn move_hat(inches: Int) { @height = inches.clamp(lowest_height, highest_height) }
+
+pub action kick() {
+  skip if running
+
+  (kicker, trial) = (@place, @height)
+  if not @evening.allows(:kick(kicker, trial)) { return }
+  await leaping.rise(kicker, trial)
+  if not @evening.play(:kick(kicker, trial)) { return leaping.clear() }
+  seen = @evening.dancers[kicker].practice.kicks.last() else panic("a kick was just played")
+  await leaping.finish(seen.is_hit)
+}

@@ -1,6 +1,7 @@
 // The controls under the stage.
 import icons { Icon }
 import ../rules/odds { highest_height, lowest_height }
+import ../rules/practice { Practice, cost_of_kick }
 import ../rules/score { points_for }
 import ../session
 import ../words
@@ -8,7 +9,36 @@ import ../words
 pub view Controls() {
   <div class="controls">
     <HeightPicker/>
+    <div class="actions">
+      <KickButton/>
+    </div>
   </div>
+}
+
+// It's only marked as disabled, since a button that's really disabled would lose the focus.
+view KickButton() {
+  live practice = session.dancer.practice
+
+  <button
+    id="kick"
+    class="primary"
+    aria-disabled={session.kick.running or @practice.is_worn_out()}
+    on.click={session.kick()}
+  >
+    if @practice.is_worn_out() {
+      <strong>"Worn out"</strong>
+      <small>"No more practice tonight"</small>
+    } else {
+      <strong>"Practice kick"</strong>
+      <small>{price_of_next_kick(@practice)}</small>
+    }
+  </button>
+}
+
+fn price_of_next_kick(practice: Practice) -> Text {
+  cost = cost_of_kick(practice.stamina, practice.kicks.size + 1)
+  if cost > 0 { return "Costs {words.quarters(cost)} in of reach" }
+  "{practice.free_kicks_left().with_noun("free kick", "free kicks")} left"
 }
 
 view HeightPicker() {

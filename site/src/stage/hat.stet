@@ -2,9 +2,8 @@
 import ../rules/odds { Height, highest_height, lowest_height }
 import ./barn { Barrel, barrel_height }
 import ./figure { Figure, Looks }
+import ./motion { hat_x }
 import ./pose { Pose, limb, shoulder_above_hip, standing_hip_height }
-
-pub const hat_x = 124.0
 
 const post_x = 153.0
 const holder_x = 196.0

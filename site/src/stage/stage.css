@@ -8,3 +8,18 @@
   cursor: ns-resize;
   touch-action: none;
 }
+
+.shadow { fill: #000; opacity: 0.18; }
+.bench { fill: #24485c; }
+
+.verdict {
+  fill: #3a3f4b;
+  stroke: #fffaf0;
+  stroke-width: 2;
+  stroke-linejoin: round;
+  paint-order: stroke;
+  font: 700 13px var(--font-heading);
+  text-anchor: end;
+}
+
+.verdict.hit { fill: #b3262e; }

@@ -3,28 +3,52 @@ import ../rules/odds { Height, highest_height, lowest_height }
 import ../rules/troupe { Person }
 import ./barn { Barn }
 import ./figure { Figure, looks_of }
-import ./hat { Hat, Holder, Post, hat_x }
+import ./hat { Hat, Holder, Post }
+import ./motion { Leap, contact_time, hat_x }
 import ./pose { Pose }
 
 const ceiling = 140.0
 const view_height = 148.0
 
-// `children` is laid over the scene.
-pub view Stage(person: Person, height: Height, children: view()) {
+// A dancer who's standing still is at the start of a leap. `children` is laid over the scene.
+pub view Stage(person: Person, leap: Leap, onlookers: [Person], children: view()) {
+  live height = leap.height
+  live hat_pose = leap.hat()
+
   <div class="stage">
     <svg
       viewBox="0 {-ceiling} 220 {view_height}"
       role="img"
-      aria-label="{person.first_name} in a barn, under a hat that's {height} inches up"
+      aria-label="{person.first_name} in a barn, under a hat that's {@height} inches up"
     >
       <Barn/>
-      <Post height={height}/>
-      <Holder height={height}/>
-      <Hat class="hat" transform="translate({hat_x} {-height})"/>
-      <Figure class="dancer" looks={looks_of(person)} pose={Pose { x: 78.0 }}/>
+      <Bench onlookers={onlookers}/>
+      <Post height={@height}/>
+      <Holder height={@height}/>
+      <ellipse class="shadow" cx={leap.dancer().x + 1.0} cy="0.4" rx="11" ry="1.6"/>
+      <Figure class="dancer" looks={looks_of(person)} pose={leap.dancer()}/>
+      <Hat
+        class="hat"
+        transform="translate({@hat_pose.x} {-@hat_pose.height}) rotate({@hat_pose.turn})"
+        opacity={@hat_pose.opacity}
+      />
+      if leap.is_hit is some(is_hit) and leap.time >= contact_time {
+        <text class="verdict" class.hit={is_hit} x={hat_x - 16.0} y={-@height}>
+          if is_hit { "Hit!" } else { "Miss" }
+        </text>
+      }
     </svg>
     children()
   </div>
+}
+
+view Bench(onlookers: [Person]) {
+  <g transform="translate(0 -5) scale(0.78)">
+    <path class="bench" d="M0 -15 H78 V-12 H74 V0 H71 V-12 H7 V0 H4 V-12 H0Z"/>
+    for i, person in onlookers key person {
+      <Figure looks={looks_of(person)} pose={Pose { ..pose.seated, x: 66.0 - 19.0 * F64(i) }}/>
+    }
+  </g>
 }
 
 // The hat can be taken by its crown or from just below, even at the ends of its range.

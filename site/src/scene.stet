@@ -1,0 +1,14 @@
+// The stage as it stands now. A leap that's under way plays out, whatever else the player does.
+import ./leaping { Flight }
+import ./session
+import ./stage/motion { Leap }
+import ./stage/stage { Stage }
+
+pub view Scene(children: view()) {
+  live shown = leaping.flight
+    else Flight { place: session.place, leap: Leap { height: session.height } }
+  live person = session.evening.dancers[@shown.place].person
+  live onlookers = session.evening.dancers.map(it => it.person).filter(it => it != @person)
+
+  <Stage person={@person} leap={@shown.leap} onlookers={@onlookers}>children()</Stage>
+}
