@@ -27,6 +27,8 @@ h1, h2, h3 { font-family: var(--font-heading); }
 .masthead h1 { color: var(--primary-text); font-size: 1.9rem; line-height: 1.1; }
 .masthead p { margin: 0; }
 
+main, .beside { display: grid; grid-template-columns: minmax(0, 1fr); gap: 0.75rem; }
+
 .panel {
   overflow: hidden;
   border: 1px solid var(--rule);
@@ -35,8 +37,9 @@ h1, h2, h3 { font-family: var(--font-heading); }
 }
 
 /* The stage, with a column beside it that drops below on a narrow screen. */
-.hall { display: grid; grid-template-columns: minmax(0, 1fr); gap: 0.75rem; align-items: start; }
+.hall { display: grid; grid-template-columns: minmax(0, 1fr); gap: 0.75rem; align-items: start; padding: 0; }
 
 @media (width >= 56rem) {
-  .hall { grid-template-columns: minmax(0, 8fr) minmax(0, 5fr); }
+  /* In a short window the stage shrinks, so that its buttons stay in sight. */
+  .hall { grid-template-columns: clamp(28rem, (100dvh - 19rem) * 1.48, 61%) minmax(0, 1fr); }
 }

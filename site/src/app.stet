@@ -1,8 +1,5 @@
 import site
-import ./practice/controls { Controls }
-import ./scene { Scene }
-import ./session
-import ./stage/stage { HatGrip }
+import ./practice/practice_screen { PracticeScreen }
 
 const config = site.Config { base: "./" }
 
@@ -14,11 +11,6 @@ view Page() {
         <p>"Find out how high each dancer can kick, before practice tires them out."</p>
       </hgroup>
     </header>
-    <main class="hall">
-      <div class="panel">
-        <Scene><HatGrip on.move={session.move_hat(value)}/></Scene>
-        <Controls/>
-      </div>
-    </main>
+    <main><PracticeScreen/></main>
   </div>
 }

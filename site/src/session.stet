@@ -15,6 +15,19 @@ pub live dancer = @evening.dancers[@place]
 // The stick stops at the ends of its range.
 pub fn move_hat(inches: Int) { @height = inches.clamp(lowest_height, highest_height) }
 
+// The hat goes to the height that was chosen for this dancer, or else to the one that was last
+// tried.
+pub fn call_up(next: Place) {
+  @place = next
+  @height = @dancer.show_height else @dancer.practice.kicks.last()?.height else starting_height
+}
+
+// Gives the hat's height to this dancer for the show, and calls up the next who has none.
+pub fn choose() {
+  if not @evening.play(:choose(@place, @height)) { return }
+  if @evening.next_without_height(@place) is some(next) { call_up(next) }
+}
+
 pub action kick() {
   skip if running
 

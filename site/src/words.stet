@@ -1,4 +1,8 @@
-// How the page writes its numbers.
+// How the page puts its numbers into words.
+import ./rules/evening { Dancer }
+import ./rules/practice { Kick, Practice }
+
+pub fn points(count: Int) -> Text { count.with_noun("point", "points") }
 
 pub fn feet(height: Int) -> Text {
   if height % 12 == 0 { "{height / 12} ft" } else { "{height / 12} ft {height % 12} in" }
@@ -13,3 +17,24 @@ pub fn quarters(count: Size) -> Text {
 }
 
 expect [0, 1, 3, 4, 10].map(count => quarters(count)) == ["0", "¼", "¾", "1", "2½"]
+
+pub fn condition(practice: Practice) -> Text {
+  if practice.fatigue() == 0 { return "Fresh" }
+  state = if practice.is_worn_out() { "Worn out" } else { "Tiring" }
+  "{state}: {quarters(practice.fatigue())} in of reach lost"
+}
+
+fn kick_in_words(kick: Kick) -> Text {
+  "{if kick.is_hit { "hit" } else { "missed" }} at {kick.height} inches"
+}
+
+pub fn kicks_so_far(practice: Practice) -> Text {
+  if practice.kicks.is_empty() { return "No kicks yet" }
+  "Kicks so far: {practice.kicks.map(kick => kick_in_words(kick)).join(", ")}"
+}
+
+pub fn latest_kick(dancer: Dancer) -> Text {
+  name = dancer.person.first_name
+  kick = dancer.practice.kicks.last() else return "{name} is ready."
+  "{name} {kick_in_words(kick)} on kick {dancer.practice.kicks.size}."
+}

@@ -3,7 +3,7 @@
 .picker { display: flex; align-items: center; gap: 0.6rem; }
 .picker input { flex: 1; min-inline-size: 0; }
 
-.height { display: grid; inline-size: 8.25rem; margin: 0; line-height: 1.15; white-space: nowrap; }
+.height { display: grid; inline-size: 5.25rem; margin: 0; line-height: 1.15; white-space: nowrap; }
 .height strong { font: 700 1.75rem/1.1 var(--font-heading); }
 .height small { color: var(--muted-foreground); }
 

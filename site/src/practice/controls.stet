@@ -11,6 +11,7 @@ pub view Controls() {
     <HeightPicker/>
     <div class="actions">
       <KickButton/>
+      <ChooseButton/>
     </div>
   </div>
 }
@@ -41,13 +42,21 @@ fn price_of_next_kick(practice: Practice) -> Text {
   "{practice.free_kicks_left().with_noun("free kick", "free kicks")} left"
 }
 
+// Choosing calls up the next dancer, who mustn't be given a height by a double click's second half.
+view ChooseButton() {
+  <button id="choose" on.click={if event.click_count < 2 { session.choose() }}>
+    <strong>"Use {session.height} in for the show"</strong>
+    <small>"A hit wins {words.points(points_for(session.height))}"</small>
+  </button>
+}
+
 view HeightPicker() {
   live height = session.height
 
   <div class="picker">
     <p class="height">
       <strong>"{@height} in"</strong>
-      <small>"{words.feet(@height)} · {points_for(@height).with_noun("point", "points")}"</small>
+      <small>{words.feet(@height)}</small>
     </p>
     <button class="icon" aria-label="Lower the hat" on.click={session.move_hat(session.height - 1)}>
       <Icon name={icons.minus}/>

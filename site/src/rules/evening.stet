@@ -77,6 +77,22 @@ pub fn Evening.allows(self, move: Move) -> Bool {
   }
 }
 
+// Looks along the troupe from the place after `from`, and then round from the start.
+pub fn Evening.next_without_height(self, from: Place) -> Place? {
+  claim (result is none) == @dancers.all(dancer => dancer.show_height is not none)
+  claim if result is some(place) { @dancers[place].show_height is none }
+
+  for place in from + 1..troupe_size {
+    if @dancers[place].show_height is none { return place }
+  }
+
+  for place in 0..=from {
+    if @dancers[place].show_height is none { return place }
+  }
+
+  none
+}
+
 // Returns false, and changes nothing, if the move isn't allowed.
 pub fn Evening.play(edit self, move: Move) -> Bool {
   claim result == old @allows(move)

@@ -1,0 +1,21 @@
+// Steps that the page tests share.
+import test_tabs { BrowserTab, css, open_tab, wait }
+
+// Troupe 1 is Eivind (reach 92, uneven), Tuva (109, uneven), Torleiv (110, erratic), Ola (84,
+// steady) and Ragna (98, erratic).
+pub fn open_troupe() -> BrowserTab { open_tab("/?troupe=1") }
+
+pub fn call_up(tab: BrowserTab, name: Str) { tab.click(css("[role=tab] strong", text: name)) }
+
+pub fn set_hat(tab: BrowserTab, height: Int) { tab.type("Height of the hat in inches", "{height}") }
+
+pub fn kick_at(tab: BrowserTab, height: Int) {
+  set_hat(tab, height)
+  tab.click(css("#kick"))
+  wait(2s)
+}
+
+pub fn choose(tab: BrowserTab, height: Int) {
+  set_hat(tab, height)
+  tab.click(css("#choose"))
+}

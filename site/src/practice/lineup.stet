@@ -1,0 +1,44 @@
+// The row of dancers, from which the player picks one to work with.
+import widgets/tabs
+import ../rules/evening { Dancer }
+import ../rules/troupe { Place, troupe_size }
+import ../session
+import ../stage/figure { Portrait }
+
+const places: List<Place> = List.filled_by(troupe_size, place => place)
+
+pub view Lineup() {
+  <tabs.Tabs
+    id="lineup"
+    class="lineup"
+    aria-label="Dancers"
+    items={places}
+    selected={session.place}
+    on.select={session.call_up(value)}
+  >
+    view label(place) { <Card dancer={session.evening.dancers[place]}/> }
+  </tabs.Tabs>
+}
+
+view Card(dancer: Dancer) {
+  <Portrait person={dancer.person}/>
+  <span class="about">
+    <strong>{dancer.person.first_name}</strong>
+    <span class="plan" class.set={dancer.show_height is not none}>
+      if dancer.show_height is some(height) {
+        <span class="wide-only">"Show: "</span>
+        "{height} in"
+      } else {
+        "Not set"
+      }
+    </span>
+    <span class="pips" aria-hidden="true">
+      for i in 0..dancer.practice.kick_limit() {
+        <i
+          class.tiring={i >= dancer.practice.stamina}
+          class.used={i < dancer.practice.kicks.size}
+        ></i>
+      }
+    </span>
+  </span>
+}

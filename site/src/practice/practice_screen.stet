@@ -1,0 +1,23 @@
+// The screen on which the player tries heights, and chooses one for each dancer.
+import widgets/tabs
+import ../scene { Scene }
+import ../session
+import ../stage/stage { HatGrip }
+import ../words
+import ./controls { Controls }
+import ./lineup { Lineup }
+import ./slate { Slate }
+
+pub view PracticeScreen() {
+  <Lineup/>
+  <tabs.Panel id="lineup" class="hall">
+    <div class="panel">
+      <Scene><HatGrip on.move={session.move_hat(value)}/></Scene>
+      <Controls/>
+    </div>
+    <div class="beside">
+      <Slate/>
+    </div>
+  </tabs.Panel>
+  <p class="sr-only" role="status">{words.latest_kick(session.dancer)}</p>
+}
