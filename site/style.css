@@ -8,6 +8,7 @@
   --paper: light-dark(#f6eedf, #191513);
   --panel: light-dark(#fffcf5, #25201c);
   --rule: light-dark(#e2d4ba, #40372f);
+  --coach: light-dark(#27689c, #7db8e6);
 }
 
 html, body { background: var(--paper); }

@@ -19,3 +19,7 @@ pub fn choose(tab: BrowserTab, height: Int) {
   set_hat(tab, height)
   tab.click(css("#choose"))
 }
+
+pub fn number(tab: BrowserTab, selector: Str, attribute: Str) -> F64 {
+  tab.attribute(css(selector), attribute)?.to_float() else panic("{attribute} isn't a number")
+}

@@ -4,6 +4,7 @@ import ../scene { Scene }
 import ../session
 import ../stage/stage { HatGrip }
 import ../words
+import ./coach_panel { CoachPanel }
 import ./controls { Controls }
 import ./lineup { Lineup }
 import ./slate { Slate }
@@ -17,6 +18,7 @@ pub view PracticeScreen() {
     </div>
     <div class="beside">
       <Slate/>
+      <CoachPanel/>
     </div>
   </tabs.Panel>
   <p class="sr-only" role="status">{words.latest_kick(session.dancer)}</p>

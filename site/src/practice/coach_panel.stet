@@ -1,0 +1,97 @@
+// The coach's suggestion, for a player who asks for it.
+import ../rules/coach { Hunch }
+import ../rules/odds { Height, longest_reach, shortest_reach }
+import ../rules/practice { Practice }
+import ../session
+
+var is_listening = false
+
+pub view CoachPanel() {
+  <section class="panel coach">
+    <header>
+      <h2>
+        if @is_listening { "The coach says" } else { "You hold the stick" }
+      </h2>
+      <label>
+        <input type="checkbox" role="switch" checked={edit @is_listening}/>
+        "Ask the coach"
+      </label>
+    </header>
+    if @is_listening {
+      <Suggestion name={session.dancer.person.first_name} practice={session.dancer.practice}/>
+    } else {
+      <ol>
+        <li>
+          <b>"Try heights. "</b>"Move the hat and call for a kick. You see only a hit or a miss."
+        </li>
+        <li>
+          <b>"Know when to stop. "</b>
+          "After the free kicks, each one costs reach for the rest of the night."
+        </li>
+        <li>
+          <b>"Set the show. "</b>
+          "Each dancer gets one kick, and a hit wins a point for every inch above 72."
+        </li>
+      </ol>
+    }
+  </section>
+}
+
+view Suggestion(name: Str, practice: Practice) {
+  live advice = coach.advise(practice)
+  live likely = @advice.hunch.likely_reach()
+  live percent = (100.0 * @advice.hunch.chance(session.height)).to_fixed(0)
+
+  <p class="opinion">
+    "{name}'s reach, when fresh, is probably "
+    <b>"{@likely.0} to {@likely.1} in"</b>
+    ". At {session.height} in, I put the chance now at "
+    <b>"{@percent}%"</b>
+    ". "
+    if @advice.trial_height is none {
+      <b>"I'd stop practicing."</b>
+    } else if practice.free_kicks_left() == 0 {
+      "One more kick is worth the tiring."
+    }
+  </p>
+  <Belief hunch={@advice.hunch}/>
+  <div class="suggestions">
+    if @advice.trial_height is some(height) { <Pointer height={height} purpose="practice"/> }
+    <Pointer height={@advice.show_height} purpose="the show"/>
+  </div>
+}
+
+view Pointer(height: Height, purpose: Str) {
+  <button class="small" on.click={session.move_hat(height)}>"Hat to {height} for {purpose}"</button>
+}
+
+const bar_width = 12.0
+const tallest_bar = 44.0
+
+// A bar for each reach that the dancer might have, as tall as the coach's belief in it.
+view Belief(hunch: Hunch) {
+  live beliefs =
+    List.filled_by(longest_reach - shortest_reach + 1, i => hunch.belief_in(shortest_reach + i))
+  live likely = hunch.likely_reach()
+
+  // An even spread is drawn low, so that it can be seen to gather into a peak.
+  live scale = tallest_bar / max(@beliefs.max() else 0.0, 0.1)
+
+  <svg viewBox="-4 0 404 62" role="img" aria-label="How likely the coach thinks each reach is">
+    for i, belief in @beliefs key i {
+      reach = shortest_reach + i
+      x = bar_width * F64(i)
+      <rect
+        class.likely={@likely.0 <= reach <= @likely.1}
+        data-reach={reach}
+        x={x}
+        y={tallest_bar - belief * @scale}
+        width={bar_width - 2.0}
+        height={belief * @scale + 1.0}
+      />
+      if reach % 4 == 0 {
+        <text x={x + bar_width / 2.0 - 1.0} y="59">"{reach}"</text>
+      }
+    }
+  </svg>
+}
