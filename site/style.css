@@ -9,6 +9,7 @@
   --panel: light-dark(#fffcf5, #25201c);
   --rule: light-dark(#e2d4ba, #40372f);
   --coach: light-dark(#27689c, #7db8e6);
+  --best: light-dark(#2a7343, #86cf9a);
 }
 
 html, body { background: var(--paper); }
@@ -20,7 +21,7 @@ h1, h2, h3 { font-family: var(--font-heading); }
   gap: 0.75rem;
   max-inline-size: 74rem;
   margin-inline: auto;
-  padding: 0.75rem clamp(0.6rem, 2vw, 1.5rem) 2rem;
+  padding: 0.75rem clamp(0.6rem, 2vw, 1.5rem) 5rem;
 }
 
 .masthead { display: flex; flex-wrap: wrap; align-items: center; gap: 0.25rem 1rem; }
@@ -44,3 +45,6 @@ main, .beside { display: grid; grid-template-columns: minmax(0, 1fr); gap: 0.75r
   /* In a short window the stage shrinks, so that its buttons stay in sight. */
   .hall { grid-template-columns: clamp(28rem, (100dvh - 19rem) * 1.48, 61%) minmax(0, 1fr); }
 }
+
+/* Each screen takes the focus as it appears, though it isn't a control. */
+[tabindex="-1"]:not(button):focus { outline: none; }

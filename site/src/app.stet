@@ -1,5 +1,7 @@
 import site
 import ./practice/practice_screen { PracticeScreen }
+import ./session
+import ./show/show_screen { ShowScreen }
 
 const config = site.Config { base: "./" }
 
@@ -11,6 +13,14 @@ view Page() {
         <p>"Find out how high each dancer can kick, before practice tires them out."</p>
       </hgroup>
     </header>
-    <main><PracticeScreen/></main>
+    <main>
+      if session.put_on_show.running {
+        <ShowScreen/>
+      } else if session.evening.is_over {
+        <h2>"The show is over."</h2>
+      } else {
+        <PracticeScreen/>
+      }
+    </main>
   </div>
 }

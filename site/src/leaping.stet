@@ -15,9 +15,12 @@ pub fn rise(place: Place, height: Height) {
   await play_until(verdict_time)
 }
 
-pub fn finish(is_hit: Bool) {
+pub fn strike(is_hit: Bool) {
   if edit @flight is some(flight) { flight.leap.is_hit = is_hit }
   await play_until(contact_time)
+}
+
+pub fn land() {
   await play_until(1.0)
   clear()
 }

@@ -10,5 +10,12 @@ pub view Scene(children: view()) {
   live person = session.evening.dancers[@shown.place].person
   live onlookers = session.evening.dancers.map(it => it.person).filter(it => it != @person)
 
-  <Stage person={@person} leap={@shown.leap} onlookers={@onlookers}>children()</Stage>
+  <Stage
+    person={@person}
+    leap={@shown.leap}
+    onlookers={@onlookers}
+    is_show={session.evening.is_over}
+  >
+    children()
+  </Stage>
 }

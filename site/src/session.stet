@@ -10,6 +10,9 @@ pub var evening = Evening(1)
 pub var place: Place = 0
 pub var height: Height = starting_height
 
+// How many of the show's kicks the player has watched.
+pub var kicks_shown: Size = 0
+
 pub live dancer = @evening.dancers[@place]
 
 // The stick stops at the ends of its range.
@@ -36,5 +39,36 @@ pub action kick() {
   await leaping.rise(kicker, trial)
   if not @evening.play(:kick(kicker, trial)) { return leaping.clear() }
   seen = @evening.dancers[kicker].practice.kicks.last() else panic("a kick was just played")
-  await leaping.finish(seen.is_hit)
+  await leaping.strike(seen.is_hit)
+  await leaping.land()
+}
+
+// The show is settled as it starts. What follows only plays it out.
+pub action put_on_show() {
+  skip if running
+
+  if not @evening.allows(:perform) { return }
+  stop_practicing()
+  _ = @evening.play(:perform)
+  @kicks_shown = 0
+  for next, performance in @evening.performances() {
+    call_up(next)
+    await sleep(900ms)
+    await leaping.rise(next, performance.height)
+    await leaping.strike(performance.is_hit)
+    @kicks_shown += 1
+    await leaping.land()
+  }
+
+  await sleep(1200ms)
+}
+
+fn stop_practicing() {
+  kick.stop()
+  leaping.clear()
+}
+
+pub fn stop_dancing() {
+  put_on_show.stop()
+  stop_practicing()
 }

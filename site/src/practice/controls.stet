@@ -22,7 +22,7 @@ view KickButton() {
 
   <button
     id="kick"
-    class="primary"
+    class.primary={not session.evening.allows(:perform)}
     aria-disabled={session.kick.running or @practice.is_worn_out()}
     on.click={session.kick()}
   >

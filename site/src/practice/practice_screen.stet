@@ -8,9 +8,13 @@ import ./coach_panel { CoachPanel }
 import ./controls { Controls }
 import ./lineup { Lineup }
 import ./slate { Slate }
+import ./start_button { StartButton }
 
 pub view PracticeScreen() {
-  <Lineup/>
+  <div class="troupe">
+    <Lineup/>
+    <StartButton/>
+  </div>
   <tabs.Panel id="lineup" class="hall">
     <div class="panel">
       <Scene><HatGrip on.move={session.move_hat(value)}/></Scene>

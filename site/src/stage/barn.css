@@ -13,6 +13,11 @@
 .fjord { fill: #5b9ab8; }
 .near-peaks { fill: #4f7d5c; }
 
+.night .sky { fill: #1c2a5e; }
+.night .far-peaks { fill: #4a5a8a; }
+.night .fjord { fill: #2b4278; }
+.night .near-peaks { fill: #1b2c3a; }
+
 .vine { fill: none; stroke: #e8b84a; stroke-width: 0.7; stroke-linecap: round; }
 .leaf { fill: #f3e7cd; }
 .rose { fill: #d2483f; }

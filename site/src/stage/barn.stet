@@ -1,8 +1,8 @@
 // The barn behind the dancers. One unit is an inch, and the floor is at y = 0.
 
-pub view Barn() {
+pub view Barn(is_night: Bool) {
   <Wall/>
-  <Window/>
+  <g class.night={is_night}><Window/></g>
   <Beam/>
   <Floor/>
 }

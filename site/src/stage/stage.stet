@@ -2,6 +2,7 @@
 import ../rules/odds { Height, highest_height, lowest_height }
 import ../rules/troupe { Person }
 import ./barn { Barn }
+import ./festivity { Crowd, Fiddler, Nightfall }
 import ./figure { Figure, looks_of }
 import ./hat { Hat, Holder, Post }
 import ./motion { Leap, contact_time, hat_x }
@@ -11,9 +12,10 @@ const ceiling = 140.0
 const view_height = 148.0
 
 // A dancer who's standing still is at the start of a leap. `children` is laid over the scene.
-pub view Stage(person: Person, leap: Leap, onlookers: [Person], children: view()) {
+pub view Stage(person: Person, leap: Leap, onlookers: [Person], is_show: Bool, children: view()) {
   live height = leap.height
   live hat_pose = leap.hat()
+  live verdict = if leap.time >= contact_time { leap.is_hit } else { none }
 
   <div class="stage">
     <svg
@@ -21,8 +23,13 @@ pub view Stage(person: Person, leap: Leap, onlookers: [Person], children: view()
       role="img"
       aria-label="{person.first_name} in a barn, under a hat that's {@height} inches up"
     >
-      <Barn/>
-      <Bench onlookers={onlookers}/>
+      <Barn is_night={is_show}/>
+      if is_show {
+        <Nightfall/>
+        <Fiddler time={leap.time}/>
+      } else {
+        <Bench onlookers={onlookers}/>
+      }
       <Post height={@height}/>
       <Holder height={@height}/>
       <ellipse class="shadow" cx={leap.dancer().x + 1.0} cy="0.4" rx="11" ry="1.6"/>
@@ -32,8 +39,9 @@ pub view Stage(person: Person, leap: Leap, onlookers: [Person], children: view()
         transform="translate({@hat_pose.x} {-@hat_pose.height}) rotate({@hat_pose.turn})"
         opacity={@hat_pose.opacity}
       />
-      if leap.is_hit is some(is_hit) and leap.time >= contact_time {
-        <text class="verdict" class.hit={is_hit} x={hat_x - 16.0} y={-@height}>
+      if is_show { <Crowd is_cheering={@verdict == true}/> }
+      if @verdict is some(is_hit) {
+        <text class="verdict" class.hit={is_hit} x={hat_x - 24.0} y={-@height}>
           if is_hit { "Hit!" } else { "Miss" }
         </text>
       }

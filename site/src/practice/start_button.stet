@@ -1,0 +1,23 @@
+// The button that ends the practice.
+import ../session
+
+// On a phone it appears under the finger that set the last height, so a second tap is ignored.
+pub view StartButton() {
+  live unset = session.evening.dancers.count(dancer => dancer.show_height is none)
+
+  <button
+    id="start"
+    class.primary={@unset == 0}
+    disabled={@unset > 0}
+    on.click={if event.click_count < 2 { session.put_on_show() }}
+  >
+    <strong>"Start the show"</strong>
+    <small>
+      if @unset == 0 {
+        "Everyone is ready"
+      } else {
+        "{@unset.with_noun("height", "heights")} to set"
+      }
+    </small>
+  </button>
+}

@@ -1,0 +1,55 @@
+import test_tabs { css, wait }
+import ../helpers { choose, choose_for_everyone, open_troupe }
+
+with test_tabs
+
+test "the show can't start until every height is set" {
+  tab = open_troupe()
+  for left in ["5 heights", "4 heights", "3 heights", "2 heights", "1 height"] {
+    expect tab.is_disabled(css("#start")) and tab.texts(css("#start small")) == ["{left} to set"]
+    choose(tab, 90)
+  }
+
+  expect not tab.is_disabled(css("#start"))
+}
+
+test "each dancer kicks in turn, and nothing is given away before they do" {
+  tab = open_troupe()
+  choose_for_everyone(tab)
+  tab.click(css("#start"))
+  expect tab.texts(css(".who small"))[..2] == ["90 in, for 18 points", "110 in, for 38 points"]
+  outcomes: List<Text> = ["Hit, +18", "Miss", "Hit, +28", "Hit, +10", "Hit, +28"]
+  for i, (name, height, total) in [
+    ("Eivind", 90, 18),
+    ("Tuva", 110, 18),
+    ("Torleiv", 100, 46),
+    ("Ola", 82, 56),
+    ("Ragna", 100, 84),
+  ] {
+    wait(1300ms)
+    expect tab.texts(css(".outcome")) == outcomes[..i]
+    expect tab.texts(css("[aria-current] strong")) == [name]
+    expect tab.texts(css(".reading")) == ["{height} in"]
+    wait(1s)
+    expect tab.texts(css(".outcome")) == outcomes[..i + 1]
+    expect tab.texts(css(".total strong")) == ["{total} points"]
+    expect tab.count(css(".crowd.cheering")) == if name == "Tuva" { 0 } else { 1 }
+    wait(500ms)
+  }
+
+  wait(2s)
+  expect tab.count(css(".program")) == 0
+}
+
+test "starting the show ends a practice kick that's in the air, and the show can be skipped" {
+  tab = open_troupe()
+  choose_for_everyone(tab)
+  tab.click(css("#kick"))
+  wait(200ms)
+  tab.click(css("#start"))
+  expect tab.texts(css(".reading")) == ["90 in"]
+  wait(2300ms)
+  expect tab.texts(css(".outcome")) == ["Hit, +18"]
+  tab.click("Skip to the true odds")
+  expect tab.count(css(".program")) == 0
+}
