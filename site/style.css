@@ -13,7 +13,7 @@
 }
 
 html, body { background: var(--paper); }
-h1, h2, h3 { font-family: var(--font-heading); }
+h1, h2, h3 { margin: 0; font-family: var(--font-heading); }
 
 .page {
   display: grid;

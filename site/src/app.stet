@@ -1,5 +1,6 @@
 import site
 import ./practice/practice_screen { PracticeScreen }
+import ./results/results_screen { ResultsScreen }
 import ./session
 import ./show/show_screen { ShowScreen }
 
@@ -16,8 +17,8 @@ view Page() {
     <main>
       if session.put_on_show.running {
         <ShowScreen/>
-      } else if session.evening.is_over {
-        <h2>"The show is over."</h2>
+      } else if session.report is some(report) {
+        <ResultsScreen report={report}/>
       } else {
         <PracticeScreen/>
       }

@@ -30,3 +30,12 @@ pub fn choose_for_everyone(tab: BrowserTab) {
   call_up(tab, "Eivind")
   for height in [90, 110, 100, 82, 100] { choose(tab, height) }
 }
+
+// Tuva hits twice and misses twice, which costs her ¾ of an inch. Nobody else practices.
+pub fn play_whole_evening(tab: BrowserTab) {
+  call_up(tab, "Tuva")
+  for height in [96, 104, 112, 108] { kick_at(tab, height) }
+  choose_for_everyone(tab)
+  tab.click(css("#start"))
+  tab.click("Skip to the true odds")
+}

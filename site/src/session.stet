@@ -2,6 +2,7 @@
 import ./leaping
 import ./rules/evening { Evening }
 import ./rules/odds { Height, highest_height, lowest_height }
+import ./rules/report { report_on }
 import ./rules/troupe { Place }
 
 const starting_height = 90
@@ -14,6 +15,7 @@ pub var height: Height = starting_height
 pub var kicks_shown: Size = 0
 
 pub live dancer = @evening.dancers[@place]
+pub live report = report_on(@evening)
 
 // The stick stops at the ends of its range.
 pub fn move_hat(inches: Int) { @height = inches.clamp(lowest_height, highest_height) }

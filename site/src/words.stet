@@ -38,3 +38,7 @@ pub fn latest_kick(dancer: Dancer) -> Text {
   kick = dancer.practice.kicks.last() else return "{name} is ready."
   "{name} {kick_in_words(kick)} on kick {dancer.practice.kicks.size}."
 }
+
+pub fn hundredths(count: Size) -> Text { "{count / 100}.{(count % 100).zero_pad(2)}" }
+
+expect [0, 7, 2058].map(count => hundredths(count)) == ["0.00", "0.07", "20.58"]

@@ -1,0 +1,129 @@
+// One dancer's true curves. Above is the chance of a hit at each height, and below is its worth.
+import ../rules/odds { Fatigue, Height, highest_height, lowest_height }
+import ../rules/report { Choice, Review }
+import ../rules/score
+import ../words { hundredths }
+
+const width = 360.0
+const left = 38.0
+const inch = 6.5
+
+// A band of the drawing, with zero along its bottom.
+data Band { top: F64, bottom: F64 }
+
+const chance_band = Band { top: 26.0, bottom: 126.0 }
+const worth_band = Band { top: 156.0, bottom: 216.0 }
+
+fn Band.y_of(self, value: Int, most: Int) -> F64 {
+  (@bottom - (@bottom - @top) * F64(value) / F64(most)).round_to(2)
+}
+
+fn x_of(height: Int) -> F64 { left + inch * F64(height - lowest_height) }
+
+fn line_through(y_at: fn(Height) -> F64) -> Text {
+  odds.all_heights().map(height => "{x_of(height)},{y_at(height)}").join(" ")
+}
+
+pub view Curves(review: Review) {
+  var probed: Height? = none
+  live fatigue = review.performance.practice.fatigue()
+
+  fn probe(event: PointerEvent) {
+    inches = (event.x * width / event.width - left) / inch
+    @probed = Height.of(lowest_height + inches.round().to_int_clamped(-99, 99))
+  }
+
+  <svg
+    viewBox="0 0 {width} 238"
+    role="img"
+    aria-label="{review.performance.person.first_name}'s true chance and worth at each height"
+    on.pointermove={probe(event)}
+    on.pointerleave={@probed = none}
+  >
+    <Axes most={review.mark.perfect}/>
+    if @fatigue > 0 { <Lines class="fresh" review={review} fatigue={0}/> }
+    <Lines class="tonight" review={review} fatigue={@fatigue}/>
+    for i, kick in review.performance.practice.kicks key i {
+      y = if kick.is_hit { chance_band.top - 8.0 } else { chance_band.bottom + 7.0 }
+      <g class="kick" class.hit={kick.is_hit} transform="translate({x_of(kick.height)} {y})">
+        <KickSign is_hit={kick.is_hit}/>
+      </g>
+    }
+    <path class="chosen" d="M{x_of(review.player.height)} {chance_band.top} V{worth_band.bottom}"/>
+    <Marker chooser={:best} choice={review.best} most={review.mark.perfect}/>
+    <Marker chooser={:coach} choice={review.coach} most={review.mark.perfect}/>
+    <Marker chooser={:player} choice={review.player} most={review.mark.perfect}/>
+    if @probed is some(height) {
+      <Probe choice={report.choice(review.performance, height)}/>
+    }
+  </svg>
+}
+
+view Axes(most: Int) {
+  for percent in [0, 50, 100] {
+    <Rule y={chance_band.y_of(percent, 100)} label="{percent}%"/>
+  }
+  <Rule y={worth_band.top} label={hundredths(most)}/>
+  <Rule y={worth_band.bottom} label="0"/>
+  <text class="title" x={x_of(highest_height)} y="9">"chance of a hit"</text>
+  <text class="title" x={x_of(highest_height)} y={worth_band.top - 5.0}>"points, on average"</text>
+  for height in lowest_height..=highest_height by 6 {
+    <text x={x_of(height)} y="232">"{height}"</text>
+  }
+}
+
+view Rule(y: F64, label: Str) {
+  <path class="rule" d="M{left} {y} H{x_of(highest_height)}"/>
+  <text class="level" x={left - 5.0} y={y}>{label}</text>
+}
+
+view Lines(review: Review, fatigue: Fatigue, ...g) {
+  live talent = review.performance.talent
+  live chances = line_through(height => chance_band.y_of(@talent.chance(height, fatigue), 100))
+  live worths = line_through(height => {
+    worth_band.y_of(score.worth(@talent, height, fatigue), review.mark.perfect)
+  })
+
+  <g ...>
+    <polygon points="{@worths} {x_of(highest_height)},{worth_band.bottom}"/>
+    <polyline class="chance" points={@chances}/>
+    <polyline class="worth" points={@worths}/>
+  </g>
+}
+
+pub type Chooser = player | coach | best
+
+view Marker(chooser: Chooser, choice: Choice, most: Int) {
+  live x = x_of(choice.height)
+
+  <g class="on-chance" transform="translate({@x} {chance_band.y_of(choice.chance, 100)})">
+    <Sign chooser={chooser}/>
+  </g>
+  <g class="on-worth" transform="translate({@x} {worth_band.y_of(choice.worth, most)})">
+    <Sign chooser={chooser}/>
+  </g>
+}
+
+// The signs fit inside one another, since two choices are often the same.
+pub view Sign(chooser: Chooser) {
+  match chooser {
+    :best => <circle class="best" r="7.5"/>
+    :coach => <path class="coach" d="M0 -6.5 L6.5 0 L0 6.5 L-6.5 0Z"/>
+    :player => <circle class="player" r="3.8"/>
+  }
+}
+
+pub view KickSign(is_hit: Bool) {
+  if is_hit {
+    <circle class="landed" r="3"/>
+  } else {
+    <path class="missed" d="M-3 -3 L3 3 M3 -3 L-3 3"/>
+  }
+}
+
+view Probe(choice: Choice) {
+  <path class="rule probe" d="M{x_of(choice.height)} {chance_band.top} V{worth_band.bottom}"/>
+  <text class="readout" x={left} y="9">
+    "{choice.height} in: {choice.chance}% of {score.points_for(choice.height)} is {hundredths(choice.worth)}"
+  </text>
+}

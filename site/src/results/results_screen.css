@@ -1,0 +1,3 @@
+.overview, .dancers { display: grid; gap: 0.75rem; }
+.overview { grid-template-columns: repeat(auto-fit, minmax(min(26rem, 100%), 1fr)); }
+.dancers { grid-template-columns: repeat(auto-fill, minmax(min(19rem, 100%), 1fr)); }

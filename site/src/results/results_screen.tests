@@ -1,0 +1,76 @@
+// The figures here were worked out by a separate program, from the rules in README.md.
+import test_tabs { BrowserTab, css }
+import ../helpers { open_troupe, play_whole_evening }
+
+with test_tabs
+
+fn open_results() -> BrowserTab {
+  tab = open_troupe()
+  play_whole_evening(tab)
+  tab
+}
+
+test "the score goes by the true odds, and accounts for every point that was lost" {
+  tab = open_results()
+  expect tab.texts(css(".percent")) == ["73%"]
+    and tab.texts(css(".score h2")) == ["New to the barn"]
+  expect tab.texts(css(".summary b")) == ["69.76", "95.53"]
+  expect tab.texts(css(".score li"))
+    == ["Earned 69.76", "Lost to your heights 25.15", "Lost to tiring 0.62"]
+  expect tab.attribute(css(".bar .misjudged"), "style")?.contains("width: 26.3") == true
+  expect tab.is_visible("The coach, who saw the same kicks, beat you by 3.88 points.")
+}
+
+test "each card tells the truth about its dancer" {
+  tab = open_results()
+  expect tab.texts(css(".truth")) == [
+    "Uneven. Reach 92 in",
+    "Uneven. Reach 109 in, tired to 108¼",
+    "Erratic. Reach 110 in",
+    "Steady. Reach 84 in",
+    "Erratic. Reach 98 in",
+  ]
+  expect tab.texts(css("#tuva .choices li")) == ["You 110", "Coach 100", "Best 103"]
+  expect tab.texts(css(".remark"))[..4] == [
+    "You set it 2 inches too high. The chance was 73%, and it landed.",
+    "You set it 7 inches too high. The chance was 29%, and it missed.",
+    "You set it 2 inches too low. The chance was 92%, and it landed.",
+    "You couldn't have set it better. The chance was 92%, and it landed.",
+  ]
+}
+
+fn points_of(tab: BrowserTab, selector: Str) -> List<Text> {
+  (tab.attribute(css(selector), "points") else "").split(' ').list().map(point => Text(point))
+}
+
+// A height h is at x = 38 + 6.5 (h - 72). A chance of c% is at y = 126 - c, and a worth of w at
+// y = 216 - 60 w / 29.45, which is the most that Tuva is worth when she's fresh.
+test "the curves and their marks are drawn from the dancer's true odds" {
+  tab = open_results()
+  expect points_of(tab, "#tuva .tonight .chance")[105 - 72] == "252.5,42"
+  expect points_of(tab, "#tuva .fresh .chance")[105 - 72] == "252.5,38"
+  expect points_of(tab, "#tuva .tonight .worth")[110 - 72] == "285,193.55"
+  expect tab.count(css("#ola .fresh")) == 0
+  for (mark, position) in [
+    (".on-chance:has(.player)", "285 97"),
+    (".on-worth:has(.player)", "285 193.55"),
+    (".on-worth:has(.coach)", "220 160.1"),
+    (".on-chance:has(.best)", "239.5 33"),
+    (".on-worth:has(.best)", "239.5 157.26"),
+  ] {
+    expect tab.attribute(css("#tuva {mark}"), "transform") == "translate({position})"
+  }
+
+  expect tab.count(css("#tuva .kick")) == 4
+  expect tab.count(css("#tuva .kick.hit[transform='translate(246 18)'] .landed")) == 1
+  expect tab.count(css("#tuva .kick[transform='translate(298 133)'] .missed")) == 1
+}
+
+test "pointing at a curve reads it off" {
+  tab = open_results()
+  chart = css("#tuva > svg")
+  tab.point_at(chart, 254.0, 50.0)
+  expect tab.texts(css(".readout")) == ["105 in: 84% of 33 is 27.72"]
+  tab.point_at(chart, 10.0, 50.0)
+  expect tab.count(css(".readout")) == 0
+}

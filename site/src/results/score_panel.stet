@@ -1,0 +1,61 @@
+// The player's score, and where the rest of a perfect score went.
+import ../rules/report { Report }
+import ../words { hundredths }
+
+// A player who follows the coach gets about 94, and one who never practices gets about 69.
+table title_for(percent: Int) -> Str {
+  97..=100 => "A master's eye"
+  93..=96  => "A sure hand on the stick"
+  87..=92  => "A good judge of a dancer"
+  75..=86  => "A promising apprentice"
+  else     => "New to the barn"
+}
+
+pub view ScorePanel(report: Report, children: view()) {
+  live parts = [
+    Part { kind: "earned", label: "Earned", worth: report.earned },
+    Part { kind: "misjudged", label: "Lost to your heights", worth: report.lost_to_height },
+    Part { kind: "tired", label: "Lost to tiring", worth: report.lost_to_tiring },
+  ]
+
+  <section class="panel score">
+    <header>
+      <p class="percent">"{report.percent}%"</p>
+      <div>
+        <h2>{title_for(report.percent)}</h2>
+        <p class="summary">
+          "By their true odds, your heights are worth "
+          <b>{hundredths(report.earned)}</b>
+          " points. The best heights for fresh dancers are worth "
+          <b>{hundredths(report.perfect)}</b>
+          "."
+        </p>
+      </div>
+    </header>
+    <div class="bar" aria-hidden="true">
+      for part in @parts key part.label {
+        <i class={part.kind} style.width="{100.0 * F64(part.worth) / F64(report.perfect)}%"></i>
+      }
+    </div>
+    <ul>
+      for part in @parts key part.label {
+        <li><i class={part.kind}></i>"{part.label} "<b>{hundredths(part.worth)}</b></li>
+      }
+    </ul>
+    <p class="against-coach">{against_coach(report.earned - report.earned_by_coach)}</p>
+    children()
+  </section>
+}
+
+data Part { kind: Literal, label: Text, worth: Int }
+
+fn against_coach(lead: Int) -> Text {
+  if lead == 0 { return "You tied with the coach, who saw the same kicks." }
+  if lead > 0 {
+    return "You beat the coach, who saw the same kicks, by {hundredths(lead)} points."
+  }
+
+  "The coach, who saw the same kicks, beat you by {hundredths(-lead)} points."
+}
+
+expect against_coach(0).starts_with("You tied") and against_coach(5).ends_with("by 0.05 points.")

@@ -1,0 +1,74 @@
+// Everything that the player is told once the show is over.
+import ./coach
+import ./evening { Evening, Performance }
+import ./odds { Height, Percent }
+import ./score { Mark, Worth }
+
+// A height, with its true odds and worth for the dancer as they were in the show.
+pub data Choice { height: Height, chance: Percent, worth: Worth }
+
+pub data Review {
+  performance: Performance,
+  mark: Mark,
+  player: Choice,
+  coach: Choice,
+  best: Choice,
+}
+
+pub fn choice(performance: Performance, height: Height) -> Choice {
+  (talent, fatigue) = (performance.talent, performance.practice.fatigue())
+  Choice {
+    height,
+    chance: talent.chance(height, fatigue),
+    worth: score.worth(talent, height, fatigue),
+  }
+}
+
+pub fn review(performance: Performance) -> Review {
+  claim result.player.height == performance.height and result.player.worth == result.mark.earned
+  claim result.coach.height == coach.advise(performance.practice).show_height
+  claim result.player.worth <= result.best.worth and result.coach.worth <= result.best.worth
+  claim result.best.worth == result.mark.earned + result.mark.lost_to_height
+
+  best_height = score.best_height(performance.talent, performance.practice.fatigue())
+  Review {
+    performance,
+    mark: score.mark(performance),
+    player: choice(performance, performance.height),
+    coach: choice(performance, coach.advise(performance.practice).show_height),
+    best: choice(performance, best_height),
+  }
+}
+
+// The worths are in hundredths of a point.
+pub data Report {
+  reviews: List<Review>,
+  percent: Int,
+  earned: Int,
+  lost_to_height: Int,
+  lost_to_tiring: Int,
+  perfect: Int,
+  earned_by_coach: Int,
+  points_won: Int,
+}
+
+pub fn report_on(evening: Evening) -> Report? {
+  claim (result is not none) == evening.is_over
+  claim if result is some(report) {
+    report.earned + report.lost_to_height + report.lost_to_tiring == report.perfect
+  }
+
+  if not evening.is_over { return none }
+  reviews = evening.performances().map(performance => review(performance))
+  marks = reviews.map(review => review.mark)
+  Report {
+    reviews,
+    percent: score.percent_of_perfect(marks),
+    earned: marks.sum(mark => mark.earned),
+    lost_to_height: marks.sum(mark => mark.lost_to_height),
+    lost_to_tiring: marks.sum(mark => mark.lost_to_tiring),
+    perfect: marks.sum(mark => mark.perfect),
+    earned_by_coach: reviews.sum(review => review.coach.worth),
+    points_won: reviews.sum(review => score.points_won(review.performance)),
+  }
+}
