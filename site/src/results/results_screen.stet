@@ -1,14 +1,18 @@
 // The screen after the show, which sets the player's choices against the truth.
 import ../rules/report { Report }
 import ./dancer_card { DancerCard, Key }
+import ./ledger { Ledger }
+import ./luck_panel { LuckPanel }
 import ./score_panel { ScorePanel }
 
 pub view ResultsScreen(report: Report) {
   <div class="overview" tabindex="-1" autofocus>
     <ScorePanel report={report}/>
+    <LuckPanel report={report}/>
   </div>
   <section class="dancers" aria-label="Each dancer's true curve">
     for review in report.reviews key review.performance.person { <DancerCard review={review}/> }
     <Key/>
   </section>
+  <div class="panel figures"><Ledger reviews={report.reviews}/></div>
 }

@@ -1,6 +1,6 @@
 // The figures here were worked out by a separate program, from the rules in README.md.
 import test_tabs { BrowserTab, css }
-import ../helpers { open_troupe, play_whole_evening }
+import ../helpers { choose, open_troupe, play_whole_evening }
 
 with test_tabs
 
@@ -73,4 +73,45 @@ test "pointing at a curve reads it off" {
   expect tab.texts(css(".readout")) == ["105 in: 84% of 33 is 27.72"]
   tab.point_at(chart, 10.0, 50.0)
   expect tab.count(css(".readout")) == 0
+}
+
+test "the table has each dancer's share of the score" {
+  tab = open_results()
+  expect tab.texts(css("tbody tr:nth-child(2) > *"))
+    == ["Tuva", "4", "110", "38", "29", "11.02", "17.81", "0.62", "29.45"]
+  expect tab.texts(css("tbody tr > :nth-child(6)")) == ["13.14", "11.02", "25.76", "9.20", "10.64"]
+}
+
+// The totals run from x = 14 for 0 to x = 446 for 122. The likeliest is 56, with a chance of
+// 0.2927, and its stick reaches from y = 112 up to 22. Tonight's 84 had a chance of 0.1769.
+test "the show's luck is told apart from the score" {
+  tab = open_results()
+  expect tab.texts(css(".luck h2")) == ["The show won 84 points"]
+  expect tab.texts(css(".fortune")) == ["Luck gave you 14.24 more than your heights are worth."]
+  expect tab.texts(css(".rank")) == ["It would go better on 22 of 100 nights."]
+  expect tab.count(css(".luck .outcome")) == 16
+  expect tab.attribute(css("[data-points='56']"), "transform") == "translate(212.3 22)"
+  expect tab.attribute(css(".luck .tonight"), "transform") == "translate(311.4 57.6)"
+  expect tab.attribute(css(".average"), "transform") == "translate(261 112)"
+}
+
+test "a hat at either end of its range scores next to nothing" {
+  height = each(72, 120)
+  tab = open_troupe()
+  for _ in 0..5 { choose(tab, height) }
+  tab.click(css("#start"))
+  tab.click("Skip to the true odds")
+  expect tab.texts(css(".luck h2")) == ["The show won 0 points"]
+
+  // At 120 inches, only Torleiv has any chance. It's 8% of 48 points.
+  expect tab.texts(css(".percent, .fortune, .rank"))
+    == if height == 72 {
+      ["0%", "That's just what your heights are worth.", "It couldn't have gone better."]
+    } else {
+      [
+        "4%",
+        "Luck took 3.84 from what your heights are worth.",
+        "It would go better on 8 of 100 nights.",
+      ]
+    }
 }
