@@ -24,11 +24,6 @@ h1, h2, h3 { margin: 0; font-family: var(--font-heading); }
   padding: 0.75rem clamp(0.6rem, 2vw, 1.5rem) 5rem;
 }
 
-.masthead { display: flex; flex-wrap: wrap; align-items: center; gap: 0.25rem 1rem; }
-.masthead hgroup { flex: 1 1 20rem; }
-.masthead h1 { color: var(--primary-text); font-size: 1.9rem; line-height: 1.1; }
-.masthead p { margin: 0; }
-
 main, .beside { display: grid; grid-template-columns: minmax(0, 1fr); gap: 0.75rem; }
 
 .panel {

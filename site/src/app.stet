@@ -1,4 +1,6 @@
 import site
+import widgets/toasts
+import ./masthead { Masthead }
 import ./practice/practice_screen { PracticeScreen }
 import ./results/results_screen { ResultsScreen }
 import ./session
@@ -8,12 +10,7 @@ const config = site.Config { base: "./" }
 
 view Page() {
   <div class="page">
-    <header class="masthead">
-      <hgroup>
-        <h1>"How High the Hat"</h1>
-        <p>"Find out how high each dancer can kick, before practice tires them out."</p>
-      </hgroup>
-    </header>
+    <Masthead/>
     <main>
       if session.put_on_show.running {
         <ShowScreen/>
@@ -23,5 +20,6 @@ view Page() {
         <PracticeScreen/>
       }
     </main>
+    <toasts.ToastList/>
   </div>
 }

@@ -9,10 +9,12 @@ pub fn call_up(tab: BrowserTab, name: Str) { tab.click(css("[role=tab] strong", 
 
 pub fn set_hat(tab: BrowserTab, height: Int) { tab.type("Height of the hat in inches", "{height}") }
 
+// It's the result that matters here, so few frames are drawn.
 pub fn kick_at(tab: BrowserTab, height: Int) {
+  tab.set_frame_rate(4)
   set_hat(tab, height)
   tab.click(css("#kick"))
-  wait(2s)
+  wait(3s)
 }
 
 pub fn choose(tab: BrowserTab, height: Int) {

@@ -1,21 +1,29 @@
-// The state of the page: the evening that's being played, and where the player is in it.
+// Where the player is in the evening, and what they can do in it.
+import ./evenings
 import ./leaping
-import ./rules/evening { Evening }
 import ./rules/odds { Height, highest_height, lowest_height }
 import ./rules/report { report_on }
-import ./rules/troupe { Place }
+import ./rules/troupe { Place, troupe_size }
 
 const starting_height = 90
 
-pub var evening = Evening(1)
 pub var place: Place = 0
 pub var height: Height = starting_height
 
 // How many of the show's kicks the player has watched.
 pub var kicks_shown: Size = 0
 
+pub live evening = evenings.current
 pub live dancer = @evening.dancers[@place]
 pub live report = report_on(@evening)
+
+// An evening is taken up at the first dancer who still needs a height.
+task follow_troupe {
+  restart on evenings.troupe_number
+
+  stop_dancing()
+  call_up(@evening.next_without_height(troupe_size - 1) else 0)
+}
 
 // The stick stops at the ends of its range.
 pub fn move_hat(inches: Int) { @height = inches.clamp(lowest_height, highest_height) }
@@ -29,7 +37,7 @@ pub fn call_up(next: Place) {
 
 // Gives the hat's height to this dancer for the show, and calls up the next who has none.
 pub fn choose() {
-  if not @evening.play(:choose(@place, @height)) { return }
+  if not evenings.play(:choose(@place, @height)) { return }
   if @evening.next_without_height(@place) is some(next) { call_up(next) }
 }
 
@@ -39,7 +47,7 @@ pub action kick() {
   (kicker, trial) = (@place, @height)
   if not @evening.allows(:kick(kicker, trial)) { return }
   await leaping.rise(kicker, trial)
-  if not @evening.play(:kick(kicker, trial)) { return leaping.clear() }
+  if not evenings.play(:kick(kicker, trial)) { return leaping.clear() }
   seen = @evening.dancers[kicker].practice.kicks.last() else panic("a kick was just played")
   await leaping.strike(seen.is_hit)
   await leaping.land()
@@ -49,9 +57,8 @@ pub action kick() {
 pub action put_on_show() {
   skip if running
 
-  if not @evening.allows(:perform) { return }
+  if not evenings.play(:perform) { return }
   stop_practicing()
-  _ = @evening.play(:perform)
   @kicks_shown = 0
   for next, performance in @evening.performances() {
     call_up(next)

@@ -3,11 +3,12 @@ import ../rules/report { Report }
 import ./dancer_card { DancerCard, Key }
 import ./ledger { Ledger }
 import ./luck_panel { LuckPanel }
+import ./next_steps { NextSteps }
 import ./score_panel { ScorePanel }
 
 pub view ResultsScreen(report: Report) {
   <div class="overview" tabindex="-1" autofocus>
-    <ScorePanel report={report}/>
+    <ScorePanel report={report}><NextSteps percent={report.percent}/></ScorePanel>
     <LuckPanel report={report}/>
   </div>
   <section class="dancers" aria-label="Each dancer's true curve">

@@ -1,0 +1,35 @@
+// Which troupe is in the barn, and the saved record of the evening with it. The troupe's number is
+// in the address, so a link brings a friend the same dancers.
+import router
+import storage
+import ./rules/diary { Diary }
+import ./rules/evening { Move }
+import ./rules/troupe { TroupeNumber, last_troupe }
+
+live saved = storage.slot("how-high-the-hat", Diary {})
+
+pub live diary = @saved.value
+
+// This is for an address that names no troupe.
+var usual_troupe = @diary.unfinished_troupe() else pick_new_troupe()
+
+live troupe_in_address = TroupeNumber.of(router.query("troupe")?.to_int() else 0)
+
+pub live troupe_number = @troupe_in_address else @usual_troupe
+pub live current = @diary.entry_for(@troupe_number).evening()
+
+task keep_troupe_in_address {
+  run while @troupe_in_address is none
+
+  router.replace("?troupe={@troupe_number}")
+}
+
+fn pick_new_troupe() -> TroupeNumber { @diary.unplayed_troupe(1 + Random.below(last_troupe)) }
+
+pub fn meet_new_troupe() { router.push("?troupe={pick_new_troupe()}") }
+
+// Returns false if the move isn't allowed. It's judged by what any tab has saved.
+pub fn play(move: Move) -> Bool {
+  number = @troupe_number
+  @saved.change(it => it.play(number, move))
+}

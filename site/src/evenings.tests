@@ -1,0 +1,99 @@
+import test_tabs { BrowserTab, css, open_tab, wait }
+import ./helpers { call_up, choose, choose_for_everyone, kick_at, open_troupe, play_whole_evening }
+
+with test_tabs
+
+fn troupe_of(tab: BrowserTab) -> Text { tab.texts(css(".troupe-number")).join("") }
+
+test "an evening survives a reload, and is taken up where it was left" {
+  tab = open_troupe()
+  choose(tab, 88)
+  kick_at(tab, 96)
+  tab.reload()
+  expect tab.texts(css(".plan"))[0] == "Show: 88 in"
+  expect tab.texts(css("[aria-selected=true] strong, .mark.hit, .reading"))
+    == ["Tuva", "96 in", "96"]
+}
+
+test "a reload during the show goes to the results, and can't undo it" {
+  tab = open_troupe()
+  choose_for_everyone(tab)
+  tab.click(css("#start"))
+  tab.reload()
+  expect tab.texts(css(".luck h2")) == ["The show won 84 points"] and tab.count(css("#kick")) == 0
+}
+
+test "an address with no troupe resumes an unfinished evening, but not a finished one" {
+  tab = open_troupe()
+  kick_at(tab, 90)
+  tab.visit(each("/", "/?troupe=0", "/?troupe=hat", "/?troupe=100000"))
+  expect troupe_of(tab) == "Troupe 1" and tab.address() == "/?troupe=1"
+  play_whole_evening(tab)
+  tab.visit("/")
+  expect troupe_of(tab) != "Troupe 1" and tab.is_visible(css("#kick"))
+  expect tab.address() == "/?troupe={troupe_of(tab).replace("Troupe ", "")}"
+}
+
+test "a new troupe stops whatever was being danced, and Back returns to the old one" {
+  tab = open_troupe()
+  kick_at(tab, 100)
+  choose_for_everyone(tab)
+  tab.click(css(each("#kick", "#start")))
+  wait(300ms)
+  tab.click("New troupe")
+  wait(5s)
+  expect troupe_of(tab) != "Troupe 1" and tab.count(css(".used, .plan.set")) == 0
+  expect tab.texts(css(".reading")) == ["90 in"]
+  tab.back()
+  expect troupe_of(tab) == "Troupe 1" and tab.count(css(".used, .kick")) == 1
+}
+
+test "two tabs that kick at once share one dancer's stamina" {
+  (first, second) = (open_troupe(), open_troupe())
+  for tab in [first, second] { call_up(tab, "Ola") }
+  for _ in 0..7 { kick_at(first, 80) }
+  for tab in [first, second] { tab.click(css("#kick")) }
+  wait(3s)
+  for tab in [first, second] {
+    expect tab.count(css(".mark")) == 8 and tab.count(css(".verdict")) == 0
+  }
+}
+
+test "the game goes on when nothing can be saved, or what was saved can't be read" {
+  tab = open_troupe()
+  if each(true, false) {
+    tab.set_storage_full(true)
+  } else {
+    tab.store(:local, "how-high-the-hat", `{"entries":[{"troupe":1,"moves":[{"kick":[9,500]}]}]}`)
+    tab.reload()
+  }
+
+  play_whole_evening(tab)
+  expect tab.texts(css(".percent")) == ["73%"]
+}
+
+test "the list of evenings has each score, newest first, and leads back to them" {
+  tab = open_troupe()
+  tab.click("Your evenings")
+  expect tab.has_text(css("dialog"), "There are none yet.")
+  tab.click("Close")
+  play_whole_evening(tab)
+  tab.click("Try another troupe")
+  kick_at(tab, 90)
+  tab.click("Your evenings")
+  expect tab.texts(css(".history a, .history b"))
+    == [troupe_of(tab), "In practice", "Troupe 1", "73%"]
+  tab.click(css(".history a", text: "Troupe 1"))
+  expect tab.texts(css(".percent")) == ["73%"] and tab.count(css("dialog")) == 0
+}
+
+test "a friend who follows the challenge meets the same dancers, with nothing given away" {
+  tab = open_troupe()
+  play_whole_evening(tab)
+  tab.click("Challenge a friend")
+  challenge = tab.copied() else ""
+  expect challenge.starts_with("I scored 73%") and challenge.ends_with("/?troupe=1")
+  friend = open_tab("/?troupe=1", browser: "friend")
+  expect friend.texts(css("[role=tab] strong")) == tab.texts(css("article h3"))
+  expect friend.count(css(".truth, .used")) == 0
+}

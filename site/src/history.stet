@@ -1,0 +1,33 @@
+// The list of the troupes that the player has worked with.
+import widgets/dialog
+import ./evenings
+import ./rules/diary { Entry }
+import ./rules/score
+
+pub view History(on.close) {
+  <dialog.Dialog aria-label="Your evenings" on.close={on.close()}>
+    <h2>"Your evenings"</h2>
+    if evenings.diary.entries.is_empty() {
+      <p>"There are none yet. An evening is listed here from its first kick."</p>
+    }
+    <ul class="list history">
+      for entry in evenings.diary.entries.reversed() key entry.troupe {
+        <li><Listing entry={entry} on.open={on.close()}/></li>
+      }
+    </ul>
+    <footer><button on.click={on.close()}>"Close"</button></footer>
+  </dialog.Dialog>
+}
+
+view Listing(entry: Entry, on.open) {
+  live evening = entry.evening()
+  live marks = @evening.performances().map(performance => score.mark(performance))
+
+  <div>
+    <a href="?troupe={entry.troupe}" on.click={on.open()}>"Troupe {entry.troupe}"</a>
+    <small>{@evening.dancers.map(dancer => dancer.person.first_name).join(", ")}</small>
+  </div>
+  <b>
+    if @evening.is_over { "{score.percent_of_perfect(@marks)}%" } else { "In practice" }
+  </b>
+}

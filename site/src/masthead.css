@@ -1,0 +1,13 @@
+header { display: flex; flex-wrap: wrap; align-items: center; gap: 0.25rem 1rem; }
+hgroup { flex: 1 1 18rem; }
+h1 { color: var(--primary-text); font-size: 1.9rem; line-height: 1.1; }
+p { margin: 0; }
+
+nav { display: flex; flex: 1 1 auto; align-items: center; justify-content: end; }
+nav button { padding-inline: 0.6rem; }
+.troupe-number { margin-inline-end: 0.75rem; font: italic 1.05rem var(--font-heading); white-space: nowrap; }
+
+@media (width < 40rem) {
+  .label { display: none; }
+  .troupe-number { margin-inline-end: auto; }
+}

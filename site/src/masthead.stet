@@ -1,0 +1,27 @@
+// The title, and the buttons that are there on every screen.
+import icons { Icon }
+import ./evenings
+import ./history { History }
+
+pub view Masthead() {
+  var shows_history = false
+
+  <header>
+    <hgroup>
+      <h1>"How High the Hat"</h1>
+      <p>"Find out how high each halling dancer can kick, before practice tires them out."</p>
+    </hgroup>
+    <nav aria-label="Game">
+      <span class="troupe-number">"Troupe {evenings.troupe_number}"</span>
+      <Tool label="New troupe" icon={icons.shuffle} on.click={evenings.meet_new_troupe()}/>
+      <Tool label="Your evenings" icon={icons.history} on.click={@shows_history = true}/>
+    </nav>
+  </header>
+  if @shows_history { <History on.close={@shows_history = false}/> }
+}
+
+view Tool(label: Str, icon: icons.Drawing, ...button) {
+  <button class="ghost" aria-label={label} ...>
+    <Icon name={icon}/><span class="label">{label}</span>
+  </button>
+}
