@@ -1,5 +1,6 @@
 import site
 import widgets/toasts
+import ./keys
 import ./masthead { Masthead }
 import ./practice/practice_screen { PracticeScreen }
 import ./results/results_screen { ResultsScreen }
@@ -9,7 +10,7 @@ import ./show/show_screen { ShowScreen }
 const config = site.Config { base: "./" }
 
 view Page() {
-  <div class="page">
+  <div class="page" on.keydown={keys.press(event)}>
     <Masthead/>
     <main>
       if session.put_on_show.running {

@@ -1,10 +1,12 @@
 // The title, and the buttons that are there on every screen.
 import icons { Icon }
 import ./evenings
+import ./help { Help }
 import ./history { History }
 
 pub view Masthead() {
   var shows_history = false
+  var shows_help = false
 
   <header>
     <hgroup>
@@ -15,8 +17,10 @@ pub view Masthead() {
       <span class="troupe-number">"Troupe {evenings.troupe_number}"</span>
       <Tool label="New troupe" icon={icons.shuffle} on.click={evenings.meet_new_troupe()}/>
       <Tool label="Your evenings" icon={icons.history} on.click={@shows_history = true}/>
+      <Tool label="How to play" icon={icons.circle_question_mark} on.click={@shows_help = true}/>
     </nav>
   </header>
+  if @shows_help { <Help on.close={@shows_help = false}/> }
   if @shows_history { <History on.close={@shows_history = false}/> }
 }
 

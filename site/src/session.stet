@@ -10,6 +10,8 @@ const starting_height = 90
 pub var place: Place = 0
 pub var height: Height = starting_height
 
+pub var is_asking_coach = false
+
 // How many of the show's kicks the player has watched.
 pub var kicks_shown: Size = 0
 
@@ -27,6 +29,8 @@ task follow_troupe {
 
 // The stick stops at the ends of its range.
 pub fn move_hat(inches: Int) { @height = inches.clamp(lowest_height, highest_height) }
+
+pub fn toggle_coach() { @is_asking_coach = not @is_asking_coach }
 
 // The hat goes to the height that was chosen for this dancer, or else to the one that was last
 // tried.

@@ -4,20 +4,23 @@ import ../rules/odds { Height, longest_reach, shortest_reach }
 import ../rules/practice { Practice }
 import ../session
 
-var is_listening = false
-
 pub view CoachPanel() {
   <section class="panel coach">
     <header>
       <h2>
-        if @is_listening { "The coach says" } else { "You hold the stick" }
+        if session.is_asking_coach { "The coach says" } else { "You hold the stick" }
       </h2>
       <label>
-        <input type="checkbox" role="switch" checked={edit @is_listening}/>
+        <input
+          type="checkbox"
+          role="switch"
+          checked={session.is_asking_coach}
+          on.change={session.toggle_coach()}
+        />
         "Ask the coach"
       </label>
     </header>
-    if @is_listening {
+    if session.is_asking_coach {
       <Suggestion name={session.dancer.person.first_name} practice={session.dancer.practice}/>
     } else {
       <ol>

@@ -1,0 +1,57 @@
+import test_tabs { css, wait }
+import ./helpers { choose_for_everyone, open_troupe }
+
+with test_tabs
+
+test "a dancer can be tried and given a height from the keyboard" {
+  tab = open_troupe()
+  for key in ["n", "up", "up", "down", "k"] { tab.press(key) }
+  wait(2s)
+  expect tab.texts(css(".slate h2, .mark")) == ["Tuva of Røros", "91"]
+  tab.press("c")
+  expect tab.is_checked("Ask the coach")
+  tab.press("s")
+  expect tab.texts(css(".plan"))[1] == "Show: 91 in"
+}
+
+test "an arrow key moves the hat by one inch, even when the slider has the focus" {
+  tab = open_troupe()
+  tab.press_in("Height of the hat in inches", "up")
+  expect tab.texts(css(".reading")) == ["91 in"]
+    and tab.value("Height of the hat in inches") == "91"
+}
+
+test "the keys do nothing behind the rules, or during the show" {
+  tab = open_troupe()
+  tab.click("How to play")
+  expect tab.texts(css("figcaption small"))
+    == [99, 88, 73].map(percent => { "hits {percent}% at 4 inches under their reach" })
+  tab.press("s")
+  tab.click("Back to the barn")
+  expect tab.count(css(".plan.set")) == 0
+  choose_for_everyone(tab)
+  tab.click(css("#start"))
+  for key in ["up", "n", "k"] { tab.press(key) }
+  expect tab.texts(css(".reading, [aria-current] strong")) == ["90 in", "Eivind"]
+}
+
+test "every screen fits a small phone" {
+  set_time_limit(120s)
+  tab = open_troupe()
+  tab.resize(340, 640)
+  tab.click("Ask the coach")
+  expect not tab.overflows_horizontally(css("html"))
+  choose_for_everyone(tab)
+  tab.click(css("#start"))
+  expect not tab.overflows_horizontally(css("html"))
+  tab.click("Skip to the true odds")
+  expect not tab.overflows_horizontally(css("html"))
+}
+
+test "no run of clicks, keys and reloads breaks the page" {
+  set_time_limit(120s)
+  tab = open_troupe()
+  tab.set_frame_rate(4)
+  if each(false, true) { choose_for_everyone(tab) }
+  tab.run_random_steps(80)
+}
