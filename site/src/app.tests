@@ -55,3 +55,18 @@ test "no run of clicks, keys and reloads breaks the page" {
   if each(false, true) { choose_for_everyone(tab) }
   tab.run_random_steps(80)
 }
+
+test "sound is off until it's asked for, and can be turned off in the middle of the tune" {
+  tab = open_troupe()
+  tab.set_frame_rate(4)
+  expect tab.attribute("Sound", "aria-pressed") == "false"
+  tab.click("Sound")
+  expect tab.attribute("Sound", "aria-pressed") == "true"
+  choose_for_everyone(tab)
+  tab.click(css("#start"))
+  wait(4s)
+  tab.click("Sound")
+  expect tab.attribute("Sound", "aria-pressed") == "false"
+  wait(20s)
+  expect tab.texts(css(".luck h2")) == ["The show won 84 points"]
+}

@@ -1,6 +1,7 @@
 // The leap that's on the stage, if there is one, played frame by frame.
 import ./rules/odds { Height }
 import ./rules/troupe { Place }
+import ./sound
 import ./stage/motion { Leap, contact_time, verdict_time }
 
 const leap_milliseconds = 1900.0
@@ -18,6 +19,7 @@ pub fn rise(place: Place, height: Height) {
 pub fn strike(is_hit: Bool) {
   if edit @flight is some(flight) { flight.leap.is_hit = is_hit }
   await play_until(contact_time)
+  sound.play_verdict(is_hit)
 }
 
 pub fn land() {

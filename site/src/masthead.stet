@@ -3,6 +3,7 @@ import icons { Icon }
 import ./evenings
 import ./help { Help }
 import ./history { History }
+import ./sound
 
 pub view Masthead() {
   var shows_history = false
@@ -18,6 +19,14 @@ pub view Masthead() {
       <Tool label="New troupe" icon={icons.shuffle} on.click={evenings.meet_new_troupe()}/>
       <Tool label="Your evenings" icon={icons.history} on.click={@shows_history = true}/>
       <Tool label="How to play" icon={icons.circle_question_mark} on.click={@shows_help = true}/>
+      <button
+        class="ghost icon"
+        aria-label="Sound"
+        aria-pressed={sound.is_on}
+        on.click={sound.toggle()}
+      >
+        <Icon name={if sound.is_on { icons.volume_2 } else { icons.volume_x }}/>
+      </button>
     </nav>
   </header>
   if @shows_help { <Help on.close={@shows_help = false}/> }

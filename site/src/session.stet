@@ -4,6 +4,7 @@ import ./leaping
 import ./rules/odds { Height, highest_height, lowest_height }
 import ./rules/report { report_on }
 import ./rules/troupe { Place, troupe_size }
+import ./sound
 
 const starting_height = 90
 
@@ -66,6 +67,7 @@ pub action put_on_show() {
   @kicks_shown = 0
   for next, performance in @evening.performances() {
     call_up(next)
+    sound.play_fiddle(next)
     await sleep(900ms)
     await leaping.rise(next, performance.height)
     await leaping.strike(performance.is_hit)
