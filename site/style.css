@@ -19,7 +19,8 @@ h1, h2, h3 { margin: 0; font-family: var(--font-heading); }
   display: grid;
   grid-template-columns: minmax(0, 1fr);
   gap: 0.75rem;
-  max-inline-size: 74rem;
+  /* In a short window the page narrows, so that the buttons under the stage stay in sight. */
+  max-inline-size: clamp(62rem, (100dvh - 18rem) * 2.43, 78rem);
   margin-inline: auto;
   padding: 0.75rem clamp(0.6rem, 2vw, 1.5rem) 5rem;
 }
@@ -37,8 +38,7 @@ main, .beside { display: grid; grid-template-columns: minmax(0, 1fr); gap: 0.75r
 .hall { display: grid; grid-template-columns: minmax(0, 1fr); gap: 0.75rem; align-items: start; padding: 0; }
 
 @media (width >= 56rem) {
-  /* In a short window the stage shrinks, so that its buttons stay in sight. */
-  .hall { grid-template-columns: clamp(28rem, (100dvh - 19rem) * 1.48, 61%) minmax(0, 1fr); }
+  .hall { grid-template-columns: minmax(0, 8fr) minmax(0, 5fr); }
 }
 
 /* Each screen takes the focus as it appears, though it isn't a control. */

@@ -8,7 +8,7 @@ pub view History(on.close) {
   <dialog.Dialog aria-label="Your evenings" on.close={on.close()}>
     <h2>"Your evenings"</h2>
     if evenings.diary.entries.is_empty() {
-      <p>"There are none yet. An evening is listed here from its first kick."</p>
+      <p>"There are none yet. Each troupe is listed here once you've begun with it."</p>
     }
     <ul class="list history">
       for entry in evenings.diary.entries.reversed() key entry.troupe {

@@ -1,5 +1,5 @@
 header { display: flex; flex-wrap: wrap; align-items: center; gap: 0.25rem 1rem; }
-hgroup { flex: 1 1 18rem; }
+hgroup { flex: 1 1 auto; }
 h1 { color: var(--primary-text); font-size: 1.9rem; line-height: 1.1; }
 p { margin: 0; }
 

@@ -12,7 +12,7 @@ pub view Masthead() {
   <header>
     <hgroup>
       <h1>"How High the Hat"</h1>
-      <p>"Find out how high each halling dancer can kick, before practice tires them out."</p>
+      <p>"Learn each halling dancer's reach before practice tires them out."</p>
     </hgroup>
     <nav aria-label="Game">
       <span class="troupe-number">"Troupe {evenings.troupe_number}"</span>

@@ -7,11 +7,12 @@ import ./stage/stage { Stage }
 pub view Scene(children: view()) {
   live shown = leaping.flight
     else Flight { place: session.place, leap: Leap { height: session.height } }
-  live person = session.evening.dancers[@shown.place].person
-  live onlookers = session.evening.dancers.map(it => it.person).filter(it => it != @person)
+  live dancer = session.evening.dancers[@shown.place]
+  live onlookers = session.evening.dancers.map(it => it.person).filter(it => it != @dancer.person)
 
   <Stage
-    person={@person}
+    person={@dancer.person}
+    fatigue={@dancer.practice.fatigue()}
     leap={@shown.leap}
     onlookers={@onlookers}
     is_show={session.evening.is_over}

@@ -37,6 +37,10 @@
 .pips .tiring { background: #e8925f; }
 .pips .used { background: var(--rule); }
 
+@media (width < 64rem) {
+  .prefix { display: none; }
+}
+
 @media (width < 56rem) {
   .lineup { gap: 0.25rem; }
   .lineup :global([role="tab"]) { flex-direction: column; gap: 0.2rem; padding: 0.4rem 0.25rem; }

@@ -26,7 +26,7 @@ view Card(dancer: Dancer) {
     <strong>{dancer.person.first_name}</strong>
     <span class="plan" class.set={dancer.show_height is not none}>
       if dancer.show_height is some(height) {
-        <span class="wide-only">"Show: "</span>
+        <span class="prefix">"Show: "</span>
         "{height} in"
       } else {
         "Not set"

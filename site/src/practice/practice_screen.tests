@@ -74,6 +74,7 @@ test "the slate marks each kick at its height, in its own column" {
 test "each kick costs what the button and the slate said, until the dancer is worn out" {
   tab = open_troupe()
   call_up(tab, "Tuva")
+  expect tab.count(css(".sweat")) == 0
   expect tab.texts(css(".cost")) == ["-¼", "-½", "-¾", "-1", "-1¼", "-1½"]
   for (price, condition) in [
     ("2 free kicks left", "Fresh"),
@@ -90,6 +91,7 @@ test "each kick costs what the button and the slate said, until the dancer is wo
     expect tab.texts(css(".condition")) == [condition]
   }
 
+  expect tab.count(css(".sweat")) == 3
   expect tab.texts(css("#kick strong")) == ["Worn out"] and tab.is_disabled(css("#kick"))
   tab.press_in(css("#kick"), "enter")
   wait(2s)

@@ -17,6 +17,7 @@ h2 small { color: var(--faint); font-size: 0.95rem; font-style: italic; font-wei
 svg { display: block; inline-size: 100%; max-inline-size: 32rem; block-size: auto; margin: 0.25rem auto 0; }
 text { fill: var(--faint); font-size: 12px; text-anchor: middle; }
 .axis { text-anchor: end; dominant-baseline: central; }
+.hint { font: italic 16px var(--font-heading); }
 .grid { stroke: var(--chalk); opacity: 0.16; }
 .tiring { fill: #f08a5d; }
 .cost, .warm { fill: #f7b596; }

@@ -36,6 +36,11 @@ pub view Slate() {
         <path class="grid" d="M{left} {y_of(height)} H{right}"/>
         <text class="axis" x={left - 6.0} y={y_of(height)}>"{height}"</text>
       }
+      if @dancer.practice.kicks.is_empty() {
+        <text class="hint" x={(left + right) / 2.0} y={y_of(114) + 5.0}>
+          "Each hit and miss is chalked up here."
+        </text>
+      }
       if @dancer.show_height is some(height) { <ShowLine height={height}/> }
       <NextKick practice={@dancer.practice} height={session.height}/>
       for i, kick in @dancer.practice.kicks key (@dancer.person, i) {

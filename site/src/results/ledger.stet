@@ -50,5 +50,10 @@ pub view Ledger(reviews: [Review]) {
   live table =
     data_table.table(reviews.map(review => entry_for(review)), entry => entry.name, @columns)
 
-  <data_table.Table table={@table} label="The figures behind your score"/>
+  <data_table.Table
+    table={@table}
+    label="The figures behind your score"
+    cards={false}
+    class="pin-first"
+  />
 }

@@ -10,6 +10,7 @@
 }
 
 .shadow { fill: #000; opacity: 0.18; }
+.sweat { fill: #8fd0f2; stroke: #27689c; stroke-width: 0.25; }
 .bench { fill: #24485c; }
 
 .verdict {

@@ -1,5 +1,5 @@
 // The whole scene. One unit is an inch, and a height of h inches is at y = -h.
-import ../rules/odds { Height, highest_height, lowest_height }
+import ../rules/odds { Fatigue, Height, highest_height, lowest_height }
 import ../rules/troupe { Person }
 import ./barn { Barn }
 import ./festivity { Crowd, Fiddler, Nightfall }
@@ -12,7 +12,14 @@ const ceiling = 140.0
 const view_height = 148.0
 
 // A dancer who's standing still is at the start of a leap. `children` is laid over the scene.
-pub view Stage(person: Person, leap: Leap, onlookers: [Person], is_show: Bool, children: view()) {
+pub view Stage(
+  person: Person,
+  fatigue: Fatigue,
+  leap: Leap,
+  onlookers: [Person],
+  is_show: Bool,
+  children: view(),
+) {
   live height = leap.height
   live hat_pose = leap.hat()
   live verdict = if leap.time >= contact_time { leap.is_hit } else { none }
@@ -33,7 +40,9 @@ pub view Stage(person: Person, leap: Leap, onlookers: [Person], is_show: Bool, c
       <Post height={@height}/>
       <Holder height={@height}/>
       <ellipse class="shadow" cx={leap.dancer().x + 1.0} cy="0.4" rx="11" ry="1.6"/>
-      <Figure class="dancer" looks={looks_of(person)} pose={leap.dancer()}/>
+      <Figure class="dancer" looks={looks_of(person)} pose={leap.dancer()}>
+        <Sweat fatigue={fatigue}/>
+      </Figure>
       <Hat
         class="hat"
         transform="translate({@hat_pose.x} {-@hat_pose.height}) rotate({@hat_pose.turn})"
@@ -48,6 +57,20 @@ pub view Stage(person: Person, leap: Leap, onlookers: [Person], is_show: Bool, c
     </svg>
     children()
   </div>
+}
+
+// A dancer sheds one drop as soon as they tire, a second at an inch and a third at three inches.
+view Sweat(fatigue: Fatigue) {
+  for (from_fatigue, x, y, turn) in [(1, 8, -33, 220), (4, -8, -34, 140), (12, 1, -37, 185)]
+      key from_fatigue {
+    if fatigue >= from_fatigue {
+      <path
+        class="sweat"
+        d="M0 -2 Q3 2 0 2.2 Q-3 2 0 -2Z"
+        transform="translate({x} {y}) rotate({turn})"
+      />
+    }
+  }
 }
 
 view Bench(onlookers: [Person]) {
