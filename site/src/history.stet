@@ -21,13 +21,12 @@ pub view History(on.close) {
 
 view Listing(entry: Entry, on.open) {
   live evening = entry.evening()
-  live marks = @evening.performances().map(performance => score.mark(performance))
 
   <div>
     <a href="?troupe={entry.troupe}" on.click={on.open()}>"Troupe {entry.troupe}"</a>
     <small>{@evening.dancers.map(dancer => dancer.person.first_name).join(", ")}</small>
   </div>
   <b>
-    if @evening.is_over { "{score.percent_of_perfect(@marks)}%" } else { "In practice" }
+    if @evening.is_over { "{score.total(@evening.performances()).percent}%" } else { "In practice" }
   </b>
 }

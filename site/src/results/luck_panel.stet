@@ -14,7 +14,7 @@ pub view LuckPanel(report: Report) {
   <section class="panel luck">
     <h2>"The show won {words.points(report.points_won)}"</h2>
     <p>
-      <span class="fortune">{fortune(100 * report.points_won - report.earned)}</span>
+      <span class="fortune">{fortune(100 * report.points_won - report.total.earned)}</span>
       " "
       <span class="rank">{rank(@outcomes, report.points_won)}</span>
       " None of that counts in your score."
@@ -78,10 +78,10 @@ view Spread(outcomes: [Outcome], report: Report) {
         }
       </g>
     }
-    average_x = x_of(F64(report.earned) / 100.0)
+    average_x = x_of(F64(report.total.earned) / 100.0)
     <g class="average" transform="translate({average_x.round_to(1)} {bottom})">
       <path d="M0 1 l4.5 7 h-9Z"/>
-      <Caption x={average_x} y={33.0} label="▲ worth {hundredths(report.earned)}"/>
+      <Caption x={average_x} y={33.0} label="▲ worth {hundredths(report.total.earned)}"/>
     </g>
   </svg>
 }

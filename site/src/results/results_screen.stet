@@ -8,7 +8,7 @@ import ./score_panel { ScorePanel }
 
 pub view ResultsScreen(report: Report) {
   <div class="overview" tabindex="-1" autofocus>
-    <ScorePanel report={report}><NextSteps percent={report.percent}/></ScorePanel>
+    <ScorePanel report={report}><NextSteps percent={report.total.percent}/></ScorePanel>
     <LuckPanel report={report}/>
   </div>
   <section class="dancers" aria-label="Each dancer's true curve">

@@ -13,28 +13,31 @@ table title_for(percent: Int) -> Str {
 
 pub view ScorePanel(report: Report, children: view()) {
   live parts = [
-    Part { kind: "earned", label: "Earned", worth: report.earned },
-    Part { kind: "misjudged", label: "Lost to your heights", worth: report.lost_to_height },
-    Part { kind: "tired", label: "Lost to tiring", worth: report.lost_to_tiring },
+    Part { kind: "earned", label: "Earned", worth: report.total.earned },
+    Part { kind: "misjudged", label: "Lost to your heights", worth: report.total.lost_to_height },
+    Part { kind: "tired", label: "Lost to tiring", worth: report.total.lost_to_tiring },
   ]
 
   <section class="panel score">
     <header>
-      <p class="percent">"{report.percent}%"</p>
+      <p class="percent">"{report.total.percent}%"</p>
       <div>
-        <h2>{title_for(report.percent)}</h2>
+        <h2>{title_for(report.total.percent)}</h2>
         <p class="summary">
           "By their true odds, your heights are worth "
-          <b>{hundredths(report.earned)}</b>
+          <b>{hundredths(report.total.earned)}</b>
           " points. The best heights for fresh dancers are worth "
-          <b>{hundredths(report.perfect)}</b>
+          <b>{hundredths(report.total.perfect)}</b>
           "."
         </p>
       </div>
     </header>
     <div class="bar" aria-hidden="true">
       for part in @parts key part.label {
-        <i class={part.kind} style.width="{100.0 * F64(part.worth) / F64(report.perfect)}%"></i>
+        <i
+          class={part.kind}
+          style.width="{100.0 * F64(part.worth) / F64(report.total.perfect)}%"
+        ></i>
       }
     </div>
     <ul>
@@ -42,7 +45,7 @@ pub view ScorePanel(report: Report, children: view()) {
         <li><i class={part.kind}></i>"{part.label} "<b>{hundredths(part.worth)}</b></li>
       }
     </ul>
-    <p class="against-coach">{against_coach(report.earned - report.earned_by_coach)}</p>
+    <p class="against-coach">{against_coach(report.total.earned - report.earned_by_coach)}</p>
     children()
   </section>
 }

@@ -1,4 +1,4 @@
-import ./evening { Evening }
+import ./evening { Evening, Performance }
 import ./practice { Kick, Stamina }
 
 fn hit(height: Height) -> Kick { Kick { height, is_hit: true } }
@@ -57,7 +57,7 @@ test "kicks that no dancer could make don't throw the coach" {
 
 test "following the coach earns about 94% of a perfect score, and its ranges are honest" {
   set_time_limit(120s)
-  var marks = List<score.Mark>(), reaches_in_range = 0
+  var performances = List<Performance>(), reaches_in_range = 0
   for number in 1..=40 {
     var evening = Evening(number)
     for place in 0..5 {
@@ -70,12 +70,12 @@ test "following the coach earns about 94% of a perfect score, and its ranges are
 
     expect evening.play(:perform)
     for performance in evening.performances() {
-      marks.push(score.mark(performance))
+      performances.push(performance)
       (low, high) = Hunch(performance.practice).likely_reach()
       if low <= performance.talent.reach <= high { reaches_in_range += 1 }
     }
   }
 
-  expect 92 <= score.percent_of_perfect(marks) <= 96
+  expect 92 <= score.total(performances).percent <= 96
   expect reaches_in_range >= 160
 }

@@ -70,6 +70,10 @@ pub fn Evening.new(number: TroupeNumber) -> Evening {
 }
 
 pub fn Evening.allows(self, move: Move) -> Bool {
+  claim if move is :kick(place, _) and not @is_over {
+    result == (@dancers[place].practice.kicks.size < @dancers[place].practice.stamina + 6)
+  }
+
   not @is_over and match move {
     :kick(place, _) => not @dancers[place].practice.is_worn_out()
     :choose(_, _) => true

@@ -2,7 +2,7 @@
 import ./coach
 import ./evening { Evening, Performance }
 import ./odds { Height, Percent }
-import ./score { Mark, Worth }
+import ./score { Mark, Total, Worth }
 
 // A height, with its true odds and worth for the dancer as they were in the show.
 pub data Choice { height: Height, chance: Percent, worth: Worth }
@@ -40,35 +40,20 @@ pub fn review(performance: Performance) -> Review {
   }
 }
 
-// The worths are in hundredths of a point.
-pub data Report {
-  reviews: List<Review>,
-  percent: Int,
-  earned: Int,
-  lost_to_height: Int,
-  lost_to_tiring: Int,
-  perfect: Int,
-  earned_by_coach: Int,
-  points_won: Int,
-}
+// `earned_by_coach` is in hundredths of a point.
+pub data Report { reviews: List<Review>, total: Total, earned_by_coach: Int, points_won: Int }
 
 pub fn report_on(evening: Evening) -> Report? {
   claim (result is not none) == evening.is_over
-  claim if result is some(report) {
-    report.earned + report.lost_to_height + report.lost_to_tiring == report.perfect
-  }
+  claim if result is some(report) { report.total == score.total(evening.performances()) }
 
   if not evening.is_over { return none }
-  reviews = evening.performances().map(performance => review(performance))
-  marks = reviews.map(review => review.mark)
+  performances = evening.performances()
+  reviews = performances.map(performance => review(performance))
   Report {
     reviews,
-    percent: score.percent_of_perfect(marks),
-    earned: marks.sum(mark => mark.earned),
-    lost_to_height: marks.sum(mark => mark.lost_to_height),
-    lost_to_tiring: marks.sum(mark => mark.lost_to_tiring),
-    perfect: marks.sum(mark => mark.perfect),
+    total: score.total(performances),
     earned_by_coach: reviews.sum(review => review.coach.worth),
-    points_won: reviews.sum(review => score.points_won(review.performance)),
+    points_won: performances.sum(performance => score.points_won(performance)),
   }
 }

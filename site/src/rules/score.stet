@@ -66,14 +66,27 @@ pub proof fn luck_never_changes_a_mark(performance: Performance, is_hit: Bool) {
   claim mark(Performance { ..performance, is_hit }) == mark(performance)
 }
 
-// The share of a perfect evening that these choices earned. It's rounded down, so that only a
-// perfect evening gets 100.
-pub fn percent_of_perfect(marks: [Mark]) -> Int {
-  require not marks.is_empty()
-  claim 0 <= result <= 100
-  claim (result == 100) == (marks.sum(mark => mark.earned) == marks.sum(mark => mark.perfect))
+// The sum of several marks. `percent` is the share of a perfect score that was earned, and is
+// rounded down, so that only a perfect score gets 100.
+pub data Total { earned: Int, lost_to_height: Int, lost_to_tiring: Int, perfect: Int, percent: Int }
 
-  100 * marks.sum(mark => mark.earned) / marks.sum(mark => mark.perfect)
+pub fn total(performances: [Performance]) -> Total {
+  require not performances.is_empty()
+  claim result.earned == performances.sum(performance => mark(performance).earned)
+  claim result.perfect == performances.sum(performance => mark(performance).perfect)
+  claim result.earned + result.lost_to_height + result.lost_to_tiring == result.perfect
+  claim result.percent == 100 * result.earned / result.perfect
+  claim 0 <= result.percent <= 100 and (result.percent == 100) == (result.earned == result.perfect)
+
+  marks = performances.map(performance => mark(performance))
+  (earned, perfect) = (marks.sum(mark => mark.earned), marks.sum(mark => mark.perfect))
+  Total {
+    earned,
+    lost_to_height: marks.sum(mark => mark.lost_to_height),
+    lost_to_tiring: marks.sum(mark => mark.lost_to_tiring),
+    perfect,
+    percent: 100 * earned / perfect,
+  }
 }
 
 pub fn points_won(performance: Performance) -> Int {

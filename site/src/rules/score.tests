@@ -27,12 +27,12 @@ test "a mark tells what was lost by the height from what was lost by tiring" {
 }
 
 test "the evening's share is of the total, and is rounded down" {
-  best = mark(performed(96, :steady, 0, 93))
-  expect percent_of_perfect([best]) == 100
-  expect percent_of_perfect([best, best, mark(performed(96, :steady, 0, 94))]) == 99
+  best = performed(96, :steady, 0, 93)
+  expect total([best]).percent == 100
+  expect total([best, best, performed(96, :steady, 0, 94)]).percent == 99
 
   // This is 20.58 out of 20.58 + 5.52, or 78.9%.
-  expect percent_of_perfect([best, mark(performed(80, :steady, 0, 120))]) == 78
+  expect total([best, performed(80, :steady, 0, 120)]).percent == 78
 }
 
 test "two even chances give four totals, and a hopeless kick adds none" {
