@@ -134,3 +134,19 @@ test "a double click chooses for one dancer only" {
   tab.double_click(css("#choose"))
   expect tab.count(css(".plan.set")) == 1
 }
+
+test "with less motion, a still picture shows the shoe at the brim or six inches under it" {
+  tab = open_troupe()
+  tab.set_reduced_motion(true)
+  for (height, verdict, inches_short) in [(80, "Hit!", 0.0), (115, "Miss", 6.0)] {
+    set_hat(tab, height)
+    tab.click(css("#kick"))
+    wait(500ms)
+    expect tab.texts(css(".verdict")) == [verdict]
+    inch = tab.bounding_box(css(".stage")).width / 220.0
+    (hat, shoe) = (tab.bounding_box(css(".hat")), tab.bounding_box(css(".dancer .near .shoe")))
+    expect ((shoe.y - hat.y - hat.height) / inch).is_near(inches_short, 1.0)
+    wait(1s)
+    expect tab.count(css(".verdict")) == 0
+  }
+}

@@ -132,12 +132,12 @@ fn Leap.lift(self) -> F64 {
 fn toe(body: Pose) -> (F64, F64) {
   thigh = (body.near_leg.swing - body.tilt).to_radians()
   shin = thigh - body.near_leg.bend.to_radians()
-  foot_length = 6.5
+  (knee_to_sole, foot_length) = (shin_length + 2.0, 6.5)
   (
-    body.x + thigh_length * thigh.sin() + shin_length * shin.sin() + foot_length * shin.cos(),
+    body.x + thigh_length * thigh.sin() + knee_to_sole * shin.sin() + foot_length * shin.cos(),
     body.hip_height
       - thigh_length * thigh.cos()
-      - shin_length * shin.cos()
+      - knee_to_sole * shin.cos()
       + foot_length * shin.sin(),
   )
 }
