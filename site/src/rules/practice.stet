@@ -41,6 +41,7 @@ pub fn Practice.is_worn_out(self) -> Bool { @kicks.size >= @kick_limit() }
 pub fn Practice.free_kicks_left(self) -> Int { max(@stamina - @kicks.size, 0) }
 
 pub fn Practice.fatigue(self) -> Fatigue {
+  claim result == fatigue_after(@stamina, @kicks.size)
   claim (result == 0) == (@kicks.size <= @stamina)
 
   fatigue_after(@stamina, @kicks.size)

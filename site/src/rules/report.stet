@@ -28,6 +28,11 @@ pub fn review(performance: Performance) -> Review {
   claim result.player.height == performance.height and result.player.worth == result.mark.earned
   claim result.coach.height == coach.advise(performance.practice).show_height
   claim result.player.worth <= result.best.worth and result.coach.worth <= result.best.worth
+  claim every height: Height {
+    (talent, fatigue) = (performance.talent, performance.practice.fatigue())
+    score.worth(talent, height, fatigue) <= score.worth(talent, result.best.height, fatigue)
+  }
+
   claim result.best.worth == result.mark.earned + result.mark.lost_to_height
 
   best_height = score.best_height(performance.talent, performance.practice.fatigue())
