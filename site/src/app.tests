@@ -14,6 +14,17 @@ test "a dancer can be tried and given a height from the keyboard" {
   expect tab.texts(css(".plan"))[1] == "Show: 91 in"
 }
 
+test "a key that's held down goes on raising the hat, but chooses only once" {
+  tab = open_troupe()
+  for key in ["up", "s"] {
+    tab.key_down(key)
+    for _ in 0..3 { tab.key_repeat(key) }
+    tab.key_up(key)
+  }
+
+  expect tab.texts(css(".plan.set")) == ["Show: 94 in"]
+}
+
 test "an arrow key moves the hat by one inch, even when the slider has the focus" {
   tab = open_troupe()
   tab.press_in("Height of the hat in inches", "up")

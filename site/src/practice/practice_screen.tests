@@ -65,6 +65,9 @@ test "the slate marks each kick at its height, in its own column" {
   expect tab.attribute(css(".mark", text: "96"), "transform") == "translate(101.125 128)"
   expect tab.attribute(css(".mark", text: "120"), "transform") == "translate(145.875 24)"
   expect tab.attribute(css(".mark", text: "72"), "transform") == "translate(56.375 232)"
+  expect tab.attribute(css(".next"), "transform") == "translate(0 24)"
+  expect tab.attribute(css(".next circle"), "cx") == "190.625"
+  expect tab.count(css("[aria-selected=true] .pips i:not(.tiring)")) == 2
   expect tab.texts(css("main > [role=status]")) == ["Tuva missed at 120 inches on kick 3."]
   expect tab.count(css("[aria-selected=true] .used")) == 3
   call_up(tab, "Ola")
@@ -126,6 +129,8 @@ test "choosing a height calls up the next dancer who has none, and can be change
   expect tab.texts(css(".reading")) == ["101 in"] and tab.texts(css(".show-line")) == ["show 101"]
   choose(tab, 96)
   expect tab.texts(css("[aria-selected=true] strong")) == ["Tuva"]
+  call_up(tab, "Ragna")
+  expect tab.attribute(css(".show-line"), "transform") == "translate(0 128)"
   expect tab.texts(css(".plan")) == ["Show: 88 in", "Not set", "Not set", "Not set", "Show: 96 in"]
 }
 

@@ -50,6 +50,7 @@ test "the curves and their marks are drawn from the dancer's true odds" {
   expect points_of(tab, "#tuva .tonight .chance")[105 - 72] == "252.5,42"
   expect points_of(tab, "#tuva .fresh .chance")[105 - 72] == "252.5,38"
   expect points_of(tab, "#tuva .tonight .worth")[110 - 72] == "285,193.55"
+  expect tab.texts(css("#tuva .level")) == ["0%", "50%", "100%", "29.45", "0"]
   expect tab.count(css("#ola .fresh")) == 0
   for (mark, position) in [
     (".on-chance:has(.player)", "285 97"),
