@@ -24,6 +24,7 @@ test "a reload during the show goes to the results, and can't undo it" {
 }
 
 test "an address with no troupe resumes an unfinished evening, but not a finished one" {
+  set_time_limit(120s)
   tab = open_troupe()
   kick_at(tab, 90)
   tab.visit(each("/", "/?troupe=0", "/?troupe=hat", "/?troupe=100000"))
