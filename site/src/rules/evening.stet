@@ -13,6 +13,7 @@ pub type Dancer {
   talent: Talent,
   luck: u64,
 }
+  claim @practice.stamina == @person.stamina
 
 pub type Evening { pub readonly dancers: List<Dancer>, pub readonly is_over: Bool }
   claim @dancers.size == troupe_size
@@ -66,12 +67,23 @@ pub fn Evening.new(number: TroupeNumber) -> Evening {
     dancer.practice.kicks.is_empty() and dancer.show_height is none
   }
 
+  claim every place, member in troupe.draw(number) {
+    dancer = result.dancers[place]
+    dancer.person == member.person and dancer.talent == member.talent and dancer.luck == member.luck
+  }
+
   Evening { dancers: troupe.draw(number).map(member => Dancer(member)), is_over: false }
 }
 
 pub fn Evening.allows(self, move: Move) -> Bool {
+  claim if @is_over { not result }
   claim if move is :kick(place, _) and not @is_over {
     result == (@dancers[place].practice.kicks.size < @dancers[place].practice.stamina + 6)
+  }
+
+  claim if move is :choose(_, _) and not @is_over { result }
+  claim if move is :perform and not @is_over {
+    result == (every dancer in @dancers { dancer.show_height is not none })
   }
 
   not @is_over and match move {
@@ -105,13 +117,17 @@ pub fn Evening.play(edit self, move: Move) -> Bool {
   claim @is_over == (old @is_over or (result and move is :perform))
   claim every place, before in old @dancers {
     after = @dancers[place]
-    after.talent == before.talent and after.practice.fatigue() >= before.practice.fatigue()
+    after.person == before.person
+      and after.talent == before.talent
+      and after.luck == before.luck
+      and after.practice.fatigue() >= before.practice.fatigue()
   }
 
   claim if result and move is :kick(place, height) {
     before = old @dancers[place]
     is_hit = before.hits(height, before.practice.kicks.size + 1)
     @dancers[place].practice.kicks == before.practice.kicks + [Kick { height, is_hit }]
+      and @dancers[place].show_height == before.show_height
   }
 
   claim if result and move is :choose(place, height) {
@@ -121,6 +137,8 @@ pub fn Evening.play(edit self, move: Move) -> Bool {
   claim if move is :kick(place, _) | :choose(place, _) {
     every other, dancer in old @dancers { other == place or @dancers[other] == dancer }
   }
+
+  claim if move is :perform { @dancers == old @dancers }
 
   if not @allows(move) { return false }
   match move {
