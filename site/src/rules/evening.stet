@@ -1,7 +1,7 @@
 // An evening with one troupe: the practice, the choice of heights, and the show.
 import random
 import ./odds { Height, Talent }
-import ./practice { Kick, Practice }
+import ./practice { Kick, Practice, fatigue_after }
 import ./troupe { Member, Person, Place, TroupeNumber, troupe_size }
 
 // The talent and the luck are private, so other files can't read them until the show gives them
@@ -41,13 +41,20 @@ fn Dancer.new(member: Member) -> Dancer {
 }
 
 // Each throw is fixed by the troupe's number, so loading the page again doesn't give a second try.
-fn Dancer.throw(self, number: Int) -> Int {
-  var dice = random.stream(@luck, number)
+fn throw_of(luck: u64, number: Int) -> Int {
+  claim 0 <= result < 100
+
+  var dice = random.stream(luck, number)
   dice.below(100)
 }
 
+// A chance of n% wins on just n of the hundred throws.
 fn Dancer.hits(self, height: Height, throw: Int) -> Bool {
-  @throw(throw) < @talent.chance(height, @practice.fatigue())
+  spec true_odds = @talent.chance(height, fatigue_after(@practice.stamina, @practice.kicks.size))
+  claim result == (throw_of(@luck, throw) < true_odds)
+  claim if true_odds == 0 { not result }
+
+  throw_of(@luck, throw) < @talent.chance(height, @practice.fatigue())
 }
 
 pub proof fn a_kick_that_hits_would_hit_a_lower_hat(
@@ -159,9 +166,16 @@ pub fn Evening.performances(self) -> List<Performance> {
   claim result.size == if @is_over { troupe_size } else { 0 }
   claim every place, performance in result {
     dancer = @dancers[place]
-    performance.talent == dancer.talent
+    performance.person == dancer.person
+      and performance.talent == dancer.talent
       and performance.practice == dancer.practice
       and dancer.show_height == performance.height
+  }
+
+  // The show's kick has the tired dancer's odds, and a throw that no practice kick takes.
+  claim every place, performance in result {
+    tired_odds = performance.talent.chance(performance.height, performance.practice.fatigue())
+    performance.is_hit == (throw_of(@dancers[place].luck, 0) < tired_odds)
   }
 
   if not @is_over { return [] }
@@ -172,4 +186,20 @@ fn Dancer.perform(self) -> Performance {
   height = @show_height else panic("the show began before every height was chosen")
   is_hit = @hits(height, show_throw)
   Performance { person: @person, talent: @talent, practice: @practice, height, is_hit }
+}
+
+// Nobody can fish for a luckier show. With other practice, the same height lands whenever it would
+// have landed for a dancer who was at least as tired.
+pub proof fn practice_never_rethrows_the_show(rested: Evening, tired: Evening, place: Place) {
+  spec a = rested.dancers[place]
+  spec b = tired.dancers[place]
+
+  require rested.is_over and tired.is_over
+  require a.talent == b.talent and a.luck == b.luck and a.show_height == b.show_height
+  require a.practice.fatigue() <= b.practice.fatigue()
+
+  claim if tired.performances()[place].is_hit { rested.performances()[place].is_hit }
+
+  height = tired.performances()[place].height
+  odds.tiring_never_helps(a.talent, height, a.practice.fatigue(), b.practice.fatigue())
 }

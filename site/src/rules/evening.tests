@@ -43,3 +43,14 @@ test "kicks land as often as their odds say, when fresh, when tired and in the s
   expect (F64(tired_hits) / 2000.0).is_near(0.39, 0.03)
   expect (F64(show_hits) / 2000.0).is_near(0.31, 0.03)
 }
+
+// A saved evening holds only its moves, and a link only its number. If these ever change, as they
+// would with other dice, then so does every evening that has been saved or shared.
+test "a troupe's number always brings the same dancers and the same throws" {
+  dancers = Evening(1).dancers
+  expect dancers.map(dancer => dancer.person) == [:eivind, :tuva, :torleiv, :ola, :ragna]
+  expect dancers.map(dancer => dancer.talent.reach) == [92, 109, 110, 84, 98]
+  expect dancers.map(dancer => throw_of(dancer.luck, show_throw)) == [33, 51, 42, 52, 18]
+  expect List.filled_by(11, i => throw_of(dancers[0].luck, i + 1))
+    == [68, 78, 36, 99, 19, 41, 88, 73, 37, 24, 79]
+}
