@@ -15,7 +15,14 @@ pub data Review {
   best: Choice,
 }
 
+spec fn is_true_of(choice: Choice, performance: Performance) -> Bool {
+  choice.chance == performance.talent.chance(choice.height, performance.practice.fatigue())
+    and choice.worth == choice.chance * (choice.height - 72)
+}
+
 pub fn choice(performance: Performance, height: Height) -> Choice {
+  claim result.height == height and is_true_of(result, performance)
+
   (talent, fatigue) = (performance.talent, performance.practice.fatigue())
   Choice {
     height,
@@ -25,6 +32,8 @@ pub fn choice(performance: Performance, height: Height) -> Choice {
 }
 
 pub fn review(performance: Performance) -> Review {
+  claim result.performance == performance and result.mark == score.mark(performance)
+  claim every shown in [result.player, result.coach, result.best] { is_true_of(shown, performance) }
   claim result.player.height == performance.height and result.player.worth == result.mark.earned
   claim result.coach.height == coach.advise(performance.practice).show_height
   claim result.player.worth <= result.best.worth and result.coach.worth <= result.best.worth
@@ -50,7 +59,19 @@ pub data Report { reviews: List<Review>, total: Total, earned_by_coach: Int, poi
 
 pub fn report_on(evening: Evening) -> Report? {
   claim (result is not none) == evening.is_over
-  claim if result is some(report) { report.total == score.total(evening.performances()) }
+  spec show = evening.performances()
+  claim if result is some(report) { report.total == score.total(show) }
+  claim if result is some(report) {
+    report.reviews == show.map(performance => review(performance))
+  }
+
+  claim if result is some(report) {
+    report.earned_by_coach == report.reviews.sum(it => it.coach.chance * (it.coach.height - 72))
+  }
+
+  claim if result is some(report) {
+    report.points_won == show.filter(it => it.is_hit).sum(it => it.height - 72)
+  }
 
   if not evening.is_over { return none }
   performances = evening.performances()

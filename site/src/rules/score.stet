@@ -1,12 +1,17 @@
 // What a choice of height is worth. Nothing here but `points_won` looks at how the show went.
 import ./evening { Performance }
 import ./odds { Fatigue, Height, Talent, lowest_height }
+import ./practice { Practice }
 
 // Points, in hundredths. A whole percentage of a whole number of points is exact in these.
 pub type Worth = Int where 0 <= it <= 4800
 
 // A hit in the show wins a point for each inch above six feet.
-pub fn points_for(height: Height) -> Int { height - lowest_height }
+pub fn points_for(height: Height) -> Int {
+  claim result == height - 72
+
+  height - lowest_height
+}
 
 // Returns what a kick at this height wins on average.
 pub fn worth(talent: Talent, height: Height, fatigue: Fatigue) -> Worth {
@@ -19,6 +24,12 @@ pub fn worth(talent: Talent, height: Height, fatigue: Fatigue) -> Worth {
 pub fn best_height(talent: Talent, fatigue: Fatigue) -> Height {
   claim every other: Height {
     worth(talent, other, fatigue) <= worth(talent, result, fatigue)
+  }
+
+  claim every lower: Height {
+    if lower < result {
+      worth(talent, lower, fatigue) < worth(talent, result, fatigue)
+    }
   }
 
   var best: Height = lowest_height
@@ -48,6 +59,12 @@ pub fn mark(performance: Performance) -> Mark {
   claim any height: Height { worth(performance.talent, height, 0) == result.perfect }
   claim if performance.practice.fatigue() == 0 { result.lost_to_tiring == 0 }
 
+  // What's lost to the height is just what another height would have won back that night.
+  spec tonight = performance.practice.fatigue()
+  spec within_reach = result.earned + result.lost_to_height
+  claim every height: Height { worth(performance.talent, height, tonight) <= within_reach }
+  claim any height: Height { worth(performance.talent, height, tonight) == within_reach }
+
   talent = performance.talent
   fatigue = performance.practice.fatigue()
   earned = worth(talent, performance.height, fatigue)
@@ -66,6 +83,17 @@ pub proof fn luck_never_changes_a_mark(performance: Performance, is_hit: Bool) {
   claim mark(Performance { ..performance, is_hit }) == mark(performance)
 }
 
+// Otherwise a player could raise their share by wearing out a dancer whom they'd misjudged.
+pub proof fn tiring_never_raises_a_mark(performance: Performance, longer: Practice) {
+  require longer.fatigue() >= performance.practice.fatigue()
+
+  spec tired = mark(Performance { ..performance, practice: longer })
+  claim tired.earned <= mark(performance).earned and tired.perfect == mark(performance).perfect
+
+  Performance { talent, height, practice, .. } = performance
+  odds.tiring_never_helps(talent, height, practice.fatigue(), longer.fatigue())
+}
+
 // The sum of several marks. `percent` is the share of a perfect score that was earned, and is
 // rounded down, so that only a perfect score gets 100.
 pub data Total { earned: Int, lost_to_height: Int, lost_to_tiring: Int, perfect: Int, percent: Int }
@@ -73,6 +101,8 @@ pub data Total { earned: Int, lost_to_height: Int, lost_to_tiring: Int, perfect:
 pub fn total(performances: [Performance]) -> Total {
   require not performances.is_empty()
   claim result.earned == performances.sum(performance => mark(performance).earned)
+  claim result.lost_to_height == performances.sum(performance => mark(performance).lost_to_height)
+  claim result.lost_to_tiring == performances.sum(performance => mark(performance).lost_to_tiring)
   claim result.perfect == performances.sum(performance => mark(performance).perfect)
   claim result.earned + result.lost_to_height + result.lost_to_tiring == result.perfect
   claim result.percent == 100 * result.earned / result.perfect
@@ -90,6 +120,8 @@ pub fn total(performances: [Performance]) -> Total {
 }
 
 pub fn points_won(performance: Performance) -> Int {
+  claim if performance.is_hit { result == performance.height - 72 } else { result == 0 }
+
   if performance.is_hit { points_for(performance.height) } else { 0 }
 }
 

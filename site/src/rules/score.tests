@@ -1,5 +1,5 @@
 import ./odds { Reach, Temperament }
-import ./practice { Kick, Practice }
+import ./practice { Kick }
 
 // The dancer has two free kicks.
 fn performed(reach: Reach, temperament: Temperament, kicks: Int, height: Height) -> Performance {
