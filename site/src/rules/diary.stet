@@ -14,7 +14,20 @@ pub data Diary { entries: List<Entry> = [] }
 
 pub Diary is Json
 
+spec fn after_move(evening: Evening, move: Move) -> Evening {
+  var next = evening
+  _ = next.play(move)
+  next
+}
+
+spec fn replayed(troupe: TroupeNumber, moves: [Move]) -> Evening {
+  last = moves.last() else return Evening(troupe)
+  after_move(replayed(troupe, moves[..moves.size - 1]), last)
+}
+
 pub fn Entry.evening(self) -> Evening {
+  claim result == replayed(@troupe, @moves)
+
   var evening = Evening(@troupe)
   for move in @moves { _ = evening.play(move) }
   evening
@@ -22,15 +35,36 @@ pub fn Entry.evening(self) -> Evening {
 
 pub fn Diary.entry_for(self, troupe: TroupeNumber) -> Entry {
   claim result.troupe == troupe
+  claim if @entries.any(entry => entry.troupe == troupe) {
+    @entries.has(result)
+  } else {
+    result.moves.is_empty()
+  }
 
   @entries.first_where(entry => entry.troupe == troupe) else Entry { troupe, moves: [] }
 }
 
 // Returns false, and changes nothing, if the move isn't allowed.
 pub fn Diary.play(edit self, troupe: TroupeNumber, move: Move) -> Bool {
+  spec before = old @entry_for(troupe).evening()
+  claim result == before.allows(move)
   claim if not result { identical(self, old self) }
+  claim if result { @entry_for(troupe).evening() == after_move(before, move) }
   claim if result {
     @entry_for(troupe).moves == old @entry_for(troupe).moves + [move]
+  }
+
+  // The other evenings stay as they were, in order, apart from the oldest when there's no room.
+  spec others = (old @entries).filter(entry => entry.troupe != troupe)
+  claim if result {
+    @entries == others[max(others.size - 99, 0)..] + [@entry_for(troupe)]
+  }
+
+  // Nothing is forgotten until a 101st troupe is begun.
+  claim if others.size < 100 {
+    every other: TroupeNumber {
+      other == troupe or @entry_for(other) == old @entry_for(other)
+    }
   }
 
   var entry = @entry_for(troupe)
@@ -48,10 +82,22 @@ pub fn Diary.unfinished_troupe(self) -> TroupeNumber? {
   if entry.evening().is_over { none } else { entry.troupe }
 }
 
+spec fn steps_to(troupe: TroupeNumber, start: TroupeNumber) -> Int {
+  if troupe >= start { troupe - start } else { troupe - start + last_troupe }
+}
+
 // Returns the first troupe from `start` on whose secrets the player hasn't begun to learn.
 pub fn Diary.unplayed_troupe(self, start: TroupeNumber) -> TroupeNumber {
+  claim if @entries.size < last_troupe { @entries.all(entry => entry.troupe != result) }
+
   var troupe = start
-  for _ in @entries {
+  for turn, _ in @entries {
+    // Each troupe that's passed over uses up an entry, so there can't be one left for the last.
+    invariant if @entries.size < last_troupe and @entries.any(entry => entry.troupe == troupe) {
+      steps_to(troupe, start) == turn
+        and @entries.count(entry => steps_to(entry.troupe, start) <= turn) > turn
+    }
+
     if @entries.any(entry => entry.troupe == troupe) { troupe = troupe % last_troupe + 1 }
   }
 
