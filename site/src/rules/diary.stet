@@ -2,7 +2,7 @@
 // again, so what's saved holds no talents and can't describe an evening that the rules wouldn't
 // allow.
 import json { Json }
-import ./evening { Evening, Move }
+import ./evening { Evening, Move, after_move }
 import ./troupe { TroupeNumber, last_troupe }
 
 pub const most_entries = 100
@@ -13,12 +13,6 @@ pub data Entry { troupe: TroupeNumber, moves: List<Move> }
 pub data Diary { entries: List<Entry> = [] }
 
 pub Diary is Json
-
-spec fn after_move(evening: Evening, move: Move) -> Evening {
-  var next = evening
-  _ = next.play(move)
-  next
-}
 
 spec fn replayed(troupe: TroupeNumber, moves: [Move]) -> Evening {
   last = moves.last() else return Evening(troupe)

@@ -100,10 +100,20 @@ pub fn Evening.allows(self, move: Move) -> Bool {
   }
 }
 
+spec fn places_between(from: Place, to: Place) -> Int {
+  if to > from { to - from - 1 } else { to - from - 1 + troupe_size }
+}
+
 // Looks along the troupe from the place after `from`, and then round from the start.
 pub fn Evening.next_without_height(self, from: Place) -> Place? {
   claim (result is none) == @dancers.all(dancer => dancer.show_height is not none)
   claim if result is some(place) { @dancers[place].show_height is none }
+  claim if result is some(place) {
+    every other: Place {
+      @dancers[other].show_height is not none
+        or places_between(from, place) <= places_between(from, other)
+    }
+  }
 
   for place in from + 1..troupe_size {
     if @dancers[place].show_height is none { return place }
@@ -159,6 +169,38 @@ pub fn Evening.play(edit self, move: Move) -> Bool {
   }
 
   true
+}
+
+pub spec fn after_move(evening: Evening, move: Move) -> Evening {
+  var next = evening
+  _ = next.play(move)
+  next
+}
+
+// Two evenings that differ in nothing but the dancers' talents and luck.
+spec fn look_alike(a: Evening, b: Evening) -> Bool {
+  a.is_over == b.is_over and every place: Place {
+    (one, other) = (a.dancers[place], b.dancers[place])
+    one.person == other.person
+      and one.practice == other.practice
+      and one.show_height == other.show_height
+  }
+}
+
+// The evening's answers before the show are the same whatever the talents are, and all that a move
+// adds to them is whether a kick hit.
+pub proof fn practice_shows_only_hits_and_misses(a: Evening, b: Evening, move: Move, from: Place) {
+  require look_alike(a, b) and not a.is_over
+  claim a.allows(move) == b.allows(move)
+  claim a.next_without_height(from) == b.next_without_height(from)
+  claim a.performances() == b.performances()
+
+  spec next_a = after_move(a, move)
+  spec next_b = after_move(b, move)
+  claim look_alike(next_a, next_b)
+    or (move is :kick(place, _)
+      and next_a.dancers[place].practice.kicks.last()?.is_hit
+        != next_b.dancers[place].practice.kicks.last()?.is_hit)
 }
 
 // This is the only way to get a dancer's talent from an evening. It's empty before the show.

@@ -54,6 +54,12 @@ pub fn review(performance: Performance) -> Review {
   }
 }
 
+// A review has the truth at hand, but the coach's height in it owes nothing to that.
+pub proof fn the_coach_goes_by_the_practice_alone(one: Performance, other: Performance) {
+  require one.practice == other.practice
+  claim review(one).coach.height == review(other).coach.height
+}
+
 // `earned_by_coach` is in hundredths of a point.
 pub data Report { reviews: List<Review>, total: Total, earned_by_coach: Int, points_won: Int }
 
