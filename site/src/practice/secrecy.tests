@@ -1,0 +1,113 @@
+// The practice screen shows the same for the same kicks, whatever the talents. Troupes 637 and 704
+// have the same people in the same order, and each has another reach and temperament in the other.
+import test_tabs { BrowserTab, css, open_tab, wait }
+import ../helpers { call_up, choose, kick_at, set_hat }
+import ../rules/evening { Evening }
+import ../rules/odds { Height }
+import ../rules/troupe { Place, TroupeNumber }
+
+const twins: List<TroupeNumber> = [637, 704]
+
+test "the twin troupes differ in every talent, and in nothing that's public" {
+  for place, one in troupe.draw(twins[0]) {
+    other = troupe.draw(twins[1])[place]
+    expect one.person == other.person and one.talent.temperament != other.talent.temperament
+    expect (one.talent.reach - other.talent.reach).abs() >= 4
+  }
+}
+
+// Returns heights that wear this dancer out, and go the same way in both troupes. They're by turns
+// the highest that both hit and the lowest that both miss, so the two had very different odds.
+fn trials_for(place: Place) -> List<Height> {
+  var evenings = twins.map(number => Evening(number)), trials = List<Height>()
+  while evenings[0].allows(:kick(place, 72)) {
+    hits = odds.all_heights().filter(height => evenings.all(it => would_hit(it, place, height)))
+    misses =
+      odds.all_heights().filter(height => not evenings.any(it => would_hit(it, place, height)))
+    trial = if trials.size % 2 == 0 {
+      hits.last() else misses[0]
+    } else {
+      misses.first() else hits[0]
+    }
+
+    for edit evening in evenings { expect evening.play(:kick(place, trial)) }
+    trials.push(trial)
+  }
+
+  trials
+}
+
+fn would_hit(take evening: Evening, place: Place, height: Height) -> Bool {
+  expect evening.play(:kick(place, height))
+  evening.dancers[place].practice.kicks.last()?.is_hit == true
+}
+
+fn open_twins() -> List<BrowserTab> {
+  tabs = twins.map(number => open_tab("/?troupe={number}", browser: "troupe {number}"))
+  for tab in tabs {
+    tab.set_frame_rate(4)
+    tab.click("Ask the coach")
+  }
+
+  tabs
+}
+
+// The first two lines are the address and the masthead, which have the troupe's number.
+fn words_on(tab: BrowserTab) -> List<Text> { tab.screen().lines()[2..].map(line => Text(line)) }
+
+fn expect_alike(tabs: [BrowserTab]) {
+  expect words_on(tabs[0]) == words_on(tabs[1])
+  expect tabs[0].bounding_boxes(css("main *")) == tabs[1].bounding_boxes(css("main *"))
+}
+
+test "every word and shape is the same for twins, before, during and after each kick"
+    with test_tabs {
+  set_time_limit(120s)
+  place: Place = each(0..5)
+  tabs = open_twins()
+  for tab in tabs {
+    call_up(tab, Evening(twins[0]).dancers[place].person.first_name)
+  }
+
+  expect_alike(tabs)
+  for trial in trials_for(place) {
+    for tab in tabs {
+      set_hat(tab, trial)
+      tab.click(css("#kick"))
+    }
+
+    // The dancer is taking off, at the hat, and then back in place.
+    for pause in [500ms, 500ms, 2s] {
+      wait(pause)
+      expect_alike(tabs)
+    }
+  }
+
+  expect tabs[0].texts(css("#kick strong")) == ["Worn out"]
+  expect tabs[0].count(css(".mark.hit")) >= 3 and tabs[0].count(css(".mark:not(.hit)")) >= 3
+  for tab in tabs { choose(tab, 90) }
+  expect_alike(tabs)
+}
+
+// Lists how each element from `path` down is painted.
+fn paint_under(tab: BrowserTab, path: Str) -> List<Text> {
+  var paint = ["class", "style", "fill", "stroke", "opacity"].filter_map(
+    name => tab.attribute(css(path), name).map(value => "{path} {name}={value}")
+  )
+  for i in 1..=tab.count(css("{path} > *")) {
+    paint.append(paint_under(tab, "{path} > :nth-child({i})"))
+  }
+
+  paint
+}
+
+test "twins are painted alike" with test_tabs {
+  set_time_limit(120s)
+  tabs = open_twins()
+  for tab in tabs {
+    for trial in trials_for(0)[..5] { kick_at(tab, trial) }
+  }
+
+  paint = paint_under(tabs[0], "main")
+  expect paint.any(line => line.contains("class=sweat")) and paint == paint_under(tabs[1], "main")
+}
