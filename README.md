@@ -62,7 +62,7 @@ a troupe twice in different browsers, can know them.
 - That the curve has the shape above, and that kicks land as often as their odds say.
 - That a dancer's name and place say nothing about their talent.
 - The coach's arithmetic, against answers from a separate program. Following the coach scores about
-  94%.
+  93%.
 - The chart of the show's luck.
 - Saving and restoring an evening, including from two tabs at once and with storage full or damaged.
 - All that the page draws and does. Page tests read back its figures and curves, and interrupt its

@@ -2,7 +2,7 @@
 import ../rules/report { Report }
 import ../words { hundredths }
 
-// A player who follows the coach gets about 94, and one who never practices gets about 69.
+// A player who follows the coach gets about 93, and one who never practices gets about 69.
 table title_for(percent: Int) -> Str {
   97..=100 => "A master's eye"
   93..=96  => "A sure hand on the stick"

@@ -55,27 +55,37 @@ test "kicks that no dancer could make don't throw the coach" {
   )
 }
 
-test "following the coach earns about 94% of a perfect score, and its ranges are honest" {
+// README.md quotes these figures.
+test "following the coach earns 93% of a perfect score, and its ranges are honest" {
   set_time_limit(120s)
-  var performances = List<Performance>(), reaches_in_range = 0
-  for number in 1..=40 {
+  var performances = List<Performance>(), shown_percents = List<Int>(), reaches_in_range = 0
+
+  // Many dancers kick alike, so each piece of advice is worked out once.
+  var known = Map<Practice, Advice>()
+  for number in 1..=1000 {
     var evening = Evening(number)
     for place in 0..5 {
-      while advise(evening.dancers[place].practice).trial_height is some(height) {
+      loop {
+        practice = copy evening.dancers[place].practice
+        if not known.has(practice) { known[practice] = advise(practice) }
+        height = known[practice].trial_height else break
         expect evening.play(:kick(place, height))
       }
 
-      expect evening.play(:choose(place, advise(evening.dancers[place].practice).show_height))
+      expect evening.play(:choose(place, known[evening.dancers[place].practice].show_height))
     }
 
     expect evening.play(:perform)
+    shown_percents.push(score.total(evening.performances()).percent)
     for performance in evening.performances() {
       performances.push(performance)
-      (low, high) = Hunch(performance.practice).likely_reach()
+      (low, high) = known[performance.practice].hunch.likely_reach()
       if low <= performance.talent.reach <= high { reaches_in_range += 1 }
     }
   }
 
-  expect 92 <= score.total(performances).percent <= 96
-  expect reaches_in_range >= 160
+  total = score.total(performances)
+  expect (100.0 * F64(total.earned) / F64(total.perfect)).to_fixed(1) == "93.2"
+  expect shown_percents.count(percent => 88 <= percent <= 96) >= 800
+  expect reaches_in_range >= 4000
 }
