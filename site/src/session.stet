@@ -21,11 +21,22 @@ pub live dancer = @evening.dancers[@place]
 pub live report = report_on(@evening)
 
 // An evening is taken up at the first dancer who still needs a height.
+fn take_up_evening() {
+  stop_dancing()
+  call_up(@evening.next_without_height(troupe_size - 1) else 0)
+}
+
 task follow_troupe {
   restart on evenings.troupe_number
 
-  stop_dancing()
-  call_up(@evening.next_without_height(troupe_size - 1) else 0)
+  take_up_evening()
+}
+
+// What's saved can be erased in the middle of the show, which leaves no show to play out.
+task abandon_erased_show {
+  run while put_on_show.running and not @evening.is_over
+
+  take_up_evening()
 }
 
 // The stick stops at the ends of its range.

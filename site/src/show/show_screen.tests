@@ -53,3 +53,24 @@ test "starting the show ends a practice kick that's in the air, and the show can
   tab.click("Skip to the true odds")
   expect tab.count(css(".program")) == 0
 }
+
+test "a show that's under way ends if the player leaves, or if its evening is erased" {
+  tab = open_troupe()
+  tab.set_frame_rate(4)
+  choose_for_everyone(tab)
+  tab.click(css("#start"))
+  wait(6s)
+  expect tab.texts(css(".outcome")) == ["Hit, +18", "Miss"]
+  if each(true, false) {
+    tab.click("New troupe")
+  } else {
+    tab.store(:local, "how-high-the-hat", none)
+  }
+
+  for pause in [0s, 20s] {
+    wait(pause)
+    expect tab.count(css(".program, .verdict")) == 0
+    expect tab.texts(css("#start small")) == ["5 heights to set"]
+    expect tab.texts(css(".reading")) == ["90 in"]
+  }
+}
