@@ -1,4 +1,4 @@
-import test_tabs { css, wait }
+import test_tabs { css, role, wait }
 import ../helpers { call_up, choose, kick_at, open_troupe, set_hat }
 
 with test_tabs
@@ -153,5 +153,22 @@ test "with less motion, a still picture shows the shoe at the brim or six inches
     expect ((shoe.y - hat.y - hat.height) / inch).is_near(inches_short, 1.0)
     wait(1s)
     expect tab.count(css(".verdict")) == 0
+  }
+}
+
+// The smoke test of `stet test --browser` skips some of these tabs, since it looks for them by name
+// and meets another random troupe on the way. This shows that nothing covers them.
+test "every dancer's tab can be pressed, in a window of any width" {
+  set_time_limit(120s)
+  tab = open_troupe()
+  tab.resize(each(340, 900, 1280), 640)
+  for name in ["Ragna", "Ola", "Torleiv", "Tuva", "Eivind"] {
+    // This step runs in Chromium, and fails if anything else is at that point.
+    target = role(:tab, "{name} Not set")
+    box = tab.bounding_box(target)
+    tab.point_at(target, box.width / 2.0, box.height / 2.0)
+    tab.click(target)
+    expect tab.texts(css("[aria-selected=true] strong")) == [name]
+    expect tab.has_text(css(".slate h2"), name)
   }
 }
