@@ -20,6 +20,7 @@ spec fn replayed(troupe: TroupeNumber, moves: [Move]) -> Evening {
 }
 
 pub fn Entry.evening(self) -> Evening {
+  claim never panics
   claim result == replayed(@troupe, @moves)
 
   var evening = Evening(@troupe)

@@ -64,6 +64,7 @@ pub proof fn the_coach_goes_by_the_practice_alone(one: Performance, other: Perfo
 pub data Report { reviews: List<Review>, total: Total, earned_by_coach: Int, points_won: Int }
 
 pub fn report_on(evening: Evening) -> Report? {
+  claim never panics
   claim (result is not none) == evening.is_over
   spec show = evening.performances()
   claim if result is some(report) { report.total == score.total(show) }

@@ -1,5 +1,7 @@
-test "a troupe has five different people" (number: TroupeNumber) {
-  expect Set.of(draw(number).map(member => member.person)).size == 5
+test "every troupe has five different people" {
+  for number in 1..=last_troupe {
+    expect Set.of(draw(number).map(member => member.person)).size == 5
+  }
 }
 
 // The coach starts from this, and so may the player.
