@@ -117,6 +117,20 @@ test "a kick counts once, for the dancer and the height that it began with" {
   expect tab.texts(css(".mark")) == ["75"] and tab.texts(css(".reading")) == ["75 in"]
 }
 
+test "the stage shows how this kick went, whatever came before it and whoever is called up" {
+  tab = open_troupe()
+  kick_at(tab, 120)
+  for (height, verdict) in [(120, "Miss"), (72, "Hit!")] {
+    call_up(tab, "Tuva")
+    set_hat(tab, height)
+    tab.click(css("#kick"))
+    call_up(tab, "Eivind")
+    wait(1500ms)
+    expect tab.texts(css(".verdict")) == [verdict]
+    wait(2s)
+  }
+}
+
 test "choosing a height calls up the next dancer who has none, and can be changed" {
   tab = open_troupe()
   call_up(tab, "Ragna")

@@ -50,6 +50,8 @@ test "the curves and their marks are drawn from the dancer's true odds" {
   expect points_of(tab, "#tuva .tonight .chance")[105 - 72] == "252.5,42"
   expect points_of(tab, "#tuva .fresh .chance")[105 - 72] == "252.5,38"
   expect points_of(tab, "#tuva .tonight .worth")[110 - 72] == "285,193.55"
+  expect points_of(tab, "#tuva .fresh .worth")[110 - 72] == "285,186.58"
+  expect tab.attribute(css("#tuva .chosen"), "d") == "M285 26 V216"
   expect tab.texts(css("#tuva .level")) == ["0%", "50%", "100%", "29.45", "0"]
   expect tab.count(css("#ola .fresh")) == 0
   for (mark, position) in [
@@ -78,6 +80,10 @@ test "pointing at a curve reads it off" {
 
 test "the table has each dancer's share of the score" {
   tab = open_results()
+  expect tab.texts(css("thead th")) == [
+    "Dancer", "Practice kicks", "Height (in)", "Points for a hit", "True odds (%)", "Earned",
+    "Lost to height", "Lost to tiring", "Perfect",
+  ]
   expect tab.texts(css("tbody tr:nth-child(2) > *"))
     == ["Tuva", "4", "110", "38", "29", "11.02", "17.81", "0.62", "29.45"]
   expect tab.texts(css("tbody tr > :nth-child(6)")) == ["13.14", "11.02", "25.76", "9.20", "10.64"]

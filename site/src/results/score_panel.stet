@@ -61,4 +61,20 @@ fn against_coach(lead: Int) -> Text {
   "The coach, who saw the same kicks, beat you by {hundredths(-lead)} points."
 }
 
-expect against_coach(0).starts_with("You tied") and against_coach(5).ends_with("by 0.05 points.")
+test against_coach {
+  0  => "You tied with the coach, who saw the same kicks."
+  5  => "You beat the coach, who saw the same kicks, by 0.05 points."
+  -1 => "The coach, who saw the same kicks, beat you by 0.01 points."
+}
+
+test title_for {
+  74  => "New to the barn"
+  75  => "A promising apprentice"
+  86  => "A promising apprentice"
+  87  => "A good judge of a dancer"
+  92  => "A good judge of a dancer"
+  93  => "A sure hand on the stick"
+  96  => "A sure hand on the stick"
+  97  => "A master's eye"
+  100 => "A master's eye"
+}

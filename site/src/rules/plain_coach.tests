@@ -37,6 +37,10 @@ fn suspects_after(free: Int, kicks: [Kick]) -> List<Suspect> {
   suspects.map(it => Suspect { ..it, weight: it.weight / total })
 }
 
+fn belief_between(suspects: [Suspect], low: Int, high: Int) -> F64 {
+  suspects.filter(it => low <= it.reach <= high).sum(it => it.weight)
+}
+
 fn chance_at(suspects: [Suspect], height: Int, lost: F64) -> F64 {
   suspects.sum(it => it.weight * it.chance(height, lost))
 }
@@ -81,9 +85,15 @@ fn expect_plain_advice(practice: Practice) {
   }
 
   for reach in 80..=112 {
-    belief = suspects.filter(it => it.reach == reach).sum(it => it.weight)
-    expect advice.hunch.belief_in(reach).is_near(belief, tolerance)
+    expect advice.hunch.belief_in(reach).is_near(belief_between(suspects, reach, reach), tolerance)
   }
+
+  // The likely range is the narrowest that leaves out at most a tenth on each side.
+  (low, high) = advice.hunch.likely_reach()
+  expect belief_between(suspects, 80, low - 1) < 0.1 + tolerance
+  expect belief_between(suspects, 80, low) > 0.1 - tolerance
+  expect belief_between(suspects, high + 1, 112) < 0.1 + tolerance
+  expect belief_between(suspects, high, 112) > 0.1 - tolerance
 
   // Heights can tie, so it's what the coach's height is worth that's compared.
   worth_now = most_over_heights(height => worth_at(suspects, height, lost))

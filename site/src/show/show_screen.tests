@@ -54,6 +54,18 @@ test "starting the show ends a practice kick that's in the air, and the show can
   expect tab.count(css(".program")) == 0
 }
 
+test "the next troupe's show begins with nothing given away" {
+  tab = open_troupe()
+  tab.set_frame_rate(4)
+  choose_for_everyone(tab)
+  tab.click(css("#start"))
+  wait(20s)
+  tab.click("Try another troupe")
+  for _ in 0..5 { choose(tab, 73) }
+  tab.click(css("#start"))
+  expect tab.count(css(".outcome")) == 0 and tab.texts(css(".total strong")) == ["0 points"]
+}
+
 test "a show that's under way ends if the player leaves, or if its evening is erased" {
   tab = open_troupe()
   tab.set_frame_rate(4)
