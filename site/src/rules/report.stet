@@ -65,6 +65,7 @@ pub data Report { reviews: List<Review>, total: Total, earned_by_coach: Int, poi
 
 pub fn report_on(evening: Evening) -> Report? {
   claim never panics
+  claim terminates
   claim (result is not none) == evening.is_over
   spec show = evening.performances()
   claim if result is some(report) { report.total == score.total(show) }
