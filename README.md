@@ -37,38 +37,88 @@ The page is written in Stet, whose pages are experimental. It has been tried onl
 
 ## What's proved
 
-These hold for every input to the code in site/src/rules.
+These hold for every input to the code in site/src/rules. No claim says what the page draws, or
+which move a button sends, so each proof stops at the values that the page is handed.
+
+**The odds**
 
 - Raising the hat never improves a dancer's chance in the same condition, and nor does tiring. No
   hit is certain, and a kick at a dancer's present reach is an even chance.
 - Every troupe has a steady, an uneven and an erratic dancer.
-- Dancers tire just as the rule says, and never recover. A practice kick is refused only when the
-  dancer is worn out or the show has begun, and is always refused then.
-- A move changes nobody's talent, and a kick or a choice changes no other dancer.
-- The show can't begin until everyone has a height, and once it has, nothing can be changed. An
-  evening lists no performances, which hold the talents, before then.
+- Dancers tire just as the rule says, and never recover.
+- A kick hits just when a throw from 0 to 99 is under the dancer's chance at that height, as tired
+  as they are then. That goes for the show too. That the throws are fair is only tested.
+- The show has a throw of its own, which practice can't change. So more tiring never turns the
+  show's miss into a hit.
+
+**The moves**
+
+- Before the show, a choice is always accepted, a kick is accepted unless the dancer is worn out,
+  and the show starts if and only if everyone has a height. Once it has, nothing can be changed.
+- A kick adds itself to that dancer's record, a choice sets that dancer's height, and starting the
+  show changes no dancer. No move changes anything else, such as a talent or the luck.
+
+**The results**
+
 - Each height earns exactly its true odds times its points, and whether the show's kick landed makes
   no difference to that.
-- No height is worth more than the one called best. The perfect score is the best for fresh dancers,
-  and what's earned, lost to heights and lost to tiring adds up to it.
+- No height is worth more than the one called best. The perfect score is the best for fresh dancers.
+  What's lost to heights is just what the best heights would have won back that night, and the rest
+  is lost to tiring.
+- Tiring a dancer never raises what a height earns, or lowers the perfect score.
+- The chance and the worth given for your height, the coach's and the best are the true ones. The
+  totals, the coach's total and the points won are the sums of the five dancers' figures.
 
-The coach's fairness isn't a claim, but follows from the types. `coach.advise` is given only a
-`Practice`, which holds the number of free kicks and the hits and misses, and a dancer's talent is a
-private field. The talents do come from the troupe's number, so someone who runs this code, or plays
-a troupe twice in different browsers, can know them.
+**The saved evenings**
+
+- A move is saved just when its evening allows it, and the saved moves bring back the evening that
+  they made. Turning them into text and back, and the browser's storage, are only tested.
+- Saving a move leaves every other evening as it was, except that a 101st troupe drops the one that
+  was played longest ago.
+- A new troupe is never one of those that are saved.
+- No list of moves makes the replay or the results' figures panic.
+
+**The secret**
+
+- The coach's height in the results depends on nothing but the free kicks and the hits and misses.
+  The advice in practice comes from the same function, which is given only those.
+- Before the show, two evenings that differ only in talent and luck allow the same moves, call up
+  the same dancer and list no performances. After the same move they still look alike, unless a kick
+  hit in one and missed in the other.
+
+## What the compiler checks
+
+A dancer's talent and luck are private to rules/evening.stet, and by package.stet no other file may
+draw a troupe. Only rules/diary.stet, evenings.stet and history.stet may build an evening or play
+moves on one, so neither the coach nor a screen can peek by trying moves on a copy. Those four files
+are trusted not to pass on what they could learn.
+
+The talents do come from the troupe's number. So someone who runs this code, or plays a troupe again
+in another browser or once it's been forgotten, can know them.
 
 ## What's only tested
 
-- That the curve has the shape above, and that kicks land as often as their odds say.
-- That a dancer's name and place say nothing about their talent.
-- The coach's arithmetic, against answers from a separate program. Following the coach scores about
-  93%.
+- That the curve has the shape above, at every reach, height and fatigue that can occur.
+- That kicks land as often as their odds say, and that troupe 1's dancers and throws never change.
+- That every troupe has five different people, whose names and places say nothing about talent.
+- The coach's arithmetic, against a plain version and against answers from a separate program. Over
+  troupes 1 to 1,000, following the coach earns 93.2% of the perfect score. The page rounds down,
+  and shows 88% to 96% on four evenings in five.
+- That the practice screen gives no talent away. Two troupes with the same people and other talents
+  take the same kicks, and every word and every shape's place and size is compared, in the air and
+  at rest. Classes and colors are compared once. A miss is always drawn six inches short.
 - The chart of the show's luck.
 - Saving and restoring an evening, including from two tabs at once and with storage full or damaged.
+  If it's erased during the show, the show ends and practice starts over.
 - All that the page draws and does. Page tests read back its figures and curves, and interrupt its
-  kicks and its show. A miss is always drawn six inches short, so the picture gives no clue.
+  kicks and its show.
 
-The sound is tested only for turning on and off, and nobody has listened to it. 
+The sound is tested only for turning on and off, and nobody has listened to it. No rule of the game
+is left to a check at run time, except that saved moves are checked as they're read and replayed.
+
+The smoke test of `stet test --browser` lists a few controls as "covered or missing". They aren't
+covered. Their names depend on the troupe, and a visit with nothing saved meets a random one. With
+that number pinned it skips nothing, and a page test presses all five dancers' tabs in Chromium.
 
 ## The code
 
