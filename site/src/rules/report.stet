@@ -84,6 +84,8 @@ pub fn report_on(evening: Evening) -> Report? {
   if not evening.is_over { return none }
   performances = evening.performances()
   reviews = performances.map(performance => review(performance))
+  prove every it in reviews { it.coach.worth == it.coach.chance * (it.coach.height - 72) }
+  proof sum_same(reviews, it => it.coach.worth, it => it.coach.chance * (it.coach.height - 72))
   Report {
     reviews,
     total: score.total(performances),
