@@ -86,3 +86,12 @@ test "a show that's under way ends if the player leaves, or if its evening is er
     expect tab.texts(css(".reading")) == ["90 in"]
   }
 }
+
+test "on a phone, the hat is in sight when the show is started from down by the coach" {
+  tab = open_troupe()
+  tab.resize(375, 553)
+  choose_for_everyone(tab)
+  tab.scroll_by(css(".coach"), 0.0, 2000.0)
+  tab.click(css("#start"))
+  expect 0.0 < tab.bounding_box(css(".hat")).y < 553.0
+}
