@@ -1,4 +1,4 @@
-import test_tabs { css, wait }
+import test_tabs { BrowserTab, css, wait }
 import ./helpers { choose_for_everyone, open_troupe }
 
 with test_tabs
@@ -57,6 +57,37 @@ test "every screen fits a small phone" {
   expect not tab.overflows_horizontally(css("html"))
   tab.click("Skip to the true odds")
   expect not tab.overflows_horizontally(css("html"))
+}
+
+// `subject` is what the player has come to that screen to see.
+fn expect_in_sight_after(tab: BrowserTab, window_height: Int, subject: Str, change_screen: fn()) {
+  tab.scroll_by(css("main"), 0.0, 5000.0)
+  expect tab.bounding_box(css("h1")).y < 0.0
+  change_screen()
+  box = tab.bounding_box(css(subject))
+  expect 0.0 <= box.y and box.y + box.height <= F64(window_height)
+}
+
+test "each screen opens with its subject in sight, however far the last one was scrolled" {
+  set_time_limit(120s)
+  (width, height) = each((375, 553), (844, 390), (1280, 480))
+  (tab, other) = (open_troupe(), open_troupe())
+  for it in [tab, other] {
+    it.resize(width, height)
+    it.set_frame_rate(4)
+  }
+
+  choose_for_everyone(tab)
+  expect_in_sight_after(other, height, ".percent", () => {
+    expect_in_sight_after(tab, height, ".hat", () => tab.click(css("#start")))
+  })
+
+  is_skipped = each(true, false)
+  expect_in_sight_after(tab, height, ".percent", () => {
+    if is_skipped { tab.click("Skip to the true odds") } else { wait(20s) }
+  })
+
+  expect_in_sight_after(tab, height, ".lineup", () => tab.click("Try another troupe"))
 }
 
 test "no run of clicks, keys and reloads breaks the page" {
