@@ -9,6 +9,13 @@ import ./show/show_screen { ShowScreen }
 
 const config = site.Config { base: "./" }
 
+// The screens share an address, so each would otherwise open wherever the last was scrolled to.
+task open_screen_at_top {
+  restart on session.put_on_show.running, session.evening.is_over
+
+  Window.scroll("html", 0, 0)
+}
+
 view Page() {
   <div class="page" on.keydown={keys.press(event)}>
     <Masthead/>
