@@ -78,6 +78,15 @@ test "pointing at a curve reads it off" {
   expect tab.count(css(".readout")) == 0
 }
 
+test "a curve can be read off with only a keyboard, starting at the player's height" {
+  tab = open_results()
+  tab.focus("Challenge a friend")
+  for _ in 0..2 { tab.press("tab") }
+  expect tab.texts(css("#tuva .readout")) == ["110 in: 29% of 38 is 11.02"]
+  for _ in 0..5 { tab.press("left") }
+  expect tab.texts(css(".readout")) == ["105 in: 84% of 33 is 27.72"]
+}
+
 test "the table has each dancer's share of the score" {
   tab = open_results()
   expect tab.texts(css("thead th")) == [
