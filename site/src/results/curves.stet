@@ -27,18 +27,43 @@ fn line_through(y_at: fn(Height) -> F64) -> Text {
 pub view Curves(review: Review) {
   var probed: Height? = none
   live fatigue = review.performance.practice.fatigue()
+  live reading = report.choice(review.performance, @probed else review.player.height)
 
   fn probe(event: PointerEvent) {
     inches = (event.x * width / event.width - left) / inch
     @probed = Height.of(lowest_height + inches.round().to_int_clamped(-99, 99))
   }
 
+  fn step(event: KeyEvent) {
+    if event.alt or event.ctrl or event.meta { return }
+    height = match event.key {
+      "ArrowLeft" | "ArrowDown" => @reading.height - 1
+      "ArrowRight" | "ArrowUp" => @reading.height + 1
+      "Home" => lowest_height
+      "End" => highest_height
+      else => return
+    }
+
+    event.prevent_default()
+    @probed = height.clamp(lowest_height, highest_height)
+  }
+
+  // A finger leaves as soon as it's lifted, so a tap is read from the click that follows.
   <svg
     viewBox="0 0 {width} 238"
-    role="img"
+    role="slider"
+    tabindex="0"
     aria-label="{review.performance.person.first_name}'s true chance and worth at each height"
+    aria-valuemin={lowest_height}
+    aria-valuemax={highest_height}
+    aria-valuenow={@reading.height}
+    aria-valuetext={in_words(@reading)}
     on.pointermove={probe(event)}
     on.pointerleave={@probed = none}
+    on.click={probe(event)}
+    on.focus={@probed = @reading.height}
+    on.keydown={step(event)}
+    on.blur={@probed = none}
   >
     <Axes most={review.mark.perfect}/>
     if @fatigue > 0 { <Lines class="fresh" review={review} fatigue={0}/> }
@@ -53,9 +78,7 @@ pub view Curves(review: Review) {
     <Marker chooser={:best} choice={review.best} most={review.mark.perfect}/>
     <Marker chooser={:coach} choice={review.coach} most={review.mark.perfect}/>
     <Marker chooser={:player} choice={review.player} most={review.mark.perfect}/>
-    if @probed is some(height) {
-      <Probe choice={report.choice(review.performance, height)}/>
-    }
+    if @probed is not none { <Probe choice={@reading}/> }
   </svg>
 }
 
@@ -123,7 +146,10 @@ pub view KickSign(is_hit: Bool) {
 
 view Probe(choice: Choice) {
   <path class="rule probe" d="M{x_of(choice.height)} {chance_band.top} V{worth_band.bottom}"/>
-  <text class="readout" x={left} y="9">
-    "{choice.height} in: {choice.chance}% of {score.points_for(choice.height)} is {hundredths(choice.worth)}"
-  </text>
+  <text class="readout" x={left} y="9">{in_words(choice)}</text>
+}
+
+fn in_words(choice: Choice) -> Text {
+  points = score.points_for(choice.height)
+  "{choice.height} in: {choice.chance}% of {points} is {hundredths(choice.worth)}"
 }

@@ -62,6 +62,7 @@ pub view Key() {
       "The hill below is that chance times the points for a hit. Its top is the best height, and "
       "your score is how far up it you got."
     </p>
+    <p>"To read off any height, point at it, or tab to the curves and use the arrow keys."</p>
     <ul>
       <li><Swatch><KickSign is_hit={true}/></Swatch>"Hit in practice"</li>
       <li><Swatch><KickSign is_hit={false}/></Swatch>"Miss in practice"</li>

@@ -90,30 +90,29 @@ test "a curve can be read off with only a keyboard, starting at the player's hei
 test "the keys and a finger read off all that a mouse does, on every curve" {
   set_time_limit(120s)
   tab = open_results()
-  for name in ["eivind", "tuva", "torleiv", "ola", "ragna"] {
-    (chart, readout) = (css("#{name} > svg"), css("#{name} .readout"))
-    by_mouse = List.filled_by(49, inches => {
-      tab.point_at(chart, 38.0 + 6.5 * F64(inches), 50.0)
-      tab.texts(readout)[0]
-    })
+  name = each("eivind", "tuva", "torleiv", "ola", "ragna")
+  (chart, readout) = (css("#{name} > svg"), css("#{name} .readout"))
+  by_mouse = List.filled_by(49, inches => {
+    tab.point_at(chart, 38.0 + 6.5 * F64(inches), 50.0)
+    tab.texts(readout)[0]
+  })
 
-    // A tap lands in the middle of the drawing, which is at 94 inches.
-    tab.hover(css("h1"))
-    tab.tap(chart)
-    expect tab.texts(readout) == [by_mouse[94 - 72]]
+  // A tap lands in the middle of the drawing, which is at 94 inches.
+  tab.hover(css("h1"))
+  tab.tap(chart)
+  expect tab.texts(readout) == [by_mouse[94 - 72]]
 
-    tab.press_in(chart, "home")
-    for expected in by_mouse {
-      expect tab.texts(css(".readout")) == [expected]
-      expect tab.attribute(chart, "aria-valuetext") == expected
-      tab.press("right")
-    }
+  tab.press_in(chart, "home")
+  for expected in by_mouse {
+    expect tab.texts(css(".readout")) == [expected]
+    expect tab.attribute(chart, "aria-valuetext") == expected
+    tab.press("right")
+  }
 
-    expect tab.texts(readout) == [by_mouse[120 - 72]]
-    for (key, height) in [("home", 72), ("left", 72), ("up", 73), ("end", 120), ("down", 119)] {
-      tab.press(key)
-      expect tab.texts(readout) == [by_mouse[height - 72]]
-    }
+  expect tab.texts(readout) == [by_mouse[120 - 72]]
+  for (key, height) in [("home", 72), ("left", 72), ("up", 73), ("end", 120), ("down", 119)] {
+    tab.press(key)
+    expect tab.texts(readout) == [by_mouse[height - 72]]
   }
 }
 
