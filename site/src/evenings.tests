@@ -1,4 +1,4 @@
-import test_tabs { BrowserTab, css, open_tab, wait }
+import test_tabs { BrowserTab, TabStorageArea, css, open_blank_tab, open_tab, wait }
 import ./helpers { call_up, choose, choose_for_everyone, kick_at, open_troupe, play_whole_evening }
 
 with test_tabs
@@ -13,6 +13,29 @@ test "an evening survives a reload, and is taken up where it was left" {
   expect tab.texts(css(".plan"))[0] == "Show: 88 in"
   expect tab.texts(css("[aria-selected=true] strong, .mark.hit, .reading"))
     == ["Tuva", "96 in", "96"]
+}
+
+// test/crash.py shows that this area does outlast one.
+test "all that the page saves is in the one area of storage that outlasts a crash" {
+  tab = open_troupe()
+  play_whole_evening(tab)
+  tab.click("Try another troupe")
+  for label in ["Ask the coach", "Raise the hat"] { tab.click(label) }
+  kick_at(tab, 90)
+  for area in TabStorageArea.all { expect tab.stored_keys(area).is_empty() == (area != :unsent) }
+}
+
+test "evenings that an earlier build kept in local storage are carried over" {
+  tab = open_blank_tab()
+  tab.store(:local, "how-high-the-hat", `{"entries":[{"troupe":1,"moves":[{"choose":[0,88]}]}]}`)
+  tab.visit("/")
+  expect troupe_of(tab) == "Troupe 1" and tab.texts(css(".plan.set")) == ["Show: 88 in"]
+  tab.visit("/?troupe=2")
+  choose(tab, 95)
+  tab.reload()
+  expect tab.texts(css(".plan.set")) == ["Show: 95 in"]
+  tab.visit("/?troupe=1")
+  expect tab.texts(css(".plan.set")) == ["Show: 88 in"]
 }
 
 test "a reload during the show goes to the results, and can't undo it" {
