@@ -85,7 +85,7 @@ def main():
     signal.signal(signal.SIGALRM, lambda *_: sys.exit("Chromium stopped answering"))
     signal.alarm(150)
     handler = functools.partial(QuietHandler, directory=os.environ["SITE"])
-    server = http.server.ThreadingHTTPServer(("127.0.0.1", int(os.environ["PORT"])), handler)
+    server = http.server.ThreadingHTTPServer(("127.0.0.1", 0), handler)
     threading.Thread(target=server.serve_forever, daemon=True).start()
     address = f"http://127.0.0.1:{server.server_port}/?troupe=1"
     heights = ["Show: 91 in"] * 4

@@ -6,7 +6,11 @@ import ./rules/diary { Diary }
 import ./rules/evening { Move }
 import ./rules/troupe { TroupeNumber, last_troupe }
 
-live saved = storage.slot("how-high-the-hat", Diary {})
+// Earlier builds saved here. It's only read, and stands in until a move is saved below.
+live saved_earlier = storage.slot("how-high-the-hat", Diary {})
+
+// In any other area, a browser that crashes can lose a minute of play.
+live saved = storage.slot("how-high-the-hat", @saved_earlier.value, area: :unsent)
 
 pub live diary = @saved.value
 

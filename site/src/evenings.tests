@@ -88,7 +88,8 @@ test "the game goes on when nothing can be saved, or what was saved can't be rea
   if each(true, false) {
     tab.set_storage_full(true)
   } else {
-    tab.store(:local, "how-high-the-hat", `{"entries":[{"troupe":1,"moves":[{"kick":[9,500]}]}]}`)
+    area: TabStorageArea = each(:unsent, :local)
+    tab.store(area, "how-high-the-hat", `{"entries":[{"troupe":1,"moves":[{"kick":[9,500]}]}]}`)
     tab.reload()
   }
 

@@ -76,7 +76,7 @@ test "a show that's under way ends if the player leaves, or if its evening is er
   if each(true, false) {
     tab.click("New troupe")
   } else {
-    tab.store(:local, "how-high-the-hat", none)
+    tab.store(:unsent, "how-high-the-hat", none)
   }
 
   for pause in [0s, 20s] {
