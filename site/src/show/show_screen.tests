@@ -95,3 +95,13 @@ test "on a phone, the hat is in sight when the show is started from down by the 
   tab.click(css("#start"))
   expect 0.0 < tab.bounding_box(css(".hat")).y < 553.0
 }
+
+// A phrase is 16 notes of 175 ms, and the next starts as the next dancer is called up.
+test "with less motion, the second dancer waits for the end of the fiddle's phrase" {
+  tab = open_troupe()
+  tab.set_reduced_motion(true)
+  choose_for_everyone(tab)
+  tab.click(css("#start"))
+  wait(2700ms)
+  expect tab.texts(css("[aria-current] strong")) == ["Eivind"]
+}
