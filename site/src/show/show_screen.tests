@@ -1,4 +1,4 @@
-import test_tabs { css, wait }
+import test_tabs { becomes_true, css, wait }
 import ../helpers { choose, choose_for_everyone, open_troupe }
 
 with test_tabs
@@ -97,11 +97,15 @@ test "on a phone, the hat is in sight when the show is started from down by the 
 }
 
 // A phrase is 16 notes of 175 ms, and the next starts as the next dancer is called up.
-test "with less motion, the second dancer waits for the end of the fiddle's phrase" {
+test "every dancer's turn lasts as long as the fiddle's phrase, with full motion or less" {
+  set_time_limit(120s)
   tab = open_troupe()
-  tab.set_reduced_motion(true)
+  tab.set_reduced_motion(each(false, true))
   choose_for_everyone(tab)
   tab.click(css("#start"))
-  wait(2700ms)
-  expect tab.texts(css("[aria-current] strong")) == ["Eivind"]
+  for name in ["Eivind", "Tuva", "Torleiv", "Ola"] {
+    wait(2700ms)
+    expect tab.texts(css("[aria-current] strong")) == [name]
+    expect becomes_true(200ms, () => tab.texts(css("[aria-current] strong")) != [name])
+  }
 }
