@@ -79,11 +79,15 @@ pub action put_on_show() {
   for next, performance in @evening.performances() {
     call_up(next)
     sound.play_fiddle(next)
+    phrase_end = Clock.monotonic() + sound.phrase_length
     await sleep(900ms)
     await leaping.rise(next, performance.height)
     await leaping.strike(performance.is_hit)
     @kicks_shown += 1
     await leaping.land()
+
+    // With less motion, a leap is over before the fiddler is.
+    await sleep(max(phrase_end - Clock.monotonic(), 0s))
   }
 
   await sleep(1200ms)

@@ -17,17 +17,18 @@ pub action toggle() {
 }
 
 // A tune in the manner of a halling, in semitones above D, with the raised fourth of Hardanger
-// fiddle music. Each phrase lasts as long as one dancer's turn in the show.
+// fiddle music. There's one phrase to each dancer's turn in the show.
 const phrases = [
   [7, 12, 12, 11, 9, 7, 6, 7, 9, 7, 6, 4, 2, 4, 0, 0],
   [0, 4, 7, 7, 6, 7, 9, 6, 7, 11, 14, 11, 12, 7, 12, 12],
 ]
 
-const note_seconds = 0.175
+const note_length = 175ms
+pub const phrase_length = note_length * phrases[0].size
 
 pub fn play_fiddle(turn: Size) {
   for i, semitones in phrases[turn % phrases.size] {
-    start = note_seconds * F64(i)
+    start = F64((note_length * i).ms()) / 1000.0
     is_on_beat = i % 4 == 0
     play(Note { semitones, start, length: 0.24, volume: if is_on_beat { 0.1 } else { 0.06 } })
 
