@@ -7,6 +7,9 @@ limits site
   // Only an evening may know the talents, and it gives them out only once its show has begun.
   only site/src/rules/evening may use site/src/rules/troupe.draw
 
+  // The same dice, seeded with the troupe's number, would give them away too.
+  only site/src/rules/troupe, site/src/rules/evening may use random
+
   // Nothing may learn them early by trying moves on a copy of the evening, or on a made-up one.
   only site/src/rules/diary may use site/src/rules/evening.Evening.new, site/src/rules/evening.Evening.play
   only site/src/evenings, site/src/history may use site/src/rules/diary.Entry.evening
