@@ -38,6 +38,8 @@ fn logistic(strain: Int) -> Percent {
 pub fn Talent.chance(self, height: Height, fatigue: Fatigue) -> Percent {
   claim result < 100
   claim if 4 * height == 4 * @reach - fatigue { result == 50 }
+  claim if 4 * height < 4 * @reach - fatigue { result > 50 }
+  claim if 4 * height > 4 * @reach - fatigue { result < 50 }
 
   quarters_beyond_reach = 4 * (height - @reach) + fatigue
   strain = quarters_beyond_reach * @temperament.steepness
@@ -55,6 +57,16 @@ pub proof fn raising_the_hat_never_helps(
 
 pub proof fn tiring_never_helps(talent: Talent, height: Height, less: Fatigue, more: Fatigue) {
   claim if less <= more { talent.chance(height, more) <= talent.chance(height, less) }
+}
+
+// Two inches under the same reach, the steadier dancer is the surer, and two inches over it they're
+// the more hopeless.
+pub proof fn temperament_matters(reach: Reach) {
+  spec steady = Talent { reach, temperament: :steady }
+  spec uneven = Talent { reach, temperament: :uneven }
+  spec erratic = Talent { reach, temperament: :erratic }
+  claim steady.chance(reach - 2, 0) > uneven.chance(reach - 2, 0) > erratic.chance(reach - 2, 0)
+  claim steady.chance(reach + 2, 0) < uneven.chance(reach + 2, 0) < erratic.chance(reach + 2, 0)
 }
 
 pub fn all_heights() -> List<Height> {
