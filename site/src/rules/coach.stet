@@ -18,6 +18,7 @@ pub data Advice {
 }
 
 pub fn advise(practice: Practice) -> Advice {
+  claim never panics
   claim if practice.is_worn_out() { result.trial_height is none }
   claim if practice.free_kicks_left() > 0 { result.trial_height is not none }
 

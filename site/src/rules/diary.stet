@@ -41,6 +41,7 @@ pub fn Diary.entry_for(self, troupe: TroupeNumber) -> Entry {
 
 // Returns false, and changes nothing, if the move isn't allowed.
 pub fn Diary.play(edit self, troupe: TroupeNumber, move: Move) -> Bool {
+  claim never panics
   spec before = old @entry_for(troupe).evening()
   claim result == before.allows(move)
   claim if not result { identical(self, old self) }
@@ -73,6 +74,8 @@ pub fn Diary.play(edit self, troupe: TroupeNumber, move: Move) -> Bool {
 
 // Returns the troupe that was played last, unless its show is over.
 pub fn Diary.unfinished_troupe(self) -> TroupeNumber? {
+  claim never panics
+
   entry = try @entries.last()
   if entry.evening().is_over { none } else { entry.troupe }
 }
@@ -83,6 +86,7 @@ spec fn steps_to(troupe: TroupeNumber, start: TroupeNumber) -> Int {
 
 // Returns the first troupe from `start` on whose secrets the player hasn't begun to learn.
 pub fn Diary.unplayed_troupe(self, start: TroupeNumber) -> TroupeNumber {
+  claim never panics
   claim if @entries.size < last_troupe { @entries.all(entry => entry.troupe != result) }
 
   var troupe = start

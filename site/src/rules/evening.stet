@@ -106,6 +106,7 @@ spec fn places_between(from: Place, to: Place) -> Int {
 
 // Looks along the troupe from the place after `from`, and then round from the start.
 pub fn Evening.next_without_height(self, from: Place) -> Place? {
+  claim never panics
   claim (result is none) == @dancers.all(dancer => dancer.show_height is not none)
   claim if result is some(place) { @dancers[place].show_height is none }
   claim if result is some(place) {

@@ -130,11 +130,17 @@ pub data Outcome { points: Int, chance: F64 }
 
 // Returns every total that had any chance, from the lowest to the highest.
 pub fn outcomes(performances: [Performance]) -> List<Outcome> {
+  claim never panics
+
   var chances: Map<Int, F64> = Map.of([0], points => (points, 1.0))
-  for performance in performances {
+  for kicks, performance in performances {
+    invariant every points, _ in chances { points <= 48 * kicks }
+
     hit = F64(performance.talent.chance(performance.height, performance.practice.fatigue())) / 100.0
     var next = Map<Int, F64>()
     for points, chance in chances {
+      invariant every sum, _ in next { sum <= 48 * (kicks + 1) }
+
       next.get_or_insert(points, 0.0) += chance * (1.0 - hit)
       next.get_or_insert(points + points_for(performance.height), 0.0) += chance * hit
     }
