@@ -78,7 +78,7 @@ view Belief(hunch: Hunch) {
   live likely = hunch.likely_reach()
 
   // An even spread is drawn low, so that it can be seen to gather into a peak.
-  live scale = tallest_bar / max(@beliefs.max() else 0.0, 0.1)
+  live scale = tallest_bar / max(@beliefs.max() else panic("there are always reaches"), 0.1)
 
   <svg viewBox="-4 0 404 62" role="img" aria-label="How likely the coach thinks each reach is">
     for i, belief in @beliefs key i {

@@ -48,8 +48,8 @@ fn rank(outcomes: [Outcome], points_won: Int) -> Text {
 
 // A stick stands at each total that the show could have had, as tall as its chance.
 view Spread(outcomes: [Outcome], report: Report) {
-  live most_points = max(outcomes.last()?.points else 0, 10)
-  live most_chance = outcomes.map(outcome => outcome.chance).max() else 1.0
+  live most_points = max(outcomes[outcomes.size - 1].points, 10)
+  live most_chance = outcomes.map(it => it.chance).max() else panic("every show has some total")
 
   fn x_of(points: F64) -> F64 { left + (right - left) * points / F64(@most_points) }
 
