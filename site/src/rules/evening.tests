@@ -44,6 +44,15 @@ test "kicks land as often as their odds say, when fresh, when tired and in the s
   expect (F64(show_hits) / 2000.0).is_near(0.31, 0.03)
 }
 
+// Otherwise a practice kick would tell the player how the show's will go.
+test "no practice throw says anything about the show's" {
+  lucks = List.filled_by(2000, i => Evening(i + 1)).flat_map(it => it.dancers.map(d => d.luck))
+  for kick in 1..=11 {
+    alike = lucks.count(luck => (throw_of(luck, kick) < 50) == (throw_of(luck, show_throw) < 50))
+    expect (F64(alike) / F64(lucks.size)).is_near(0.5, 0.02)
+  }
+}
+
 // A saved evening holds only its moves, and a link only its number. If these ever change, as they
 // would with other dice, then so does every evening that has been saved or shared.
 test "a troupe's number always brings the same dancers and the same throws" {
