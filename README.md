@@ -8,6 +8,7 @@ them out.
    you're stuck, ask the coach.
 2. **Choose** a show height for each dancer, and start the show.
 3. **See the truth:** each dancer's real curve, with your height, the coach's and the best on it.
+   Point at a curve, tap it or use the arrow keys to read off any height.
 
 An evening takes a few minutes, and the last 100 are saved in your browser. The troupe's number is
 in the address, so a link gives a friend the same dancers and the same luck.
@@ -16,8 +17,18 @@ The page is written in Stet, whose pages are experimental. It has been tried onl
 
     stet run --watch    # serves it at http://127.0.0.1:8080, and needs Node 22.15 or later
     stet prove          # proves the claims
-    stet test           # runs the tests, some of them in Chromium
+    stet test --scripts # runs the tests, some of them in Chromium
     stet release        # writes the site to site/dist
+
+## Open questions
+
+- **Should a score be hard to cheat?** The talents follow from the troupe's number, so someone who
+  plays a troupe in a private window first, or runs this code, can then score 100%. Stopping that
+  would take a server, or links that don't bring the same dancers.
+- **Should damaged saves be mended?** If one saved evening can't be read, none is listed, and the
+  page doesn't say why. Their text is set aside under another key. A troupe that's saved twice is
+  listed twice, and its next move drops the second copy. The page never writes either kind, but it
+  could keep what it can read, and say so.
 
 ## The rules
 
@@ -43,13 +54,16 @@ which move a button sends, so each proof stops at the values that the page is ha
 **The odds**
 
 - Raising the hat never improves a dancer's chance in the same condition, and nor does tiring. No
-  hit is certain, and a kick at a dancer's present reach is an even chance.
+  hit is certain. A kick at a dancer's present reach is an even chance, any lower one is better, and
+  any higher one is worse.
+- Of two fresh dancers with the same reach, the steadier is surer two inches under it, and less
+  likely to hit two inches over it.
 - Every troupe has a steady, an uneven and an erratic dancer.
 - Dancers tire just as the rule says, and never recover.
 - A kick hits just when a throw from 0 to 99 is under the dancer's chance at that height, as tired
   as they are then. That goes for the show too. That the throws are fair is only tested.
-- The show has a throw of its own, which practice can't change. So more tiring never turns the
-  show's miss into a hit.
+- Practice can't change the show's throw, so more tiring never turns the show's miss into a hit.
+  That practice doesn't foretell it is only tested.
 
 **The moves**
 
@@ -75,26 +89,26 @@ which move a button sends, so each proof stops at the values that the page is ha
   they made. Turning them into text and back, and the browser's storage, are only tested.
 - Saving a move leaves every other evening as it was, except that a 101st troupe drops the one that
   was played longest ago.
-- A new troupe is never one of those that are saved.
-- No list of moves makes the replay or the results' figures panic.
+- The search for a new troupe never gives one that's saved. No test sees the page use that search,
+  since a test can't choose the page's random numbers.
+- No list of moves makes the replay, the saving of another move, the coach, the score or the sums
+  behind the luck chart panic. Putting those into words and pictures is only tested.
 
 **The secret**
 
 - The coach's height in the results depends on nothing but the free kicks and the hits and misses.
-  The advice in practice comes from the same function, which is given only those.
+  That the practice screen gives the coach only those is only tested.
 - Before the show, two evenings that differ only in talent and luck allow the same moves, call up
   the same dancer and list no performances. After the same move they still look alike, unless a kick
   hit in one and missed in the other.
 
 ## What the compiler checks
 
-A dancer's talent and luck are private to rules/evening.stet, and by package.stet no other file may
-draw a troupe. Only rules/diary.stet, evenings.stet and history.stet may build an evening or play
-moves on one, so neither the coach nor a screen can peek by trying moves on a copy. Those four files
-are trusted not to pass on what they could learn.
-
-The talents do come from the troupe's number. So someone who runs this code, or plays a troupe again
-in another browser or once it's been forgotten, can know them.
+A dancer's talent and luck are private to rules/evening.stet. By package.stet no other file may draw
+a troupe, and only it and rules/troupe.stet may use the seeded dice. Only rules/diary.stet,
+evenings.stet and history.stet may build an evening or play moves on one, so neither the coach nor a
+screen can peek by trying moves on a copy. Those five files are trusted not to pass on what they
+could learn.
 
 ## What's only tested
 
@@ -109,12 +123,16 @@ in another browser or once it's been forgotten, can know them.
   at rest. Classes and colors are compared once. A miss is always drawn six inches short.
 - The chart of the show's luck.
 - Saving and restoring an evening, including from two tabs at once and with storage full or damaged.
-  If it's erased during the show, the show ends and practice starts over.
+  If it's erased during the show, the show ends and practice starts over. Evenings that an earlier
+  build saved are carried over.
+- That an evening outlasts a killed browser, which test/crash.py tries in Chromium. The last moves
+  come back a moment after the page opens.
 - All that the page draws and does. Page tests read back its figures and curves, and interrupt its
-  kicks and its show.
+  kicks and its show. Each screen opens at the top of the page.
 
-The sound is tested only for turning on and off, and nobody has listened to it. No rule of the game
-is left to a check at run time, except that saved moves are checked as they're read and replayed.
+The sound is tested only for turning on and off, and for each turn of the show lasting as long as
+the fiddle's phrase. Nobody has listened to it. No rule of the game is left to a check at run time,
+except that saved moves are checked as they're read and replayed.
 
 The smoke test of `stet test --browser` lists a few controls as "covered or missing". They aren't
 covered. Their names depend on the troupe, and a visit with nothing saved meets a random one. With
