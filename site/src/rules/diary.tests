@@ -22,3 +22,13 @@ test "a new troupe is one that hasn't been played" {
   for troupe in [2, 99_999, 1] { expect diary.play(troupe, :kick(0, 90)) }
   expect diary.unplayed_troupe(99_999) == 3 and diary.unplayed_troupe(50) == 50
 }
+
+// This has each kind of move. The show is refused, since four dancers have no height.
+test "the text that the page has saved is still read as the same moves" {
+  diary = json.decode<Diary>(
+    `{"entries":[{"troupe":7,"moves":[{"kick":[4,96]},{"choose":[0,88]},"perform"]}]}`
+  )
+  evenings = diary.entries.map(entry => entry.evening())
+  expect diary.entries == [Entry { troupe: 7, moves: [:kick(4, 96), :choose(0, 88), :perform] }]
+  expect evenings[0].dancers[0].show_height == 88 and not evenings[0].is_over
+}
