@@ -1,5 +1,5 @@
 // What fits in the window together, on a phone that's held either way.
-import test_tabs { BoundingBox, BrowserTab, css, open_blank_tab, wait }
+import test_tabs { BrowserTab, css, open_blank_tab, wait }
 import ./helpers { choose_for_everyone, set_hat }
 
 with test_tabs
@@ -55,4 +55,60 @@ test "held sideways, a phone opens the show with the whole stage in sight" {
   phone.tab.click(css("#start"))
   expect phone.tab.is_visible("The show")
   phone.expect_in_sight(".stage")
+}
+
+// Each screen is held both ways, with and without the room that a browser's bars take. The last
+// three are small tablets, whose windows are neither narrow nor short.
+const windows: List<(Int, Int)> = [
+  (320, 568), (360, 640), (375, 667), (360, 800), (390, 844), (412, 915), (440, 956),
+  (600, 960), (690, 829), (736, 884),
+].flat_map(((short, long)) => [
+  (short, long),
+  (short, long - 120),
+  (long, short),
+  (long, short - 50),
+])
+
+fn Phone.resize(edit self, size: (Int, Int)) {
+  (@width, @height) = size
+  @tab.resize(@width, @height)
+}
+
+// A stage that fitted by shrinking to a stamp would be no use.
+fn Phone.expect_stage_in_sight(self) {
+  @expect_in_sight(".stage")
+  stage = @tab.bounding_box(css(".stage"))
+  expect stage.width >= 0.75 * F64(@width) or stage.height >= 0.6 * F64(@height)
+}
+
+// The button that starts the show floats over the page, once everyone has a height.
+fn Phone.expect_clear_of_start(self, selector: Str) {
+  start = @tab.bounding_box(css("#start"))
+  expect not @tab.bounding_boxes(css(selector)).any(box => box.overlaps(start))
+}
+
+test "every window has room for the stage and its controls together, with nothing over them" {
+  set_time_limit(120s)
+  var phone = open_phone(windows[0])
+  choose_for_everyone(phone.tab)
+  for size in windows {
+    phone.resize(size)
+    phone.scroll_to_stage()
+    phone.expect_stage_in_sight()
+    phone.expect_in_sight(".picker > *, #kick, #choose")
+    phone.expect_clear_of_start(".stage, .picker > *, #kick, #choose")
+    expect not phone.tab.overflows_horizontally(css(".controls, .controls button"))
+  }
+}
+
+test "every window has the show's whole stage in sight at the top of the page" {
+  set_time_limit(120s)
+  var phone = open_phone(windows[0])
+  choose_for_everyone(phone.tab)
+  phone.tab.click(css("#start"))
+  for size in windows {
+    phone.resize(size)
+    expect phone.tab.is_visible("The show") and phone.tab.bounding_box(css("h1")).y > 0.0
+    phone.expect_stage_in_sight()
+  }
 }
