@@ -10,6 +10,9 @@ them out.
 3. **See the truth:** each dancer's real curve, with your height, the coach's and the best on it.
    Point at a curve, tap it or use the arrow keys to read off any height.
 
+On a phone, held either way, the whole stage fits in the window with the height control and both
+buttons, and the show opens with it in sight. Held sideways, they're side by side.
+
 An evening takes a few minutes, and the last 100 are saved in your browser. The troupe's number is
 in the address, so a link gives a friend the same dancers and the same luck.
 

@@ -10,6 +10,11 @@
   --rule: light-dark(#e2d4ba, #40372f);
   --coach: light-dark(#27689c, #7db8e6);
   --best: light-dark(#2a7343, #86cf9a);
+
+  /* The stage is 220 by 148. It leaves this much of the window for its controls and the floating
+     button that starts the show, or in the show for the masthead. */
+  --spare-height: 14rem;
+  --widest-stage: calc((100svh - var(--spare-height)) * 220 / 148);
 }
 
 html, body { background: var(--paper); }
@@ -38,7 +43,16 @@ main, .beside { display: grid; grid-template-columns: minmax(0, 1fr); gap: 0.75r
 .hall { display: grid; grid-template-columns: minmax(0, 1fr); gap: 0.75rem; align-items: start; padding: 0; }
 
 @media (width >= 56rem) {
+  :root { --spare-height: 10rem; }
   .hall { grid-template-columns: minmax(0, 8fr) minmax(0, 5fr); }
+}
+
+/* On a phone held sideways, what goes with the stage is beside it and not under it. */
+@media (orientation: landscape) and (height < 34rem) {
+  :root { --spare-height: 4.5rem; }
+  .hall { grid-template-columns: minmax(0, 1fr); }
+  .with-stage { display: grid; grid-template-columns: minmax(0, var(--widest-stage)) minmax(14rem, 1fr); align-items: start; }
+  .beside { grid-template-columns: repeat(2, minmax(0, 1fr)); align-items: start; }
 }
 
 /* Each screen takes the focus as it appears, though it isn't a control. */

@@ -11,3 +11,9 @@ nav button { padding-inline: 0.6rem; }
   .label { display: none; }
   .troupe-number { margin-inline-end: auto; }
 }
+
+/* On a phone held sideways it's one row, so that the show's stage fits under it. */
+@media (orientation: landscape) and (height < 34rem) {
+  h1 { font-size: 1.5rem; }
+  hgroup p, .label { display: none; }
+}

@@ -1,6 +1,6 @@
 // What fits in the window together, on a phone that's held either way.
 import test_tabs { BrowserTab, css, open_blank_tab, wait }
-import ./helpers { choose_for_everyone, set_hat }
+import ./helpers { choose, choose_for_everyone, set_hat }
 
 with test_tabs
 
@@ -38,7 +38,7 @@ test "held sideways, a phone shows the stage and its controls, and stays still f
   for height in [72, 120] {
     set_hat(tab, height)
     tab.click(css("#kick"))
-    for _ in 0..9 {
+    for _ in 0..12 {
       phone.expect_in_sight(".stage, .hat, .dancer, .picker, #kick, #choose")
       expect tab.bounding_box(css(".stage")) == stage
       wait(250ms)
@@ -91,6 +91,7 @@ test "every window has room for the stage and its controls together, with nothin
   set_time_limit(120s)
   var phone = open_phone(windows[0])
   choose_for_everyone(phone.tab)
+  set_hat(phone.tab, 120)  // This gives the buttons their longest words.
   for size in windows {
     phone.resize(size)
     phone.scroll_to_stage()
@@ -104,7 +105,8 @@ test "every window has room for the stage and its controls together, with nothin
 test "every window has the show's whole stage in sight at the top of the page" {
   set_time_limit(120s)
   var phone = open_phone(windows[0])
-  choose_for_everyone(phone.tab)
+  phone.tab.visit("/?troupe=88888")  // A long number takes more of the masthead.
+  for _ in 0..5 { choose(phone.tab, 90) }
   phone.tab.click(css("#start"))
   for size in windows {
     phone.resize(size)

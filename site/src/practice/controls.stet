@@ -1,4 +1,4 @@
-// The controls under the stage.
+// The controls that go with the stage.
 import icons { Icon }
 import ../rules/odds { highest_height, lowest_height }
 import ../rules/practice { Practice, cost_of_kick }

@@ -16,7 +16,7 @@ pub view PracticeScreen() {
     <StartButton/>
   </div>
   <tabs.Panel id="lineup" class="hall">
-    <div class="panel">
+    <div class="panel with-stage">
       <Scene><HatGrip on.move={session.move_hat(value)}/></Scene>
       <Controls/>
     </div>

@@ -7,3 +7,8 @@ small { color: inherit; font-weight: 400; }
   button { position: fixed; z-index: 1; inset: auto 0.6rem 0.6rem; padding: 0.6rem; }
   button:disabled { display: none; }
 }
+
+/* On a phone held sideways it keeps to the corner under the controls, clear of the stage. */
+@media (width < 56rem) and (orientation: landscape) and (height < 34rem) {
+  button { inset-inline-start: auto; inline-size: 13rem; padding-block: 0.25rem; }
+}

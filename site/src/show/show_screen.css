@@ -20,3 +20,11 @@ li[aria-current] { background: var(--paper); box-shadow: inset 0 0 0 1px var(--r
 }
 
 .total strong { font: 700 1.5rem var(--font-heading); }
+
+/* On a phone held sideways, all five dancers are listed beside the stage. */
+@media (orientation: landscape) and (height < 34rem) {
+  .program { gap: 0.4rem; padding: 0.5rem; }
+  li { gap: 0.3rem; padding: 0.15rem 0.4rem; }
+  li :global(.portrait) { display: none; }
+  .outcome { font-size: 1rem; white-space: nowrap; }
+}

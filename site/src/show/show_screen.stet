@@ -10,7 +10,7 @@ pub view ShowScreen() {
   live performances = session.evening.performances()
   live total = @performances[..session.kicks_shown].sum(performance => points_won(performance))
 
-  <div class="hall" tabindex="-1" autofocus>
+  <div class="hall with-stage" tabindex="-1" autofocus>
     <div class="panel"><Scene/></div>
     <section class="panel program">
       <h2>"The show"</h2>

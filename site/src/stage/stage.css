@@ -1,4 +1,11 @@
-.stage { position: relative; overflow: hidden; user-select: none; }
+.stage {
+  position: relative;
+  inline-size: min(100%, var(--widest-stage));
+  margin-inline: auto;
+  overflow: hidden;
+  user-select: none;
+}
+
 .stage > svg { display: block; inline-size: 100%; block-size: auto; }
 
 .grip {
