@@ -122,3 +122,61 @@ test "a friend who follows the challenge meets the same dancers, with nothing gi
   expect friend.texts(css("[role=tab] strong")) == tab.texts(css("article h3"))
   expect friend.count(css(".truth, .used")) == 0
 }
+
+fn open_with_saved(text: Str, area: TabStorageArea = :unsent) -> BrowserTab {
+  tab = open_troupe()
+  tab.store(area, "how-high-the-hat", text)
+  tab.reload()
+  tab
+}
+
+// Returns the troupes in "Your evenings", and whether it says that some play couldn't be read.
+fn listed(tab: BrowserTab) -> (List<Text>, Bool) {
+  tab.click("Your evenings")
+  troupes = tab.texts(css(".history a"))
+  says_so = tab.has_text(css("dialog"), "Some saved play couldn't be read")
+  expect tab.has_text(css("dialog"), "There are none yet") == (troupes.is_empty() and not says_so)
+  tab.click("Close")
+  (troupes, says_so)
+}
+
+const one_of_three_damaged = `{"entries":[{"troupe":1,"moves":[{"choose":[0,88]}]},{"troupe":2,"moves":[{"kick":[9,500]}]},{"troupe":3,"moves":[{"choose":[0,95]}]}]}`
+
+test "a damaged evening is left out and set aside, and the others are kept" {
+  area: TabStorageArea = each(:unsent, :local)
+  tab = open_with_saved(one_of_three_damaged, area: area)
+  expect listed(tab) == (["Troupe 3", "Troupe 1"], true)
+  expect tab.texts(css(".plan"))[0] == "Show: 88 in"
+  tab.visit("/?troupe=2")
+  expect tab.count(css(".used, .plan.set")) == 0
+  kick_at(tab, 90)
+  expect listed(tab) == (["Troupe 2", "Troupe 3", "Troupe 1"], false)
+  tab.reload()
+  expect listed(tab) == (["Troupe 2", "Troupe 3", "Troupe 1"], false)
+
+  // What an earlier build saved is never written over, so it needs no copy.
+  key = if area == :unsent { "how-high-the-hat.unread" } else { "how-high-the-hat" }
+  expect tab.stored(area, key) == one_of_three_damaged
+}
+
+test "the list says so when nothing could be read, until an evening is saved" {
+  cut_short = `{"entries":[{"troupe":1,"mov`
+  tab = open_with_saved(cut_short)
+  expect listed(tab) == ([], true)
+  play_whole_evening(tab)
+  tab.reload()
+  expect listed(tab) == (["Troupe 1"], false) and tab.texts(css(".percent")) == ["73%"]
+  expect tab.stored(:unsent, "how-high-the-hat.unread") == cut_short
+  expect listed(open_tab("/", browser: "new")) == ([], false)
+}
+
+test "a troupe that's saved twice is listed once, by its first copy" {
+  tab = open_with_saved(
+    `{"entries":[{"troupe":1,"moves":[{"choose":[0,88]}]},{"troupe":3,"moves":[{"choose":[0,95]}]},{"troupe":1,"moves":[{"choose":[0,100]}]}]}`,
+    area: each(:unsent, :local),
+  )
+  expect listed(tab) == (["Troupe 3", "Troupe 1"], false)
+  expect tab.texts(css(".plan"))[0] == "Show: 88 in"
+  tab.visit("/")
+  expect troupe_of(tab) == "Troupe 3"
+}
