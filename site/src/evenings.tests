@@ -1,5 +1,7 @@
+import json
 import test_tabs { BrowserTab, TabStorageArea, css, open_blank_tab, open_tab, wait }
 import ./helpers { call_up, choose, choose_for_everyone, kick_at, open_troupe, play_whole_evening }
+import ./rules/odds { Height }
 
 with test_tabs
 
@@ -179,4 +181,54 @@ test "a troupe that's saved twice is listed once, by its first copy" {
   expect tab.texts(css(".plan"))[0] == "Show: 88 in"
   tab.visit("/")
   expect troupe_of(tab) == "Troupe 3"
+}
+
+type Damage = bad_height | bad_move | no_moves | not_an_object | cut_short | stray_quote
+
+data SavedCopy { troupe: Int, height: Height, damage: Damage? } where 1 <= troupe <= 4
+
+fn SavedCopy.text(self) -> Text {
+  good = json.fill(`{"troupe":?,"moves":[{"choose":[0,?]},{"kick":[1,90]}]}`, @troupe, @height)
+  match @damage else return good {
+    :bad_height => good.replace("[1,90]", "[1,500]")
+    :bad_move => good.replace("kick", "bow")
+    :no_moves => good.replace("moves", "")
+    :not_an_object => "null"
+    :cut_short => good.first_bytes(good.size - 6)
+    :stray_quote => good.replace("kick", `ki"ck`)
+  }
+}
+
+test "each troupe comes back from its first readable copy, and nothing from a damaged one" (
+  copies: List<SavedCopy>,
+) {
+  set_time_limit(120s)
+  text = `{"entries":[` + copies.map(it => it.text()).join(",") + "]}"
+  var heights = Map<Int, Height>()
+  for it in copies {
+    if it.damage is none and not heights.has(it.troupe) { heights[it.troupe] = it.height }
+  }
+
+  tab = open_with_saved(text)
+  newest_first = heights.keys().reversed().map(troupe => "Troupe {troupe}")
+  expect listed(tab) == (newest_first, copies.any(it => it.damage is not none))
+  expect tab.texts(css(".plan.set"))
+    == if heights.get(1) is some(height) { ["Show: {height} in"] } else { [] }
+  expect tab.count(css(".used")) == if heights.has(1) { 1 } else { 0 }
+}
+
+test "wherever the text is cut off or has a wrong byte, every evening that's untouched is listed" {
+  set_time_limit(120s)
+  evenings = [1, 2, 3].map(troupe => SavedCopy { troupe, height: 88, damage: none }.text())
+  text = `{"entries":[` + evenings.join(",") + "]}"
+  wrong_byte: Str? = each(none, "", "x", `"`, `\`, `{`, `}`, "[", "]", ",")
+  tab = open_troupe()
+  tab.click("Your evenings")
+  for at in 0..text.size {
+    damaged = text[..at] + (wrong_byte.map(it => it + text[at + 1..]) else "")
+    tab.store(:unsent, "how-high-the-hat", damaged)
+    untouched = [3, 2, 1].filter(it => damaged.contains(evenings[it - 1])).map(it => "Troupe {it}")
+    expect tab.texts(css(".history a")) == untouched
+    expect tab.has_text(css("dialog"), "couldn't be read") == (damaged != text)
+  }
 }
