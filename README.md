@@ -23,15 +23,11 @@ The page is written in Stet, whose pages are experimental. It has been tried onl
     stet test --scripts # runs the tests, some of them in Chromium
     stet release        # writes the site to site/dist
 
-## Open questions
+## Limits
 
-- **Should a score be hard to cheat?** The talents follow from the troupe's number, so someone who
-  plays a troupe in a private window first, or runs this code, can then score 100%. Stopping that
-  would take a server, or links that don't bring the same dancers.
-- **Should damaged saves be mended?** If one saved evening can't be read, none is listed, and the
-  page doesn't say why. Their text is set aside under another key. A troupe that's saved twice is
-  listed twice, and its next move drops the second copy. The page never writes either kind, but it
-  could keep what it can read, and say so.
+- A score can be cheated by playing the troupe somewhere else first, such as in a private window.
+  The talents follow from the troupe's number, since a link has to bring the same dancers.
+- Two tabs that save within a few milliseconds of each other may lose a move.
 
 ## The rules
 
@@ -48,6 +44,12 @@ The page is written in Stet, whose pages are experimental. It has been tried onl
 - **The show** gives each dancer one kick, and a hit wins a point for each inch above 72.
 - **The score** is what your heights win on average, by their true odds, as a share of what the best
   heights would win for fresh dancers. So tiring a dancer costs you, and the show's luck doesn't.
+- **A damaged evening** never costs you one that can be read, even if the saved text is cut off or
+  isn't JSON. It's left out whole, so its troupe starts afresh, and the others keep their order.
+  "Your evenings" says that some saved play couldn't be read, until the next move is saved. The
+  damaged text is then set aside, under the key `how-high-the-hat.unread`. If no evening in it can be
+  read, any that an earlier build saved stand in.
+- **A troupe that's saved twice** is listed once, by its first readable copy, in that copy's place.
 
 ## What's proved
 
@@ -92,6 +94,9 @@ which move a button sends, so each proof stops at the values that the page is ha
   they made. Turning them into text and back, and the browser's storage, are only tested.
 - Saving a move leaves every other evening as it was, except that a 101st troupe drops the one that
   was played longest ago.
+- Of the evenings that were read from the saved text, each troupe keeps just its first copy, in its
+  place, and no text makes the reading panic. Finding the readable evenings in a damaged text is only
+  tested.
 - The search for a new troupe never gives one that's saved. No test sees the page use that search,
   since a test can't choose the page's random numbers.
 - No list of moves makes the replay, the saving of another move, the coach, the score or the sums
@@ -126,7 +131,8 @@ could learn.
   at rest. Classes and colors are compared once. A miss is always drawn six inches short.
 - The chart of the show's luck.
 - Saving and restoring an evening, including from two tabs at once and with storage full or damaged.
-  If it's erased during the show, the show ends and practice starts over. Evenings that an earlier
+  The tests cut a saved text off at every byte, or put a wrong byte there, and expect just the
+  evenings that were untouched. If it's erased during the show, the show ends and practice starts over. Evenings that an earlier
   build saved are carried over.
 - That an evening outlasts a killed browser, which test/crash.py tries in Chromium. The last moves
   come back a moment after the page opens.

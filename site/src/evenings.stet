@@ -4,15 +4,23 @@ import router
 import storage
 import ./rules/diary { Diary }
 import ./rules/evening { Move }
+import ./rules/saved_text { read_diary }
 import ./rules/troupe { TroupeNumber, last_troupe }
 
+const saved_key = "how-high-the-hat"
+
 // Earlier builds saved here. It's only read, and stands in until a move is saved below.
-live saved_earlier = storage.slot("how-high-the-hat", Diary {})
+live saved_earlier = storage.slot(saved_key, Diary {}, from_text: read_diary)
 
 // In any other area, a browser that crashes can lose a minute of play.
-live saved = storage.slot("how-high-the-hat", @saved_earlier.value, area: :unsent)
+live saved = storage.slot(saved_key, @saved_earlier.value, from_text: read_diary, area: :unsent)
 
 pub live diary = @saved.value
+
+// Whether some saved play, or all of it, couldn't be read.
+pub live is_damaged = @diary.is_salvaged
+  or @saved.is_unreadable
+  or (@saved.found is none and @saved_earlier.is_unreadable)
 
 // This is for an address that names no troupe.
 var usual_troupe = @diary.unfinished_troupe() else pick_new_troupe()
@@ -34,6 +42,15 @@ pub fn meet_new_troupe() { router.push("?troupe={pick_new_troupe()}") }
 
 // Returns false if the move isn't allowed. It's judged by what any tab has saved.
 pub fn play(move: Move) -> Bool {
+  set_damaged_text_aside()
   number = @troupe_number
   @saved.change(it => it.play(number, move))
+}
+
+// The slot does this itself, under the same key, but only for a text of which nothing can be read.
+fn set_damaged_text_aside() {
+  @saved.read_again()
+  if @diary.is_salvaged and Storage.get(:unsent, saved_key) is some(text) {
+    _ = Storage.set(:unsent, "{saved_key}.unread", text)
+  }
 }

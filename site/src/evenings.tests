@@ -232,3 +232,64 @@ test "wherever the text is cut off or has a wrong byte, every evening that's unt
     expect tab.has_text(css("dialog"), "couldn't be read") == (damaged != text)
   }
 }
+
+test "a move keeps the readable evenings of a text that was damaged while the tab was open" {
+  tab = open_troupe()
+  if each(false, true) { choose(tab, 75) }
+  tab.store(:unsent, "how-high-the-hat", one_of_three_damaged, is_heard: each(false, true))
+  call_up(tab, "Tuva")
+  choose(tab, 100)
+  expect tab.stored(:unsent, "how-high-the-hat.unread") == one_of_three_damaged
+  tab.reload()
+  expect listed(tab) == (["Troupe 1", "Troupe 3"], false)
+  expect tab.texts(css(".plan.set")) == ["Show: 88 in", "Show: 100 in"]
+}
+
+test "two tabs that both read a damaged text keep each other's moves" {
+  first = open_with_saved(one_of_three_damaged)
+  second = open_tab("/?troupe=2")
+  for tab in [first, second] { tab.click(css("#kick")) }
+  wait(3s)
+  for tab in [first, second] {
+    (troupes, says_so) = listed(tab)
+    expect troupes.sorted() == ["Troupe 1", "Troupe 2", "Troupe 3"] and not says_so
+    expect tab.count(css(".used")) == 1
+  }
+}
+
+test "the show goes on when another evening is damaged in the middle of it" {
+  tab = open_troupe()
+  tab.set_frame_rate(4)
+  choose_for_everyone(tab)
+  tab.click(css("#start"))
+  text = tab.stored(:unsent, "how-high-the-hat") else panic("the moves were saved")
+  tab.store(:unsent, "how-high-the-hat", text.replace(`"entries":[`, `"entries":[{"trou,`))
+  wait(1s)
+  expect tab.is_visible("The show") and listed(tab) == (["Troupe 1"], true)
+}
+
+test "with storage full, the readable evenings are kept and the damaged text isn't lost" {
+  tab = open_with_saved(one_of_three_damaged)
+  tab.set_storage_full(true)
+  for height in [90, 91] { kick_at(tab, height) }
+  expect listed(tab).0 == ["Troupe 1", "Troupe 3"] and tab.texts(css(".mark")) == ["90", "91"]
+  expect tab.stored(:unsent, "how-high-the-hat") == one_of_three_damaged
+}
+
+test "an earlier build's evenings stand in only when none of the newer ones can be read" {
+  tab = open_with_saved(`{"entries":[{"troupe":2,"moves":[{"choose":[0,80]}]}]}`, area: :local)
+  tab.store(:unsent, "how-high-the-hat", one_of_three_damaged)
+  expect listed(tab) == (["Troupe 3", "Troupe 1"], true)
+  tab.store(:unsent, "how-high-the-hat", "hat")
+  tab.reload()
+  expect listed(tab) == (["Troupe 2"], true)
+}
+
+test "a full diary of the longest evenings loses only the one that's damaged" {
+  set_time_limit(120s)
+  moves = List.filled_by(55, i => json.fill(`{"kick":[?,90]}`, i % 5)).join(",")
+  evenings = List.filled_by(100, i => `{"troupe":` + "{i + 1}" + `,"moves":[` + moves + "]}")
+  text = (`{"entries":[` + evenings.join(",") + "]}").replace(`"troupe":50,`, `"troupe:50,`)
+  (troupes, says_so) = listed(open_with_saved(text))
+  expect says_so and troupes.size == 99 and not troupes.has("Troupe 50")
+}

@@ -7,7 +7,9 @@ import ./rules/score
 pub view History(on.close) {
   <dialog.Dialog aria-label="Your evenings" on.close={on.close()}>
     <h2>"Your evenings"</h2>
-    if evenings.diary.entries.is_empty() {
+    if evenings.is_damaged {
+      <p class="warning">"Some saved play couldn't be read, and has been left out."</p>
+    } else if evenings.diary.entries.is_empty() {
       <p>"There are none yet. Each troupe is listed here once you've begun with it."</p>
     }
     <ul class="list history">

@@ -9,10 +9,12 @@ pub const most_entries = 100
 
 pub data Entry { troupe: TroupeNumber, moves: List<Move> }
 
-// The entry that was played most recently comes last.
-pub data Diary { entries: List<Entry> = [] }
+// The entry that was played most recently comes last. A diary that was salvaged from a damaged text
+// says so until its next move.
+pub data Diary { entries: List<Entry> = [], is_salvaged: Bool = false }
 
-pub Diary is Json
+pub Entry is Json
+pub Diary is Json { skip is_salvaged }
 
 spec fn replayed(troupe: TroupeNumber, moves: [Move]) -> Evening {
   last = moves.last() else return Evening(troupe)
@@ -44,7 +46,7 @@ pub fn Diary.play(edit self, troupe: TroupeNumber, move: Move) -> Bool {
   claim never panics
   spec before = old @entry_for(troupe).evening()
   claim result == before.allows(move)
-  claim if not result { identical(self, old self) }
+  claim if result { not @is_salvaged } else { identical(self, old self) }
   claim if result { @entry_for(troupe).evening() == after_move(before, move) }
   claim if result {
     @entry_for(troupe).moves == old @entry_for(troupe).moves + [move]
@@ -69,6 +71,7 @@ pub fn Diary.play(edit self, troupe: TroupeNumber, move: Move) -> Bool {
   @entries.retain(other => other.troupe != troupe)
   if @entries.size >= most_entries { @entries.remove_range(0, @entries.size - most_entries + 1) }
   @entries.push(entry)
+  @is_salvaged = false
   true
 }
 

@@ -1,0 +1,1 @@
+p { margin-block-start: 0.4rem; }
