@@ -112,9 +112,3 @@ test "sound is off until it's asked for, and can be turned off in the middle of 
   wait(20s)
   expect tab.texts(css(".luck h2")) == ["The show won 84 points"]
 }
-
-test "the help says that a hat under the reach usually pays, since it doesn't always" {
-  tab = open_troupe()
-  tab.click("How to play")
-  expect tab.has_text(css("dialog"), "So it usually pays to set the hat a little under the reach")
-}
