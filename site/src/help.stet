@@ -35,8 +35,8 @@ pub view Help(on.close) {
     <p>
       "In the show each dancer kicks once, and a hit wins a point for every inch above "
       "{lowest_height}. You're scored on what your heights win " <b>"on average"</b>
-      ", by their true odds, against the best heights for dancers who never tired. So it pays to "
-      "set the hat a little under the reach, and the show's luck changes nothing."
+      ", by their true odds, against the best heights for dancers who never tired. So it usually "
+      "pays to set the hat a little under the reach, and the show's luck changes nothing."
     </p>
     <p>"The coach knows only these rules and the kicks that you've seen, and can be wrong."</p>
     <div class="wide-only">
