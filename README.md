@@ -97,8 +97,8 @@ which move a button sends, so each proof stops at the values that the page is ha
 - Of the evenings that were read from the saved text, each troupe keeps just its first copy, in its
   place, and no text makes the reading panic. Finding the readable evenings in a damaged text is only
   tested.
-- The search for a new troupe never gives one that's saved. No test sees the page use that search,
-  since a test can't choose the page's random numbers.
+- The new troupe that the page picks is never one of its saved evenings, whatever number is drawn,
+  unless all 99,999 are saved. This claim is in evenings.stet, and assumes Stet's model of a page.
 - No list of moves makes the replay, the saving of another move, the coach, the score or the sums
   behind the luck chart panic. Putting those into words and pictures is only tested.
 

@@ -23,7 +23,7 @@ pub live is_damaged = @diary.is_salvaged
   or (@saved.found is none and @saved_earlier.is_unreadable)
 
 // This is for an address that names no troupe.
-var usual_troupe = @diary.unfinished_troupe() else pick_new_troupe()
+var usual_troupe = @diary.unfinished_troupe() else pick_new_troupe(@diary)
 
 live troupe_in_address = TroupeNumber.of(router.query("troupe")?.to_int() else 0)
 
@@ -36,9 +36,15 @@ task keep_troupe_in_address {
   router.replace("?troupe={@troupe_number}")
 }
 
-fn pick_new_troupe() -> TroupeNumber { @diary.unplayed_troupe(1 + Random.below(last_troupe)) }
+// The diary is passed in so that a test can call this with no page, and choose the number drawn.
+fn pick_new_troupe(played: Diary) -> TroupeNumber {
+  proved require played == @diary
+  claim if played.entries.size < last_troupe { played.entries.all(entry => entry.troupe != result) }
 
-pub fn meet_new_troupe() { router.push("?troupe={pick_new_troupe()}") }
+  played.unplayed_troupe(1 + Random.below(last_troupe))
+}
+
+pub fn meet_new_troupe() { router.push("?troupe={pick_new_troupe(@diary)}") }
 
 // Returns false if the move isn't allowed. It's judged by what any tab has saved.
 pub fn play(move: Move) -> Bool {

@@ -293,3 +293,18 @@ test "a full diary of the longest evenings loses only the one that's damaged" {
   (troupes, says_so) = listed(open_with_saved(text))
   expect says_so and troupes.size == 99 and not troupes.has("Troupe 50")
 }
+
+type HighestDraw {}
+
+HighestDraw is Random {
+  fn below(self, n: Int) -> Int { max(n - 1, 0) }
+  fn bytes(self, n: Int) -> List<u8> { List.filled(n, u8(255)) }
+}
+
+test "a new troupe isn't a saved one, even when a saved one's number is drawn"
+    with Random = HighestDraw {} {
+  var played = Diary {}
+  expect pick_new_troupe(played) == 99_999
+  for troupe in [99_999, 1, 2] { expect played.play(troupe, :kick(0, 90)) }
+  expect pick_new_troupe(played) == 3
+}
