@@ -186,3 +186,15 @@ test "every dancer's tab can be pressed, in a window of any width" {
     expect tab.has_text(css(".slate h2"), name)
   }
 }
+
+// What comes later in a drawing is painted over what came before.
+test "nothing on the stage is drawn over the hat's label, at any height" {
+  set_time_limit(120s)
+  tab = open_troupe()
+  for height in 72..=120 {
+    set_hat(tab, height)
+    label = tab.bounding_box(css(".reading text"))
+    over = tab.bounding_boxes(css(".stage > svg > :is(.reading, :has(.reading)) ~ *"))
+    expect not over.any(box => box.overlaps(label))
+  }
+}
