@@ -47,10 +47,14 @@ pub view Post(height: Height) {
         <text class="numeral" x="10.2" y={-inches}>"{inches}"</text>
       }
     }
-    <g class="reading" transform="translate(0 {-height})">
-      <path class="guide" d="M{hat_x - post_x + 10.0} 0 H0"/>
-      <path class="tag" d="M-1 0 L2.6 -4 H20 V4 H2.6Z"/>
-      <text x="11">"{height} in"</text>
-    </g>
+    <path class="guide" d="M{hat_x - post_x + 10.0} {-height} H0"/>
+  </g>
+}
+
+// The label on the post. It's drawn after the holder, whose stick crosses it when the hat is low.
+pub view Reading(height: Height) {
+  <g class="reading" transform="translate({post_x} {-height})">
+    <path class="tag" d="M-1 0 L2.6 -4 H20 V4 H2.6Z"/>
+    <text x="11">"{height} in"</text>
   </g>
 }

@@ -4,7 +4,7 @@ import ../rules/troupe { Person }
 import ./barn { Barn }
 import ./festivity { Crowd, Fiddler, Nightfall }
 import ./figure { Figure, looks_of }
-import ./hat { Hat, Holder, Post }
+import ./hat { Hat, Holder, Post, Reading }
 import ./motion { Leap, contact_time, hat_x }
 import ./pose { Pose }
 
@@ -39,6 +39,7 @@ pub view Stage(
       }
       <Post height={@height}/>
       <Holder height={@height}/>
+      <Reading height={@height}/>
       <ellipse class="shadow" cx={leap.dancer().x + 1.0} cy="0.4" rx="11" ry="1.6"/>
       <Figure class="dancer" looks={looks_of(person)} pose={leap.dancer()}>
         <Sweat fatigue={fatigue}/>
