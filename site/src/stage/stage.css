@@ -30,4 +30,4 @@
   text-anchor: end;
 }
 
-.verdict.hit { fill: #b3262e; }
+.verdict.hit { fill: #2a7343; }
