@@ -140,6 +140,11 @@ test "the show's luck is told apart from the score" {
   expect tab.attribute(css(".average"), "transform") == "translate(261 112)"
 }
 
+test "the luck chart marks what the heights are worth with one triangle" {
+  tab = open_results()
+  expect tab.count(css(".average path")) == 1 and tab.texts(css(".average text")) == ["worth 69.76"]
+}
+
 test "a hat at either end of its range scores next to nothing" {
   height = each(72, 120)
   tab = open_troupe()
