@@ -81,7 +81,7 @@ view Spread(outcomes: [Outcome], report: Report) {
     average_x = x_of(F64(report.total.earned) / 100.0)
     <g class="average" transform="translate({average_x.round_to(1)} {bottom})">
       <path d="M0 1 l4.5 7 h-9Z"/>
-      <Caption x={average_x} y={33.0} label="▲ worth {hundredths(report.total.earned)}"/>
+      <Caption x={average_x} y={33.0} label="worth {hundredths(report.total.earned)}"/>
     </g>
   </svg>
 }
