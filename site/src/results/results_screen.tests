@@ -1,6 +1,6 @@
 // The figures here were worked out by a separate program, from the rules in README.md.
-import test_tabs { BrowserTab, css }
-import ../helpers { choose, open_troupe, play_whole_evening }
+import test_tabs { BoundingBox, BrowserTab, css }
+import ../helpers { choose, kick_at, open_troupe, play_whole_evening }
 
 with test_tabs
 
@@ -164,4 +164,30 @@ test "a hat at either end of its range scores next to nothing" {
         "It would go better on 8 of 100 nights.",
       ]
     }
+}
+
+test "on every curve, the player's mark is the largest, and leaves the others showing" {
+  tab = open_results()
+  (players, others) =
+    (tab.bounding_boxes(css(".player")), tab.bounding_boxes(css("svg :is(.coach, .best)")))
+  expect players.size == 15 and players.all(player => others.all(it => player.width > it.width))
+  expect tab.count(css("g:has(> :is(.coach, .best)) ~ g > .player")) == 0
+}
+
+// Eivind misses all along the words "points, on average", and Tuva twice.
+test "no practice miss comes near any words on the curves" {
+  set_time_limit(120s)
+  tab = open_troupe()
+  for height in 102..=120 by 3 { kick_at(tab, height) }
+  play_whole_evening(tab)
+  for (name, misses) in [("eivind", 7), ("tuva", 2)] {
+    boxes = tab.bounding_boxes(css("#{name} .missed"))
+    words = tab.bounding_boxes(css("#{name} > svg text"))
+    expect boxes.size == misses
+    for miss in boxes {
+      // A miss has its own height clear, above and below.
+      room = BoundingBox { ..miss, y: miss.y - miss.height, height: 3.0 * miss.height }
+      expect not words.any(word => word.overlaps(room))
+    }
+  }
 }
