@@ -15,6 +15,6 @@ polygon { fill: #e8b84a; opacity: 0.3; }
 .chosen { stroke: var(--primary-text); stroke-dasharray: 2 2; }
 .player { fill: var(--primary-text); stroke: var(--panel); }
 .coach { fill: var(--coach); stroke: var(--panel); }
-.best { fill: var(--panel); stroke: var(--best); stroke-width: 2.2; }
+.best { fill: var(--panel); stroke: var(--best); stroke-width: 1.8; }
 .landed { fill: var(--muted-foreground); opacity: 0.7; }
 .missed { stroke: var(--muted-foreground); stroke-width: 1.6; }

@@ -12,7 +12,7 @@ const inch = 6.5
 data Band { top: F64, bottom: F64 }
 
 const chance_band = Band { top: 26.0, bottom: 126.0 }
-const worth_band = Band { top: 156.0, bottom: 216.0 }
+const worth_band = Band { top: 172.0, bottom: 232.0 }
 
 fn Band.y_of(self, value: Int, most: Int) -> F64 {
   (@bottom - (@bottom - @top) * F64(value) / F64(most)).round_to(2)
@@ -50,7 +50,7 @@ pub view Curves(review: Review) {
 
   // A finger leaves as soon as it's lifted, so a tap is read from the click that follows.
   <svg
-    viewBox="0 0 {width} 238"
+    viewBox="0 0 {width} 257"
     role="slider"
     tabindex="0"
     aria-label="{review.performance.person.first_name}'s true chance and worth at each height"
@@ -68,16 +68,16 @@ pub view Curves(review: Review) {
     <Axes most={review.mark.perfect}/>
     if @fatigue > 0 { <Lines class="fresh" review={review} fatigue={0}/> }
     <Lines class="tonight" review={review} fatigue={@fatigue}/>
+    <path class="chosen" d="M{x_of(review.player.height)} {chance_band.top} V{worth_band.bottom}"/>
+    <Marker chooser={:player} choice={review.player} most={review.mark.perfect}/>
+    <Marker chooser={:best} choice={review.best} most={review.mark.perfect}/>
+    <Marker chooser={:coach} choice={review.coach} most={review.mark.perfect}/>
     for i, kick in review.performance.practice.kicks key i {
       y = if kick.is_hit { chance_band.top - 8.0 } else { chance_band.bottom + 7.0 }
       <g class="kick" class.hit={kick.is_hit} transform="translate({x_of(kick.height)} {y})">
         <KickSign is_hit={kick.is_hit}/>
       </g>
     }
-    <path class="chosen" d="M{x_of(review.player.height)} {chance_band.top} V{worth_band.bottom}"/>
-    <Marker chooser={:best} choice={review.best} most={review.mark.perfect}/>
-    <Marker chooser={:coach} choice={review.coach} most={review.mark.perfect}/>
-    <Marker chooser={:player} choice={review.player} most={review.mark.perfect}/>
     if @probed is not none { <Probe choice={@reading}/> }
   </svg>
 }
@@ -89,9 +89,9 @@ view Axes(most: Int) {
   <Rule y={worth_band.top} label={hundredths(most)}/>
   <Rule y={worth_band.bottom} label="0"/>
   <text class="title" x={x_of(highest_height)} y="9">"chance of a hit"</text>
-  <text class="title" x={x_of(highest_height)} y={worth_band.top - 5.0}>"points, on average"</text>
+  <text class="title" x={x_of(highest_height)} y={worth_band.top - 12.0}>"points, on average"</text>
   for height in lowest_height..=highest_height by 6 {
-    <text x={x_of(height)} y="232">"{height}"</text>
+    <text x={x_of(height)} y="251">"{height}"</text>
   }
 }
 
@@ -127,12 +127,13 @@ view Marker(chooser: Chooser, choice: Choice, most: Int) {
   </g>
 }
 
-// The signs fit inside one another, since two choices are often the same.
+// The signs fit inside one another, since two choices are often the same. The player's is the
+// largest, and is drawn first so that it hides neither of the others.
 pub view Sign(chooser: Chooser) {
   match chooser {
-    :best => <circle class="best" r="7.5"/>
-    :coach => <path class="coach" d="M0 -6.5 L6.5 0 L0 6.5 L-6.5 0Z"/>
-    :player => <circle class="player" r="3.8"/>
+    :player => <circle class="player" r="9"/>
+    :best => <circle class="best" r="4.8"/>
+    :coach => <path class="coach" d="M0 -5 L5 0 L0 5 L-5 0Z"/>
   }
 }
 

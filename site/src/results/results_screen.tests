@@ -44,22 +44,22 @@ fn points_of(tab: BrowserTab, selector: Str) -> List<Text> {
 }
 
 // A height h is at x = 38 + 6.5 (h - 72). A chance of c% is at y = 126 - c, and a worth of w at
-// y = 216 - 60 w / 29.45, which is the most that Tuva is worth when she's fresh.
+// y = 232 - 60 w / 29.45, which is the most that Tuva is worth when she's fresh.
 test "the curves and their marks are drawn from the dancer's true odds" {
   tab = open_results()
   expect points_of(tab, "#tuva .tonight .chance")[105 - 72] == "252.5,42"
   expect points_of(tab, "#tuva .fresh .chance")[105 - 72] == "252.5,38"
-  expect points_of(tab, "#tuva .tonight .worth")[110 - 72] == "285,193.55"
-  expect points_of(tab, "#tuva .fresh .worth")[110 - 72] == "285,186.58"
-  expect tab.attribute(css("#tuva .chosen"), "d") == "M285 26 V216"
+  expect points_of(tab, "#tuva .tonight .worth")[110 - 72] == "285,209.55"
+  expect points_of(tab, "#tuva .fresh .worth")[110 - 72] == "285,202.58"
+  expect tab.attribute(css("#tuva .chosen"), "d") == "M285 26 V232"
   expect tab.texts(css("#tuva .level")) == ["0%", "50%", "100%", "29.45", "0"]
   expect tab.count(css("#ola .fresh")) == 0
   for (mark, position) in [
     (".on-chance:has(.player)", "285 97"),
-    (".on-worth:has(.player)", "285 193.55"),
-    (".on-worth:has(.coach)", "220 160.1"),
+    (".on-worth:has(.player)", "285 209.55"),
+    (".on-worth:has(.coach)", "220 176.1"),
     (".on-chance:has(.best)", "239.5 33"),
-    (".on-worth:has(.best)", "239.5 157.26"),
+    (".on-worth:has(.best)", "239.5 173.26"),
   ] {
     expect tab.attribute(css("#tuva {mark}"), "transform") == "translate({position})"
   }
