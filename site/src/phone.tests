@@ -114,3 +114,32 @@ test "every window has the show's whole stage in sight at the top of the page" {
     phone.expect_stage_in_sight()
   }
 }
+
+test "on an upright phone, a suggestion can be taken, kicked and watched with no scrolling" {
+  phone = open_phone((390, 800))
+  tab = phone.tab
+  tab.click("Ask the coach")
+  phone.scroll_to_stage()
+  stage = tab.bounding_box(css(".stage"))
+  for label in ["Hat to 96 for practice", css("#kick")] {
+    phone.expect_in_sight(".stage, .suggestions button, #kick")
+    tab.click(label)
+  }
+
+  wait(3s)
+  expect tab.texts(css(".mark")) == ["96"] and tab.bounding_box(css(".stage")) == stage
+}
+
+test "every upright window has the suggestions with the stage, and a tall one the slate" {
+  set_time_limit(120s)
+  var phone = open_phone((390, 800))
+  phone.scroll_to_stage()
+  phone.expect_in_sight(".stage, .slate")
+  phone.tab.click("Ask the coach")
+  for (width, height) in windows {
+    if width > height { continue }
+    phone.resize((width, height))
+    phone.scroll_to_stage()
+    phone.expect_in_sight(".stage, .suggestions button, #kick")
+  }
+}
