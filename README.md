@@ -11,7 +11,8 @@ them out.
    Point at a curve, tap it or use the arrow keys to read off any height.
 
 On a phone, held either way, the whole stage fits in the window with the height control and both
-buttons, and the show opens with it in sight. Held sideways, they're side by side.
+buttons, and the show opens with it in sight. Held sideways, they're side by side. Held upright, the
+coach's suggestions are just under the kick button.
 
 An evening takes a few minutes, and the last 100 are saved in your browser. The troupe's number is
 in the address, so a link gives a friend the same dancers and the same luck.

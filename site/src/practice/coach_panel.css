@@ -15,3 +15,15 @@ text { fill: var(--muted-foreground); font-size: 12px; text-anchor: middle; }
 
 .suggestions { display: flex; flex-wrap: wrap; gap: 0.5rem; }
 .suggestions button { flex: 1; }
+
+.steps-apart { display: none; padding: 1rem; }
+
+/* On an upright phone the suggestions come just under the kick button. */
+@media (orientation: portrait) and (width < 56rem) {
+  .coach { order: -1; gap: 0.4rem; padding: 0.5rem 0.75rem; }
+  header { order: -2; flex-wrap: nowrap; }
+  .suggestions { order: -1; flex-wrap: nowrap; }
+  .suggestions button { block-size: auto; min-block-size: 2.25rem; white-space: normal; }
+  .coach ol { display: none; }
+  .steps-apart { display: block; }
+}

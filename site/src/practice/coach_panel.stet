@@ -23,21 +23,28 @@ pub view CoachPanel() {
     if session.is_asking_coach {
       <Suggestion name={session.dancer.person.first_name} practice={session.dancer.practice}/>
     } else {
-      <ol>
-        <li>
-          <b>"Try heights. "</b>"Move the hat and call for a kick. You see only a hit or a miss."
-        </li>
-        <li>
-          <b>"Know when to stop. "</b>
-          "After the free kicks, each one costs reach for the rest of the night."
-        </li>
-        <li>
-          <b>"Set the show. "</b>
-          "Each dancer gets one kick, and a hit wins a point for every inch above 72."
-        </li>
-      </ol>
+      <Steps/>
     }
   </section>
+
+  // On an upright phone the coach is above the slate, which the steps would push out of sight.
+  if not session.is_asking_coach { <div class="panel steps-apart"><Steps/></div> }
+}
+
+view Steps() {
+  <ol>
+    <li>
+      <b>"Try heights. "</b>"Move the hat and call for a kick. You see only a hit or a miss."
+    </li>
+    <li>
+      <b>"Know when to stop. "</b>
+      "After the free kicks, each one costs reach for the rest of the night."
+    </li>
+    <li>
+      <b>"Set the show. "</b>
+      "Each dancer gets one kick, and a hit wins a point for every inch above 72."
+    </li>
+  </ol>
 }
 
 view Suggestion(name: Str, practice: Practice) {

@@ -39,3 +39,12 @@ test "the coach's buttons move the hat, and the advice follows each kick until i
   expect number(tab, "[data-reach='80']", "height").is_near(45.0, 0.01)
   expect number(tab, "[data-reach='84']", "height").is_near(30.89, 0.01)
 }
+
+test "the steps of the game are shown once, until the coach is asked" {
+  tab = open_troupe()
+  (width, height) = each((1280, 800), (390, 800), (844, 390))
+  tab.resize(width, height)
+  expect tab.texts(css("ol b")) == ["Try heights.", "Know when to stop.", "Set the show."]
+  tab.click("Ask the coach")
+  expect tab.count(css("ol b")) == 0
+}

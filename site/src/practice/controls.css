@@ -13,7 +13,10 @@
 .actions small { color: inherit; font-weight: 400; white-space: normal; }
 
 @media (width < 24rem) {
-  .actions button { align-content: center; white-space: normal; }
+  .controls { gap: 0.4rem; padding: 0.5rem; }
+  .actions { grid-template-columns: 2fr 3fr; gap: 0.4rem; }
+  .actions button { align-content: center; padding-inline: 0.15rem; white-space: normal; }
+  .actions strong { font-size: 0.875rem; }
 }
 
 /* On a phone held sideways they're a column beside the stage. */
