@@ -48,8 +48,9 @@ The page is written in Stet, whose pages are experimental. It has been tried onl
 - **A damaged evening** never costs you one that can be read, even if the saved text is cut off or
   isn't JSON. It's left out whole, so its troupe starts afresh, and the others keep their order.
   "Your evenings" says that some saved play couldn't be read, until the next move is saved. The
-  damaged text is then set aside, under the key `how-high-the-hat.unread`. If no evening in it can be
-  read, any that an earlier build saved stand in.
+  damaged text is then set aside, under the key `how-high-the-hat.unread`. If no evening in it can
+  be read, any that an earlier build saved stand in. A saved move that can be read but isn't allowed,
+  such as a kick by a worn-out dancer, isn't damage, and is passed over.
 - **A troupe that's saved twice** is listed once, by its first readable copy, in that copy's place.
 
 ## What's proved
@@ -96,8 +97,8 @@ which move a button sends, so each proof stops at the values that the page is ha
 - Saving a move leaves every other evening as it was, except that a 101st troupe drops the one that
   was played longest ago.
 - Of the evenings that were read from the saved text, each troupe keeps just its first copy, in its
-  place, and no text makes the reading panic. Finding the readable evenings in a damaged text is only
-  tested.
+  place. No text makes the reading panic or list a troupe twice. Finding the readable evenings in a
+  text, whole or damaged, is only tested.
 - The new troupe that the page picks is never one of its saved evenings, whatever number is drawn,
   unless all 99,999 are saved. This claim is in evenings.stet, and assumes Stet's model of a page.
 - No list of moves makes the replay, the saving of another move, the coach, the score or the sums
@@ -133,16 +134,19 @@ could learn.
 - The chart of the show's luck.
 - Saving and restoring an evening, including from two tabs at once and with storage full or damaged.
   The tests cut a saved text off at every byte, or put a wrong byte there, and expect just the
-  evenings that were untouched. If it's erased during the show, the show ends and practice starts over. Evenings that an earlier
-  build saved are carried over.
+  evenings that were untouched. If it's erased during the show, the show ends and practice starts
+  over. Evenings that an earlier build saved are carried over.
 - That an evening outlasts a killed browser, which test/crash.py tries in Chromium. The last moves
   come back a moment after the page opens.
 - All that the page draws and does. Page tests read back its figures and curves, and interrupt its
   kicks and its show. Each screen opens at the top of the page.
+- That the stage fits with its controls, in 40 windows from 320 by 448 and 568 by 270 up to a small
+  tablet's. That's in Chromium with a touch screen, and not on a real phone.
 
 The sound is tested only for turning on and off, and for each turn of the show lasting as long as
-the fiddle's phrase. Nobody has listened to it. No rule of the game is left to a check at run time,
-except that saved moves are checked as they're read and replayed.
+the fiddle's phrase. Nobody has listened to it. Colors that a style sheet sets are checked only by
+eye. No rule of the game is left to a check at run time, except that saved moves are checked as
+they're read and replayed.
 
 The smoke test of `stet test --browser` lists a few controls as "covered or missing". They aren't
 covered. Their names depend on the troupe, and a visit with nothing saved meets a random one. With
