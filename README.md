@@ -49,8 +49,9 @@ The page is written in Stet, whose pages are experimental. It has been tried onl
   isn't JSON. It's left out whole, so its troupe starts afresh, and the others keep their order.
   "Your evenings" says that some saved play couldn't be read, until the next move is saved. The
   damaged text is then set aside, under the key `how-high-the-hat.unread`. If no evening in it can
-  be read, any that an earlier build saved stand in. A saved move that can be read but isn't allowed,
-  such as a kick by a worn-out dancer, isn't damage, and is passed over.
+  be read, a tab that's already open keeps those that it had, and in a new one any that an earlier
+  build saved stand in. A saved move that can be read but isn't allowed, such as a kick by a
+  worn-out dancer, isn't damage, and is passed over.
 - **A troupe that's saved twice** is listed once, by its first readable copy, in that copy's place.
 
 ## What's proved

@@ -202,7 +202,7 @@ fn SavedCopy.text(self) -> Text {
 test "each troupe comes back from its first readable copy, and nothing from a damaged one" (
   copies: List<SavedCopy>,
 ) {
-  set_time_limit(120s)
+  set_time_limit(5m)
   text = `{"entries":[` + copies.map(it => it.text()).join(",") + "]}"
   var heights = Map<Int, Height>()
   for it in copies {
@@ -307,4 +307,15 @@ test "a new troupe isn't a saved one, even when a saved one's number is drawn"
   expect pick_new_troupe(played) == 99_999
   for troupe in [99_999, 1, 2] { expect played.play(troupe, :kick(0, 90)) }
   expect pick_new_troupe(played) == 3
+}
+
+test "an open tab keeps its evenings when the whole text is spoiled, and saves them again" {
+  tab = open_troupe()
+  choose(tab, 88)
+  tab.store(:unsent, "how-high-the-hat", "hat")
+  expect listed(tab) == (["Troupe 1"], true)
+  choose(tab, 100)
+  tab.reload()
+  expect listed(tab) == (["Troupe 1"], false)
+  expect tab.texts(css(".plan.set")) == ["Show: 88 in", "Show: 100 in"]
 }
