@@ -54,6 +54,44 @@ The page is written in Stet, whose pages are experimental. It has been tried onl
   worn-out dancer, isn't damage, and is passed over.
 - **A troupe that's saved twice** is listed once, by its first readable copy, in that copy's place.
 
+## A tour
+
+A tour is three nights with one troupe, in which you choose who practices, dances and rests. The
+rules above hold, with these changes.
+
+- **Starting.** "New tour" is beside "New troupe", and after any results. Tour N is at `?tour=N`,
+  with troupe N's people and talents. Its number fixes its luck. Each kick has its own throw, and
+  none is a throw of troupe N's single evening.
+- **Practice.** The troupe shares 8 kicks a night, and unused ones are lost.
+- **The line-up** is exactly three dancers, and each night starts with nobody in. Setting a show
+  height puts a dancer in, and they can be taken out again. A fourth is refused, with the reason.
+  After the first two shows you see the hits and misses, and go on when you're ready.
+- **Overnight.** A show costs each of its dancers 3 inches of reach, after their kick, and isn't a
+  practice kick. They start the next night with all that they've lost, and their count of practice
+  kicks runs on. A worn-out dancer may still dance. Whoever sits a show out starts the next night
+  fresh, with all their free kicks.
+- **The slate** keeps every kick of the tour, with its night and the reach lost at the time. Show
+  kicks are marked.
+- **The coach** weighs all those kicks, each as tired as the dancer was then, and advises for
+  tonight alone. With no kicks left, the coach suggests no practice. The coach's line-up is the
+  three who are expected to win most tonight at the coach's heights, and the earlier in the troupe
+  wins a tie.
+- **The score** comes after the third show, and until then only hits and misses tell you or the
+  coach anything about a talent. It's what your nine heights win by their true odds, as a share of
+  the perfect tour, rounded down. That has the best three line-ups and the best heights, with no
+  practice, and pays for its shows as you do. So no tour beats it, and luck changes nothing.
+  - *Lost to heights* is what the best heights would have won back, with the dancers as tired as
+    they were.
+  - *Lost to practice* is what your line-ups would have won beyond that with no practice.
+  - *Lost to line-ups* is the remainder.
+- **The results** have a perfect tour's line-ups beside yours, and the luck of all nine kicks. Each
+  dancer has a true curve for each night that they danced, with your height, the best, and the
+  coach's as it stood before that show. One who never danced has their fresh curve.
+- **Saving.** Tours are saved move by move, and share the evenings' limit of 100 and their rules for
+  damage. Tour N and troupe N are saved apart, and a new tour or troupe never takes a number that's
+  saved as either. "Your evenings" lists a tour with its night, or its score once it's over. An
+  address with no number resumes whichever you played last, if it's unfinished.
+
 ## What's proved
 
 These hold for every input to the code in site/src/rules. No claim says what the page draws, or
