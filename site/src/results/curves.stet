@@ -68,7 +68,7 @@ pub view Curves(review: Review) {
     <Axes most={review.mark.perfect}/>
     if @fatigue > 0 { <Lines class="fresh" review={review} fatigue={0}/> }
     <Lines class="tonight" review={review} fatigue={@fatigue}/>
-    <path class="chosen" d="M{x_of(review.player.height)} {chance_band.top} V{worth_band.bottom}"/>
+    <Upright class="chosen" height={review.player.height}/>
     <Marker chooser={:player} choice={review.player} most={review.mark.perfect}/>
     <Marker chooser={:best} choice={review.best} most={review.mark.perfect}/>
     <Marker chooser={:coach} choice={review.coach} most={review.mark.perfect}/>
@@ -98,6 +98,15 @@ view Axes(most: Int) {
 view Rule(y: F64, label: Str) {
   <path class="rule" d="M{left} {y} H{x_of(highest_height)}"/>
   <text class="level" x={left - 5.0} y={y}>{label}</text>
+}
+
+// A line at one height. It breaks between the bands, where the lower one has its caption.
+view Upright(height: Height, ...g) {
+  <g ...>
+    for i, band in [chance_band, worth_band] key i {
+      <path d="M{x_of(height)} {band.top} V{band.bottom}"/>
+    }
+  </g>
 }
 
 view Lines(review: Review, fatigue: Fatigue, ...g) {
@@ -146,7 +155,7 @@ pub view KickSign(is_hit: Bool) {
 }
 
 view Probe(choice: Choice) {
-  <path class="rule probe" d="M{x_of(choice.height)} {chance_band.top} V{worth_band.bottom}"/>
+  <Upright class="rule probe" height={choice.height}/>
   <text class="readout" x={left} y="9">{in_words(choice)}</text>
 }
 

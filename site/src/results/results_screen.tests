@@ -51,7 +51,8 @@ test "the curves and their marks are drawn from the dancer's true odds" {
   expect points_of(tab, "#tuva .fresh .chance")[105 - 72] == "252.5,38"
   expect points_of(tab, "#tuva .tonight .worth")[110 - 72] == "285,209.55"
   expect points_of(tab, "#tuva .fresh .worth")[110 - 72] == "285,202.58"
-  expect tab.attribute(css("#tuva .chosen"), "d") == "M285 26 V232"
+  expect tab.attribute(css("#tuva .chosen :first-child"), "d") == "M285 26 V126"
+  expect tab.attribute(css("#tuva .chosen :last-child"), "d") == "M285 172 V232"
   expect tab.texts(css("#tuva .level")) == ["0%", "50%", "100%", "29.45", "0"]
   expect tab.count(css("#ola .fresh")) == 0
   for (mark, position) in [
@@ -189,5 +190,24 @@ test "no practice miss comes near any words on the curves" {
       room = BoundingBox { ..miss, y: miss.y - miss.height, height: 3.0 * miss.height }
       expect not words.any(word => word.overlaps(room))
     }
+  }
+}
+
+test "no line crosses a curve's caption, at the player's height or at one that's read off" {
+  set_time_limit(120s)
+  tab = open_results()
+  chart = css("#tuva > svg")
+  tab.press_in(chart, "end")
+  for _ in 72..=120 {
+    captions = tab.bounding_boxes(css("#tuva .title"))
+    lines = tab.bounding_boxes(css("#tuva > svg :is(path, polyline)"))
+    expect captions.size == 2 and tab.count(css("#tuva .readout")) == 1
+    for line in lines {
+      // An upright line has no width of its own.
+      stroke = BoundingBox { ..line, x: line.x - 0.5, width: line.width + 1.0 }
+      expect not captions.any(caption => caption.overlaps(stroke))
+    }
+
+    tab.press("left")
   }
 }
