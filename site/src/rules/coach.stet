@@ -1,7 +1,7 @@
 // The coach, who is given a dancer's Practice and nothing else. That's the kicks that everyone saw
 // and the stated tiring rule, so the coach can't know more than the player does.
 import ./odds { Fatigue, Height, Reach, Talent, Temperament, longest_reach, shortest_reach }
-import ./practice { Practice, fatigue_after }
+import ./practice { Chalked, Practice }
 import ./score
 
 // One talent that the dancer might have, and how likely that is, from 0 to 1.
@@ -28,7 +28,7 @@ pub fn advise(practice: Practice) -> Advice {
   } else if practice.is_worn_out() {
     none
   } else {
-    hunch.height_worth_tiring_for(fatigue_after(practice.stamina, practice.kicks.size + 1))
+    hunch.height_worth_tiring_for(practice.fatigue_at(practice.kicks.size + 1))
   }
 
   show_height = height_with_most(height => hunch.worth(height))
@@ -37,11 +37,12 @@ pub fn advise(practice: Practice) -> Advice {
 
 // Every talent starts out equally likely, and is then weighed by how well it explains the kicks.
 fn Hunch.new(practice: Practice) -> Hunch {
+  seen = practice.slate().flat_map(night => night)
   var guesses = List<Guess>()
   for reach in shortest_reach..=longest_reach {
     for temperament in Temperament.all {
       talent = Talent { reach, temperament }
-      guesses.push(Guess { talent, weight: likelihood(talent, practice) })
+      guesses.push(Guess { talent, weight: likelihood(talent, seen) })
     }
   }
 
@@ -53,11 +54,11 @@ fn Hunch.new(practice: Practice) -> Hunch {
 // No kick is taken to be impossible, so there's always some talent left to believe in.
 const least_likelihood = 1e-9
 
-fn likelihood(talent: Talent, practice: Practice) -> F64 {
+fn likelihood(talent: Talent, seen: [Chalked]) -> F64 {
   var product = 1.0
-  for kicks_before, kick in practice.kicks {
-    hit = fraction(talent.chance(kick.height, fatigue_after(practice.stamina, kicks_before)))
-    product *= max(if kick.is_hit { hit } else { 1.0 - hit }, least_likelihood)
+  for chalked in seen {
+    hit = fraction(talent.chance(chalked.kick.height, chalked.fatigue))
+    product *= max(if chalked.kick.is_hit { hit } else { 1.0 - hit }, least_likelihood)
   }
 
   product

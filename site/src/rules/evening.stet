@@ -1,7 +1,7 @@
 // An evening with one troupe: the practice, the choice of heights, and the show.
 import random
 import ./odds { Height, Talent }
-import ./practice { Kick, Practice, fatigue_after }
+import ./practice { Kick, Practice }
 import ./troupe { Member, Person, Place, TroupeNumber, troupe_size }
 
 // The talent and the luck are private, so other files can't read them until the show gives them
@@ -50,7 +50,7 @@ fn throw_of(luck: u64, number: Int) -> Int {
 
 // A chance of n% wins on just n of the hundred throws.
 fn Dancer.hits(self, height: Height, throw: Int) -> Bool {
-  spec true_odds = @talent.chance(height, fatigue_after(@practice.stamina, @practice.kicks.size))
+  spec true_odds = @talent.chance(height, @practice.fatigue())
   claim result == (throw_of(@luck, throw) < true_odds)
   claim if true_odds == 0 { not result }
 
@@ -85,7 +85,7 @@ pub fn Evening.new(number: TroupeNumber) -> Evening {
 pub fn Evening.allows(self, move: Move) -> Bool {
   claim if @is_over { not result }
   claim if move is :kick(place, _) and not @is_over {
-    result == (@dancers[place].practice.kicks.size < @dancers[place].practice.stamina + 6)
+    result == (@dancers[place].practice.kick_count() < @dancers[place].practice.stamina + 6)
   }
 
   claim if move is :choose(_, _) and not @is_over { result }

@@ -22,7 +22,7 @@ test "every chance is the one that README.md's formula gives" {
   for (temperament, s) in [(Temperament.steady, 5.0), (:uneven, 2.0), (:erratic, 1.0)] {
     for reach in 80..=112 {
       for height in 72..=120 {
-        for fatigue in 0..=21 {
+        for fatigue in 0..=45 {
           d = F64(height) - (F64(reach) - F64(fatigue) / 4.0)
           stated = min((100.0 / (1.0 + (s * d / 4.0).exp())).round(), 99.0)
           expect F64(Talent { reach, temperament }.chance(height, fatigue)) == stated

@@ -4,11 +4,20 @@ import ./coach
 import ./odds { Height }
 import ./practice { Kick, Practice, Stamina }
 
-// Returns the inches of reach that the first `kicks` kicks cost.
-fn inches_lost(free: Int, kicks: Int) -> F64 {
-  var lost = 0.0
-  for nth in 1..=kicks - free { lost += 0.25 * F64(nth) }
-  lost
+// What can happen to a dancer. A show or a rest ends a night of a tour.
+type Event = practice(Kick) | show(Kick) | rest
+
+// `count` is of practice kicks, and `lost` is in inches.
+data Legs { free: Int, count: Int = 0, lost: F64 = 0.0 }
+
+fn Legs.after(self, event: Event) -> Legs {
+  match event {
+    :practice(_) => {
+      Legs { ..self, count: @count + 1, lost: @lost + 0.25 * F64(max(@count + 1 - @free, 0)) }
+    }
+    :show(_) => Legs { ..self, lost: @lost + 3.0 }
+    :rest => Legs { free: @free }
+  }
 }
 
 data Suspect { reach: Int, s: F64, weight: F64 }
@@ -23,12 +32,16 @@ fn Suspect.after(self, kick: Kick, lost: F64) -> Suspect {
   Suspect { ..self, weight: @weight * if kick.is_hit { max(hit, 1e-9) } else { 1.0 - hit } }
 }
 
-fn suspects_after(free: Int, kicks: [Kick]) -> List<Suspect> {
+fn suspects_after(free: Int, events: [Event]) -> List<Suspect> {
   var suspects = List<Suspect>()
   for reach in 80..=112 {
     for s in [5.0, 2.0, 1.0] {
-      var suspect = Suspect { reach, s, weight: 1.0 }
-      for i, kick in kicks { suspect = suspect.after(kick, inches_lost(free, i)) }
+      var suspect = Suspect { reach, s, weight: 1.0 }, legs = Legs { free }
+      for event in events {
+        if event is :practice(kick) | :show(kick) { suspect = suspect.after(kick, legs.lost) }
+        legs = legs.after(event)
+      }
+
       suspects.push(suspect)
     }
   }
@@ -54,10 +67,10 @@ fn most_over_heights(value: fn(Int) -> F64) -> F64 {
 }
 
 // Returns how much a kick at this height tells about the talent, on average.
-fn information(suspects: [Suspect], height: Int) -> F64 {
-  overall = chance_at(suspects, height, 0.0)
+fn information(suspects: [Suspect], height: Int, lost: F64) -> F64 {
+  overall = chance_at(suspects, height, lost)
   suspects.sum(it => {
-    hit = it.chance(height, 0.0)
+    hit = it.chance(height, lost)
     if_hit = if hit == 0.0 { 0.0 } else { hit * (hit / overall).ln() }
     it.weight * (if_hit + (1.0 - hit) * ((1.0 - hit) / (1.0 - overall)).ln())
   })
@@ -76,10 +89,29 @@ fn worth_after_kick(suspects: [Suspect], trial: Int, lost_now: F64, lost_then: F
 
 const tolerance = 1e-6
 
-fn expect_plain_advice(practice: Practice) {
-  (free, count) = (practice.stamina, practice.kicks.size)
-  (advice, suspects) = (coach.advise(practice), suspects_after(free, practice.kicks))
-  lost = inches_lost(free, count)
+fn practice_after(free: Stamina, events: [Event]) -> Practice {
+  var practice = Practice(free)
+  for event in events {
+    match event {
+      :practice(kick) => practice.record(kick)
+      :show(kick) => practice.sleep(kick)
+      :rest => practice.sleep(none)
+    }
+  }
+
+  practice
+}
+
+fn legs_after(free: Int, events: [Event]) -> Legs {
+  var legs = Legs { free }
+  for event in events { legs = legs.after(event) }
+  legs
+}
+
+fn expect_plain_advice(free: Stamina, events: [Event]) {
+  (advice, suspects) = (coach.advise(practice_after(free, events)), suspects_after(free, events))
+  legs = legs_after(free, events)
+  (count, lost) = (legs.count, legs.lost)
   for height in 72..=120 {
     expect advice.hunch.chance(height).is_near(chance_at(suspects, height, lost), tolerance)
   }
@@ -100,10 +132,10 @@ fn expect_plain_advice(practice: Practice) {
   expect worth_at(suspects, advice.show_height, lost).is_near(worth_now, tolerance)
   if count < free {
     trial = advice.trial_height else panic("the coach wasted a free kick")
-    most = most_over_heights(height => information(suspects, height))
-    expect information(suspects, trial).is_near(most, tolerance)
+    most = most_over_heights(height => information(suspects, height, lost))
+    expect information(suspects, trial, lost).is_near(most, tolerance)
   } else if count < free + 6 {
-    lost_then = inches_lost(free, count + 1)
+    lost_then = legs.after(:practice(Kick { height: 90, is_hit: true })).lost
     most = most_over_heights(trial => worth_after_kick(suspects, trial, lost, lost_then))
     if advice.trial_height is some(trial) {
       expect most > worth_now - tolerance
@@ -118,23 +150,42 @@ fn expect_plain_advice(practice: Practice) {
 
 test "the coach agrees with the plain one after any kicks" (stamina: Stamina, kicks: List<Kick>) {
   set_time_limit(120s)
-  var practice = Practice(stamina)
-  for kick in kicks[..min(kicks.size, stamina + 6)] { practice.record(kick) }
-  expect_plain_advice(practice)
+  expect_plain_advice(stamina, kicks[..min(kicks.size, stamina + 6)].map(it => Event.practice(it)))
+}
+
+test "the coach agrees with the plain one on any night of a tour" (
+  stamina: Stamina,
+  earlier: [(List<Kick>, Kick?); 2],
+  tonight: List<Kick>,
+) {
+  set_time_limit(120s)
+  var events = List<Event>()
+  for (kicks, show) in earlier[..each(1, 2)] {
+    add_practice(edit events, stamina, kicks)
+    events.push(if show is some(kick) { :show(kick) } else { :rest })
+  }
+
+  add_practice(edit events, stamina, tonight)
+  expect_plain_advice(stamina, events)
+}
+
+fn add_practice(edit events: List<Event>, free: Int, kicks: [Kick]) {
+  for kick in kicks {
+    if legs_after(free, events).count < free + 6 { events.push(:practice(kick)) }
+  }
 }
 
 // These are the close calls, which generated kicks seldom reach.
-fn expect_plain_advice_from(practice: Practice) {
-  expect_plain_advice(practice)
-  height = coach.advise(practice).trial_height else return
+fn expect_plain_advice_from(free: Stamina, events: List<Event>) {
+  expect_plain_advice(free, events)
+  height = coach.advise(practice_after(free, events)).trial_height else return
   for is_hit in [true, false] {
-    var next = practice
-    next.record(Kick { height, is_hit })
-    expect_plain_advice_from(next)
+    expect_plain_advice_from(free, events + [:practice(Kick { height, is_hit })])
   }
 }
 
 test "the coach agrees with the plain one wherever following its advice can lead" {
   set_time_limit(120s)
-  expect_plain_advice_from(Practice(each(2, 3, 4, 5)))
+  before: List<Event> = each([], [:show(Kick { height: 92, is_hit: true })])
+  expect_plain_advice_from(each(2, 3, 4, 5), before)
 }
