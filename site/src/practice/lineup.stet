@@ -1,11 +1,11 @@
 // The row of dancers, from which the player picks one to work with.
 import widgets/tabs
 import ../rules/evening { Dancer }
-import ../rules/troupe { Place, troupe_size }
+import ../rules/troupe { all_places }
 import ../session
 import ../stage/figure { Portrait }
 
-const places: List<Place> = List.filled_by(troupe_size, place => place)
+const places = all_places()
 
 pub view Lineup() {
   <tabs.Tabs

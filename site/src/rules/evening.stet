@@ -1,11 +1,16 @@
-// An evening with one troupe: the practice, the choice of heights, and the show.
+// An evening with one troupe: the practice, the choice of heights, and the show. It stands alone,
+// or is one night of a tour, which goes on to become the next.
 import random
 import ./odds { Height, Talent }
-import ./practice { Kick, Practice }
-import ./troupe { Member, Person, Place, TroupeNumber, troupe_size }
+import ./practice { Kick, Night, Practice, tour_nights }
+import ./troupe { Member, Person, Place, TroupeNumber, all_places, troupe_size }
 
-// The talent and the luck are private, so other files can't read them until the show gives them
-// out.
+// On tour, the troupe shares this many practice kicks a night, and this many of them dance.
+pub const kicks_a_night = 8
+pub const lineup_size = 3
+
+// The talent and the luck are private, so other files can't read them until the last show gives
+// them out.
 pub type Dancer {
   pub readonly person: Person,
   pub readonly practice: Practice,
@@ -15,13 +20,39 @@ pub type Dancer {
 }
   claim @practice.stamina == @person.stamina
 
-pub type Evening { pub readonly dancers: List<Dancer>, pub readonly is_over: Bool }
+// An evening is over once its show has begun.
+pub type Evening {
+  pub readonly dancers: List<Dancer>,
+  pub readonly is_tour: Bool,
+  pub readonly night: Night,
+  pub readonly is_over: Bool,
+}
   claim @dancers.size == troupe_size
-  claim if @is_over {
+  claim @is_tour or @night == 1
+  claim every dancer in @dancers { dancer.practice.night() == @night }
+  claim if @is_over and not @is_tour {
     every dancer in @dancers { dancer.show_height is not none }
   }
 
-pub type Move = kick(place: Place, height: Height) | choose(place: Place, height: Height) | perform
+  // No night of a tour has more than 8 practice kicks, and exactly three dance in its show.
+  claim if @is_tour { @dancers.sum(dancer => dancer.practice.kicks.size) <= 8 }
+  claim if @is_tour {
+    @dancers.count(dancer => dancer.show_height is not none) <= 3
+  }
+  claim if @is_tour and @is_over {
+    @dancers.count(dancer => dancer.show_height is not none) == 3
+  }
+
+// The last two are only for a tour.
+pub type Move =
+  | kick(place: Place, height: Height)
+  | choose(place: Place, height: Height)
+  | perform
+  | take_out(place: Place)
+  | go_on
+
+// All that the audience sees of a kick in the show.
+pub data Act { place: Place, kick: Kick }
 
 // The whole truth about a dancer's part in the show.
 pub data Performance {
@@ -32,8 +63,17 @@ pub data Performance {
   is_hit: Bool,
 }
 
-// Practice kicks take the throws of the dice from 1 on, so practice can't change the show's luck.
-const show_throw = 0
+// Each night has a hundred throws of the dice to itself. The show takes the first and practice
+// kicks take the rest in turn, so practice can't change the show's luck.
+fn Evening.show_throw(self) -> Int {
+  if @is_tour { 100 * @night } else { 0 }
+}
+
+fn Evening.next_throw(self, place: Place) -> Int {
+  claim @show_throw() < result < @show_throw() + 100
+
+  @show_throw() + @dancers[place].practice.kicks.size + 1
+}
 
 fn Dancer.new(member: Member) -> Dancer {
   Member { person, talent, luck } = member
@@ -68,8 +108,8 @@ pub proof fn a_kick_that_hits_would_hit_a_lower_hat(
   odds.raising_the_hat_never_helps(dancer.talent, low, high, dancer.practice.fatigue())
 }
 
-pub fn Evening.new(number: TroupeNumber) -> Evening {
-  claim not result.is_over
+pub fn Evening.new(number: TroupeNumber, is_tour: Bool = false) -> Evening {
+  claim not result.is_over and result.is_tour == is_tour and result.night == 1
   claim every dancer in result.dancers {
     dancer.practice.kicks.is_empty() and dancer.show_height is none
   }
@@ -79,24 +119,69 @@ pub fn Evening.new(number: TroupeNumber) -> Evening {
     dancer.person == member.person and dancer.talent == member.talent and dancer.luck == member.luck
   }
 
-  Evening { dancers: troupe.draw(number).map(member => Dancer(member)), is_over: false }
+  dancers = troupe.draw(number).map(member => Dancer(member))
+  Evening { dancers, is_tour, night: 1, is_over: false }
+}
+
+// Whether the last show has begun, so that there's nothing more to play.
+pub fn Evening.is_finished(self) -> Bool {
+  claim result == (@is_over and (not @is_tour or @night == 3))
+
+  @is_over and (not @is_tour or @night == tour_nights)
+}
+
+// Returns none unless the troupe shares its practice kicks.
+pub fn Evening.kicks_left(self) -> Int? {
+  if @is_tour {
+    kicks_a_night - @dancers.sum(dancer => dancer.practice.kicks.size)
+  } else {
+    none
+  }
+}
+
+pub fn Evening.is_out_of_kicks(self) -> Bool { @kicks_left() == 0 }
+
+pub fn Evening.heights_to_set(self) -> Int {
+  needed = if @is_tour { lineup_size } else { troupe_size }
+  needed - @dancers.count(dancer => dancer.show_height is not none)
 }
 
 pub fn Evening.allows(self, move: Move) -> Bool {
-  claim if @is_over { not result }
+  spec dancing = @dancers.count(dancer => dancer.show_height is not none)
+  spec kicks_taken = @dancers.sum(dancer => dancer.practice.kicks.size)
+  claim if @is_over or move is :go_on {
+    result == (move is :go_on and @is_over and @is_tour and @night < 3)
+  }
+
   claim if move is :kick(place, _) and not @is_over {
-    result == (@dancers[place].practice.kick_count() < @dancers[place].practice.stamina + 6)
+    practice = @dancers[place].practice
+    result == (practice.kick_count() < practice.stamina + 6 and (not @is_tour or kicks_taken < 8))
   }
 
-  claim if move is :choose(_, _) and not @is_over { result }
+  claim if move is :choose(place, _) and not @is_over {
+    result == (not @is_tour or @dancers[place].show_height is not none or dancing < 3)
+  }
+
+  claim if move is :take_out(place) and not @is_over {
+    result == (@is_tour and @dancers[place].show_height is not none)
+  }
+
   claim if move is :perform and not @is_over {
-    result == (every dancer in @dancers { dancer.show_height is not none })
+    result
+      == if @is_tour {
+        dancing == 3
+      } else {
+        every dancer in @dancers { dancer.show_height is not none }
+      }
   }
 
-  not @is_over and match move {
-    :kick(place, _) => not @dancers[place].practice.is_worn_out()
-    :choose(_, _) => true
-    :perform => @dancers.all(dancer => dancer.show_height is not none)
+  if @is_over { return move is :go_on and not @is_finished() }
+  match move {
+    :kick(place, _) => not @dancers[place].practice.is_worn_out() and not @is_out_of_kicks()
+    :choose(place, _) => @dancers[place].show_height is not none or @heights_to_set() > 0
+    :perform => @heights_to_set() == 0
+    :take_out(place) => @is_tour and @dancers[place].show_height is not none
+    :go_on => false
   }
 }
 
@@ -104,10 +189,17 @@ spec fn places_between(from: Place, to: Place) -> Int {
   if to > from { to - from - 1 } else { to - from - 1 + troupe_size }
 }
 
-// Looks along the troupe from the place after `from`, and then round from the start.
+// Looks along the troupe from the place after `from`, and then round from the start. Returns none
+// once the show has all its dancers.
 pub fn Evening.next_without_height(self, from: Place) -> Place? {
   claim never panics
-  claim (result is none) == @dancers.all(dancer => dancer.show_height is not none)
+  claim (result is none)
+    == if @is_tour {
+      @dancers.count(dancer => dancer.show_height is not none) == 3
+    } else {
+      @dancers.all(dancer => dancer.show_height is not none)
+    }
+
   claim if result is some(place) { @dancers[place].show_height is none }
   claim if result is some(place) {
     every other: Place {
@@ -116,6 +208,7 @@ pub fn Evening.next_without_height(self, from: Place) -> Place? {
     }
   }
 
+  if @heights_to_set() == 0 { return none }
   for place in from + 1..troupe_size {
     if @dancers[place].show_height is none { return place }
   }
@@ -131,20 +224,25 @@ pub fn Evening.next_without_height(self, from: Place) -> Place? {
 pub fn Evening.play(edit self, move: Move) -> Bool {
   claim result == old @allows(move)
   claim if not result { identical(self, old self) }
-  claim if old @is_over { identical(self, old self) }
-  claim @is_over == (old @is_over or (result and move is :perform))
+  spec goes_on = result and move is :go_on
+  claim if old @is_over and not goes_on { identical(self, old self) }
+  claim @is_over == (not goes_on and (old @is_over or (result and move is :perform)))
+  claim @is_tour == old @is_tour and @night == old @night + (if goes_on { 1 } else { 0 })
   claim every place, before in old @dancers {
     after = @dancers[place]
     after.person == before.person
       and after.talent == before.talent
       and after.luck == before.luck
-      and after.practice.fatigue() >= before.practice.fatigue()
+      and (goes_on or after.practice.fatigue() >= before.practice.fatigue())
   }
 
   claim if result and move is :kick(place, height) {
     before = old @dancers[place]
-    is_hit = before.hits(height, before.practice.kicks.size + 1)
+    is_hit = before.hits(height, @show_throw() + before.practice.kicks.size + 1)
     @dancers[place].practice.kicks == before.practice.kicks + [Kick { height, is_hit }]
+      and @dancers[place].practice.kicks_carried == before.practice.kicks_carried
+      and @dancers[place].practice.shows_carried == before.practice.shows_carried
+      and @dancers[place].practice.earlier_nights == before.practice.earlier_nights
       and @dancers[place].show_height == before.show_height
   }
 
@@ -152,24 +250,71 @@ pub fn Evening.play(edit self, move: Move) -> Bool {
     @dancers[place] == Dancer { ..old @dancers[place], show_height: height }
   }
 
-  claim if move is :kick(place, _) | :choose(place, _) {
+  claim if result and move is :take_out(place) {
+    @dancers[place] == Dancer { ..old @dancers[place], show_height: none }
+  }
+
+  claim if move is :kick(place, _) | :choose(place, _) | :take_out(place) {
     every other, dancer in old @dancers { other == place or @dancers[other] == dancer }
   }
 
   claim if move is :perform { @dancers == old @dancers }
 
+  // A night starts with nobody in and no kicks taken. Those who danced have lost three more inches,
+  // and the others are fresh.
+  claim if goes_on {
+    every place, before in old @dancers {
+      after = @dancers[place]
+      after.show_height is none
+        and after.practice.kicks.is_empty()
+        and if before.show_height is none {
+          after.practice.fatigue() == 0 and after.practice.kick_count() == 0
+        } else {
+          after.practice.fatigue() == before.practice.fatigue() + 12
+            and after.practice.kick_count() == before.practice.kick_count()
+        }
+    }
+  }
+
   if not @allows(move) { return false }
   match move {
     :kick(place, height) => {
-      edit dancer = @dancers[place]
-      is_hit = dancer.hits(height, dancer.practice.kicks.size + 1)
-      dancer.practice.record(Kick { height, is_hit })
+      is_hit = @dancers[place].hits(height, @next_throw(place))
+      @dancers[place].practice.record(Kick { height, is_hit })
     }
     :choose(place, height) => @dancers[place].show_height = height
     :perform => @is_over = true
+    :take_out(place) => @dancers[place].show_height = none
+    :go_on => {
+      throw = @show_throw()
+      @dancers = @dancers.map(dancer => dancer.next_morning(throw))
+      (@night, @is_over) = (@night + 1, false)
+    }
   }
 
   true
+}
+
+// Returns none for a dancer who sits the show out.
+fn Dancer.show_kick(self, throw: Int) -> Kick? {
+  height = try @show_height
+  Kick { height, is_hit: @hits(height, throw) }
+}
+
+fn Dancer.next_morning(self, show_throw: Int) -> Dancer {
+  require @practice.night() < tour_nights
+
+  var practice = @practice
+  practice.sleep(@show_kick(show_throw))
+  Dancer { ..self, practice, show_height: none }
+}
+
+// Returns tonight's show, in the troupe's order. It's empty until the show has begun.
+pub fn Evening.acts(self) -> List<Act> {
+  if not @is_over { return [] }
+  all_places().filter_map(place => {
+    Act { place, kick: try @dancers[place].show_kick(@show_throw()) }
+  })
 }
 
 pub spec fn after_move(evening: Evening, move: Move) -> Evening {
@@ -180,7 +325,7 @@ pub spec fn after_move(evening: Evening, move: Move) -> Evening {
 
 // Two evenings that differ in nothing but the dancers' talents and luck.
 spec fn look_alike(a: Evening, b: Evening) -> Bool {
-  a.is_over == b.is_over and every place: Place {
+  a.is_over == b.is_over and a.is_tour == b.is_tour and every place: Place {
     (one, other) = (a.dancers[place], b.dancers[place])
     one.person == other.person
       and one.practice == other.practice
@@ -204,9 +349,9 @@ pub proof fn practice_shows_only_hits_and_misses(a: Evening, b: Evening, move: M
         != next_b.dancers[place].practice.kicks.last()?.is_hit)
 }
 
-// This is the only way to get a dancer's talent from an evening. It's empty before the show.
+// This is the only way to get a dancer's talent from a single evening. It's empty before the show.
 pub fn Evening.performances(self) -> List<Performance> {
-  claim result.size == if @is_over { troupe_size } else { 0 }
+  claim result.size == if @is_over and not @is_tour { troupe_size } else { 0 }
   claim every place, performance in result {
     dancer = @dancers[place]
     performance.person == dancer.person
@@ -221,13 +366,14 @@ pub fn Evening.performances(self) -> List<Performance> {
     performance.is_hit == (throw_of(@dancers[place].luck, 0) < tired_odds)
   }
 
-  if not @is_over { return [] }
-  @dancers.map(dancer => dancer.perform())
+  if not @is_over or @is_tour { return [] }
+  @dancers.map(dancer => {
+    dancer.perform(@show_throw()) else panic("the show began before every height was chosen")
+  })
 }
 
-fn Dancer.perform(self) -> Performance {
-  height = @show_height else panic("the show began before every height was chosen")
-  is_hit = @hits(height, show_throw)
+fn Dancer.perform(self, show_throw: Int) -> Performance? {
+  Kick { height, is_hit } = try @show_kick(show_throw)
   Performance { person: @person, talent: @talent, practice: @practice, height, is_hit }
 }
 
@@ -237,7 +383,7 @@ pub proof fn practice_never_rethrows_the_show(rested: Evening, tired: Evening, p
   spec a = rested.dancers[place]
   spec b = tired.dancers[place]
 
-  require rested.is_over and tired.is_over
+  require rested.is_over and tired.is_over and not rested.is_tour and not tired.is_tour
   require a.talent == b.talent and a.luck == b.luck and a.show_height == b.show_height
   require a.practice.fatigue() <= b.practice.fatigue()
 

@@ -1,3 +1,5 @@
+import ./tours { eivind, ola, ragna, torleiv, tour_after, tuva, up_to_show, worn_out_tour }
+
 fn choose_all(edit evening: Evening, height: Height) {
   for place in 0..troupe_size { expect evening.play(:choose(place, height)) }
 }
@@ -48,7 +50,7 @@ test "kicks land as often as their odds say, when fresh, when tired and in the s
 test "no practice throw says anything about the show's" {
   lucks = List.filled_by(2000, i => Evening(i + 1)).flat_map(it => it.dancers.map(d => d.luck))
   for kick in 1..=11 {
-    alike = lucks.count(luck => (throw_of(luck, kick) < 50) == (throw_of(luck, show_throw) < 50))
+    alike = lucks.count(luck => (throw_of(luck, kick) < 50) == (throw_of(luck, 0) < 50))
     expect (F64(alike) / F64(lucks.size)).is_near(0.5, 0.02)
   }
 }
@@ -59,7 +61,93 @@ test "a troupe's number always brings the same dancers and the same throws" {
   dancers = Evening(1).dancers
   expect dancers.map(dancer => dancer.person) == [:eivind, :tuva, :torleiv, :ola, :ragna]
   expect dancers.map(dancer => dancer.talent.reach) == [92, 109, 110, 84, 98]
-  expect dancers.map(dancer => throw_of(dancer.luck, show_throw)) == [33, 51, 42, 52, 18]
+  expect dancers.map(dancer => throw_of(dancer.luck, Evening(1).show_throw()))
+    == [33, 51, 42, 52, 18]
   expect List.filled_by(11, i => throw_of(dancers[0].luck, i + 1))
     == [68, 78, 36, 99, 19, 41, 88, 73, 37, 24, 79]
+}
+
+test "a single evening has no line-up to change, no shared kicks and no second night" {
+  var evening = Evening(1)
+  for i in 0..20 { expect evening.play(:kick(i % 5, 90)) }
+  choose_all(edit evening, 90)
+  expect not evening.play(:take_out(ola)) and evening.play(:perform)
+  expect evening.is_finished() and not evening.play(:go_on)
+}
+
+test "exactly three dance, and each night starts with nobody in" {
+  var tour = tour_after([:choose(eivind, 90), :choose(tuva, 100)])
+  expect not tour.play(:perform) and tour.play(:choose(torleiv, 100)) and tour.allows(:perform)
+  expect not tour.play(:choose(ola, 80)) and tour.play(:choose(tuva, 101))
+  expect tour.play(:take_out(eivind)) and not tour.play(:perform) and tour.play(:choose(ola, 80))
+  expect tour.acts().is_empty() and not tour.play(:go_on) and tour.play(:perform)
+  expect tour.acts().map(act => (act.place, act.kick.height))
+    == [(tuva, 101), (torleiv, 100), (ola, 80)]
+  expect tour.performances().is_empty() and not tour.is_finished()
+  expect not tour.play(:take_out(ola)) and tour.play(:go_on)
+  expect tour.night == 2 and tour.dancers.all(dancer => dancer.show_height is none)
+}
+
+test "the troupe shares eight kicks a night, and a worn-out dancer can dance but not practice" {
+  for nights in 1..=3 {
+    tour = tour_after(up_to_show(worn_out_tour[..nights]))
+    expect tour.kicks_left() == if nights == 1 { 0 } else { 8 }
+    expect not tour.allows(:kick(tuva, 90)) and tour.allows(:kick(eivind, 90)) == (nights > 1)
+    expect tour.dancers[tuva].practice.fatigue() == [21, 33, 45][nights - 1]
+  }
+
+  var tour = tour_after(up_to_show(worn_out_tour) + [:perform])
+  expect tour.is_finished() and not tour.play(:go_on)
+}
+
+// If two kicks shared a throw, they'd go the same way at an even chance in every tour.
+test "each kick of a tour has its own throw, which isn't one of the single evening's" {
+  var kicks_by_troupe = List<List<Bool>>()
+  for number in 1..=600 {
+    var hits = List<Bool>()
+    for is_tour in [false, true] {
+      var evening = Evening(number, is_tour: is_tour)
+      loop {
+        // The first dancer is made fresh each night, so that every kick is an even chance.
+        talent = Talent { reach: 90, temperament: :erratic }
+        evening.dancers[0] = Dancer {
+          ..evening.dancers[0],
+          talent,
+          practice: rested_until(evening.night),
+        }
+
+        for _ in 0..2 { expect evening.play(:kick(0, 90)) }
+        for place in 0..5 { _ = evening.play(:choose(place, 90)) }
+        expect evening.play(:perform)
+        hits.extend(evening.dancers[0].practice.kicks.map(kick => kick.is_hit))
+        hits.push(evening.acts()[0].kick.is_hit)
+        if not evening.play(:go_on) { break }
+      }
+    }
+
+    kicks_by_troupe.push(hits)
+  }
+
+  for one in 0..12 {
+    for other in 0..one {
+      expect 240 < kicks_by_troupe.count(hits => hits[one] == hits[other]) < 360
+    }
+  }
+}
+
+fn rested_until(night: Night) -> Practice {
+  var practice = Practice(2)
+  while practice.night() < night { practice.sleep(none) }
+  practice
+}
+
+test "a tour's number always brings the troupe's dancers, and the same throws" {
+  expect Evening(1, is_tour: true).dancers == Evening(1).dancers
+  throws = [1, 2, 3].map(nights => {
+    tour = tour_after(up_to_show(worn_out_tour[..nights]))
+    luck = tour.dancers[ragna].luck
+    (throw_of(luck, tour.next_throw(ragna)), throw_of(luck, tour.show_throw()))
+  })
+
+  expect throws == [(77, 3), (6, 89), (75, 29)]
 }

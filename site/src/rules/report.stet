@@ -66,7 +66,7 @@ pub data Report { reviews: List<Review>, total: Total, earned_by_coach: Int, poi
 pub fn report_on(evening: Evening) -> Report? {
   claim never panics
   claim terminates
-  claim (result is not none) == evening.is_over
+  claim (result is not none) == (evening.is_over and not evening.is_tour)
   spec show = evening.performances()
   claim if result is some(report) { report.total == score.total(show) }
   claim if result is some(report) {
@@ -81,7 +81,7 @@ pub fn report_on(evening: Evening) -> Report? {
     report.points_won == show.filter(it => it.is_hit).sum(it => it.height - 72)
   }
 
-  if not evening.is_over { return none }
+  if not evening.is_over or evening.is_tour { return none }
   performances = evening.performances()
   reviews = performances.map(performance => review(performance))
   prove every it in reviews { it.coach.worth == it.coach.chance * (it.coach.height - 72) }

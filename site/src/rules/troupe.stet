@@ -8,6 +8,8 @@ pub const troupe_size = 5
 // A dancer's place in the troupe.
 pub type Place = Int where 0 <= it < troupe_size
 
+pub fn all_places() -> List<Place> { List.filled_by(troupe_size, place => place) }
+
 // The same number always brings the same troupe, with the same luck.
 pub type TroupeNumber = Int where 1 <= it <= last_troupe
 pub const last_troupe = 99_999

@@ -1,0 +1,46 @@
+// The tours of the ticket's cases, for the tests of the rules and of the page to share. Tour 1 is
+// Eivind (5 free kicks), Tuva (2), Torleiv (3), Ola (2) and Ragna (4).
+import ./evening { Evening, Move }
+import ./odds { Height }
+import ./troupe { Place, TroupeNumber }
+
+pub const eivind: Place = 0
+pub const tuva: Place = 1
+pub const torleiv: Place = 2
+pub const ola: Place = 3
+pub const ragna: Place = 4
+
+// One night's moves: how many practice kicks each dancer takes, and then the show's heights.
+pub fn night(practice: [(Place, Int)], heights: [(Place, Height)]) -> List<Move> {
+  practice.flat_map(((place, count)) => List.filled(count, Move.kick(place, 90)))
+    + heights.map(((place, height)) => Move.choose(place, height))
+}
+
+// Returns the moves that play out these nights, and stop before the last one's show.
+pub fn up_to_show(nights: [List<Move>]) -> List<Move> {
+  var moves = List<Move>()
+  for i, tonight in nights {
+    if i > 0 { moves.extend([:perform, :go_on]) }
+    moves.extend(tonight)
+  }
+
+  moves
+}
+
+pub fn tour_after(moves: [Move], number: TroupeNumber = 1) -> Evening {
+  var tour = Evening(number, is_tour: true)
+  for move in moves { expect tour.play(move) }
+  tour
+}
+
+pub const mixed_tour: List<List<Move>> = [
+  night([(eivind, 2), (tuva, 4), (ola, 2)], [(eivind, 90), (tuva, 104), (torleiv, 100)]),
+  night([(tuva, 1), (torleiv, 3), (ragna, 4)], [(tuva, 100), (torleiv, 98), (ragna, 94)]),
+  night([(eivind, 4), (torleiv, 2)], [(eivind, 88), (torleiv, 96), (ragna, 90)]),
+]
+
+pub const worn_out_tour: List<List<Move>> = [
+  night([(tuva, 8)], [(tuva, 98), (torleiv, 100), (ragna, 92)]),
+  night([], [(tuva, 96), (torleiv, 100), (ragna, 92)]),
+  night([], [(tuva, 92), (torleiv, 100), (ragna, 92)]),
+]
