@@ -1,8 +1,10 @@
 // The coach, who is given a dancer's Practice and nothing else. That's the kicks that everyone saw
 // and the stated tiring rule, so the coach can't know more than the player does.
+import ./evening { lineup_size }
 import ./odds { Fatigue, Height, Reach, Talent, Temperament, longest_reach, shortest_reach }
 import ./practice { Chalked, Practice }
 import ./score
+import ./troupe { Place, all_places, troupe_size }
 
 // One talent that the dancer might have, and how likely that is, from 0 to 1.
 data Guess { talent: Talent, weight: F64 }
@@ -17,22 +19,50 @@ pub data Advice {
   show_height: Height,
 }
 
-pub fn advise(practice: Practice) -> Advice {
+// On tour, the troupe may be out of kicks for the night.
+pub fn advise(practice: Practice, is_out_of_kicks: Bool = false) -> Advice {
   claim never panics
-  claim if practice.is_worn_out() { result.trial_height is none }
-  claim if practice.free_kicks_left() > 0 { result.trial_height is not none }
+  claim if practice.is_worn_out() or is_out_of_kicks { result.trial_height is none }
+  claim if practice.free_kicks_left() > 0 and not is_out_of_kicks {
+    result.trial_height is not none
+  }
 
   hunch = Hunch(practice)
-  trial_height = if practice.free_kicks_left() > 0 {
-    some(hunch.most_telling_height())
-  } else if practice.is_worn_out() {
+  trial_height = if practice.is_worn_out() or is_out_of_kicks {
     none
+  } else if practice.free_kicks_left() > 0 {
+    some(hunch.most_telling_height())
   } else {
     hunch.height_worth_tiring_for(practice.fatigue_at(practice.kicks.size + 1))
   }
 
   show_height = height_with_most(height => hunch.worth(height))
   Advice { hunch, trial_height, show_height }
+}
+
+// Returns the three who are expected to win most tonight, in the troupe's order.
+pub fn lineup(practices: [Practice]) -> List<Place> {
+  require practices.size == troupe_size
+  claim never panics
+
+  // The same kicks in another order are a tie, though they differ in a float's last digits.
+  top_three(practices.map(it => (1e9 * Hunch(it).best_worth()).round().to_int_clamped()))
+}
+
+fn top_three(worths: [Int]) -> List<Place> {
+  require worths.size == troupe_size
+  claim result.size == 3 and result[0] < result[1] < result[2]
+  claim every picked in result {
+    every other: Place {
+      result.has(other)
+        or worths[picked] > worths[other]
+        or (worths[picked] == worths[other] and picked < other)
+    }
+  }
+
+  all_places().filter(place => {
+    all_places().count(other => (worths[other], place) > (worths[place], other)) < lineup_size
+  })
 }
 
 // Every talent starts out equally likely, and is then weighed by how well it explains the kicks.

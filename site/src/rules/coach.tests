@@ -1,5 +1,6 @@
 import ./evening { Evening, Performance }
 import ./practice { Kick, Stamina }
+import ./tours { eivind, night, ola, ragna, torleiv, tour_after, tuva }
 
 fn hit(height: Height) -> Kick { Kick { height, is_hit: true } }
 fn miss(height: Height) -> Kick { Kick { height, is_hit: false } }
@@ -88,4 +89,39 @@ test "following the coach earns 93% of a perfect score, and its ranges are hones
   expect (100.0 * F64(total.earned) / F64(total.perfect)).to_fixed(1) == "93.2"
   expect shown_percents.count(percent => 88 <= percent <= 96) >= 800
   expect reaches_in_range >= 4000
+}
+
+fn lineup_for(tour: Evening) -> List<Place> { lineup(tour.dancers.map(dancer => dancer.practice)) }
+
+test "on tour, the coach learns from the show's kicks and allows for what they cost" {
+  var tour = tour_after([])
+  expect lineup_for(tour) == [eivind, tuva, torleiv]
+  tour = tour_after(night([], [(eivind, 104), (ola, 92), (ragna, 120)]) + [:perform, :go_on])
+  expect lineup_for(tour) == [tuva, torleiv, ragna]
+  expect summary(advise(tour.dancers[eivind].practice)).starts_with("try 89, show 87,")
+  expect summary(advise(tour.dancers[ola].practice)).starts_with("try 84, show 82,")
+  for move in night([], [(eivind, 90), (tuva, 90), (ragna, 90)])
+      + [:kick(ola, 88), :perform, :go_on] {
+    expect tour.play(move)
+  }
+
+  expect summary(advise(tour.dancers[ola].practice)).starts_with("try 85, show 82, reach 81-90,")
+}
+
+test "with no kicks left, the coach suggests no practice and the same height for the show" {
+  advice = advise(Practice(5), is_out_of_kicks: true)
+  expect advice.trial_height is none and advice.show_height == 92
+}
+
+test "the same kicks in any order are a tie, which the earlier in the troupe wins" (
+  heights: [Height; 4],
+) {
+  set_time_limit(120s)
+  kicks = heights.map(height => Kick { height, is_hit: height < 97 })
+  var practices = List.filled(5, Practice(5))
+  for place, order in [[0, 1, 2, 3], [3, 2, 1, 0], [1, 3, 0, 2], [2, 0, 3, 1], [3, 0, 2, 1]] {
+    for i in order { practices[place].record(kicks[i]) }
+  }
+
+  expect lineup(practices) == [0, 1, 2]
 }

@@ -189,3 +189,23 @@ test "the coach agrees with the plain one wherever following its advice can lead
   before: List<Event> = each([], [:show(Kick { height: 92, is_hit: true })])
   expect_plain_advice_from(each(2, 3, 4, 5), before)
 }
+
+test "nobody whom the coach leaves out is worth more tonight than one who's picked" (
+  dancers: [(Stamina, Kick?, List<Kick>); 5],
+) {
+  set_time_limit(120s)
+  var practices = List<Practice>(), worths = List<F64>()
+  for (free, show, kicks) in dancers {
+    var events: List<Event> = [if show is some(kick) { :show(kick) } else { :rest }]
+    add_practice(edit events, free, kicks)
+    practices.push(practice_after(free, events))
+    (suspects, lost) = (suspects_after(free, events), legs_after(free, events).lost)
+    worths.push(most_over_heights(height => worth_at(suspects, height, lost)))
+  }
+
+  picked = coach.lineup(practices)
+  expect picked.size == 3
+  for other in 0..5 {
+    expect picked.has(other) or picked.all(place => worths[place] > worths[other] - tolerance)
+  }
+}
