@@ -40,6 +40,13 @@ pub fn best_height(talent: Talent, fatigue: Fatigue) -> Height {
   best
 }
 
+pub fn best_worth(talent: Talent, fatigue: Fatigue) -> Worth {
+  claim every height: Height { worth(talent, height, fatigue) <= result }
+  claim any height: Height { worth(talent, height, fatigue) == result }
+
+  worth(talent, best_height(talent, fatigue), fatigue)
+}
+
 // A choice beside the best that could have been made. `perfect` is the best height's worth for a
 // dancer who's still fresh, so tiring a dancer out never lowers the bar.
 pub type Mark {
