@@ -17,8 +17,12 @@ pub type Dancer {
   pub readonly show_height: Height?,
   talent: Talent,
   luck: u64,
+  earlier_shows: List<Performance?>,
 }
   claim @practice.stamina == @person.stamina
+  claim @practice.night() == @earlier_shows.size + 1
+  claim is_run_of(@talent, @earlier_shows)
+  claim @practice.shows_carried == shows_running(@earlier_shows, @earlier_shows.size)
 
 // An evening is over once its show has begun.
 pub type Evening {
@@ -42,6 +46,9 @@ pub type Evening {
   claim if @is_tour and @is_over {
     @dancers.count(dancer => dancer.show_height is not none) == 3
   }
+  claim every earlier in 0..@night - 1 {
+    @dancers.count(dancer => dancer.earlier_shows[earlier] is not none) == 3
+  }
 
 // The last two are only for a tour.
 pub type Move =
@@ -63,6 +70,32 @@ pub data Performance {
   is_hit: Bool,
 }
 
+// The whole truth about a dancer's tour. `shows` has none for each night that they sat out.
+pub type Part {
+  pub readonly person: Person,
+  pub readonly talent: Talent,
+  pub readonly practice: Practice,
+  pub readonly shows: List<Performance?>,
+}
+  claim @shows.size == tour_nights and is_run_of(@talent, @shows)
+
+// How many shows a dancer has danced without a rest, after this many nights.
+pub spec fn shows_running(shows: [Performance?], nights: Int) -> Int {
+  if nights < 1 or shows[nights - 1] is none { return 0 }
+  if nights < 2 or shows[nights - 2] is none { 1 } else { 2 }
+}
+
+// These shows are one dancer's, night by night, and each was paid for.
+pub spec fn is_run_of(talent: Talent, shows: [Performance?]) -> Bool {
+  every nights, show in shows {
+    if show is some(it) {
+      it.talent == talent
+        and it.practice.night() == nights + 1
+        and it.practice.shows_carried == shows_running(shows, nights)
+    }
+  }
+}
+
 // Each night has a hundred throws of the dice to itself. The show takes the first and practice
 // kicks take the rest in turn, so practice can't change the show's luck.
 fn Evening.show_throw(self) -> Int {
@@ -77,7 +110,8 @@ fn Evening.next_throw(self, place: Place) -> Int {
 
 fn Dancer.new(member: Member) -> Dancer {
   Member { person, talent, luck } = member
-  Dancer { person, practice: Practice(person.stamina), show_height: none, talent, luck }
+  practice = Practice(person.stamina)
+  Dancer { person, practice, show_height: none, talent, luck, earlier_shows: [] }
 }
 
 // Each throw is fixed by the troupe's number, so loading the page again doesn't give a second try.
@@ -306,7 +340,8 @@ fn Dancer.next_morning(self, show_throw: Int) -> Dancer {
 
   var practice = @practice
   practice.sleep(@show_kick(show_throw))
-  Dancer { ..self, practice, show_height: none }
+  earlier_shows = @earlier_shows + [@perform(show_throw)]
+  Dancer { ..self, practice, show_height: none, earlier_shows }
 }
 
 // Returns tonight's show, in the troupe's order. It's empty until the show has begun.
@@ -371,6 +406,23 @@ pub fn Evening.performances(self) -> List<Performance> {
     dancer.perform(@show_throw()) else panic("the show began before every height was chosen")
   })
 }
+
+// This is the only way to get a dancer's talent from a tour. It's empty before the third show.
+pub fn Evening.parts(self) -> List<Part> {
+  claim result.size == if @is_tour and @is_over and @night == 3 { troupe_size } else { 0 }
+  claim result.is_empty()
+    or every night in 0..3 { result.count(part => part.shows[night] is not none) == 3 }
+
+  if not @is_tour or not @is_finished() { return [] }
+  @dancers.map(dancer => Part {
+    person: dancer.person,
+    talent: dancer.talent,
+    practice: dancer.practice,
+    shows: dancer.earlier_shows + [dancer.perform(@show_throw())],
+  })
+}
+
+pub fn Part.performances(self) -> List<Performance> { @shows.filter_map(show => show) }
 
 fn Dancer.perform(self, show_throw: Int) -> Performance? {
   Kick { height, is_hit } = try @show_kick(show_throw)

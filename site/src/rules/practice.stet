@@ -68,11 +68,14 @@ pub fn Practice.is_worn_out(self) -> Bool { @kick_count() >= @kick_limit() }
 
 pub fn Practice.free_kicks_left(self) -> Int { max(@stamina - @kick_count(), 0) }
 
+// How tired the dancer would be if they hadn't practiced.
+pub fn Practice.fatigue_from_shows(self) -> Fatigue { cost_of_show * @shows_carried }
+
 // Returns how tired the dancer is once they've taken this many practice kicks tonight.
 pub fn Practice.fatigue_at(self, kicks_tonight: Size) -> Fatigue {
   require @kicks_carried + kicks_tonight <= @kick_limit()
 
-  fatigue_after(@stamina, @kicks_carried + kicks_tonight) + cost_of_show * @shows_carried
+  fatigue_after(@stamina, @kicks_carried + kicks_tonight) + @fatigue_from_shows()
 }
 
 pub fn Practice.fatigue(self) -> Fatigue {

@@ -48,7 +48,7 @@ pub fn best_worth(talent: Talent, fatigue: Fatigue) -> Worth {
 }
 
 // A choice beside the best that could have been made. `perfect` is the best height's worth for a
-// dancer who's still fresh, so tiring a dancer out never lowers the bar.
+// dancer who hadn't practiced, so tiring a dancer out never lowers the bar.
 pub type Mark {
   pub readonly earned: Worth,
   pub readonly lost_to_height: Worth,
@@ -62,9 +62,16 @@ pub fn mark(performance: Performance) -> Mark {
   claim never panics
   spec true_odds = performance.talent.chance(performance.height, performance.practice.fatigue())
   claim result.earned == true_odds * (performance.height - 72)
-  claim every height: Height { worth(performance.talent, height, 0) <= result.perfect }
-  claim any height: Height { worth(performance.talent, height, 0) == result.perfect }
-  claim if performance.practice.fatigue() == 0 { result.lost_to_tiring == 0 }
+  spec unpracticed = 12 * performance.practice.shows_carried
+  claim every height: Height {
+    worth(performance.talent, height, unpracticed) <= result.perfect
+  }
+
+  claim any height: Height {
+    worth(performance.talent, height, unpracticed) == result.perfect
+  }
+
+  claim if performance.practice.fatigue() == unpracticed { result.lost_to_tiring == 0 }
 
   // What's lost to the height is just what another height would have won back that night.
   spec tonight = performance.practice.fatigue()
@@ -75,9 +82,9 @@ pub fn mark(performance: Performance) -> Mark {
   talent = performance.talent
   fatigue = performance.practice.fatigue()
   earned = worth(talent, performance.height, fatigue)
-  best_when_tired = worth(talent, best_height(talent, fatigue), fatigue)
-  perfect = worth(talent, best_height(talent, 0), 0)
-  proof odds.tiring_never_helps(talent, best_height(talent, fatigue), 0, fatigue)
+  best_when_tired = best_worth(talent, fatigue)
+  perfect = best_worth(talent, performance.practice.fatigue_from_shows())
+  proof odds.tiring_never_helps(talent, best_height(talent, fatigue), unpracticed, fatigue)
   Mark {
     earned,
     lost_to_height: best_when_tired - earned,
@@ -93,6 +100,7 @@ pub proof fn luck_never_changes_a_mark(performance: Performance, is_hit: Bool) {
 // Otherwise a player could raise their share by wearing out a dancer whom they'd misjudged.
 pub proof fn tiring_never_raises_a_mark(performance: Performance, longer: Practice) {
   require longer.fatigue() >= performance.practice.fatigue()
+  require longer.shows_carried == performance.practice.shows_carried
 
   spec tired = mark(Performance { ..performance, practice: longer })
   claim tired.earned <= mark(performance).earned and tired.perfect == mark(performance).perfect
@@ -103,7 +111,14 @@ pub proof fn tiring_never_raises_a_mark(performance: Performance, longer: Practi
 
 // The sum of several marks. `percent` is the share of a perfect score that was earned, and is
 // rounded down, so that only a perfect score gets 100.
-pub data Total { earned: Int, lost_to_height: Int, lost_to_tiring: Int, perfect: Int, percent: Int }
+pub data Total {
+  earned: Int,
+  lost_to_height: Int,
+  lost_to_tiring: Int,
+  lost_to_lineups: Int = 0,
+  perfect: Int,
+  percent: Int,
+}
 
 pub fn total(performances: [Performance]) -> Total {
   require not performances.is_empty()

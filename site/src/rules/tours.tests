@@ -33,6 +33,12 @@ pub fn tour_after(moves: [Move], number: TroupeNumber = 1) -> Evening {
   tour
 }
 
+pub const flawless_tour: List<List<Move>> = [
+  night([], [(tuva, 103), (torleiv, 102), (ragna, 92)]),
+  night([], [(eivind, 88), (tuva, 101), (torleiv, 100)]),
+  night([], [(tuva, 98), (torleiv, 98), (ragna, 92)]),
+]
+
 pub const mixed_tour: List<List<Move>> = [
   night([(eivind, 2), (tuva, 4), (ola, 2)], [(eivind, 90), (tuva, 104), (torleiv, 100)]),
   night([(tuva, 1), (torleiv, 3), (ragna, 4)], [(tuva, 100), (torleiv, 98), (ragna, 94)]),
