@@ -1,8 +1,8 @@
-// Which troupe is in the barn, and the saved record of the evening with it. The troupe's number is
-// in the address, so a link brings a friend the same dancers.
+// Which troupe is in the barn, and the saved record of the evening or the tour with it. The
+// troupe's number is in the address, so a link brings a friend the same dancers.
 import router
 import storage
-import ./rules/diary { Diary }
+import ./rules/diary { Booking, Diary }
 import ./rules/evening { Move }
 import ./rules/saved_text { read_diary }
 import ./rules/troupe { TroupeNumber, last_troupe }
@@ -22,35 +22,49 @@ pub live is_damaged = @diary.is_salvaged
   or @saved.is_unreadable
   or (@saved.found is none and @saved_earlier.is_unreadable)
 
-// This is for an address that names no troupe.
-var usual_troupe = @diary.unfinished_troupe() else pick_new_troupe(@diary)
+// This is for an address that names no troupe and no tour.
+var usual_booking = @diary.unfinished() else Booking.troupe(pick_new_troupe(@diary))
 
-live troupe_in_address = TroupeNumber.of(router.query("troupe")?.to_int() else 0)
+live booking_in_address = booking_named(router.query("troupe"), router.query("tour"))
 
-pub live troupe_number = @troupe_in_address else @usual_troupe
-pub live current = @diary.entry_for(@troupe_number).evening()
+pub live booking = @booking_in_address else @usual_booking
+pub live current = @diary.entry_for(@booking).evening()
 
-task keep_troupe_in_address {
-  run while @troupe_in_address is none
+fn booking_named(troupe: Str?, tour: Str?) -> Booking? {
+  if TroupeNumber.of(troupe?.to_int() else 0) is some(number) { return :troupe(number) }
+  :tour(try TroupeNumber.of(tour?.to_int() else 0))
+}
 
-  router.replace("?troupe={@troupe_number}")
+pub fn address_of(wanted: Booking) -> Href {
+  match wanted {
+    :troupe(number) => "?troupe={number}"
+    :tour(number) => "?tour={number}"
+  }
+}
+
+task keep_booking_in_address {
+  run while @booking_in_address is none
+
+  router.replace(address_of(@booking))
 }
 
 // The diary is passed in so that a test can call this with no page, and choose the number drawn.
 fn pick_new_troupe(played: Diary) -> TroupeNumber {
   proved require played == @diary
-  claim if played.entries.size < last_troupe { played.entries.all(entry => entry.troupe != result) }
+  claim if played.entries.size < last_troupe {
+    played.entries.all(entry => entry.booking.number() != result)
+  }
 
   played.unplayed_troupe(1 + Random.below(last_troupe))
 }
 
-pub fn meet_new_troupe() { router.push("?troupe={pick_new_troupe(@diary)}") }
+pub fn meet_new_troupe() { router.push(address_of(:troupe(pick_new_troupe(@diary)))) }
 
 // Returns false if the move isn't allowed. It's judged by what any tab has saved.
 pub fn play(move: Move) -> Bool {
   set_damaged_text_aside()
-  number = @troupe_number
-  @saved.change(it => it.play(number, move))
+  playing = @booking
+  @saved.change(it => it.play(playing, move))
 }
 
 // The slot does this itself, under the same key, but only for a text of which nothing can be read.

@@ -1,7 +1,10 @@
 import json
 import test_tabs { BrowserTab, TabStorageArea, css, open_blank_tab, open_tab, wait }
-import ./helpers { call_up, choose, choose_for_everyone, kick_at, open_troupe, play_whole_evening }
+import ./helpers {
+  call_up, choose, choose_for_everyone, kick_at, open_tour, open_troupe, play_whole_evening,
+}
 import ./rules/odds { Height }
+import ./rules/tours { mixed_tour, up_to_show }
 
 with test_tabs
 
@@ -305,7 +308,7 @@ test "a new troupe isn't a saved one, even when a saved one's number is drawn"
     with Random = HighestDraw {} {
   var played = Diary {}
   expect pick_new_troupe(played) == 99_999
-  for troupe in [99_999, 1, 2] { expect played.play(troupe, :kick(0, 90)) }
+  for troupe in [99_999, 1, 2] { expect played.play(:troupe(troupe), :kick(0, 90)) }
   expect pick_new_troupe(played) == 3
 }
 
@@ -318,4 +321,31 @@ test "an open tab keeps its evenings when the whole text is spoiled, and saves t
   tab.reload()
   expect listed(tab) == (["Troupe 1"], false)
   expect tab.texts(css(".plan.set")) == ["Show: 88 in", "Show: 100 in"]
+}
+
+test "an address with no number resumes a tour between its nights, but not a finished one" {
+  nights = each(1, 2, 3)
+  tab = open_tour(up_to_show(mixed_tour[..nights]) + [:perform])
+  tab.visit(each("/", "/?tour=0", "/?tour=hat", "/?tour=100000"))
+  if nights < 3 {
+    expect troupe_of(tab) == "Tour 1" and tab.address() == "/?tour=1"
+  } else {
+    expect troupe_of(tab).starts_with("Troupe ") and troupe_of(tab) != "Troupe 1"
+  }
+
+  tab.click("Your evenings")
+  expect tab.texts(css(".history a, .history b"))
+    == ["Tour 1", ["Night 1", "Night 2", "91%"][nights - 1]]
+  tab.click(css(".history a"))
+  expect troupe_of(tab) == "Tour 1" and tab.address() == "/?tour=1"
+}
+
+test "a damaged tour is left out like any evening, and one that's saved twice is listed once" {
+  tab = open_with_saved(
+    `{"entries":[{"tour":1,"moves":[{"choose":[0,88]}]},{"tour":2,"moves":[{"take_out":9}]},{"troupe":1,"moves":[{"choose":[0,95]}]},{"tour":1,"moves":[]}]}`
+  )
+  expect listed(tab) == (["Troupe 1", "Tour 1"], true)
+  expect tab.texts(css(".plan.set")) == ["Show: 95 in"]
+  tab.visit("/?tour=1")
+  expect tab.texts(css(".plan.set")) == ["Show: 88 in"]
 }

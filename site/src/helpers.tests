@@ -1,9 +1,28 @@
 // Steps that the page tests share.
+import json
 import test_tabs { BrowserTab, css, open_tab, wait }
+import ./rules/diary { Diary, Entry }
+import ./rules/evening { Move }
 
 // Troupe 1 is Eivind (reach 92, uneven), Tuva (109, uneven), Torleiv (110, erratic), Ola (84,
 // steady) and Ragna (98, erratic).
 pub fn open_troupe() -> BrowserTab { open_tab("/?troupe=1") }
+
+pub fn save_tour(tab: BrowserTab, moves: [Move], number: Int = 1) {
+  diary = Diary { entries: [Entry { booking: :tour(number), moves }] }
+  tab.store(:unsent, "how-high-the-hat", json.encode(diary))
+}
+
+// Tour 1 has the same dancers. It's opened as it stands after these moves.
+pub fn open_tour(moves: [Move] = []) -> BrowserTab {
+  tab = open_tab("/?tour=1")
+  if not moves.is_empty() {
+    save_tour(tab, moves)
+    tab.reload()
+  }
+
+  tab
+}
 
 pub fn call_up(tab: BrowserTab, name: Str) { tab.click(css("[role=tab] strong", text: name)) }
 

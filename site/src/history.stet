@@ -3,6 +3,8 @@ import widgets/dialog
 import ./evenings
 import ./rules/diary { Entry }
 import ./rules/score
+import ./rules/tour_score { tour_score }
+import ./words
 
 pub view History(on.close) {
   <dialog.Dialog aria-label="Your evenings" on.close={on.close()}>
@@ -13,7 +15,7 @@ pub view History(on.close) {
       <p>"There are none yet. Each troupe is listed here once you've begun with it."</p>
     }
     <ul class="list history">
-      for entry in evenings.diary.entries.reversed() key entry.troupe {
+      for entry in evenings.diary.entries.reversed() key entry.booking {
         <li><Listing entry={entry} on.open={on.close()}/></li>
       }
     </ul>
@@ -25,10 +27,20 @@ view Listing(entry: Entry, on.open) {
   live evening = entry.evening()
 
   <div>
-    <a href="?troupe={entry.troupe}" on.click={on.open()}>"Troupe {entry.troupe}"</a>
+    <a href={evenings.address_of(entry.booking)} on.click={on.open()}>
+      {words.title(entry.booking)}
+    </a>
     <small>{@evening.dancers.map(dancer => dancer.person.first_name).join(", ")}</small>
   </div>
   <b>
-    if @evening.is_over { "{score.total(@evening.performances()).percent}%" } else { "In practice" }
+    if tour_score(@evening) is some(finished) {
+      "{finished.total.percent}%"
+    } else if @evening.is_tour {
+      "Night {@evening.night}"
+    } else if @evening.is_over {
+      "{score.total(@evening.performances()).percent}%"
+    } else {
+      "In practice"
+    }
   </b>
 }

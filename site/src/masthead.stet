@@ -4,6 +4,7 @@ import ./evenings
 import ./help { Help }
 import ./history { History }
 import ./sound
+import ./words
 
 pub view Masthead() {
   var shows_history = false
@@ -15,7 +16,7 @@ pub view Masthead() {
       <p>"Learn each halling dancer's reach before practice tires them out."</p>
     </hgroup>
     <nav aria-label="Game">
-      <span class="troupe-number">"Troupe {evenings.troupe_number}"</span>
+      <span class="troupe-number">{words.title(evenings.booking)}</span>
       <Tool label="New troupe" icon={icons.shuffle} on.click={evenings.meet_new_troupe()}/>
       <Tool label="Your evenings" icon={icons.history} on.click={@shows_history = true}/>
       <Tool label="How to play" icon={icons.circle_question_mark} on.click={@shows_help = true}/>

@@ -27,7 +27,7 @@ fn take_up_evening() {
 }
 
 task follow_troupe {
-  restart on evenings.troupe_number
+  restart on evenings.booking
 
   take_up_evening()
 }

@@ -1,6 +1,14 @@
 // How the page puts its numbers into words.
+import ./rules/diary { Booking }
 import ./rules/evening { Dancer }
 import ./rules/practice { Kick, Practice }
+
+pub fn title(booking: Booking) -> Text {
+  match booking {
+    :troupe(number) => "Troupe {number}"
+    :tour(number) => "Tour {number}"
+  }
+}
 
 pub fn points(count: Int) -> Text { count.with_noun("point", "points") }
 

@@ -7,100 +7,134 @@ import ./troupe { TroupeNumber, last_troupe }
 
 pub const most_entries = 100
 
-pub data Entry { troupe: TroupeNumber, moves: List<Move> }
+// A troupe's single evening and its tour are saved apart.
+pub type Booking = troupe(TroupeNumber) | tour(TroupeNumber)
+
+pub fn Booking.number(self) -> TroupeNumber {
+  match self {
+    :troupe(number) | :tour(number) => number
+  }
+}
+
+fn Booking.first_evening(self) -> Evening { Evening(@number(), is_tour: self is :tour(_)) }
+
+pub data Entry { booking: Booking, moves: List<Move> }
+
+// The number's name says which kind an entry is. With a flag beside the number, damage to that flag
+// would leave a tour that read as a single evening.
+data SavedEntry { troupe: TroupeNumber?, tour: TroupeNumber?, moves: List<Move> }
+
+pub Entry is StandIn {
+  fn stand_in(self) -> SavedEntry {
+    match @booking {
+      :troupe(number) => SavedEntry { troupe: number, tour: none, moves: @moves }
+      :tour(number) => SavedEntry { troupe: none, tour: number, moves: @moves }
+    }
+  }
+
+  fn from_stand_in(take saved: SavedEntry) -> Entry? {
+    if saved.troupe is some(number) {
+      return Entry { booking: :troupe(number), moves: saved.moves }
+    }
+
+    Entry { booking: :tour(try saved.tour), moves: saved.moves }
+  }
+}
 
 // The entry that was played most recently comes last. A diary that was salvaged from a damaged text
 // says so until its next move.
 pub data Diary { entries: List<Entry> = [], is_salvaged: Bool = false }
 
-pub Entry is Json
+pub SavedEntry is Json
 pub Diary is Json { skip is_salvaged }
 
-spec fn replayed(troupe: TroupeNumber, moves: [Move]) -> Evening {
-  last = moves.last() else return Evening(troupe)
-  after_move(replayed(troupe, moves[..moves.size - 1]), last)
+spec fn replayed(booking: Booking, moves: [Move]) -> Evening {
+  last = moves.last() else return booking.first_evening()
+  after_move(replayed(booking, moves[..moves.size - 1]), last)
 }
 
 pub fn Entry.evening(self) -> Evening {
   claim never panics
-  claim result == replayed(@troupe, @moves)
+  claim result == replayed(@booking, @moves)
 
-  var evening = Evening(@troupe)
+  var evening = @booking.first_evening()
   for move in @moves { _ = evening.play(move) }
   evening
 }
 
-pub fn Diary.entry_for(self, troupe: TroupeNumber) -> Entry {
-  claim result.troupe == troupe
-  claim if @entries.any(entry => entry.troupe == troupe) {
+pub fn Diary.entry_for(self, booking: Booking) -> Entry {
+  claim result.booking == booking
+  claim if @entries.any(entry => entry.booking == booking) {
     @entries.has(result)
   } else {
     result.moves.is_empty()
   }
 
-  @entries.first_where(entry => entry.troupe == troupe) else Entry { troupe, moves: [] }
+  @entries.first_where(entry => entry.booking == booking) else Entry { booking, moves: [] }
 }
 
 // Returns false, and changes nothing, if the move isn't allowed.
-pub fn Diary.play(edit self, troupe: TroupeNumber, move: Move) -> Bool {
+pub fn Diary.play(edit self, booking: Booking, move: Move) -> Bool {
   claim never panics
-  spec before = old @entry_for(troupe).evening()
+  spec before = old @entry_for(booking).evening()
   claim result == before.allows(move)
   claim if result { not @is_salvaged } else { identical(self, old self) }
-  claim if result { @entry_for(troupe).evening() == after_move(before, move) }
+  claim if result { @entry_for(booking).evening() == after_move(before, move) }
   claim if result {
-    @entry_for(troupe).moves == old @entry_for(troupe).moves + [move]
+    @entry_for(booking).moves == old @entry_for(booking).moves + [move]
   }
 
   // The other evenings stay as they were, in order, apart from the oldest when there's no room.
-  spec others = (old @entries).filter(entry => entry.troupe != troupe)
+  spec others = (old @entries).filter(entry => entry.booking != booking)
   claim if result {
-    @entries == others[max(others.size - 99, 0)..] + [@entry_for(troupe)]
+    @entries == others[max(others.size - 99, 0)..] + [@entry_for(booking)]
   }
 
-  // Nothing is forgotten until a 101st troupe is begun.
+  // Nothing is forgotten until a 101st is begun.
   claim if others.size < 100 {
-    every other: TroupeNumber {
-      other == troupe or @entry_for(other) == old @entry_for(other)
+    every other: Booking {
+      other == booking or @entry_for(other) == old @entry_for(other)
     }
   }
 
-  var entry = @entry_for(troupe)
+  var entry = @entry_for(booking)
   if not entry.evening().allows(move) { return false }
   entry.moves.push(move)
-  @entries.retain(other => other.troupe != troupe)
+  @entries.retain(other => other.booking != booking)
   if @entries.size >= most_entries { @entries.remove_range(0, @entries.size - most_entries + 1) }
   @entries.push(entry)
   @is_salvaged = false
   true
 }
 
-// Returns the troupe that was played last, unless its show is over.
-pub fn Diary.unfinished_troupe(self) -> TroupeNumber? {
+// Returns what was played last, unless its last show is over.
+pub fn Diary.unfinished(self) -> Booking? {
   claim never panics
 
   entry = try @entries.last()
-  if entry.evening().is_over { none } else { entry.troupe }
+  if entry.evening().is_finished() { none } else { entry.booking }
 }
 
 spec fn steps_to(troupe: TroupeNumber, start: TroupeNumber) -> Int {
   if troupe >= start { troupe - start } else { troupe - start + last_troupe }
 }
 
-// Returns the first troupe from `start` on whose secrets the player hasn't begun to learn.
+// Returns the first troupe from `start` on whose secrets the player hasn't begun to learn, on
+// tour or in a single evening.
 pub fn Diary.unplayed_troupe(self, start: TroupeNumber) -> TroupeNumber {
   claim never panics
-  claim if @entries.size < last_troupe { @entries.all(entry => entry.troupe != result) }
+  claim if @entries.size < last_troupe { @entries.all(entry => entry.booking.number() != result) }
 
   var troupe = start
   for turn, _ in @entries {
     // Each troupe that's passed over uses up an entry, so there can't be one left for the last.
-    invariant if @entries.size < last_troupe and @entries.any(entry => entry.troupe == troupe) {
+    invariant if @entries.size < last_troupe
+        and @entries.any(entry => entry.booking.number() == troupe) {
       steps_to(troupe, start) == turn
-        and @entries.count(entry => steps_to(entry.troupe, start) <= turn) > turn
+        and @entries.count(entry => steps_to(entry.booking.number(), start) <= turn) > turn
     }
 
-    if @entries.any(entry => entry.troupe == troupe) { troupe = troupe % last_troupe + 1 }
+    if @entries.any(entry => entry.booking.number() == troupe) { troupe = troupe % last_troupe + 1 }
   }
 
   troupe

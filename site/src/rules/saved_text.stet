@@ -46,22 +46,22 @@ fn objects_in(text: Str) -> List<Str> {
 }
 
 spec fn is_first_copy(entries: [Entry], at: Int) -> Bool {
-  entries[..at].all(earlier => earlier.troupe != entries[at].troupe)
+  entries[..at].all(earlier => earlier.booking != entries[at].booking)
 }
 
-// A troupe that's saved twice keeps its first copy, in that copy's place.
+// A troupe or a tour that's saved twice keeps its first copy, in that copy's place.
 fn first_copies(entries: [Entry]) -> List<Entry> {
   claim never panics
   claim result
     == range_list(0, entries.size).filter(at => is_first_copy(entries, at)).map(at => entries[at])
 
-  // No troupe is lost, and none is listed twice.
-  claim every entry in entries { result.any(kept => kept.troupe == entry.troupe) }
+  // None is lost, and none is listed twice.
+  claim every entry in entries { result.any(kept => kept.booking == entry.booking) }
   claim every at in 0..result.size { is_first_copy(result, at) }
 
   var kept = List<Entry>()
   for entry in entries {
-    if kept.all(earlier => earlier.troupe != entry.troupe) { kept.push(entry) }
+    if kept.all(earlier => earlier.booking != entry.booking) { kept.push(entry) }
   }
 
   kept
