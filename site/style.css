@@ -25,10 +25,12 @@ h1, h2, h3 { margin: 0; font-family: var(--font-heading); }
   grid-template-columns: minmax(0, 1fr);
   gap: 0.75rem;
   /* In a short window the page narrows, so that the buttons under the stage stay in sight. */
-  max-inline-size: clamp(62rem, (100dvh - 18rem) * 2.43, 78rem);
+  max-inline-size: clamp(62rem, (100dvh - var(--around-stage, 18rem)) * 2.43, 78rem);
   margin-inline: auto;
   padding: 0.75rem clamp(0.6rem, 2vw, 1.5rem) 5rem;
 }
+
+.page.on-tour { --around-stage: 21.5rem; }
 
 main, .beside { display: grid; grid-template-columns: minmax(0, 1fr); gap: 0.75rem; }
 

@@ -17,7 +17,7 @@ task open_screen_at_top {
 }
 
 view Page() {
-  <div class="page" on.keydown={keys.press(event)}>
+  <div class="page" class.on-tour={session.evening.is_tour} on.keydown={keys.press(event)}>
     <Masthead/>
     <main>
       if session.put_on_show.running {

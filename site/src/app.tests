@@ -112,3 +112,15 @@ test "sound is off until it's asked for, and can be turned off in the middle of 
   wait(20s)
   expect tab.texts(css(".luck h2")) == ["The show won 84 points"]
 }
+
+test "on a laptop the masthead is one row, and the stage's buttons are in sight" {
+  set_time_limit(120s)
+  tab = open_troupe()
+  tab.visit(each("/?troupe=88888", "/?tour=88888"))
+  for (width, height) in [(1024, 768), (1280, 720), (1280, 800), (1920, 950)] {
+    tab.resize(width, height)
+    (title, kick) = (tab.bounding_box(css("h1")), tab.bounding_box(css("#kick")))
+    expect tab.bounding_box(css("nav")).y < title.y + title.height
+    expect kick.y + kick.height <= F64(height)
+  }
+}

@@ -60,6 +60,8 @@ fn pick_new_troupe(played: Diary) -> TroupeNumber {
 
 pub fn meet_new_troupe() { router.push(address_of(:troupe(pick_new_troupe(@diary)))) }
 
+pub fn begin_new_tour() { router.push(address_of(:tour(pick_new_troupe(@diary)))) }
+
 // Returns false if the move isn't allowed. It's judged by what any tab has saved.
 pub fn play(move: Move) -> Bool {
   set_damaged_text_aside()

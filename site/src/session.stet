@@ -1,4 +1,5 @@
 // Where the player is in the evening, and what they can do in it.
+import widgets/toasts
 import ./evenings
 import ./leaping
 import ./rules/odds { Height, highest_height, lowest_height }
@@ -53,9 +54,15 @@ pub fn call_up(next: Place) {
 
 // Gives the hat's height to this dancer for the show, and calls up the next who has none.
 pub fn choose() {
-  if not evenings.play(:choose(@place, @height)) { return }
-  if @evening.next_without_height(@place) is some(next) { call_up(next) }
+  if evenings.play(:choose(@place, @height)) {
+    if @evening.next_without_height(@place) is some(next) { call_up(next) }
+  } else if not @evening.is_over {
+    name = @dancer.person.first_name
+    toasts.show("Only three dance each night. Take one out to make room for {name}.", kind: :warning)
+  }
 }
+
+pub fn take_out() { _ = evenings.play(:take_out(@place)) }
 
 pub action kick() {
   skip if running

@@ -2,6 +2,7 @@
 import ./rules/diary { Booking }
 import ./rules/evening { Dancer }
 import ./rules/practice { Kick, Practice }
+import ./rules/troupe { Person }
 
 pub fn title(booking: Booking) -> Text {
   match booking {
@@ -11,6 +12,15 @@ pub fn title(booking: Booking) -> Text {
 }
 
 pub fn points(count: Int) -> Text { count.with_noun("point", "points") }
+
+pub fn names(people: [Person]) -> Text {
+  first_names = people.map(person => person.first_name)
+  if first_names.size < 2 { return first_names.join("") }
+  last = first_names.size - 1
+  "{first_names[..last].join(", ")} and {first_names[last]}"
+}
+
+expect names([:ola]) == "Ola" and names([:ola, :tuva, :ragna]) == "Ola, Tuva and Ragna"
 
 pub fn feet(height: Int) -> Text {
   if height % 12 == 0 { "{height / 12} ft" } else { "{height / 12} ft {height % 12} in" }
@@ -25,6 +35,10 @@ pub fn quarters(count: Size) -> Text {
 }
 
 expect [0, 1, 3, 4, 10].map(count => quarters(count)) == ["0", "¼", "¾", "1", "2½"]
+
+pub fn reach_lost(fatigue: Size) -> Text {
+  if fatigue == 0 { "fresh" } else { "{quarters(fatigue)} in lost" }
+}
 
 pub fn condition(practice: Practice) -> Text {
   if practice.fatigue() == 0 { return "Fresh" }

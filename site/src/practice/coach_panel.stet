@@ -1,8 +1,10 @@
 // The coach's suggestion, for a player who asks for it.
 import ../rules/coach { Hunch }
+import ../rules/evening { kicks_a_night }
 import ../rules/odds { Height, longest_reach, shortest_reach }
 import ../rules/practice { Practice }
 import ../session
+import ../words
 
 pub view CoachPanel() {
   <section class="panel coach">
@@ -22,6 +24,7 @@ pub view CoachPanel() {
     </header>
     if session.is_asking_coach {
       <Suggestion name={session.dancer.person.first_name} practice={session.dancer.practice}/>
+      if session.evening.is_tour { <SuggestedLineup/> }
     } else {
       <Steps/>
     }
@@ -38,17 +41,27 @@ view Steps() {
     </li>
     <li>
       <b>"Know when to stop. "</b>
-      "After the free kicks, each one costs reach for the rest of the night."
+      if session.evening.is_tour {
+        "The troupe shares {kicks_a_night} kicks a night. After a dancer's free ones, each costs "
+        "reach until they sit a show out."
+      } else {
+        "After the free kicks, each one costs reach for the rest of the night."
+      }
     </li>
     <li>
       <b>"Set the show. "</b>
-      "Each dancer gets one kick, and a hit wins a point for every inch above 72."
+      if session.evening.is_tour {
+        "Three dance, and a hit wins a point for every inch above 72. The show costs each of them "
+        "3 inches of reach, and the other two start the next night fresh."
+      } else {
+        "Each dancer gets one kick, and a hit wins a point for every inch above 72."
+      }
     </li>
   </ol>
 }
 
 view Suggestion(name: Str, practice: Practice) {
-  live advice = coach.advise(practice)
+  live advice = coach.advise(practice, is_out_of_kicks: session.evening.is_out_of_kicks())
   live likely = @advice.hunch.likely_reach()
   live percent = (100.0 * @advice.hunch.chance(session.height)).to_fixed(0)
 
@@ -69,6 +82,15 @@ view Suggestion(name: Str, practice: Practice) {
     if @advice.trial_height is some(height) { <Pointer height={height} purpose="practice"/> }
     <Pointer height={@advice.show_height} purpose="the show"/>
   </div>
+}
+
+view SuggestedLineup() {
+  live dancers = session.evening.dancers
+  live picked = coach.lineup(@dancers.map(dancer => dancer.practice))
+
+  <p class="coach-lineup">
+    "Tonight I'd dance " <b>{words.names(@picked.map(place => @dancers[place].person))}</b> "."
+  </p>
 }
 
 view Pointer(height: Height, purpose: Str) {

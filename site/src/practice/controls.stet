@@ -23,11 +23,14 @@ view KickButton() {
   <button
     id="kick"
     class.primary={not session.evening.allows(:perform)}
-    aria-disabled={session.kick.running or @practice.is_worn_out()}
+    aria-disabled={session.kick.running or not session.evening.allows(:kick(session.place, session.height))}
     on.click={session.kick()}
   >
     if @practice.is_worn_out() {
       <strong>"Worn out"</strong>
+      <small>"No more practice tonight"</small>
+    } else if session.evening.is_out_of_kicks() {
+      <strong>"No kicks left"</strong>
       <small>"No more practice tonight"</small>
     } else {
       <strong>"Practice kick"</strong>
@@ -37,7 +40,7 @@ view KickButton() {
 }
 
 fn price_of_next_kick(practice: Practice) -> Text {
-  cost = cost_of_kick(practice.stamina, practice.kicks.size + 1)
+  cost = cost_of_kick(practice.stamina, practice.kick_count() + 1)
   if cost > 0 { return "Costs {words.quarters(cost)} in of reach" }
   "{practice.free_kicks_left().with_noun("free kick", "free kicks")} left"
 }
@@ -46,7 +49,13 @@ fn price_of_next_kick(practice: Practice) -> Text {
 view ChooseButton() {
   <button id="choose" on.click={if event.click_count < 2 { session.choose() }}>
     <strong>"Use {session.height} in for the show"</strong>
-    <small>"A hit wins {words.points(points_for(session.height))}"</small>
+    <small>
+      if session.evening.allows(:choose(session.place, session.height)) {
+        "A hit wins {words.points(points_for(session.height))}"
+      } else {
+        "Three are already in"
+      }
+    </small>
   </button>
 }
 

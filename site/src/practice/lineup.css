@@ -29,7 +29,7 @@
 }
 
 .about { display: grid; flex: 1; gap: 0.1rem; min-inline-size: 0; line-height: 1.15; text-align: start; }
-.plan { color: var(--muted-foreground); font-size: 0.8rem; font-weight: 400; }
+.plan, .lost { color: var(--muted-foreground); font-size: 0.8rem; font-weight: 400; }
 .plan.set { color: var(--primary-text); font-weight: 700; }
 
 .pips { display: flex; gap: 1px; margin-block-start: 0.15rem; }
@@ -39,6 +39,10 @@
 
 @media (width < 64rem) {
   .prefix { display: none; }
+}
+
+@media (width < 24rem) {
+  .lost { font-size: 0.65rem; }
 }
 
 @media (width < 56rem) {

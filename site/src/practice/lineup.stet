@@ -4,6 +4,7 @@ import ../rules/evening { Dancer }
 import ../rules/troupe { all_places }
 import ../session
 import ../stage/figure { Portrait }
+import ../words
 
 const places = all_places()
 
@@ -28,15 +29,20 @@ view Card(dancer: Dancer) {
       if dancer.show_height is some(height) {
         <span class="prefix">"Show: "</span>
         "{height} in"
+      } else if session.evening.is_tour {
+        "Not in"
       } else {
         "Not set"
       }
     </span>
+    if session.evening.is_tour {
+      <span class="lost">{words.reach_lost(dancer.practice.fatigue())}</span>
+    }
     <span class="pips" aria-hidden="true">
       for i in 0..dancer.practice.kick_limit() {
         <i
           class.tiring={i >= dancer.practice.stamina}
-          class.used={i < dancer.practice.kicks.size}
+          class.used={i < dancer.practice.kick_count()}
         ></i>
       }
     </span>

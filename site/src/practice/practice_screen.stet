@@ -9,15 +9,20 @@ import ./controls { Controls }
 import ./lineup { Lineup }
 import ./slate { Slate }
 import ./start_button { StartButton }
+import ./tonight { NightSign, TonightsThree }
 
 pub view PracticeScreen() {
   <div class="troupe">
     <Lineup/>
     <StartButton/>
+    if session.evening.is_tour { <TonightsThree/> }
   </div>
   <tabs.Panel id="lineup" class="hall">
     <div class="panel with-stage">
-      <Scene><HatGrip on.move={session.move_hat(value)}/></Scene>
+      <Scene>
+        <HatGrip on.move={session.move_hat(value)}/>
+        if session.evening.kicks_left() is some(count) { <NightSign kicks_left={count}/> }
+      </Scene>
       <Controls/>
     </div>
     <div class="beside">

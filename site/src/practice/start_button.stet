@@ -3,7 +3,7 @@ import ../session
 
 // On a phone it appears under the finger that set the last height, so a second tap is ignored.
 pub view StartButton() {
-  live unset = session.evening.dancers.count(dancer => dancer.show_height is none)
+  live unset = session.evening.heights_to_set()
 
   <button
     id="start"
@@ -14,7 +14,7 @@ pub view StartButton() {
     <strong>"Start the show"</strong>
     <small>
       if @unset == 0 {
-        "Everyone is ready"
+        if session.evening.is_tour { "All three are ready" } else { "Everyone is ready" }
       } else {
         "{@unset.with_noun("height", "heights")} to set"
       }
