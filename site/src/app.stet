@@ -9,9 +9,12 @@ import ./show/show_screen { ShowScreen }
 
 const config = site.Config { base: "./" }
 
+// A show stays up until the player goes on, unless it's the last.
+live is_at_show = session.put_on_show.running or session.evening.allows(:go_on)
+
 // The screens share an address, so each would otherwise open wherever the last was scrolled to.
 task open_screen_at_top {
-  restart on session.put_on_show.running, session.evening.is_over
+  restart on @is_at_show, session.evening.is_over
 
   Window.scroll("html", 0, 0)
 }
@@ -20,7 +23,7 @@ view Page() {
   <div class="page" class.on-tour={session.evening.is_tour} on.keydown={keys.press(event)}>
     <Masthead/>
     <main>
-      if session.put_on_show.running {
+      if @is_at_show {
         <ShowScreen/>
       } else if session.report is some(report) {
         <ResultsScreen report={report}/>

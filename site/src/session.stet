@@ -4,7 +4,7 @@ import ./evenings
 import ./leaping
 import ./rules/odds { Height, highest_height, lowest_height }
 import ./rules/report { report_on }
-import ./rules/troupe { Place, troupe_size }
+import ./rules/troupe { Place, all_places, troupe_size }
 import ./sound
 
 const starting_height = 90
@@ -21,14 +21,15 @@ pub live evening = evenings.current
 pub live dancer = @evening.dancers[@place]
 pub live report = report_on(@evening)
 
-// An evening is taken up at the first dancer who still needs a height.
+// An evening is taken up at the first dancer who still needs a height, or else the first who's in.
 fn take_up_evening() {
   stop_dancing()
-  call_up(@evening.next_without_height(troupe_size - 1) else 0)
+  first_in = all_places().first_where(it => @evening.dancers[it].show_height is not none)
+  call_up(@evening.next_without_height(troupe_size - 1) else first_in else 0)
 }
 
 task follow_troupe {
-  restart on evenings.booking
+  restart on evenings.booking, @evening.night
 
   take_up_evening()
 }
@@ -49,7 +50,8 @@ pub fn toggle_coach() { @is_asking_coach = not @is_asking_coach }
 // tried.
 pub fn call_up(next: Place) {
   @place = next
-  @height = @dancer.show_height else @dancer.practice.kicks.last()?.height else starting_height
+  tried = @dancer.practice.seen_kicks().last()?.kick.height
+  @height = @dancer.show_height else tried else starting_height
 }
 
 // Gives the hat's height to this dancer for the show, and calls up the next who has none.
@@ -83,13 +85,13 @@ pub action put_on_show() {
   if not evenings.play(:perform) { return }
   stop_practicing()
   @kicks_shown = 0
-  for next, performance in @evening.performances() {
-    call_up(next)
-    sound.play_fiddle(next)
+  for turn, act in @evening.acts() {
+    call_up(act.place)
+    sound.play_fiddle(turn)
     phrase_end = Clock.monotonic() + sound.phrase_length
     await sleep(900ms)
-    await leaping.rise(next, performance.height)
-    await leaping.strike(performance.is_hit)
+    await leaping.rise(act.place, act.kick.height)
+    await leaping.strike(act.kick.is_hit)
     @kicks_shown += 1
     await leaping.land()
 
@@ -99,6 +101,8 @@ pub action put_on_show() {
 
   await sleep(1200ms)
 }
+
+pub fn go_on() { _ = evenings.play(:go_on) }
 
 fn stop_practicing() {
   kick.stop()

@@ -67,7 +67,7 @@ fn top_three(worths: [Int]) -> List<Place> {
 
 // Every talent starts out equally likely, and is then weighed by how well it explains the kicks.
 fn Hunch.new(practice: Practice) -> Hunch {
-  seen = practice.slate().flat_map(night => night)
+  seen = practice.seen_kicks()
   var guesses = List<Guess>()
   for reach in shortest_reach..=longest_reach {
     for temperament in Temperament.all {

@@ -107,6 +107,8 @@ fn Practice.chalked_tonight(self) -> List<Chalked> {
 // Returns every kick that's been seen, night by night, with tonight's last.
 pub fn Practice.slate(self) -> List<List<Chalked>> { @earlier_nights + [@chalked_tonight()] }
 
+pub fn Practice.seen_kicks(self) -> List<Chalked> { @slate().flat_map(night => night) }
+
 // Goes on to the next night of a tour. `show` is the dancer's kick in tonight's, if they danced.
 pub fn Practice.sleep(edit self, show: Kick?) {
   require @night() < tour_nights

@@ -2,6 +2,7 @@
 import ./coach
 import ./evening { Evening, Performance }
 import ./odds { Height, Percent }
+import ./practice { Kick }
 import ./score { Mark, Total, Worth }
 
 // A height, with its true odds and worth for the dancer as they were in the show.
@@ -90,6 +91,6 @@ pub fn report_on(evening: Evening) -> Report? {
     reviews,
     total: score.total(performances),
     earned_by_coach: reviews.sum(review => review.coach.worth),
-    points_won: performances.sum(performance => score.points_won(performance)),
+    points_won: performances.sum(it => score.points_won(Kick { height: it.height, is_hit: it.is_hit })),
   }
 }

@@ -1,7 +1,7 @@
 // What a choice of height is worth. Nothing here but `points_won` looks at how the show went.
 import ./evening { Performance }
 import ./odds { Fatigue, Height, Talent, lowest_height }
-import ./practice { Practice }
+import ./practice { Kick, Practice }
 
 // Points, in hundredths. A whole percentage of a whole number of points is exact in these.
 pub type Worth = Int where 0 <= it <= 4800
@@ -141,10 +141,10 @@ pub fn total(performances: [Performance]) -> Total {
   }
 }
 
-pub fn points_won(performance: Performance) -> Int {
-  claim if performance.is_hit { result == performance.height - 72 } else { result == 0 }
+pub fn points_won(kick: Kick) -> Int {
+  claim if kick.is_hit { result == kick.height - 72 } else { result == 0 }
 
-  if performance.is_hit { points_for(performance.height) } else { 0 }
+  if kick.is_hit { points_for(kick.height) } else { 0 }
 }
 
 // One of the totals that the show could have had, and how likely it was, from 0 to 1.

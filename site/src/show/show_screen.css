@@ -19,6 +19,8 @@ li[aria-current] { background: var(--paper); box-shadow: inset 0 0 0 1px var(--r
   border-block-start: 1px solid var(--rule);
 }
 
+.overnight { margin: 0; color: var(--muted-foreground); text-align: center; }
+
 .total strong { font: 700 1.5rem var(--font-heading); }
 
 /* On a phone held sideways, all five dancers are listed beside the stage. */

@@ -1,43 +1,74 @@
-// The show, in which each dancer takes one kick.
-import ../rules/evening { Performance }
+// The show, in which each of its dancers takes one kick.
+import ../rules/practice { Kick, cost_of_show, tour_nights }
 import ../rules/score { points_for, points_won }
+import ../rules/troupe { Person }
 import ../scene { Scene }
 import ../session
 import ../stage/figure { Portrait }
 import ../words
 
 pub view ShowScreen() {
-  live performances = session.evening.performances()
-  live total = @performances[..session.kicks_shown].sum(performance => points_won(performance))
+  live evening = session.evening
+  live acts = @evening.acts()
+  live is_playing = session.put_on_show.running
+  live shown = if @is_playing { session.kicks_shown } else { @acts.size }
+  live total = @acts[..@shown].sum(act => points_won(act.kick))
+
+  fn move_on() {
+    if @is_playing { session.stop_dancing() } else { session.go_on() }
+  }
 
   <div class="hall with-stage" tabindex="-1" autofocus>
     <div class="panel"><Scene/></div>
     <section class="panel program">
-      <h2>"The show"</h2>
+      <h2>
+        "The show"
+        if @evening.is_tour { ", night {@evening.night} of {tour_nights}" }
+      </h2>
       <ol aria-live="polite">
-        for place, performance in @performances key place {
-          <li aria-current={if place == session.place { "step" }}>
-            <Act performance={performance} is_done={place < session.kicks_shown}/>
+        for turn, act in @acts key turn {
+          <li aria-current={if @is_playing and act.place == session.place { "step" }}>
+            <Turn
+              person={@evening.dancers[act.place].person}
+              kick={act.kick}
+              is_done={turn < @shown}
+            />
           </li>
         }
       </ol>
       <p class="total">"Tonight's total " <strong>{words.points(@total)}</strong></p>
-      <button on.click={if event.click_count < 2 { session.stop_dancing() }}>
-        "Skip to the true odds"
+      <button class.primary={not @is_playing} on.click={if event.click_count < 2 { move_on() }}>
+        if @evening.is_finished() {
+          "Skip to the true odds"
+        } else if @is_playing {
+          "Skip to the hits and misses"
+        } else {
+          "Go on to night {@evening.night + 1}"
+        }
       </button>
+      if not @is_playing { <Overnight/> }
     </section>
   </div>
 }
 
-view Act(performance: Performance, is_done: Bool) {
-  <Portrait person={performance.person}/>
+view Turn(person: Person, kick: Kick, is_done: Bool) {
+  <Portrait person={person}/>
   <span class="who">
-    <strong>{performance.person.first_name}</strong>
-    <small>"{performance.height} in, for {words.points(points_for(performance.height))}"</small>
+    <strong>{person.first_name}</strong>
+    <small>"{kick.height} in, for {words.points(points_for(kick.height))}"</small>
   </span>
   if is_done {
-    <span class="outcome" class.hit={performance.is_hit}>
-      if performance.is_hit { "Hit, +{points_won(performance)}" } else { "Miss" }
+    <span class="outcome" class.hit={kick.is_hit}>
+      if kick.is_hit { "Hit, +{points_won(kick)}" } else { "Miss" }
     </span>
   }
+}
+
+view Overnight() {
+  live resting = session.evening.dancers.filter(it => it.show_height is none).map(it => it.person)
+
+  <p class="overnight">
+    "The show has cost these three {words.quarters(cost_of_show)} inches of reach each. "
+    "{words.names(@resting)} will be fresh."
+  </p>
 }

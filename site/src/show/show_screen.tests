@@ -1,5 +1,6 @@
-import test_tabs { becomes_true, css, wait }
-import ../helpers { choose, choose_for_everyone, open_troupe }
+import test_tabs { becomes_true, css, open_tab, wait }
+import ../helpers { choose, choose_for_everyone, open_tour, open_troupe }
+import ../rules/tours { eivind, mixed_tour, night, ola, ragna, torleiv, tuva, up_to_show }
 
 with test_tabs
 
@@ -107,5 +108,49 @@ test "every dancer's turn lasts as long as the fiddle's phrase, with full motion
     wait(2700ms)
     expect tab.texts(css("[aria-current] strong")) == [name]
     expect becomes_true(200ms, () => tab.texts(css("[aria-current] strong")) != [name])
+  }
+}
+
+// Tuva and Ragna can hardly miss at these heights, and Ola has no chance.
+test "a tour's show has its three dancers, and then waits for the player to go on" {
+  tab = open_tour(night([], [(ragna, 75), (ola, 92), (tuva, 80)]))
+  tab.click(css("#start"))
+  outcomes: List<Text> = ["Hit, +8", "Miss", "Hit, +3"]
+  for i, (name, height) in [("Tuva", 80), ("Ola", 92), ("Ragna", 75)] {
+    wait(1300ms)
+    expect tab.texts(css(".outcome")) == outcomes[..i]
+    expect tab.texts(css(".reading, [aria-current] strong")) == ["{height} in", name]
+    wait(1500ms)
+  }
+
+  wait(1m)
+  expect tab.texts(css(".outcome")) == outcomes and tab.texts(css(".total strong")) == ["11 points"]
+  expect tab.is_visible("The show, night 1 of 3")
+  expect tab.has_text(css(".overnight"), "Eivind and Torleiv will be fresh.")
+  tab.click("Go on to night 2")
+  expect tab.texts(css(".night")) == ["Night 2 of 3"] and tab.texts(css(".plan")) == ["Not in"; 5]
+  expect tab.texts(css("[aria-selected=true] strong")) == ["Eivind"]
+}
+
+test "skipping a tour's show, even twice over or by a reload, leaves its hits and misses up" {
+  tab = open_tour(up_to_show([mixed_tour[0], night([], [(eivind, 120), (tuva, 80), (ola, 100)])]))
+  tab.click(css("#start"))
+  if each(true, false) { tab.double_click("Skip to the hits and misses") } else { tab.reload() }
+  for key in ["k", "s"] { tab.press(key) }
+  expect tab.texts(css(".outcome")) == ["Miss", "Hit, +8", "Miss"]
+  expect tab.is_visible("Go on to night 3")
+}
+
+test "a tab that's watching the show follows another that goes on to the next night" {
+  tab = open_tour(night([], [(tuva, 80), (torleiv, 80), (ola, 80)]))
+  other = open_tab("/?tour=1")
+  tab.set_frame_rate(4)
+  tab.click(css("#start"))
+  wait(4s)
+  other.click("Go on to night 2")
+  for pause in [0s, 20s] {
+    wait(pause)
+    expect tab.texts(css(".night")) == ["Night 2 of 3"]
+      and tab.count(css(".program, .verdict")) == 0
   }
 }
