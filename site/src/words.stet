@@ -51,14 +51,15 @@ fn kick_in_words(kick: Kick) -> Text {
 }
 
 pub fn kicks_so_far(practice: Practice) -> Text {
-  if practice.kicks.is_empty() { return "No kicks yet" }
-  "Kicks so far: {practice.kicks.map(kick => kick_in_words(kick)).join(", ")}"
+  seen = practice.seen_kicks()
+  if seen.is_empty() { return "No kicks yet" }
+  "Kicks so far: {seen.map(it => kick_in_words(it.kick)).join(", ")}"
 }
 
 pub fn latest_kick(dancer: Dancer) -> Text {
   name = dancer.person.first_name
   kick = dancer.practice.kicks.last() else return "{name} is ready."
-  "{name} {kick_in_words(kick)} on kick {dancer.practice.kicks.size}."
+  "{name} {kick_in_words(kick)} on kick {dancer.practice.kick_count()}."
 }
 
 pub fn hundredths(count: Size) -> Text { "{count / 100}.{(count % 100).zero_pad(2)}" }

@@ -26,6 +26,16 @@ text { fill: var(--faint); font-size: 12px; text-anchor: middle; }
 .show-line path { stroke: #f5cf7a; stroke-width: 2; }
 .show-line text { fill: #f5cf7a; font-weight: 700; text-anchor: end; }
 
-.mark path { stroke: #ff9c8a; stroke-width: 3; stroke-linecap: round; }
-.mark circle { fill: #a8e6a1; }
+:is(.mark, .earlier) path { stroke: #ff9c8a; stroke-width: 3; stroke-linecap: round; }
+:is(.mark, .earlier) circle { fill: #a8e6a1; }
 .mark text { fill: var(--chalk); stroke: var(--board); stroke-width: 3; paint-order: stroke; }
+rect.in-show { fill: none; stroke: #f5cf7a; stroke-width: 2.5; }
+
+.tally { display: flex; align-items: baseline; gap: 0.5rem; padding-block: 0.35rem; border-block-start: 1px solid #f1efe429; }
+h3 { flex: none; font-size: 0.95rem; }
+ul { display: flex; flex-wrap: wrap; gap: 0.2rem; margin: 0; padding: 0; list-style: none; }
+li { margin: 0; padding: 0.1rem 0.35rem; border: 1px solid transparent; border-radius: 0.3rem; color: #ff9c8a; font-size: 0.85rem; line-height: 1.2; }
+li.hit { color: #a8e6a1; }
+li.in-show { border-color: #f5cf7a; }
+li span { color: #f5cf7a; }
+li small { display: block; color: var(--faint); }
