@@ -3,6 +3,7 @@ import json
 import test_tabs { BrowserTab, css, open_tab, wait }
 import ./rules/diary { Diary, Entry }
 import ./rules/evening { Move }
+import ./rules/tours { up_to_show }
 
 // Troupe 1 is Eivind (reach 92, uneven), Tuva (109, uneven), Torleiv (110, erratic), Ola (84,
 // steady) and Ragna (98, erratic).
@@ -22,6 +23,10 @@ pub fn open_tour(moves: [Move] = []) -> BrowserTab {
   }
 
   tab
+}
+
+pub fn open_tour_results(nights: [List<Move>]) -> BrowserTab {
+  open_tour(up_to_show(nights) + [:perform])
 }
 
 pub fn call_up(tab: BrowserTab, name: Str) { tab.click(css("[role=tab] strong", text: name)) }

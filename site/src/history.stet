@@ -3,7 +3,7 @@ import widgets/dialog
 import ./evenings
 import ./rules/diary { Entry }
 import ./rules/score
-import ./rules/tour_score { tour_score }
+import ./rules/tour_score { score_tour }
 import ./words
 
 pub view History(on.close) {
@@ -33,7 +33,7 @@ view Listing(entry: Entry, on.open) {
     <small>{@evening.dancers.map(dancer => dancer.person.first_name).join(", ")}</small>
   </div>
   <b>
-    if tour_score(@evening) is some(finished) {
+    if score_tour(@evening) is some(finished) {
       "{finished.total.percent}%"
     } else if @evening.is_tour {
       "Night {@evening.night}"

@@ -1,5 +1,6 @@
 // One dancer's true curves. Above is the chance of a hit at each height, and below is its worth.
-import ../rules/odds { Fatigue, Height, highest_height, lowest_height }
+import ../rules/odds { Fatigue, Height, Talent, highest_height, lowest_height }
+import ../rules/practice { Practice }
 import ../rules/report { Choice, Review }
 import ../rules/score
 import ../words { hundredths }
@@ -24,10 +25,13 @@ fn line_through(y_at: fn(Height) -> F64) -> Text {
   odds.all_heights().map(height => "{x_of(height)},{y_at(height)}").join(" ")
 }
 
-pub view Curves(review: Review) {
+// With no review, they're the fresh curves of a dancer who never danced.
+pub view Curves(name: Str, talent: Talent, practice: Practice, review: read Review?) {
   var probed: Height? = none
-  live fatigue = review.performance.practice.fatigue()
-  live reading = report.choice(review.performance, @probed else review.player.height)
+  live fatigue = if review is none { 0 } else { practice.fatigue() }
+  live most = score.best_worth(talent, 0)
+  live best = review?.best else report.choice(talent, score.best_height(talent, 0), 0)
+  live reading = report.choice(talent, @probed else review?.player.height else @best.height, @fatigue)
 
   fn probe(event: PointerEvent) {
     inches = (event.x * width / event.width - left) / inch
@@ -53,7 +57,7 @@ pub view Curves(review: Review) {
     viewBox="0 0 {width} 257"
     role="slider"
     tabindex="0"
-    aria-label="{review.performance.person.first_name}'s true chance and worth at each height"
+    aria-label="{name}'s true chance and worth at each height"
     aria-valuemin={lowest_height}
     aria-valuemax={highest_height}
     aria-valuenow={@reading.height}
@@ -65,14 +69,16 @@ pub view Curves(review: Review) {
     on.keydown={step(event)}
     on.blur={@probed = none}
   >
-    <Axes most={review.mark.perfect}/>
-    if @fatigue > 0 { <Lines class="fresh" review={review} fatigue={0}/> }
-    <Lines class="tonight" review={review} fatigue={@fatigue}/>
-    <Upright class="chosen" height={review.player.height}/>
-    <Marker chooser={:player} choice={review.player} most={review.mark.perfect}/>
-    <Marker chooser={:best} choice={review.best} most={review.mark.perfect}/>
-    <Marker chooser={:coach} choice={review.coach} most={review.mark.perfect}/>
-    for i, kick in review.performance.practice.kicks key i {
+    <Axes most={@most}/>
+    if @fatigue > 0 { <Lines class="fresh" talent={talent} fatigue={0} most={@most}/> }
+    <Lines class="tonight" talent={talent} fatigue={@fatigue} most={@most}/>
+    if review?.player is some(player) {
+      <Upright class="chosen" height={player.height}/>
+      <Marker chooser={:player} choice={player} most={@most}/>
+    }
+    <Marker chooser={:best} choice={@best} most={@most}/>
+    if review?.coach is some(coach) { <Marker chooser={:coach} choice={coach} most={@most}/> }
+    for i, kick in practice.seen_kicks().map(seen => seen.kick) key i {
       y = if kick.is_hit { chance_band.top - 8.0 } else { chance_band.bottom + 7.0 }
       <g class="kick" class.hit={kick.is_hit} transform="translate({x_of(kick.height)} {y})">
         <KickSign is_hit={kick.is_hit}/>
@@ -109,11 +115,10 @@ view Upright(height: Height, ...g) {
   </g>
 }
 
-view Lines(review: Review, fatigue: Fatigue, ...g) {
-  live talent = review.performance.talent
-  live chances = line_through(height => chance_band.y_of(@talent.chance(height, fatigue), 100))
+view Lines(talent: Talent, fatigue: Fatigue, most: Int, ...g) {
+  live chances = line_through(height => chance_band.y_of(talent.chance(height, fatigue), 100))
   live worths = line_through(height => {
-    worth_band.y_of(score.worth(@talent, height, fatigue), review.mark.perfect)
+    worth_band.y_of(score.worth(talent, height, fatigue), most)
   })
 
   <g ...>

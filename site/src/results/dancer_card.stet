@@ -1,37 +1,67 @@
 // The truth about one dancer, and the key to the drawing of it.
-import ../rules/report { Choice, Review }
+import ../rules/evening { Part }
+import ../rules/odds { Fatigue, Height, Talent }
+import ../rules/report { Review }
+import ../rules/score { best_height }
+import ../rules/troupe { Person }
 import ../stage/figure { Portrait }
 import ../words
 import ./curves { Chooser, Curves, KickSign, Sign }
 
-pub view DancerCard(review: Review) {
+// A tour has a card for each night that the dancer danced.
+pub view DancerCard(review: Review, is_tour: Bool) {
   live person = review.performance.person
   live talent = review.performance.talent
-  live fatigue = review.performance.practice.fatigue()
+  live practice = review.performance.practice
+  live title = if is_tour {
+    "{@person.first_name}, night {@practice.night()}"
+  } else {
+    Text(@person.first_name)
+  }
 
-  <article class="panel" id={@person.name}>
-    <header>
-      <Portrait person={@person}/>
-      <div>
-        <h3>{@person.first_name}</h3>
-        <p class="truth">
-          "{@talent.temperament.label}. Reach {@talent.reach} in"
-          if @fatigue > 0 { ", tired to {words.quarters(4 * @talent.reach - @fatigue)}" }
-        </p>
-      </div>
-    </header>
-    <Curves review={review}/>
+  <article
+    class="panel"
+    id={if is_tour { "night-{@practice.night()}-{@person.name}" } else { @person.name }}
+  >
+    <Truth person={@person} title={@title} talent={@talent} fatigue={@practice.fatigue()}/>
+    <Curves name={@title} talent={@talent} practice={@practice} review={review}/>
     <ul class="choices">
-      <Chosen chooser={:player} label="You" choice={review.player}/>
-      <Chosen chooser={:coach} label="Coach" choice={review.coach}/>
-      <Chosen chooser={:best} label="Best" choice={review.best}/>
+      <Chosen chooser={:player} label="You" height={review.player.height}/>
+      <Chosen chooser={:coach} label="Coach" height={review.coach.height}/>
+      <Chosen chooser={:best} label="Best" height={review.best.height}/>
     </ul>
     <p class="remark">{remark(review)}</p>
   </article>
 }
 
-view Chosen(chooser: Chooser, label: Str, choice: Choice) {
-  <li><Swatch><Sign chooser={chooser}/></Swatch>"{label} "<b>"{choice.height}"</b></li>
+pub view RestedCard(part: Part) {
+  live name = part.person.first_name
+
+  <article class="panel" id={part.person.name}>
+    <Truth person={part.person} title={@name} talent={part.talent} fatigue={0}/>
+    <Curves name={@name} talent={part.talent} practice={part.practice} review={none}/>
+    <ul class="choices">
+      <Chosen chooser={:best} label="Best" height={best_height(part.talent, 0)}/>
+    </ul>
+    <p class="remark">"{@name} never danced, so this is the fresh curve."</p>
+  </article>
+}
+
+view Truth(person: Person, title: Str, talent: Talent, fatigue: Fatigue) {
+  <header>
+    <Portrait person={person}/>
+    <div>
+      <h3>{title}</h3>
+      <p class="truth">
+        "{talent.temperament.label}. Reach {talent.reach} in"
+        if fatigue > 0 { ", tired to {words.quarters(4 * talent.reach - fatigue)}" }
+      </p>
+    </div>
+  </header>
+}
+
+view Chosen(chooser: Chooser, label: Str, height: Height) {
+  <li><Swatch><Sign chooser={chooser}/></Swatch>"{label} "<b>"{height}"</b></li>
 }
 
 view Swatch(children: view()) {
@@ -51,7 +81,9 @@ fn remark(review: Review) -> Text {
   "{judgment} The chance was {review.player.chance}%, and {outcome}."
 }
 
-pub view Key() {
+pub view Key(is_tour: Bool) {
+  live when = if is_tour { "in practice or an earlier show" } else { "in practice" }
+
   <aside class="key">
     <h3>"Reading the curves"</h3>
     <p>
@@ -64,8 +96,8 @@ pub view Key() {
     </p>
     <p>"To read off any height, point at it, or tab to the curves and use the arrow keys."</p>
     <ul>
-      <li><Swatch><KickSign is_hit={true}/></Swatch>"Hit in practice"</li>
-      <li><Swatch><KickSign is_hit={false}/></Swatch>"Miss in practice"</li>
+      <li><Swatch><KickSign is_hit={true}/></Swatch>"Hit {@when}"</li>
+      <li><Swatch><KickSign is_hit={false}/></Swatch>"Miss {@when}"</li>
       <li><Swatch><path class="fresh" d="M-9 0 H9"/></Swatch>"Before tiring"</li>
     </ul>
   </aside>

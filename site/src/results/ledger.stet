@@ -8,6 +8,7 @@ type Points = Decimal(2)
 
 data Entry {
   name: Text,
+  night: Int,
   kicks: Int,
   height: Int,
   points: Int,
@@ -23,6 +24,7 @@ pub Entry is fields.Fields
 fn entry_for(review: Review) -> Entry {
   Entry {
     name: review.performance.person.first_name,
+    night: review.performance.practice.night(),
     kicks: review.performance.practice.kicks.size,
     height: review.player.height,
     points: score.points_for(review.player.height),
@@ -48,7 +50,7 @@ pub view Ledger(reviews: [Review]) {
   ]
 
   live table =
-    data_table.table(reviews.map(review => entry_for(review)), entry => entry.name, @columns)
+    data_table.table(reviews.map(review => entry_for(review)), entry => "{entry.name} {entry.night}", @columns)
 
   <data_table.Table
     table={@table}

@@ -1,9 +1,10 @@
-// Everything that the player is told once the show is over.
+// Everything that the player is told once the last show is over.
 import ./coach
 import ./evening { Evening, Performance }
-import ./odds { Height, Percent }
+import ./odds { Fatigue, Height, Percent, Talent }
 import ./practice { Kick }
 import ./score { Mark, Total, Worth }
+import ./tour_score { TourScore, score_tour }
 
 // A height, with its true odds and worth for the dancer as they were in the show.
 pub data Choice { height: Height, chance: Percent, worth: Worth }
@@ -21,10 +22,10 @@ spec fn is_true_of(choice: Choice, performance: Performance) -> Bool {
     and choice.worth == choice.chance * (choice.height - 72)
 }
 
-pub fn choice(performance: Performance, height: Height) -> Choice {
-  claim result.height == height and is_true_of(result, performance)
+pub fn choice(talent: Talent, height: Height, fatigue: Fatigue) -> Choice {
+  claim result.height == height and result.chance == talent.chance(height, fatigue)
+  claim result.worth == result.chance * (height - 72)
 
-  (talent, fatigue) = (performance.talent, performance.practice.fatigue())
   Choice {
     height,
     chance: talent.chance(height, fatigue),
@@ -45,13 +46,13 @@ pub fn review(performance: Performance) -> Review {
 
   claim result.best.worth == result.mark.earned + result.mark.lost_to_height
 
-  best_height = score.best_height(performance.talent, performance.practice.fatigue())
+  (talent, fatigue) = (performance.talent, performance.practice.fatigue())
   Review {
     performance,
     mark: score.mark(performance),
-    player: choice(performance, performance.height),
-    coach: choice(performance, coach.advise(performance.practice).show_height),
-    best: choice(performance, best_height),
+    player: choice(talent, performance.height, fatigue),
+    coach: choice(talent, coach.advise(performance.practice).show_height, fatigue),
+    best: choice(talent, score.best_height(talent, fatigue), fatigue),
   }
 }
 
@@ -61,15 +62,16 @@ pub proof fn the_coach_goes_by_the_practice_alone(one: Performance, other: Perfo
   claim review(one).coach.height == review(other).coach.height
 }
 
-// `earned_by_coach` is in hundredths of a point.
-pub data Report { reviews: List<Review>, total: Total, earned_by_coach: Int, points_won: Int }
+// `earned_by_coach` is in hundredths of a point. `tour` is none for a single evening.
+pub data Report { reviews: List<Review>, total: Total, earned_by_coach: Int, points_won: Int, tour: TourScore? }
 
 pub fn report_on(evening: Evening) -> Report? {
   claim never panics
   claim terminates
-  claim (result is not none) == (evening.is_over and not evening.is_tour)
-  spec show = evening.performances()
-  claim if result is some(report) { report.total == score.total(show) }
+  claim (result is not none) == (evening.is_over and (not evening.is_tour or evening.night == 3))
+  spec show = if evening.is_tour { tour_score.performances(evening.parts()) } else { evening.performances() }
+  claim if result is some(report) { report.tour == score_tour(evening) }
+  claim if result is some(report) { report.total == (report.tour?.total else score.total(show)) }
   claim if result is some(report) {
     report.reviews == show.map(performance => review(performance))
   }
@@ -82,15 +84,17 @@ pub fn report_on(evening: Evening) -> Report? {
     report.points_won == show.filter(it => it.is_hit).sum(it => it.height - 72)
   }
 
-  if not evening.is_over or evening.is_tour { return none }
-  performances = evening.performances()
+  if not evening.is_finished() { return none }
+  tour = score_tour(evening)
+  performances = if tour is some(it) { tour_score.performances(it.parts) } else { evening.performances() }
   reviews = performances.map(performance => review(performance))
   prove every it in reviews { it.coach.worth == it.coach.chance * (it.coach.height - 72) }
   proof sum_same(reviews, it => it.coach.worth, it => it.coach.chance * (it.coach.height - 72))
   Report {
     reviews,
-    total: score.total(performances),
+    total: tour?.total else score.total(performances),
     earned_by_coach: reviews.sum(review => review.coach.worth),
     points_won: performances.sum(it => score.points_won(Kick { height: it.height, is_hit: it.is_hit })),
+    tour,
   }
 }

@@ -3,7 +3,7 @@ import ./evening { Evening, Part, Performance }
 import ./perfect_tour { Lineup, Plan, perfect_tour, worth_of }
 import ./score { Total, mark }
 
-pub data TourScore { total: Total, played: Plan, perfect_plan: Plan }
+pub data TourScore { parts: List<Part>, total: Total, played: Plan, perfect_plan: Plan }
 
 // Returns the nine kicks, with each dancer's together.
 pub fn performances(parts: [Part]) -> List<Performance> {
@@ -11,14 +11,14 @@ pub fn performances(parts: [Part]) -> List<Performance> {
 }
 
 // Returns none until the third show.
-pub fn tour_score(tour: Evening) -> TourScore? {
+pub fn score_tour(tour: Evening) -> TourScore? {
   claim never panics
   claim (result is not none) == (tour.is_tour and tour.is_over and tour.night == 3)
 
   spec nine = performances(tour.parts())
   spec talents = tour.parts().map(part => part.talent)
   claim if result is some(it) {
-    every place, part in tour.parts() {
+    it.parts == tour.parts() and every place, part in it.parts {
       every night, show in part.shows { it.played[night][place] == (show is not none) }
     }
   }
@@ -59,7 +59,7 @@ pub fn tour_score(tour: Evening) -> TourScore? {
     percent: 100 * with_these_lineups.earned / best.worth,
   }
 
-  TourScore { total, played, perfect_plan: best.plan }
+  TourScore { parts, total, played, perfect_plan: best.plan }
 }
 
 // `night` counts from 0.

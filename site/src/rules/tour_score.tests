@@ -4,7 +4,7 @@ import ./tours { flawless_tour, mixed_tour, tour_after, up_to_show, worn_out_tou
 import ./troupe { Place, TroupeNumber }
 
 fn figures(tour: Evening) -> List<Int> {
-  total = tour_score(tour)?.total else panic("the tour isn't over")
+  total = score_tour(tour)?.total else panic("the tour isn't over")
   [total.percent, total.earned, total.lost_to_height, total.lost_to_tiring, total.lost_to_lineups]
 }
 
@@ -27,7 +27,7 @@ test "there's no score and no talent to be had until the third show" {
   moves = up_to_show(mixed_tour)
   for count in 0..=moves.size {
     tour = tour_after(moves[..count])
-    expect tour_score(tour) is none and tour.parts().is_empty() and tour.performances().is_empty()
+    expect score_tour(tour) is none and tour.parts().is_empty() and tour.performances().is_empty()
   }
 }
 
