@@ -1,9 +1,10 @@
-// The list of the troupes that the player has worked with.
+// The list of the troupes that the player has worked with, for an evening or a tour.
 import widgets/dialog
 import ./evenings
 import ./rules/diary { Entry }
 import ./rules/score
 import ./rules/tour_score { score_tour }
+import ./session
 import ./words
 
 pub view History(on.close) {
@@ -26,6 +27,9 @@ pub view History(on.close) {
 view Listing(entry: Entry, on.open) {
   live evening = entry.evening()
 
+  // A tour's score would tell of its talents before the third show was over.
+  live is_on_stage = session.put_on_show.running and entry.booking == evenings.booking
+
   <div>
     <a href={evenings.address_of(entry.booking)} on.click={on.open()}>
       {words.title(entry.booking)}
@@ -33,7 +37,7 @@ view Listing(entry: Entry, on.open) {
     <small>{@evening.dancers.map(dancer => dancer.person.first_name).join(", ")}</small>
   </div>
   <b>
-    if score_tour(@evening) is some(finished) {
+    if score_tour(@evening) is some(finished) and not @is_on_stage {
       "{finished.total.percent}%"
     } else if @evening.is_tour {
       "Night {@evening.night}"

@@ -5,11 +5,13 @@ import ../rules/report { Review }
 import ../rules/score
 
 type Points = Decimal(2)
+type Inches = Decimal(2)
 
 data Entry {
   name: Text,
   night: Int,
   kicks: Int,
+  reach_lost: Inches,
   height: Int,
   points: Int,
   chance: Int,
@@ -26,6 +28,7 @@ fn entry_for(review: Review) -> Entry {
     name: review.performance.person.first_name,
     night: review.performance.practice.night(),
     kicks: review.performance.practice.kicks.size,
+    reach_lost: Inches.units(25 * review.performance.practice.fatigue()),
     height: review.player.height,
     points: score.points_for(review.player.height),
     chance: review.player.chance,
@@ -36,26 +39,30 @@ fn entry_for(review: Review) -> Entry {
   }
 }
 
-pub view Ledger(reviews: [Review]) {
+pub view Ledger(reviews: [Review], is_tour: Bool) {
+  // On tour, what's perfect depends on the line-ups, so no one kick has a share of it.
   live columns = [
     column("name", "Dancer"),
+    column("night", "Night"),
     column("kicks", "Practice kicks"),
+    column("reach_lost", "Reach lost (in)"),
     column("height", "Height (in)"),
     column("points", "Points for a hit"),
     column("chance", "True odds (%)"),
     column("earned", "Earned"),
     column("lost_to_height", "Lost to height"),
-    column("lost_to_tiring", "Lost to tiring"),
+    column("lost_to_tiring", if is_tour { "Lost to practice" } else { "Lost to tiring" }),
     column("perfect", "Perfect"),
-  ]
+  ].filter(it => if is_tour { it.field != "perfect" } else { it.field is not "night" | "reach_lost" })
 
+  live entries = reviews.map(review => entry_for(review)).sorted_by(entry => entry.night)
   live table =
-    data_table.table(reviews.map(review => entry_for(review)), entry => "{entry.name} {entry.night}", @columns)
+    data_table.table(@entries, entry => "{entry.name} {entry.night}", @columns)
 
   <data_table.Table
     table={@table}
     label="The figures behind your score"
-    cards={false}
-    class="pin-first"
+    cards={is_tour}
+    class={if is_tour { "close-set" } else { "pin-first" }}
   />
 }

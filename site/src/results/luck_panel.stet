@@ -10,13 +10,14 @@ const bottom = 112.0
 
 pub view LuckPanel(report: Report) {
   live outcomes = score.outcomes(report.reviews.map(review => review.performance))
+  live is_tour = report.tour is not none
 
   <section class="panel luck">
-    <h2>"The show won {words.points(report.points_won)}"</h2>
+    <h2>"{if @is_tour { "The three shows" } else { "The show" }} won {words.points(report.points_won)}"</h2>
     <p>
       <span class="fortune">{fortune(100 * report.points_won - report.total.earned)}</span>
       " "
-      <span class="rank">{rank(@outcomes, report.points_won)}</span>
+      <span class="rank">{rank(@outcomes, report.points_won, if @is_tour { "tours" } else { "nights" })}</span>
       " None of that counts in your score."
     </p>
     <Spread outcomes={@outcomes} report={report}/>
@@ -35,15 +36,21 @@ fn fortune(luck: Int) -> Text {
   "Luck took {hundredths(-luck)} from what your heights are worth."
 }
 
-fn rank(outcomes: [Outcome], points_won: Int) -> Text {
+fn rank(outcomes: [Outcome], points_won: Int, occasions: Str) -> Text {
   better = outcomes.filter(outcome => outcome.points > points_won)
   if better.is_empty() { return "It couldn't have gone better." }
-  nights = (100.0 * better.sum(outcome => outcome.chance)).round().to_int_clamped()
-  match nights {
+  times = (100.0 * better.sum(outcome => outcome.chance)).round().to_int_clamped()
+  match times {
     0 => "It would hardly ever go better."
     100 => "It would almost always go better."
-    else => "It would go better on {nights} of 100 nights."
+    else => "It would go better on {times} of 100 {occasions}."
   }
+}
+
+table label_step(most_points: Int) -> Int {
+  0..=60   => 10
+  61..=240 => 20
+  else     => 50
 }
 
 // A stick stands at each total that the show could have had, as tall as its chance.
@@ -59,10 +66,11 @@ view Spread(outcomes: [Outcome], report: Report) {
     aria-label="The chance of each total that the show could have had"
   >
     <path class="base" d="M{left} {bottom} H{right}"/>
-    for points in 0..=@most_points by (if @most_points > 60 { 20 } else { 10 }) {
+    for points in 0..=@most_points by label_step(@most_points) {
       <text x={x_of(F64(points))} y={bottom + 18.0}>"{points}"</text>
     }
-    for outcome in outcomes key outcome.points {
+    // The total that was won is drawn last, so that no stick crosses its caption.
+    for outcome in outcomes.sorted_by(it => it.points == report.points_won) key outcome.points {
       y = bottom - (bottom - top) * outcome.chance / @most_chance
       is_tonight = outcome.points == report.points_won
       <g
@@ -74,7 +82,7 @@ view Spread(outcomes: [Outcome], report: Report) {
         <path d="M0 0 V{bottom - y}"/>
         <circle r={if is_tonight { 5.0 } else { 2.5 }}/>
         if is_tonight {
-          <Caption x={x_of(F64(outcome.points))} y={-10.0} label="tonight"/>
+          <Caption x={x_of(F64(outcome.points))} y={-10.0} label={if report.tour is none { "tonight" } else { "this tour" }}/>
         }
       </g>
     }

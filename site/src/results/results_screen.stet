@@ -2,6 +2,7 @@
 import ../rules/report { Report }
 import ./dancer_card { DancerCard, Key, RestedCard }
 import ./ledger { Ledger }
+import ./lineups { Lineups }
 import ./luck_panel { LuckPanel }
 import ./next_steps { NextSteps }
 import ./score_panel { ScorePanel }
@@ -13,6 +14,9 @@ pub view ResultsScreen(report: Report) {
     <ScorePanel report={report}><NextSteps percent={report.total.percent}/></ScorePanel>
     <LuckPanel report={report}/>
   </div>
+  if report.tour is some(tour) {
+    <div class="panel figures lineups"><Lineups tour={tour}/></div>
+  }
   <section class="dancers" aria-label="Each dancer's true curve">
     for review in report.reviews
         key (review.performance.person, review.performance.practice.night()) {
@@ -25,5 +29,5 @@ pub view ResultsScreen(report: Report) {
     }
     <Key is_tour={@is_tour}/>
   </section>
-  <div class="panel figures"><Ledger reviews={report.reviews}/></div>
+  <div class="panel figures"><Ledger reviews={report.reviews} is_tour={@is_tour}/></div>
 }

@@ -9,6 +9,7 @@ p { margin: 0; }
 .earned { background: var(--primary); }
 .misjudged { background: light-dark(#cdbd9f, #6b5e4e); }
 .tired { background: #e8925f; }
+.miscast { background: var(--coach); }
 
 ul { display: flex; flex-wrap: wrap; gap: 0.2rem 1.25rem; margin: 0; padding: 0; list-style: none; }
 li { margin: 0; }

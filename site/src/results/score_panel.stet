@@ -1,5 +1,6 @@
 // The player's score, and where the rest of a perfect score went.
 import ../rules/report { Report }
+import ../rules/score { Total }
 import ../words { hundredths }
 
 // A player who follows the coach gets about 93, and one who never practices gets about 69.
@@ -12,11 +13,8 @@ table title_for(percent: Int) -> Str {
 }
 
 pub view ScorePanel(report: Report, children: view()) {
-  live parts = [
-    Part { kind: "earned", label: "Earned", worth: report.total.earned },
-    Part { kind: "misjudged", label: "Lost to your heights", worth: report.total.lost_to_height },
-    Part { kind: "tired", label: "Lost to tiring", worth: report.total.lost_to_tiring },
-  ]
+  live is_tour = report.tour is not none
+  live parts = parts_of(report.total, @is_tour)
 
   <section class="panel score">
     <header>
@@ -26,7 +24,12 @@ pub view ScorePanel(report: Report, children: view()) {
         <p class="summary">
           "By their true odds, your heights are worth "
           <b>{hundredths(report.total.earned)}</b>
-          " points. The best heights for fresh dancers are worth "
+          " points. "
+          if @is_tour {
+            "The perfect tour is worth "
+          } else {
+            "The best heights for fresh dancers are worth "
+          }
           <b>{hundredths(report.total.perfect)}</b>
           "."
         </p>
@@ -45,12 +48,30 @@ pub view ScorePanel(report: Report, children: view()) {
         <li><i class={part.kind}></i>"{part.label} "<b>{hundredths(part.worth)}</b></li>
       }
     </ul>
-    <p class="against-coach">{against_coach(report.total.earned - report.earned_by_coach)}</p>
+    <p class="against-coach">
+      {against_coach(report.total.earned - report.earned_by_coach)}
+      if @is_tour { " That's with your line-ups." }
+    </p>
     children()
   </section>
 }
 
 data Part { kind: Literal, label: Text, worth: Int }
+
+fn parts_of(total: Total, is_tour: Bool) -> List<Part> {
+  tiring = if is_tour { "practice" } else { "tiring" }
+  var parts: List<Part> = [
+    Part { kind: "earned", label: "Earned", worth: total.earned },
+    Part { kind: "misjudged", label: "Lost to your heights", worth: total.lost_to_height },
+    Part { kind: "tired", label: "Lost to {tiring}", worth: total.lost_to_tiring },
+  ]
+
+  if is_tour {
+    parts.push(Part { kind: "miscast", label: "Lost to line-ups", worth: total.lost_to_lineups })
+  }
+
+  parts
+}
 
 fn against_coach(lead: Int) -> Text {
   if lead == 0 { return "You tied with the coach, who saw the same kicks." }

@@ -1,6 +1,8 @@
-import test_tabs { css }
-import ../helpers { open_tour_results }
-import ../rules/tours { eivind, flawless_tour, mixed_tour, night, ola, ragna, torleiv, tuva }
+import test_tabs { css, open_tab }
+import ../helpers { open_tour, open_tour_results, open_troupe, play_whole_evening }
+import ../rules/tours {
+  eivind, flawless_tour, mixed_tour, night, ola, ragna, torleiv, tuva, up_to_show, worn_out_tour,
+}
 
 with test_tabs
 
@@ -62,4 +64,82 @@ test "the coach's height is the one from before that show" {
   ] {
     expect tab.texts(css("#{card} .choices li"))[1] == "Coach {height}"
   }
+}
+
+test "the score is a share of the perfect tour, and the rest is split three ways" {
+  (nights, percent, earned, heights, practice, lineups) = each(
+    (flawless_tour, "100%", "198.45", "0.00", "0.00", "0.00"),
+    (mixed_tour, "91%", "180.80", "2.96", "2.49", "12.20"),
+    (worn_out_tour, "88%", "175.54", "3.81", "14.36", "4.74"),
+  )
+  tab = open_tour_results(nights)
+  expect tab.texts(css(".percent, .summary b")) == [percent, earned, "198.45"]
+  expect tab.texts(css(".score li")) == [
+    "Earned {earned}",
+    "Lost to your heights {heights}",
+    "Lost to practice {practice}",
+    "Lost to line-ups {lineups}",
+  ]
+}
+
+test "a perfect tour's line-ups are beside the player's" {
+  tab = open_tour_results(mixed_tour)
+  expect tab.texts(css(".lineups tbody tr > *")) == [
+    "Night 1", "Eivind, Tuva and Torleiv", "Tuva, Torleiv and Ragna",
+    "Night 2", "Tuva, Torleiv and Ragna", "Eivind, Tuva and Torleiv",
+    "Night 3", "Eivind, Torleiv and Ragna", "Tuva, Torleiv and Ragna",
+  ]
+}
+
+test "the table has the nine kicks in order, with the reach lost and the true odds" {
+  tab = open_tour_results(mixed_tour)
+  cells = ".figures:not(.lineups) tbody tr"
+  expect tab.texts(css("{cells} > :nth-child(4)"))
+    == ["0.00", "0.75", "0.00", "4.50", "3.00", "0.00", "0.00", "6.75", "3.00"]
+  expect tab.texts(css("{cells} > :nth-child(7)"))
+    == ["73", "89", "92", "90", "90", "73", "88", "86", "78"]
+  expect tab.texts(css("{cells}:nth-child(4) > *"))[..8]
+    == ["Tuva", "2", "1", "4.50", "100", "28", "90", "25.20"]
+  expect open_tour_results(worn_out_tour).texts(css("{cells}:nth-child(3n + 1) > :nth-child(7)"))
+    == ["95", "91", "95"]
+}
+
+// Each night Ola and Ragna have no chance, and Tuva has 99% of 1, 2 and then 4 points.
+test "the luck is that of all nine kicks" {
+  tab = open_tour_results([73, 74, 76].map(it => night([], [(tuva, it), (ola, 120), (ragna, 120)])))
+  expect tab.texts(css(".luck h2")) == ["The three shows won 7 points"]
+  expect tab.texts(css(".fortune")) == ["Luck gave you 0.07 more than your heights are worth."]
+  expect tab.count(css(".luck .outcome")) == 8
+  expect tab.texts(css(".luck [data-points='7'] text")) == ["this tour"]
+}
+
+test "the score waits for the end of the third show, even in the list of evenings" {
+  tab = open_tour(up_to_show(mixed_tour))
+  tab.click(css("#start"))
+  for listed in ["Night 3", "91%"] {
+    tab.click("Your evenings")
+    expect tab.texts(css(".history b")) == [listed]
+    tab.click("Close")
+    if listed == "Night 3" { tab.click("Skip to the true odds") }
+  }
+
+  expect tab.texts(css(".percent")) == ["91%"]
+}
+
+test "a friend who follows the challenge begins the same tour" {
+  tab = open_tour_results(mixed_tour)
+  tab.click("Challenge a friend")
+  challenge = tab.copied() else ""
+  expect challenge.starts_with("I scored 91% at How High the Hat. Try the same tour: ")
+  expect challenge.ends_with("/?tour=1")
+  expect open_tab("/?tour=1", browser: "friend").texts(css(".night")) == ["Night 1 of 3"]
+}
+
+test "a new tour is offered after any results" {
+  is_after_tour = each(true, false)
+  tab = if is_after_tour { open_tour_results(mixed_tour) } else { open_troupe() }
+  if not is_after_tour { play_whole_evening(tab) }
+  tab.click(css(".score button", text: "New tour"))
+  expect tab.address().starts_with("/?tour=") and tab.address() != "/?tour=1"
+  expect tab.texts(css(".night")) == ["Night 1 of 3"]
 }
