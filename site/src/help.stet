@@ -2,10 +2,12 @@
 import widgets/dialog
 import widgets/shortcuts
 import ./keys
+import ./rules/evening { kicks_a_night }
 import ./rules/odds {
   Talent, Temperament, highest_height, longest_reach, lowest_height, shortest_reach,
 }
-import ./rules/practice { tiring_kicks }
+import ./rules/practice { cost_of_show, tiring_kicks }
+import ./words
 
 pub view Help(on.close) {
   <dialog.Dialog class="help" aria-label="How to play" on.close={on.close()}>
@@ -39,6 +41,24 @@ pub view Help(on.close) {
       "pays to set the hat a little under the reach, and the show's luck changes nothing."
     </p>
     <p>"The coach knows only these rules and the kicks that you've seen, and can be wrong."</p>
+    <h3>"On tour"</h3>
+    <p>
+      "A tour is three nights with one troupe, who share "
+      <b>"{kicks_a_night} practice kicks a night"</b>
+      ". Unused ones are lost. " <b>"Exactly three dance"</b>
+      " in each show. Setting a show height puts a dancer in, and you can take them out again."
+    </p>
+    <p>
+      "A show costs each of its dancers " <b>"{words.quarters(cost_of_show)} inches of reach"</b>
+      ", after their kick. They start the next night with all that they've lost, and their count of "
+      "practice kicks runs on, but even a worn-out dancer may dance. Whoever sits a show out starts "
+      "the next night fresh, with all their free kicks."
+    </p>
+    <p>
+      "After the third show, your nine heights are scored against the " <b>"perfect tour"</b>
+      ". That has the best line-ups and heights with no practice, and pays for its shows as you do. "
+      "The coach remembers every kick and names a line-up, but thinks only of tonight."
+    </p>
     <div class="wide-only">
       <h3>"Keys in practice"</h3>
       <shortcuts.Sheet commands={keys.commands}/>

@@ -22,3 +22,11 @@ test "the help says that a hat under the reach usually pays, and the odds agree"
   tab.click("How to play")
   expect tab.has_text(css("dialog"), "So it usually pays to set the hat a little under the reach")
 }
+
+test "the help explains a tour" with test_tabs {
+  tab = open_troupe()
+  tab.click("How to play")
+  expect tab.texts(css("dialog h3")).has("On tour")
+  expect tab.texts(css("dialog p b"))[2..]
+    == ["8 practice kicks a night", "Exactly three dance", "3 inches of reach", "perfect tour"]
+}
