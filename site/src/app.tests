@@ -1,5 +1,6 @@
 import test_tabs { BrowserTab, css, wait }
-import ./helpers { choose_for_everyone, open_troupe }
+import ./helpers { choose_for_everyone, open_tour, open_troupe }
+import ./rules/tours { mixed_tour, up_to_show }
 
 with test_tabs
 
@@ -96,6 +97,13 @@ test "no run of clicks, keys and reloads breaks the page" {
   tab.set_frame_rate(4)
   if each(false, true) { choose_for_everyone(tab) }
   tab.run_random_steps(80)
+}
+
+test "no run of clicks, keys and reloads breaks a tour" {
+  set_time_limit(120s)
+  tab = open_tour(up_to_show(mixed_tour[..each(1, 3)]))
+  tab.set_frame_rate(4)
+  tab.run_random_steps(60)
 }
 
 test "sound is off until it's asked for, and can be turned off in the middle of the tune" {

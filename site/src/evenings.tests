@@ -1,8 +1,10 @@
 import json
 import test_tabs { BrowserTab, TabStorageArea, css, open_blank_tab, open_tab, wait }
 import ./helpers {
-  call_up, choose, choose_for_everyone, kick_at, open_tour, open_troupe, play_whole_evening,
+  call_up, choose, choose_for_everyone, kick_at, open_tour, open_troupe, play_moves,
+  play_whole_evening,
 }
+import ./rules/diary { Entry }
 import ./rules/odds { Height }
 import ./rules/tours { mixed_tour, up_to_show }
 
@@ -348,4 +350,48 @@ test "a damaged tour is left out like any evening, and one that's saved twice is
   expect tab.texts(css(".plan.set")) == ["Show: 95 in"]
   tab.visit("/?tour=1")
   expect tab.texts(css(".plan.set")) == ["Show: 88 in"]
+}
+
+test "a tour is saved move by move beside its troupe's evening, and is resumed and finished" {
+  set_time_limit(120s)
+  tab = open_troupe()
+  play_whole_evening(tab)
+  tab.visit("/?tour=1")
+  (moves, played) = (up_to_show(mixed_tour), mixed_tour[0].size + 3)
+  play_moves(tab, moves[..played])
+  tab.visit("/")
+  expect tab.texts(css(".troupe-number, .night-sign > *"))
+    == ["Tour 1", "Night 2 of 3", "7 kicks left"]
+  tab.click("Your evenings")
+  expect tab.texts(css(".history a, .history b")) == ["Tour 1", "Night 2", "Troupe 1", "73%"]
+  tab.click("Close")
+  play_moves(tab, moves[played..] + [:perform])
+  expect tab.texts(css(".percent, .score li b")) == ["91%", "180.80", "2.96", "2.49", "12.20"]
+  tab.visit("/?troupe=1")
+  expect tab.texts(css(".percent")) == ["73%"]
+}
+
+type LowestDraw {}
+
+LowestDraw is Random {
+  fn below(self, _: Int) -> Int { 0 }
+  fn bytes(self, n: Int) -> List<u8> { List.filled(n, u8(0)) }
+}
+
+test "a new tour or troupe passes over a number that's saved as either"
+    with Random = LowestDraw {} {
+  var played = Diary {}
+  expect pick_new_troupe(played) == 1
+  saved_as: List<Booking> = each([:tour(1)], [:troupe(1)], [:troupe(1), :tour(1)])
+  for it in saved_as { expect played.play(it, :kick(0, 90)) }
+  expect pick_new_troupe(played) == 2
+}
+
+test "a full diary of finished tours is listed with every score" {
+  set_time_limit(120s)
+  moves = up_to_show(mixed_tour) + [:perform]
+  entries = List.filled_by(100, i => Entry { booking: :tour(i + 1), moves })
+  tab = open_with_saved(json.encode(Diary { entries }))
+  tab.click("Your evenings")
+  expect tab.count(css(".history a")) == 100 and tab.texts(css(".history b")).last() == "91%"
 }

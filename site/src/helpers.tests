@@ -25,6 +25,23 @@ pub fn open_tour(moves: [Move] = []) -> BrowserTab {
   tab
 }
 
+// Makes these moves with the page's own controls, and skips through each show.
+pub fn play_moves(tab: BrowserTab, moves: [Move]) {
+  for move in moves {
+    if move is :kick(place, _) | :choose(place, _) | :take_out(place) {
+      tab.click(css("[role=tab]:nth-child({place + 1})"))
+    }
+
+    match move {
+      :kick(_, height) => kick_at(tab, height)
+      :choose(_, height) => choose(tab, height)
+      :take_out(_) => tab.click(css("#take-out"))
+      :perform => for button in ["#start", ".program button"] { tab.click(css(button)) }
+      :go_on => tab.click(css(".program button"))
+    }
+  }
+}
+
 pub fn open_tour_results(nights: [List<Move>]) -> BrowserTab {
   open_tour(up_to_show(nights) + [:perform])
 }

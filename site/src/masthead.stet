@@ -19,7 +19,12 @@ pub view Masthead() {
       <span class="troupe-number">{words.title(evenings.booking)}</span>
       <Tool label="New troupe" icon={icons.shuffle} on.click={evenings.meet_new_troupe()}/>
       <Tool label="New tour" icon={icons.route} on.click={evenings.begin_new_tour()}/>
-      <Tool id="your-evenings" label="Your evenings" icon={icons.history} on.click={@shows_history = true}/>
+      <Tool
+        id="your-evenings"
+        label="Your evenings"
+        icon={icons.history}
+        on.click={@shows_history = true}
+      />
       <Tool label="How to play" icon={icons.circle_question_mark} on.click={@shows_help = true}/>
       <button
         class="ghost icon"

@@ -60,7 +60,10 @@ pub fn choose() {
     if @evening.next_without_height(@place) is some(next) { call_up(next) }
   } else if not @evening.is_over {
     name = @dancer.person.first_name
-    toasts.show("Only three dance each night. Take one out to make room for {name}.", kind: :warning)
+    toasts.show(
+      "Only three dance each night. Take one out to make room for {name}.",
+      kind: :warning,
+    )
   }
 }
 

@@ -23,7 +23,9 @@ view KickButton() {
   <button
     id="kick"
     class.primary={not session.evening.allows(:perform)}
-    aria-disabled={session.kick.running or not session.evening.allows(:kick(session.place, session.height))}
+    aria-disabled={
+      session.kick.running or not session.evening.allows(:kick(session.place, session.height))
+    }
     on.click={session.kick()}
   >
     if @practice.is_worn_out() {

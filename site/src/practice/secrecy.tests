@@ -1,8 +1,8 @@
 // The practice screen shows the same for the same kicks, whatever the talents. Troupes 637 and 704
 // have the same people in the same order, and each has another reach and temperament in the other.
-import test_tabs { BrowserTab, css, open_tab, wait }
-import ../helpers { call_up, choose, kick_at, set_hat }
-import ../rules/evening { Evening }
+import test_tabs { BrowserTab, becomes_true, css, open_tab, wait }
+import ../helpers { call_up, choose, kick_at, play_moves, set_hat }
+import ../rules/evening { Evening, Move }
 import ../rules/odds { Height }
 import ../rules/troupe { Place, TroupeNumber }
 
@@ -42,8 +42,8 @@ fn would_hit(take evening: Evening, place: Place, height: Height) -> Bool {
   evening.dancers[place].practice.kicks.last()?.is_hit == true
 }
 
-fn open_twins() -> List<BrowserTab> {
-  tabs = twins.map(number => open_tab("/?troupe={number}", browser: "troupe {number}"))
+fn open_twins(kind: Str = "troupe") -> List<BrowserTab> {
+  tabs = twins.map(number => open_tab("/?{kind}={number}", browser: "troupe {number}"))
   for tab in tabs {
     tab.set_frame_rate(4)
     tab.click("Ask the coach")
@@ -57,7 +57,10 @@ fn words_on(tab: BrowserTab) -> List<Text> { tab.screen().lines()[2..].map(line 
 
 fn expect_alike(tabs: [BrowserTab]) {
   expect words_on(tabs[0]) == words_on(tabs[1])
-  expect tabs[0].bounding_boxes(css("main *")) == tabs[1].bounding_boxes(css("main *"))
+
+  // The show's lamplight is a gradient, which has no place or size.
+  shapes = css("main :not(#lamplight, #lamplight *)")
+  expect tabs[0].bounding_boxes(shapes) == tabs[1].bounding_boxes(shapes)
 }
 
 test "every word and shape is the same for twins, before, during and after each kick"
@@ -110,4 +113,63 @@ test "twins are painted alike" with test_tabs {
 
   paint = paint_under(tabs[0], "main")
   expect paint.any(line => line.contains("class=sweat")) and paint == paint_under(tabs[1], "main")
+}
+
+// Returns the highest hat that both twins hit with these moves, or the lowest that both miss.
+fn height_alike(tours: [Evening], is_hit: Bool, goes: fn(Evening, Height) -> Bool) -> Height {
+  alike = odds.all_heights().filter(height => tours.all(tour => goes(tour, height) == is_hit))
+  (if is_hit { alike.last() } else { alike.first() }) else panic("the twins never kick alike")
+}
+
+fn would_hit_in_show(take tour: Evening, place: Place, height: Height) -> Bool {
+  expect tour.play(:choose(place, height))
+  for other in 0..5 {
+    if other != place { _ = tour.play(:choose(other, 90)) }
+  }
+
+  expect tour.play(:perform)
+  tour.acts().any(act => act.place == place and act.kick.is_hit)
+}
+
+// Returns a whole tour's moves, in which each kick goes the same way for both twins.
+fn moves_alike() -> List<Move> {
+  var tours = twins.map(number => Evening(number, is_tour: true)), moves = List<Move>()
+  for night in 0..3 {
+    for place in night..night + 3 {
+      is_hit = place % 2 == 0
+      trial = height_alike(tours, not is_hit, (tour, height) => would_hit(tour, place, height))
+      for edit tour in tours { expect tour.play(:kick(place, trial)) }
+      show = height_alike(tours, is_hit, (tour, height) => would_hit_in_show(tour, place, height))
+      for edit tour in tours { expect tour.play(:choose(place, show)) }
+      moves.extend([:kick(place, trial), :choose(place, show)])
+    }
+
+    for edit tour in tours {
+      expect tour.play(:perform) and tour.play(:go_on) == (night < 2)
+    }
+
+    if night < 2 { moves.extend([:perform, :go_on]) }
+  }
+
+  moves
+}
+
+test "every word and shape is the same for twins on tour, until the third show is over"
+    with test_tabs {
+  set_time_limit(3m)
+  tabs = open_twins(kind: "tour")
+  for move in moves_alike() {
+    for tab in tabs { play_moves(tab, [move]) }
+    expect_alike(tabs)
+  }
+
+  for tab in tabs { tab.click(css("#start")) }
+  for _ in 0..3 {
+    wait(2800ms)
+    expect_alike(tabs)
+  }
+
+  expect tabs[0].count(css(".outcome.hit")) == 2 and tabs[0].count(css(".outcome")) == 3
+  expect becomes_true(5s, () => tabs.all(tab => tab.count(css(".truth")) == 9))
+  expect tabs[0].texts(css(".truth")) != tabs[1].texts(css(".truth"))
 }

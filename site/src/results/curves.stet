@@ -31,7 +31,8 @@ pub view Curves(name: Str, talent: Talent, practice: Practice, review: read Revi
   live fatigue = if review is none { 0 } else { practice.fatigue() }
   live most = score.best_worth(talent, 0)
   live best = review?.best else report.choice(talent, score.best_height(talent, 0), 0)
-  live reading = report.choice(talent, @probed else review?.player.height else @best.height, @fatigue)
+  live reading =
+    report.choice(talent, @probed else review?.player.height else @best.height, @fatigue)
 
   fn probe(event: PointerEvent) {
     inches = (event.x * width / event.width - left) / inch
@@ -70,7 +71,9 @@ pub view Curves(name: Str, talent: Talent, practice: Practice, review: read Revi
     on.blur={@probed = none}
   >
     <Axes most={@most}/>
-    if @fatigue > 0 { <Lines class="fresh" talent={talent} fatigue={0} most={@most}/> }
+    if @fatigue > 0 {
+      <Lines class="fresh" talent={talent} fatigue={0} most={@most}/>
+    }
     <Lines class="tonight" talent={talent} fatigue={@fatigue} most={@most}/>
     if review?.player is some(player) {
       <Upright class="chosen" height={player.height}/>
@@ -117,9 +120,8 @@ view Upright(height: Height, ...g) {
 
 view Lines(talent: Talent, fatigue: Fatigue, most: Int, ...g) {
   live chances = line_through(height => chance_band.y_of(talent.chance(height, fatigue), 100))
-  live worths = line_through(height => {
-    worth_band.y_of(score.worth(talent, height, fatigue), most)
-  })
+  live worths =
+    line_through(height => { worth_band.y_of(score.worth(talent, height, fatigue), most) })
 
   <g ...>
     <polygon points="{@worths} {x_of(highest_height)},{worth_band.bottom}"/>

@@ -53,11 +53,14 @@ pub view Ledger(reviews: [Review], is_tour: Bool) {
     column("lost_to_height", "Lost to height"),
     column("lost_to_tiring", if is_tour { "Lost to practice" } else { "Lost to tiring" }),
     column("perfect", "Perfect"),
-  ].filter(it => if is_tour { it.field != "perfect" } else { it.field is not "night" | "reach_lost" })
+  ].filter(it => if is_tour {
+    it.field != "perfect"
+  } else {
+    it.field is not "night" | "reach_lost"
+  })
 
   live entries = reviews.map(review => entry_for(review)).sorted_by(entry => entry.night)
-  live table =
-    data_table.table(@entries, entry => "{entry.name} {entry.night}", @columns)
+  live table = data_table.table(@entries, entry => "{entry.name} {entry.night}", @columns)
 
   <data_table.Table
     table={@table}

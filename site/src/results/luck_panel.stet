@@ -13,11 +13,15 @@ pub view LuckPanel(report: Report) {
   live is_tour = report.tour is not none
 
   <section class="panel luck">
-    <h2>"{if @is_tour { "The three shows" } else { "The show" }} won {words.points(report.points_won)}"</h2>
+    <h2>
+      "{if @is_tour { "The three shows" } else { "The show" }} won {words.points(report.points_won)}"
+    </h2>
     <p>
       <span class="fortune">{fortune(100 * report.points_won - report.total.earned)}</span>
       " "
-      <span class="rank">{rank(@outcomes, report.points_won, if @is_tour { "tours" } else { "nights" })}</span>
+      <span class="rank">
+        {rank(@outcomes, report.points_won, if @is_tour { "tours" } else { "nights" })}
+      </span>
       " None of that counts in your score."
     </p>
     <Spread outcomes={@outcomes} report={report}/>
@@ -82,7 +86,11 @@ view Spread(outcomes: [Outcome], report: Report) {
         <path d="M0 0 V{bottom - y}"/>
         <circle r={if is_tonight { 5.0 } else { 2.5 }}/>
         if is_tonight {
-          <Caption x={x_of(F64(outcome.points))} y={-10.0} label={if report.tour is none { "tonight" } else { "this tour" }}/>
+          <Caption
+            x={x_of(F64(outcome.points))}
+            y={-10.0}
+            label={if report.tour is none { "tonight" } else { "this tour" }}
+          />
         }
       </g>
     }

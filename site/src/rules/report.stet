@@ -63,13 +63,24 @@ pub proof fn the_coach_goes_by_the_practice_alone(one: Performance, other: Perfo
 }
 
 // `earned_by_coach` is in hundredths of a point. `tour` is none for a single evening.
-pub data Report { reviews: List<Review>, total: Total, earned_by_coach: Int, points_won: Int, tour: TourScore? }
+pub data Report {
+  reviews: List<Review>,
+  total: Total,
+  earned_by_coach: Int,
+  points_won: Int,
+  tour: TourScore?,
+}
 
 pub fn report_on(evening: Evening) -> Report? {
   claim never panics
   claim terminates
   claim (result is not none) == (evening.is_over and (not evening.is_tour or evening.night == 3))
-  spec show = if evening.is_tour { tour_score.performances(evening.parts()) } else { evening.performances() }
+  spec show = if evening.is_tour {
+    tour_score.performances(evening.parts())
+  } else {
+    evening.performances()
+  }
+
   claim if result is some(report) { report.tour == score_tour(evening) }
   claim if result is some(report) { report.total == (report.tour?.total else score.total(show)) }
   claim if result is some(report) {
@@ -86,7 +97,12 @@ pub fn report_on(evening: Evening) -> Report? {
 
   if not evening.is_finished() { return none }
   tour = score_tour(evening)
-  performances = if tour is some(it) { tour_score.performances(it.parts) } else { evening.performances() }
+  performances = if tour is some(it) {
+    tour_score.performances(it.parts)
+  } else {
+    evening.performances()
+  }
+
   reviews = performances.map(performance => review(performance))
   prove every it in reviews { it.coach.worth == it.coach.chance * (it.coach.height - 72) }
   proof sum_same(reviews, it => it.coach.worth, it => it.coach.chance * (it.coach.height - 72))
@@ -94,7 +110,10 @@ pub fn report_on(evening: Evening) -> Report? {
     reviews,
     total: tour?.total else score.total(performances),
     earned_by_coach: reviews.sum(review => review.coach.worth),
-    points_won: performances.sum(it => score.points_won(Kick { height: it.height, is_hit: it.is_hit })),
+    points_won: performances.sum(it => score.points_won(Kick {
+      height: it.height,
+      is_hit: it.is_hit,
+    })),
     tour,
   }
 }
