@@ -1,6 +1,8 @@
 // What fits in the window together, on a phone that's held either way.
 import test_tabs { BrowserTab, css, open_blank_tab, wait }
-import ./helpers { choose, choose_for_everyone, set_hat }
+import ./helpers { call_up, choose, choose_for_everyone, save_tour, set_hat }
+import ./rules/evening { Move }
+import ./rules/tours { mixed_tour, up_to_show, worn_out_tour }
 
 with test_tabs
 
@@ -141,5 +143,59 @@ test "every upright window has the suggestions with the stage, and a tall one th
     phone.resize((width, height))
     phone.scroll_to_stage()
     phone.expect_in_sight(".stage, .suggestions button, #kick")
+  }
+}
+
+fn open_phone_on_tour(size: (Int, Int), moves: [Move]) -> Phone {
+  phone = open_phone(size)
+  save_tour(phone.tab, moves)
+  phone.tab.visit("/?tour=1")
+  phone
+}
+
+const tour_controls = ".stage, .picker > *, #kick, #choose, .kicks-left"
+
+test "on a tour's third night, a phone has the stage, its controls and the kicks left in sight" {
+  set_time_limit(120s)
+  phone = open_phone_on_tour(each((844, 390), (390, 800)), up_to_show(mixed_tour))
+  tab = phone.tab
+  phone.scroll_to_stage()
+  stage = tab.bounding_box(css(".stage"))
+  expect tab.texts(css(".kicks-left")) == ["2 kicks left"]
+  phone.expect_in_sight(tour_controls)
+  tab.click(css("#kick"))
+  wait(3s)
+  phone.expect_in_sight(tour_controls)
+  expect tab.texts(css(".kicks-left")) == ["1 kick left"]
+    and tab.bounding_box(css(".stage")) == stage
+}
+
+test "every window has room for a tour's stage and controls, with nothing over them" {
+  set_time_limit(3m)
+
+  // Tuva has lost as much reach as anyone can, and a fourth dancer has the longest words.
+  var phone = open_phone_on_tour(windows[0], up_to_show(worn_out_tour))
+  call_up(phone.tab, "Eivind")
+  set_hat(phone.tab, 120)
+  for size in windows {
+    phone.resize(size)
+    phone.scroll_to_stage()
+    phone.expect_stage_in_sight()
+    phone.expect_in_sight(tour_controls)
+    phone.expect_clear_of_start(tour_controls)
+    expect not phone.tab.overflows_horizontally(css(".controls button, [role=tab], .about, .slate"))
+    sign = phone.tab.bounding_box(css(".night-sign"))
+    expect not sign.overlaps(phone.tab.bounding_box(css(".grip")))
+  }
+}
+
+test "every window has a tour's show in sight, and nothing overflows in its results" {
+  set_time_limit(3m)
+  nights = each(2, 3)
+  var phone = open_phone_on_tour(windows[0], up_to_show(mixed_tour[..nights]) + [:perform])
+  for size in windows {
+    phone.resize(size)
+    if nights == 2 { phone.expect_stage_in_sight() }
+    expect not phone.tab.overflows_horizontally(css("html, main .panel, .figures > *"))
   }
 }

@@ -41,8 +41,9 @@
   .prefix { display: none; }
 }
 
-@media (width < 24rem) {
-  .lost { font-size: 0.65rem; }
+/* It may need two lines, and always has them, so that the stage stays still as a dancer tires. */
+@media (width < 28rem) {
+  .lost { min-block-size: 2lh; white-space: normal; }
 }
 
 @media (width < 56rem) {

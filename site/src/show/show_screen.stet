@@ -68,7 +68,7 @@ view Overnight() {
   live resting = session.evening.dancers.filter(it => it.show_height is none).map(it => it.person)
 
   <p class="overnight">
-    "The show has cost these three {words.quarters(cost_of_show)} inches of reach each. "
+    "The show has cost each of them {words.quarters(cost_of_show)} inches of reach. "
     "{words.names(@resting)} will be fresh."
   </p>
 }
