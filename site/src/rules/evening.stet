@@ -3,7 +3,7 @@
 import random
 import ./odds { Height, Talent }
 import ./practice { Kick, Night, Practice, tour_nights }
-import ./troupe { Member, Person, Place, TroupeNumber, all_places, troupe_size }
+import ./troupe { Member, Person, Place, TroupeNumber, count_by_place, troupe_size }
 
 // On tour, the troupe shares this many practice kicks a night, and this many of them dance.
 pub const kicks_a_night = 8
@@ -46,9 +46,16 @@ pub type Evening {
   claim if @is_tour and @is_over {
     @dancers.count(dancer => dancer.show_height is not none) == 3
   }
-  claim every earlier in 0..@night - 1 {
-    @dancers.count(dancer => dancer.earlier_shows[earlier] is not none) == 3
-  }
+  claim every earlier in 0..@night - 1 { dancing_on(@dancers, earlier) == 3 }
+
+// `night` counts from 0.
+spec fn danced_on(dancer: Dancer, night: Int) -> Bool {
+  0 <= night < dancer.earlier_shows.size and dancer.earlier_shows[night] is not none
+}
+
+spec fn dancing_on(dancers: [Dancer], night: Int) -> Int {
+  dancers.count(dancer => danced_on(dancer, night))
+}
 
 // The last two are only for a tour.
 pub type Move =
@@ -321,8 +328,14 @@ pub fn Evening.play(edit self, move: Move) -> Bool {
     :take_out(place) => @dancers[place].show_height = none
     :go_on => {
       throw = @show_throw()
-      @dancers = @dancers.map(dancer => dancer.next_morning(throw))
-      (@night, @is_over) = (@night + 1, false)
+      rested = @dancers.map(dancer => dancer.next_morning(throw))
+      proof count_by_place(@dancers, dancer => dancer.show_height is not none)
+      prove every night in 0..@night { dancing_on(rested, night) == 3 } by {
+        count_by_place(rested, dancer => danced_on(dancer, night))
+        count_by_place(@dancers, dancer => danced_on(dancer, night))
+      }
+
+      (@dancers, @night, @is_over) = (rested, @night + 1, false)
     }
   }
 
@@ -346,10 +359,22 @@ fn Dancer.next_morning(self, show_throw: Int) -> Dancer {
 
 // Returns tonight's show, in the troupe's order. It's empty until the show has begun.
 pub fn Evening.acts(self) -> List<Act> {
+  claim result.size == if not @is_over { 0 } else if @is_tour { 3 } else { 5 }
+  claim every act in result {
+    dancer = @dancers[act.place]
+    dancer.show_height == act.kick.height
+      and act.kick.is_hit == dancer.hits(act.kick.height, @show_throw())
+  }
+
   if not @is_over { return [] }
-  all_places().filter_map(place => {
-    Act { place, kick: try @dancers[place].show_kick(@show_throw()) }
-  })
+  var acts = List<Act>()
+  for place, dancer in @dancers {
+    invariant acts.size == @dancers[..place].count(it => it.show_height is not none)
+
+    if dancer.show_kick(@show_throw()) is some(kick) { acts.push(Act { place, kick }) }
+  }
+
+  acts
 }
 
 pub spec fn after_move(evening: Evening, move: Move) -> Evening {
@@ -368,13 +393,14 @@ spec fn look_alike(a: Evening, b: Evening) -> Bool {
   }
 }
 
-// The evening's answers before the show are the same whatever the talents are, and all that a move
-// adds to them is whether a kick hit.
+// The evening's answers before the last show are the same whatever the talents are, and all that a
+// move adds to them is whether a kick hit.
 pub proof fn practice_shows_only_hits_and_misses(a: Evening, b: Evening, move: Move, from: Place) {
-  require look_alike(a, b) and not a.is_over
+  require look_alike(a, b) and not a.is_finished()
   claim a.allows(move) == b.allows(move)
   claim a.next_without_height(from) == b.next_without_height(from)
-  claim a.performances() == b.performances()
+  claim a.performances() == b.performances() and a.parts() == b.parts()
+  claim a.kicks_left() == b.kicks_left() and a.heights_to_set() == b.heights_to_set()
 
   spec next_a = after_move(a, move)
   spec next_b = after_move(b, move)
@@ -382,6 +408,10 @@ pub proof fn practice_shows_only_hits_and_misses(a: Evening, b: Evening, move: M
     or (move is :kick(place, _)
       and next_a.dancers[place].practice.kicks.last()?.is_hit
         != next_b.dancers[place].practice.kicks.last()?.is_hit)
+    or (move is :go_on and any place: Place {
+      a.dancers[place].show_kick(a.show_throw())?.is_hit
+        != b.dancers[place].show_kick(b.show_throw())?.is_hit
+    })
 }
 
 // This is the only way to get a dancer's talent from a single evening. It's empty before the show.
@@ -411,16 +441,27 @@ pub fn Evening.performances(self) -> List<Performance> {
 pub fn Evening.parts(self) -> List<Part> {
   claim result.size == if @is_tour and @is_over and @night == 3 { troupe_size } else { 0 }
   claim result.is_empty()
-    or every night in 0..3 { result.count(part => part.shows[night] is not none) == 3 }
+    or every night in 0..3 { result.count(part => part.danced_on(night)) == 3 }
 
   if not @is_tour or not @is_finished() { return [] }
-  @dancers.map(dancer => Part {
+  parts = @dancers.map(dancer => Part {
     person: dancer.person,
     talent: dancer.talent,
     practice: dancer.practice,
     shows: dancer.earlier_shows + [dancer.perform(@show_throw())],
   })
+
+  proof count_by_place(@dancers, dancer => dancer.show_height is not none)
+  prove every night in 0..3 { parts.count(part => part.danced_on(night)) == 3 } by {
+    count_by_place(parts, part => part.danced_on(night))
+    count_by_place(@dancers, dancer => danced_on(dancer, night))
+  }
+
+  parts
 }
+
+// `night` counts from 0.
+pub fn Part.danced_on(self, night: Int) -> Bool { @shows.get(night) is some(some(_)) }
 
 pub fn Part.performances(self) -> List<Performance> { @shows.filter_map(show => show) }
 

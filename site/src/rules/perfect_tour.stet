@@ -3,22 +3,25 @@ import ./evening { lineup_size }
 import ./odds { Talent }
 import ./practice { cost_of_show, tour_nights }
 import ./score { Worth, best_worth }
-import ./troupe { Place, all_places, troupe_size }
+import ./troupe { Place, all_places, count_by_place, troupe_size }
 
 // Whether each dancer is in the show, by their place.
 pub type Lineup = [Bool; troupe_size] where it.count(dances => dances) == lineup_size
 
 pub type Plan = [Lineup; tour_nights]
 
+pub type Talents = List<Talent> where it.size == troupe_size
+
 // What a dancer wins at the best height, when they've just danced no shows, one or two.
 type Form = [Worth; tour_nights]
+type Forms = List<Form> where it.size == troupe_size
 
 fn form_of(talent: Talent) -> Form {
   [best_worth(talent, 0), best_worth(talent, cost_of_show), best_worth(talent, 2 * cost_of_show)]
 }
 
 // What a plan wins at the best heights. A show costs three inches, until the dancer sits one out.
-pub spec fn worth_of(plan: Plan, talents: [Talent]) -> Int {
+pub spec fn worth_of(plan: Plan, talents: Talents) -> Int {
   all_places().sum(place => {
     worth_of_nights(talents[place], plan[0][place], plan[1][place], plan[2][place])
   })
@@ -38,18 +41,35 @@ pub spec fn worth_of_nights(talent: Talent, first: Bool, second: Bool, third: Bo
     })
 }
 
-fn won_by(plan: Plan, forms: [Form]) -> Int {
-  require forms.size == troupe_size
+fn won_by_dancer(form: Form, nights: [Bool; tour_nights]) -> Int {
+  var won = 0, shows: Size = 0
+  for dances in nights {
+    if dances { won += form[shows] }
+    shows = if dances { shows + 1 } else { 0 }
+  }
 
-  all_places().sum(place => {
-    var won = 0, shows: Size = 0
-    for lineup in plan {
-      if lineup[place] { won += forms[place][shows] }
-      shows = if lineup[place] { shows + 1 } else { 0 }
-    }
+  won
+}
 
-    won
-  })
+fn won_by(plan: Plan, forms: Forms) -> Int {
+  all_places()
+    .sum(place => won_by_dancer(forms[place], [plan[0][place], plan[1][place], plan[2][place]]))
+}
+
+proof fn dancers_win_their_worth(talent: Talent, first: Bool, second: Bool, third: Bool) {
+  claim won_by_dancer(form_of(talent), [first, second, third])
+    == worth_of_nights(talent, first, second, third)
+}
+
+proof fn plans_win_their_worth(plan: Plan, talents: Talents) {
+  claim won_by(plan, talents.map(talent => form_of(talent))) == worth_of(plan, talents)
+
+  prove every place: Place {
+    won_by_dancer(form_of(talents[place]), [plan[0][place], plan[1][place], plan[2][place]])
+      == worth_of_nights(talents[place], plan[0][place], plan[1][place], plan[2][place])
+  } by {
+    dancers_win_their_worth(talents[place], plan[0][place], plan[1][place], plan[2][place])
+  }
 }
 
 const lineups: List<Lineup> = [
@@ -65,22 +85,59 @@ const lineups: List<Lineup> = [
   [false, false, true, true, true],
 ]
 
+proof fn every_lineup_is_listed(lineup: Lineup) {
+  claim lineups.has(lineup)
+
+  count_by_place(lineup, dances => dances)
+}
+
 // `worth` is in hundredths of a point.
 pub data PerfectTour { plan: Plan, worth: Int }
 
+spec fn is_sound(best: PerfectTour, played: Plan, talents: Talents) -> Bool {
+  best.worth == worth_of(best.plan, talents)
+    and (best.plan == played or best.worth > worth_of(played, talents))
+}
+
 // Tries all thousand plans. Several may tie, and the player's own is kept if it's one of them.
-pub fn perfect_tour(talents: [Talent], played: Plan) -> PerfectTour {
-  require talents.size == troupe_size
+pub fn perfect_tour(talents: Talents, played: Plan) -> PerfectTour {
   claim never panics
   claim result.worth == worth_of(result.plan, talents)
   claim every plan: Plan { worth_of(plan, talents) <= result.worth }
   claim if worth_of(played, talents) == result.worth { result.plan == played }
 
-  forms = talents.map(talent => form_of(talent))
+  forms: Forms = talents.map(talent => form_of(talent))
   var best = PerfectTour { plan: played, worth: won_by(played, forms) }
-  for first in lineups {
-    for second in lineups {
-      for third in lineups {
+  prove every plan: Plan { won_by(plan, forms) == worth_of(plan, talents) } by {
+    plans_win_their_worth(plan, talents)
+  }
+
+  prove every lineup: Lineup { lineups.has(lineup) } by { every_lineup_is_listed(lineup) }
+  for i, first in lineups {
+    invariant is_sound(best, played, talents)
+    invariant every plan: Plan {
+      if lineups[..i].has(plan[0]) { worth_of(plan, talents) <= best.worth }
+    }
+
+    for j, second in lineups {
+      invariant is_sound(best, played, talents)
+      invariant every plan: Plan {
+        if lineups[..i].has(plan[0]) or (plan[0] == first and lineups[..j].has(plan[1])) {
+          worth_of(plan, talents) <= best.worth
+        }
+      }
+
+      for k, third in lineups {
+        invariant is_sound(best, played, talents)
+        invariant every plan: Plan {
+          if lineups[..i].has(plan[0])
+              or (plan[0] == first
+                and (lineups[..j].has(plan[1])
+                  or (plan[1] == second and lineups[..k].has(plan[2])))) {
+            worth_of(plan, talents) <= best.worth
+          }
+        }
+
         plan = [first, second, third]
         worth = won_by(plan, forms)
         if worth > best.worth { best = PerfectTour { plan, worth } }

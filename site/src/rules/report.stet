@@ -34,6 +34,8 @@ pub fn choice(talent: Talent, height: Height, fatigue: Fatigue) -> Choice {
 }
 
 pub fn review(performance: Performance) -> Review {
+  claim never panics
+  claim terminates
   claim result.performance == performance and result.mark == score.mark(performance)
   claim every shown in [result.player, result.coach, result.best] { is_true_of(shown, performance) }
   claim result.player.height == performance.height and result.player.worth == result.mark.earned

@@ -43,6 +43,16 @@ pub fn best_height(talent: Talent, fatigue: Fatigue) -> Height {
 pub fn best_worth(talent: Talent, fatigue: Fatigue) -> Worth {
   claim every height: Height { worth(talent, height, fatigue) <= result }
   claim any height: Height { worth(talent, height, fatigue) == result }
+  claim if fatigue <= 24 { result > 0 }
+
+  // No height wins more than this for the same dancer when they're more tired.
+  claim every height: Height {
+    every more: Fatigue {
+      if more >= fatigue { worth(talent, height, more) <= result }
+    }
+  } by {
+    odds.tiring_never_helps(talent, height, fatigue, more)
+  }
 
   worth(talent, best_height(talent, fatigue), fatigue)
 }
@@ -60,6 +70,7 @@ pub type Mark {
 
 pub fn mark(performance: Performance) -> Mark {
   claim never panics
+  claim terminates
   spec true_odds = performance.talent.chance(performance.height, performance.practice.fatigue())
   claim result.earned == true_odds * (performance.height - 72)
   spec unpracticed = 12 * performance.practice.shows_carried
@@ -84,7 +95,6 @@ pub fn mark(performance: Performance) -> Mark {
   earned = worth(talent, performance.height, fatigue)
   best_when_tired = best_worth(talent, fatigue)
   perfect = best_worth(talent, performance.practice.fatigue_from_shows())
-  proof odds.tiring_never_helps(talent, best_height(talent, fatigue), unpracticed, fatigue)
   Mark {
     earned,
     lost_to_height: best_when_tired - earned,
@@ -132,6 +142,7 @@ pub fn total(performances: [Performance]) -> Total {
 
   marks = performances.map(performance => mark(performance))
   (earned, perfect) = (marks.sum(mark => mark.earned), marks.sum(mark => mark.perfect))
+  proof sum_bounds(marks, mark => mark.earned, 0, 4800)
   Total {
     earned,
     lost_to_height: marks.sum(mark => mark.lost_to_height),

@@ -1,13 +1,58 @@
 // The score of a finished tour, which is set against the perfect one.
 import ./evening { Evening, Part, Performance }
-import ./perfect_tour { Lineup, Plan, perfect_tour, worth_of }
-import ./score { Total, mark }
+import ./perfect_tour { Lineup, Plan, perfect_tour, worth_of, worth_of_nights }
+import ./score { Total, best_worth, mark }
+import ./troupe { count_by_place, sum_by_place }
 
 pub data TourScore { parts: List<Part>, total: Total, played: Plan, perfect_plan: Plan }
 
 // Returns the nine kicks, with each dancer's together.
 pub fn performances(parts: [Part]) -> List<Performance> {
+  require parts.size <= 5
+  claim never panics
+  claim terminates
+  claim result.size <= 3 * parts.size
+
   parts.flat_map(part => part.performances())
+}
+
+spec fn unpracticed(part: Part) -> Int {
+  worth_of_nights(part.talent, part.danced_on(0), part.danced_on(1), part.danced_on(2))
+}
+
+// What these kicks would have won at the best heights, with no practice.
+spec fn at_best(kicks: [Performance]) -> Int {
+  kicks.sum(kick => best_worth(kick.talent, kick.practice.fatigue_from_shows()))
+}
+
+spec fn at_best_if_danced(show: Performance?) -> Int {
+  kick = show else return 0
+  best_worth(kick.talent, kick.practice.fatigue_from_shows())
+}
+
+proof fn nights_off_win_nothing(shows: [Performance?]) {
+  claim at_best(shows.filter_map(show => show)) == shows.sum(show => at_best_if_danced(show))
+}
+
+proof fn a_dancer_pays_for_each_show(part: Part) {
+  claim at_best(part.performances()) == unpracticed(part)
+
+  nights_off_win_nothing(part.shows)
+  prove identical(part.shows, [part.shows[0], part.shows[1], part.shows[2]])
+}
+
+proof fn a_troupe_pays_for_each_show(parts: [Part]) {
+  require parts.size <= 5
+  claim at_best(performances(parts)) == parts.sum(part => unpracticed(part))
+
+  if parts.size > 0 {
+    a_troupe_pays_for_each_show(parts[..parts.size - 1])
+    a_dancer_pays_for_each_show(parts[parts.size - 1])
+    prove identical(
+      performances(parts),
+      performances(parts[..parts.size - 1]) + parts[parts.size - 1].performances(),
+    )
+  }
 }
 
 // Returns none until the third show.
@@ -51,7 +96,17 @@ pub fn score_tour(tour: Evening) -> TourScore? {
   if parts.is_empty() { return none }
   played = [lineup_on(parts, 0), lineup_on(parts, 1), lineup_on(parts, 2)]
   best = perfect_tour(parts.map(part => part.talent), played)
-  with_these_lineups = score.total(performances(parts))
+  kicks = performances(parts)
+  proof a_troupe_pays_for_each_show(parts)
+  proof sum_by_place(parts, part => unpracticed(part))
+  prove at_best(kicks) == worth_of(played, parts.map(part => part.talent))
+  prove at_best(kicks) > 0
+  proof sum_same(
+    kicks,
+    kick => mark(kick).perfect,
+    kick => best_worth(kick.talent, kick.practice.fatigue_from_shows()),
+  )
+  with_these_lineups = score.total(kicks)
   total = Total {
     ..with_these_lineups,
     lost_to_lineups: best.worth - with_these_lineups.perfect,
@@ -65,9 +120,12 @@ pub fn score_tour(tour: Evening) -> TourScore? {
 // `night` counts from 0.
 fn lineup_on(parts: [Part], night: Size) -> Lineup {
   require parts.size == 5 and night < 3
-  require parts.count(part => part.shows[night] is not none) == 3
+  require parts.count(part => part.danced_on(night)) == 3
+  claim every place, part in parts { result[place] == part.danced_on(night) }
 
   var lineup = [false; 5]
-  for place, part in parts { lineup[place] = part.shows[night] is not none }
+  for place, part in parts { lineup[place] = part.danced_on(night) }
+  proof count_by_place(parts, part => part.danced_on(night))
+  proof count_by_place(lineup, dances => dances)
   lineup
 }

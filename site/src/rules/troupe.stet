@@ -10,6 +10,21 @@ pub type Place = Int where 0 <= it < troupe_size
 
 pub fn all_places() -> List<Place> { List.filled_by(troupe_size, place => place) }
 
+// These spell out a count or a sum over the troupe, so that two can be compared place by place.
+pub proof fn count_by_place<T: Exact>(xs: [T], f: fn(T) -> Bool) {
+  require xs.size == troupe_size
+  claim xs.count(f) == Int(f(xs[0])) + Int(f(xs[1])) + Int(f(xs[2])) + Int(f(xs[3])) + Int(f(xs[4]))
+
+  prove identical(xs, [xs[0], xs[1], xs[2], xs[3], xs[4]])
+}
+
+pub proof fn sum_by_place<T: Exact>(xs: [T], f: fn(T) -> Int) {
+  require xs.size == troupe_size
+  claim xs.sum(f) == f(xs[0]) + f(xs[1]) + f(xs[2]) + f(xs[3]) + f(xs[4])
+
+  prove identical(xs, [xs[0], xs[1], xs[2], xs[3], xs[4]])
+}
+
 // The same number always brings the same troupe, with the same luck.
 pub type TroupeNumber = Int where 1 <= it <= last_troupe
 pub const last_troupe = 99_999
