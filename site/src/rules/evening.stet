@@ -1,9 +1,9 @@
 // An evening with one troupe: the practice, the choice of heights, and the show. It stands alone,
 // or is one night of a tour, which goes on to become the next.
 import random
-import ./odds { Height, Talent }
+import ./odds { Fatigue, Height, Talent }
 import ./practice { Kick, Night, Practice, tour_nights }
-import ./troupe { Member, Person, Place, TroupeNumber, count_by_place, troupe_size }
+import ./troupe { Member, Person, Place, TroupeNumber, count_by_place, sum_by_place, troupe_size }
 
 // On tour, the troupe shares this many practice kicks a night, and this many of them dance.
 pub const kicks_a_night = 8
@@ -309,12 +309,25 @@ pub fn Evening.play(edit self, move: Move) -> Bool {
       after.show_height is none
         and after.practice.kicks.is_empty()
         and if before.show_height is none {
-          after.practice.fatigue() == 0 and after.practice.kick_count() == 0
+          after.practice.fatigue() == 0
+            and after.practice.kick_count() == 0
+            and after.practice.shows_carried == 0
         } else {
           after.practice.fatigue() == before.practice.fatigue() + 12
             and after.practice.kick_count() == before.practice.kick_count()
+            and after.practice.shows_carried == before.practice.shows_carried + 1
         }
     }
+  }
+
+  // The show is remembered as it was danced, and no other move touches the earlier ones.
+  claim every place, before in old @dancers {
+    @dancers[place].earlier_shows
+      == if goes_on {
+        before.earlier_shows + [before.perform(old @show_throw())]
+      } else {
+        before.earlier_shows
+      }
   }
 
   if not @allows(move) { return false }
@@ -443,6 +456,13 @@ pub fn Evening.parts(self) -> List<Part> {
   claim result.is_empty()
     or every night in 0..3 { result.count(part => part.danced_on(night)) == 3 }
 
+  claim every place, part in result {
+    dancer = @dancers[place]
+    part.person == dancer.person
+      and part.talent == dancer.talent
+      and part.shows == dancer.earlier_shows + [dancer.perform(@show_throw())]
+  }
+
   if not @is_tour or not @is_finished() { return [] }
   parts = @dancers.map(dancer => Part {
     person: dancer.person,
@@ -466,6 +486,14 @@ pub fn Part.danced_on(self, night: Int) -> Bool { @shows.get(night) is some(some
 pub fn Part.performances(self) -> List<Performance> { @shows.filter_map(show => show) }
 
 fn Dancer.perform(self, show_throw: Int) -> Performance? {
+  claim (result is none) == (@show_height is none)
+  claim if result is some(it) {
+    it.talent == @talent
+      and it.practice == @practice
+      and @show_height == it.height
+      and it.is_hit == @hits(it.height, show_throw)
+  }
+
   Kick { height, is_hit } = try @show_kick(show_throw)
   Performance { person: @person, talent: @talent, practice: @practice, height, is_hit }
 }
@@ -484,4 +512,60 @@ pub proof fn practice_never_rethrows_the_show(rested: Evening, tired: Evening, p
 
   height = tired.performances()[place].height
   odds.tiring_never_helps(a.talent, height, a.practice.fatigue(), b.practice.fatigue())
+}
+
+// All of a show's kick but how it and the kicks before it went.
+pub spec fn without_luck(show: Performance?) -> (Talent, Height, Fatigue, Fatigue)? {
+  it = try show
+  (it.talent, it.height, it.practice.fatigue(), it.practice.fatigue_from_shows())
+}
+
+spec fn dance_alike(one: Dancer, other: Dancer) -> Bool {
+  one.person == other.person
+    and one.talent == other.talent
+    and one.show_height == other.show_height
+    and one.practice.kicks.size == other.practice.kicks.size
+    and one.practice.kicks_carried == other.practice.kicks_carried
+    and one.practice.shows_carried == other.practice.shows_carried
+    and one.earlier_shows.size == other.earlier_shows.size
+    and every night, show in one.earlier_shows {
+      without_luck(show) == without_luck(other.earlier_shows[night])
+    }
+}
+
+// Two evenings that may differ in their luck, and so in which kicks hit.
+pub spec fn alike_but_for_luck(a: Evening, b: Evening) -> Bool {
+  a.is_over == b.is_over
+    and a.is_tour == b.is_tour
+    and a.night == b.night
+    and every place: Place { dance_alike(a.dancers[place], b.dancers[place]) }
+}
+
+pub proof fn luck_never_changes_a_move(a: Evening, b: Evening, move: Move) {
+  require alike_but_for_luck(a, b)
+  claim a.allows(move) == b.allows(move)
+  claim alike_but_for_luck(after_move(a, move), after_move(b, move))
+
+  count_by_place(a.dancers, dancer => dancer.show_height is not none)
+  count_by_place(b.dancers, dancer => dancer.show_height is not none)
+  sum_by_place(a.dancers, dancer => dancer.practice.kicks.size)
+  sum_by_place(b.dancers, dancer => dancer.practice.kicks.size)
+  prove a.allows(move) == b.allows(move)
+  prove every place: Place {
+    dance_alike(after_move(a, move).dancers[place], after_move(b, move).dancers[place])
+  } by {
+    cases move
+  }
+}
+
+pub spec fn parts_alike(one: Part, other: Part) -> Bool {
+  one.talent == other.talent and every night in 0..3 {
+    without_luck(one.shows[night]) == without_luck(other.shows[night])
+  }
+}
+
+pub proof fn luck_never_changes_a_part(a: Evening, b: Evening) {
+  require alike_but_for_luck(a, b)
+  claim a.parts().size == b.parts().size
+  claim every place, part in a.parts() { parts_alike(part, b.parts()[place]) }
 }

@@ -1,0 +1,74 @@
+// The proof that the same moves get a tour the same score, whatever the luck. Nothing here runs.
+import ./evening { Evening, Part, Performance, alike_but_for_luck, parts_alike, without_luck }
+import ./perfect_tour { Plan }
+import ./score { Mark, mark }
+import ./tour_score { performances, score_tour }
+
+spec fn marks_of(kicks: [Performance]) -> [Mark] { kicks.map(kick => mark(kick)) }
+
+proof fn luck_never_changes_a_dancers_marks(one: [Performance?], other: [Performance?]) {
+  require one.size == other.size and one.size <= 3
+  require every night, show in one { without_luck(show) == without_luck(other[night]) }
+  claim marks_of(one.filter_map(show => show)) == marks_of(other.filter_map(show => show))
+
+  if one.size > 0 {
+    luck_never_changes_a_dancers_marks(one[..one.size - 1], other[..one.size - 1])
+  }
+}
+
+proof fn luck_never_changes_a_troupes_marks(one: [Part], other: [Part]) {
+  require one.size == other.size and one.size <= 5
+  require every place, part in one { parts_alike(part, other[place]) }
+  claim marks_of(performances(one)) == marks_of(performances(other))
+
+  if one.size > 0 {
+    last = one.size - 1
+    luck_never_changes_a_troupes_marks(one[..last], other[..last])
+    luck_never_changes_a_dancers_marks(one[last].shows, other[last].shows)
+    prove identical(performances(one), performances(one[..last]) + one[last].performances())
+    prove identical(performances(other), performances(other[..last]) + other[last].performances())
+  }
+}
+
+proof fn sums_go_by_marks(one: [Performance], other: [Performance]) {
+  require marks_of(one) == marks_of(other)
+  claim one.sum(kick => mark(kick).earned) == other.sum(kick => mark(kick).earned)
+  claim one.sum(kick => mark(kick).lost_to_height) == other.sum(kick => mark(kick).lost_to_height)
+
+  prove one.sum(kick => mark(kick).earned) == marks_of(one).sum(it => it.earned)
+  prove other.sum(kick => mark(kick).earned) == marks_of(other).sum(it => it.earned)
+  prove one.sum(kick => mark(kick).lost_to_height) == marks_of(one).sum(it => it.lost_to_height)
+  prove other.sum(kick => mark(kick).lost_to_height) == marks_of(other).sum(it => it.lost_to_height)
+}
+
+spec fn is_plan_of(plan: Plan, parts: [Part]) -> Bool {
+  every place, part in parts {
+    every night, show in part.shows { plan[night][place] == (show is not none) }
+  }
+}
+
+proof fn luck_never_changes_a_plan(one: [Part], other: [Part], plan: Plan, other_plan: Plan) {
+  require one.size == 5 and other.size == 5
+  require every place, part in one { parts_alike(part, other[place]) }
+  require is_plan_of(plan, one) and is_plan_of(other_plan, other)
+  claim plan == other_plan
+
+  prove every night in 0..3 {
+    every place in 0..5 { plan[night][place] == other_plan[night][place] }
+  }
+}
+
+// The same moves keep two tours alike but for luck, as evening.stet proves.
+pub proof fn luck_never_changes_the_score(a: Evening, b: Evening) {
+  require alike_but_for_luck(a, b)
+  claim score_tour(a)?.total == score_tour(b)?.total
+
+  evening.luck_never_changes_a_part(a, b)
+  luck_never_changes_a_troupes_marks(a.parts(), b.parts())
+  sums_go_by_marks(performances(a.parts()), performances(b.parts()))
+  prove a.parts().map(part => part.talent) == b.parts().map(part => part.talent)
+  if score_tour(a) is some(one) and score_tour(b) is some(other) {
+    luck_never_changes_a_plan(a.parts(), b.parts(), one.played, other.played)
+    prove one.total.perfect == other.total.perfect
+  }
+}
