@@ -2,7 +2,7 @@
 // or is one night of a tour, which goes on to become the next.
 import random
 import ./odds { Fatigue, Height, Talent }
-import ./practice { Kick, Night, Practice, tour_nights }
+import ./practice { Kick, Night, Practice, after_sleep, tour_nights }
 import ./troupe { Member, Person, Place, TroupeNumber, count_by_place, sum_by_place, troupe_size }
 
 // On tour, the troupe shares this many practice kicks a night, and this many of them dance.
@@ -320,6 +320,13 @@ pub fn Evening.play(edit self, move: Move) -> Bool {
     }
   }
 
+  // The slate is given the kick that the audience saw.
+  claim if goes_on {
+    every place, before in old @dancers {
+      @dancers[place].practice == after_sleep(before.practice, before.show_kick(old @show_throw()))
+    }
+  }
+
   // The show is remembered as it was danced, and no other move touches the earlier ones.
   claim every place, before in old @dancers {
     @dancers[place].earlier_shows
@@ -406,6 +413,12 @@ spec fn look_alike(a: Evening, b: Evening) -> Bool {
   }
 }
 
+spec fn shows_go_alike(a: Evening, b: Evening) -> Bool {
+  every place: Place {
+    a.dancers[place].show_kick(a.show_throw()) == b.dancers[place].show_kick(b.show_throw())
+  }
+}
+
 // The evening's answers before the last show are the same whatever the talents are, and all that a
 // move adds to them is whether a kick hit.
 pub proof fn practice_shows_only_hits_and_misses(a: Evening, b: Evening, move: Move, from: Place) {
@@ -421,10 +434,13 @@ pub proof fn practice_shows_only_hits_and_misses(a: Evening, b: Evening, move: M
     or (move is :kick(place, _)
       and next_a.dancers[place].practice.kicks.last()?.is_hit
         != next_b.dancers[place].practice.kicks.last()?.is_hit)
-    or (move is :go_on and any place: Place {
-      a.dancers[place].show_kick(a.show_throw())?.is_hit
-        != b.dancers[place].show_kick(b.show_throw())?.is_hit
-    })
+    or (move is :go_on and not shows_go_alike(a, b))
+
+  prove if move is :go_on and a.is_over and shows_go_alike(a, b) {
+    every place: Place {
+      next_a.dancers[place].practice == next_b.dancers[place].practice
+    }
+  }
 }
 
 // This is the only way to get a dancer's talent from a single evening. It's empty before the show.

@@ -144,3 +144,9 @@ pub fn Practice.sleep(edit self, show: Kick?) {
   @earlier_nights.push(tonight)
   @kicks.clear()
 }
+
+pub spec fn after_sleep(practice: Practice, show: Kick?) -> Practice {
+  var next = practice
+  if next.night() < tour_nights { next.sleep(show) }
+  next
+}

@@ -21,8 +21,6 @@ pub proof fn count_by_place<T: Exact>(xs: [T], f: fn(T) -> Bool) {
 pub proof fn sum_by_place<T: Exact>(xs: [T], f: fn(T) -> Int) {
   require xs.size == troupe_size
   claim xs.sum(f) == f(xs[0]) + f(xs[1]) + f(xs[2]) + f(xs[3]) + f(xs[4])
-
-  prove identical(xs, [xs[0], xs[1], xs[2], xs[3], xs[4]])
 }
 
 // The same number always brings the same troupe, with the same luck.
