@@ -16,7 +16,8 @@ pub view Controls() {
   </div>
 }
 
-// It's only marked as disabled, since a button that's really disabled would lose the focus.
+// It's only marked as disabled, since a button that's really disabled would lose the focus. On a
+// phone it may come up under the finger that went on to this night, so a second tap is ignored.
 view KickButton() {
   live practice = session.dancer.practice
 
@@ -26,7 +27,7 @@ view KickButton() {
     aria-disabled={
       session.kick.running or not session.evening.allows(:kick(session.place, session.height))
     }
-    on.click={session.kick()}
+    on.click={if event.click_count != 2 { session.kick() }}
   >
     if @practice.is_worn_out() {
       <strong>"Worn out"</strong>

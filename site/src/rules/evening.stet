@@ -568,6 +568,11 @@ pub proof fn luck_never_changes_a_move(a: Evening, b: Evening, move: Move) {
   sum_by_place(b.dancers, dancer => dancer.practice.kicks.size)
   prove a.allows(move) == b.allows(move)
   prove every place: Place {
+    without_luck(a.dancers[place].perform(a.show_throw()))
+      == without_luck(b.dancers[place].perform(b.show_throw()))
+  }
+
+  prove every place: Place {
     dance_alike(after_move(a, move).dancers[place], after_move(b, move).dancers[place])
   } by {
     cases move
