@@ -10,12 +10,14 @@ them out.
 3. **See the truth:** each dancer's real curve, with your height, the coach's and the best on it.
    Point at a curve, tap it or use the arrow keys to read off any height.
 
+Or take the troupe on [a tour](#a-tour) of three nights, where what you've learned is used again.
+
 On a phone, held either way, the whole stage fits in the window with the height control and both
 buttons, and the show opens with it in sight. Held sideways, they're side by side. Held upright, the
 coach's suggestions are just under the kick button.
 
-An evening takes a few minutes, and the last 100 are saved in your browser. The troupe's number is
-in the address, so a link gives a friend the same dancers and the same luck.
+An evening takes a few minutes. The last 100 evenings and tours are saved in your browser. The
+troupe's number is in the address, so a link gives a friend the same dancers and the same luck.
 
 The page is written in Stet, whose pages are experimental. It has been tried only in Chromium.
 
@@ -27,7 +29,10 @@ The page is written in Stet, whose pages are experimental. It has been tried onl
 ## Limits
 
 - A score can be cheated by playing the troupe somewhere else first, such as in a private window.
-  The talents follow from the troupe's number, since a link has to bring the same dancers.
+  The talents follow from the troupe's number, since a link has to bring the same dancers. For
+  the same reason, troupe N's results give tour N's talents away, and the other way round.
+- A build from before tours, in a tab that was left open, takes a saved tour for damage. Its next
+  move drops the tours, and sets the text aside as it would any damaged one.
 - Two tabs that save within a few milliseconds of each other may lose a move.
 
 ## The rules
@@ -57,11 +62,12 @@ The page is written in Stet, whose pages are experimental. It has been tried onl
 ## A tour
 
 A tour is three nights with one troupe, in which you choose who practices, dances and rests. The
-rules above hold, with these changes.
+rules above hold, with these changes. The night and the kicks left are on a sign on the stage, and
+each dancer's lost reach is under their name.
 
 - **Starting.** "New tour" is beside "New troupe", and after any results. Tour N is at `?tour=N`,
   with troupe N's people and talents. Its number fixes its luck. Each kick has its own throw, and
-  none is a throw of troupe N's single evening.
+  none is a throw of troupe N's single evening. An address that names both opens the troupe.
 - **Practice.** The troupe shares 8 kicks a night, and unused ones are lost.
 - **The line-up** is exactly three dancers, and each night starts with nobody in. Setting a show
   height puts a dancer in, and they can be taken out again. A fourth is refused, with the reason.
@@ -75,7 +81,7 @@ rules above hold, with these changes.
 - **The coach** weighs all those kicks, each as tired as the dancer was then, and advises for
   tonight alone. With no kicks left, the coach suggests no practice. The coach's line-up is the
   three who are expected to win most tonight at the coach's heights, and the earlier in the troupe
-  wins a tie.
+  wins a tie. The results compare you with the coach's heights for your own line-ups.
 - **The score** comes after the third show, and until then only hits and misses tell you or the
   coach anything about a talent. It's what your nine heights win by their true odds, as a share of
   the perfect tour, rounded down. That has the best three line-ups and the best heights, with no
@@ -84,13 +90,16 @@ rules above hold, with these changes.
     they were.
   - *Lost to practice* is what your line-ups would have won beyond that with no practice.
   - *Lost to line-ups* is the remainder.
-- **The results** have a perfect tour's line-ups beside yours, and the luck of all nine kicks. Each
-  dancer has a true curve for each night that they danced, with your height, the best, and the
-  coach's as it stood before that show. One who never danced has their fresh curve.
+- **The results** have a perfect tour's line-ups beside yours, and the luck of all nine kicks. If
+  your own line-ups are as good as any, they're the ones shown. Each dancer has a true curve for
+  each night that they danced, with your height, the best, and the coach's as it stood before that
+  show. One who never danced has their fresh curve. As in an evening, a show is settled as it
+  starts, so a reload or another tab goes straight to its end.
 - **Saving.** Tours are saved move by move, and share the evenings' limit of 100 and their rules for
   damage. Tour N and troupe N are saved apart, and a new tour or troupe never takes a number that's
-  saved as either. "Your evenings" lists a tour with its night, or its score once it's over. An
-  address with no number resumes whichever you played last, if it's unfinished.
+  saved as either. "Your evenings" lists a tour with its night, or its score once it's over. A night
+  lasts until you go on from its show. An address with no number resumes whichever you played last,
+  if it's unfinished.
 
 ## What's proved
 
@@ -105,20 +114,20 @@ which move a button sends, so each proof stops at the values that the page is ha
 - Of two fresh dancers with the same reach, the steadier is surer two inches under it, and less
   likely to hit two inches over it.
 - Every troupe has a steady, an uneven and an erratic dancer.
-- Dancers tire just as the rule says, and never recover.
+- Dancers tire just as the rule says, and never recover within a night.
 - A kick hits just when a throw from 0 to 99 is under the dancer's chance at that height, as tired
   as they are then. That goes for the show too. That the throws are fair is only tested.
-- Practice can't change the show's throw, so more tiring never turns the show's miss into a hit.
-  That practice doesn't foretell it is only tested.
+- Practice can't change a single evening's throw for the show, so more tiring never turns that miss
+  into a hit. That practice doesn't foretell it is only tested.
 
-**The moves**
+**The moves of a single evening**
 
 - Before the show, a choice is always accepted, a kick is accepted unless the dancer is worn out,
   and the show starts if and only if everyone has a height. Once it has, nothing can be changed.
 - A kick adds itself to that dancer's record, a choice sets that dancer's height, and starting the
   show changes no dancer. No move changes anything else, such as a talent or the luck.
 
-**The results**
+**The results of a single evening**
 
 - Each height earns exactly its true odds times its points, and whether the show's kick landed makes
   no difference to that.
@@ -129,27 +138,46 @@ which move a button sends, so each proof stops at the values that the page is ha
 - The chance and the worth given for your height, the coach's and the best are the true ones. The
   totals, the coach's total and the points won are the sums of the five dancers' figures.
 
-**The saved evenings**
+**A tour**
+
+- No night has more than 8 practice kicks, and exactly three dance in each show. Before the show, a
+  kick is accepted unless the dancer is worn out or the 8 are gone, a height unless it's for a
+  fourth dancer, and taking out just for one who's in. After it, the only move is to go on, and
+  after the third there's none.
+- Each night starts with nobody in and no kicks taken. Those who danced have lost 3 inches more and
+  keep their count of kicks, and the others are fresh.
+- A dancer's record gains each kick with the reach lost at the time, and loses none overnight.
+  Handing that record to the slate and the coach is only tested.
+- The perfect tour is three line-ups that could be danced, and no others are worth more at the best
+  heights. The nine kicks that are scored are the ones that were danced. What's earned and the three
+  losses are as the rules say, and add up to the perfect tour. None is negative, so no tour beats
+  it.
+- Two tours that differ only in luck allow the same moves, and the same moves get the same score.
+- The coach suggests no practice when told that no kicks are left. Of five expected worths, the
+  line-up takes the three highest, and the earlier of equals. Working those out is only tested.
+
+**The saved evenings and tours**
 
 - A move is saved just when its evening allows it, and the saved moves bring back the evening that
   they made. Turning them into text and back, and the browser's storage, are only tested.
-- Saving a move leaves every other evening as it was, except that a 101st troupe drops the one that
-  was played longest ago.
-- Of the evenings that were read from the saved text, each troupe keeps just its first copy, in its
-  place. No text makes the reading panic or list a troupe twice. Finding the readable evenings in a
-  text, whole or damaged, is only tested.
-- The new troupe that the page picks is never one of its saved evenings, whatever number is drawn,
-  unless all 99,999 are saved. This claim is in evenings.stet, and assumes Stet's model of a page.
+- Saving a move leaves every other evening as it was, except that a 101st drops the one that was
+  played longest ago.
+- Of the evenings that were read from the saved text, each troupe and each tour keeps just its
+  first copy, in its place. No text makes the reading panic or list one twice. Finding the readable
+  evenings in a text, whole or damaged, is only tested.
+- The number that the page picks for a new troupe or tour is never saved as either, whatever is
+  drawn, unless 99,999 are saved. This claim is in evenings.stet, and assumes Stet's model of a
+  page.
 - No list of moves makes the replay, the saving of another move, the coach, the score or the sums
   behind the luck chart panic. Putting those into words and pictures is only tested.
 
 **The secret**
 
-- The coach's height in the results depends on nothing but the free kicks and the hits and misses.
-  That the practice screen gives the coach only those is only tested.
-- Before the show, two evenings that differ only in talent and luck allow the same moves, call up
-  the same dancer and list no performances. After the same move they still look alike, unless a kick
-  hit in one and missed in the other.
+- The coach's height in the results depends on nothing but the free kicks, the hits and misses and
+  the tiring before that show. That the practice screen gives the coach only those is only tested.
+- Before the last show, two evenings or tours that differ only in talent and luck allow the same
+  moves, call up the same dancer and give out no talents. After the same move they still look alike,
+  unless a kick, in practice or a show, hit in one and missed in the other.
 
 ## What the compiler checks
 
@@ -163,13 +191,15 @@ could learn.
 
 - That the curve has the shape above, at every reach, height and fatigue that can occur.
 - That kicks land as often as their odds say, and that troupe 1's dancers and throws never change.
+  That each kick of a tour has its own throw, and that tour 1's never change.
 - That every troupe has five different people, whose names and places say nothing about talent.
-- The coach's arithmetic, against a plain version and against answers from a separate program. Over
-  troupes 1 to 1,000, following the coach earns 93.2% of the perfect score. The page rounds down,
-  and shows 88% to 96% on four evenings in five.
+- The coach's arithmetic, on any night, against a plain version and against answers from a separate
+  program. Over single evenings with troupes 1 to 1,000, following the coach earns 93.2% of the
+  perfect score. The page rounds down, and shows 88% to 96% on four evenings in five.
 - That the practice screen gives no talent away. Two troupes with the same people and other talents
   take the same kicks, and every word and every shape's place and size is compared, in the air and
-  at rest. Classes and colors are compared once. A miss is always drawn six inches short.
+  at rest. Classes and colors are compared once. A miss is always drawn six inches short. On tour,
+  words and shapes are compared after every move, and through the third show.
 - The chart of the show's luck.
 - Saving and restoring an evening, including from two tabs at once and with storage full or damaged.
   The tests cut a saved text off at every byte, or put a wrong byte there, and expect just the
@@ -179,13 +209,14 @@ could learn.
   come back a moment after the page opens.
 - All that the page draws and does. Page tests read back its figures and curves, and interrupt its
   kicks and its show. Each screen opens at the top of the page.
-- That the stage fits with its controls, in 40 windows from 320 by 448 and 568 by 270 up to a small
-  tablet's. That's in Chromium with a touch screen, and not on a real phone.
+- That the stage fits with its controls, in an evening and on tour, in 40 windows from 320 by 448
+  and 568 by 270 up to a small tablet's. That's in Chromium with a touch screen, and not on a real
+  phone.
 
 The sound is tested only for turning on and off, and for each turn of the show lasting as long as
 the fiddle's phrase. Nobody has listened to it. Colors that a style sheet sets are checked only by
-eye. No rule of the game is left to a check at run time, except that saved moves are checked as
-they're read and replayed.
+eye, and that a double tap on "Go on" spends no practice kick only by hand. No rule of the game is
+left to a check at run time, except that saved moves are checked as they're read and replayed.
 
 The smoke test of `stet test --browser` lists a few controls as "covered or missing". They aren't
 covered. Their names depend on the troupe, and a visit with nothing saved meets a random one. With
@@ -193,13 +224,12 @@ that number pinned it skips nothing, and a page test presses all five dancers' t
 
 ## The code
 
-| In site/src | What it has |
-|-|-|
-| rules/ | The game and its claims, with no vars or views |
-| evenings.stet, session.stet, leaping.stet | The saved evening, the player's place in it, and the leap that's in the air |
-| stage/ | The barn, the figures and the somersault |
-| practice/, show/, results/ | The three screens |
+| In site/src | What it has | |-|-| | rules/ | The game and its claims, with no vars or views | |
+evenings.stet, session.stet, leaping.stet | The saved evening or tour, the player's place in it, and
+the leap that's in the air | | stage/ | The barn, the figures and the somersault | | practice/,
+show/, results/ | The three screens |
 
 The page uses Stet's look, icons, tabs, dialog, toasts, shortcuts and data_table. It leaves out
 tooltips, since a finger can't hover and the one readout that follows the pointer is part of a
-chart. Stet has no part for charts, so those are SVG.
+chart. Stet has no part for charts, so those are SVG. A tour's kicks on the slate are a plain list
+and not a data_table, since they're a few words of chalk that wrap, with no columns to sort.
