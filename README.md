@@ -16,7 +16,8 @@ On a phone, held either way, the whole stage fits in the window with the height 
 buttons, and the show opens with it in sight. Held sideways, they're side by side. Held upright, the
 coach's suggestions are just under the kick button.
 
-An evening takes a few minutes. The last 100 evenings and tours are saved in your browser. The
+An evening takes a few minutes. The last 100 evenings and tours are saved in your browser, and
+"Your evenings" lists them under [a summary](#the-summary) of whether you set the hat too high. The
 troupe's number is in the address, so a link gives a friend the same dancers and the same luck.
 
 The page is written in Stet, whose pages are experimental. It has been tried only in Chromium.
@@ -100,6 +101,25 @@ each dancer's lost reach is under their name.
   saved as either. "Your evenings" lists a tour with its night, or its score once it's over. A night
   lasts until you go on from its show. An address with no number resumes whichever you played last,
   if it's unfinished.
+
+## The summary
+
+> Of 14 show kicks, you set 7 too high, 4 too low and 3 just right. On average, you set the hat 1.1
+> inches too high.
+
+- **What counts** is the show kicks of every saved evening and tour, hit or miss. Practice kicks
+  don't, nor a height that's only set, nor an evening that's dropped by the limit or by damage. A
+  single evening's five count from the start of its show, when it's settled and its score is listed.
+  With no kicks to count, there's no summary.
+- **A tour's nine kicks wait for the end of its third show,** as its score does. Counting night 1 or
+  2 sooner would tell you how far you were from the best heights while you could still use that, and
+  until then only hits and misses may tell you about a talent. So a tour that's never finished never
+  counts.
+- **Each kick is measured** from the best height on its card in the results, which is for the dancer
+  as tired as they were, and is the lowest if several tie. A height that's worth as much as the best
+  is just right, and 0 inches off. All three counts are given, even a 0.
+- **The average** is over all the counted kicks, with too low cancelling too high. It has one
+  decimal, and a half rounds away from zero. At 0.0 it reads "On average, you're right on the mark."
 
 ## What's proved
 
