@@ -30,7 +30,7 @@ view Card(dancer: Dancer) {
         <span class="prefix">"Show: "</span>
         "{height} in"
       } else if session.evening.is_tour {
-        "Not in"
+        "Sits out"
       } else {
         "Not set"
       }

@@ -13,7 +13,7 @@ test "a new tour is offered beside a new troupe, and begins on night 1 with nobo
   tab.click("New tour")
   expect tab.address() == "/?tour={tab.texts(css(".troupe-number"))[0].replace("Tour ", "")}"
   expect tab.texts(css(".night-sign > *")) == ["Night 1 of 3", "8 kicks left"]
-  expect tab.texts(css(".plan")) == ["Not in"; 5] and tab.texts(css(".lost")) == ["fresh"; 5]
+  expect tab.texts(css(".plan")) == ["Sits out"; 5] and tab.texts(css(".lost")) == ["fresh"; 5]
 }
 
 test "a fourth dancer is refused with the reason, until one of the three is taken out" {
@@ -31,7 +31,7 @@ test "a fourth dancer is refused with the reason, until one of the three is take
   call_up(tab, "Tuva")
   choose(tab, 103)
   expect tab.texts(css(".plan"))
-    == ["Show: 90 in", "Show: 103 in", "Show: 100 in", "Not in", "Not in"]
+    == ["Show: 90 in", "Show: 103 in", "Show: 100 in", "Sits out", "Sits out"]
   call_up(tab, "Eivind")
   tab.click("Take Eivind out")
   expect tab.is_disabled(css("#start"))

@@ -128,7 +128,7 @@ test "a tour's show has its three dancers, and then waits for the player to go o
   expect tab.is_visible("The show, night 1 of 3")
   expect tab.has_text(css(".overnight"), "Eivind and Torleiv will be fresh.")
   tab.click("Go on to night 2")
-  expect tab.texts(css(".night")) == ["Night 2 of 3"] and tab.texts(css(".plan")) == ["Not in"; 5]
+  expect tab.texts(css(".night")) == ["Night 2 of 3"] and tab.texts(css(".plan")) == ["Sits out"; 5]
   expect tab.texts(css("[aria-selected=true] strong")) == ["Eivind"]
 }
 
