@@ -69,9 +69,9 @@ view Swatch(children: view()) {
 }
 
 fn remark(review: Review) -> Text {
-  gap = review.player.height - review.best.height
+  gap = review.mark.inches_off
   distance = gap.abs().with_noun("inch", "inches")
-  judgment = if review.mark.lost_to_height == 0 {
+  judgment = if gap == 0 {
     "You couldn't have set it better."
   } else {
     "You set it {distance} too {if gap > 0 { "high" } else { "low" }}."

@@ -64,9 +64,12 @@ pub type Mark {
   pub readonly lost_to_height: Worth,
   pub readonly lost_to_tiring: Worth,
   pub readonly perfect: Worth,
+  pub readonly inches_off: Int,  // This is negative if the hat was too low.
 }
   claim @earned + @lost_to_height + @lost_to_tiring == @perfect
   claim @perfect > 0
+  claim -48 <= @inches_off <= 48
+  claim (@inches_off == 0) == (@lost_to_height == 0)
 
 pub fn mark(performance: Performance) -> Mark {
   claim never panics
@@ -90,16 +93,23 @@ pub fn mark(performance: Performance) -> Mark {
   claim every height: Height { worth(performance.talent, height, tonight) <= within_reach }
   claim any height: Height { worth(performance.talent, height, tonight) == within_reach }
 
+  // A height that's worth as much as the best is 0 inches off.
+  claim if result.lost_to_height > 0 {
+    result.inches_off == performance.height - best_height(performance.talent, tonight)
+  }
+
   talent = performance.talent
   fatigue = performance.practice.fatigue()
   earned = worth(talent, performance.height, fatigue)
-  best_when_tired = best_worth(talent, fatigue)
+  best = best_height(talent, fatigue)
+  best_when_tired = worth(talent, best, fatigue)
   perfect = best_worth(talent, performance.practice.fatigue_from_shows())
   Mark {
     earned,
     lost_to_height: best_when_tired - earned,
     lost_to_tiring: perfect - best_when_tired,
     perfect,
+    inches_off: if earned == best_when_tired { 0 } else { performance.height - best },
   }
 }
 

@@ -23,7 +23,13 @@ test "an erratic dancer is best given a lower hat than a steady one of the same 
 test "a mark tells what was lost by the height from what was lost by tiring" {
   // Six kicks cost 2½ inches. Then 94 inches is a 35% shot at 22 points, and 91 a 96% shot at 19.
   expect mark(performed(96, :steady, 6, 94))
-    == Mark { earned: 770, lost_to_height: 1054, lost_to_tiring: 234, perfect: 2058 }
+    == Mark { earned: 770, lost_to_height: 1054, lost_to_tiring: 234, perfect: 2058, inches_off: 3 }
+}
+
+// 92% of 22 points and 88% of 23 are both 20.24.
+test "heights that tie for best are 0 inches off, and others are measured from the lower" {
+  expect [93, 94, 95, 96].map(height => mark(performed(99, :uneven, 0, height)).inches_off)
+    == [-1, 0, 0, 2]
 }
 
 test "the evening's share is of the total, and is rounded down" {
