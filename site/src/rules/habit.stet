@@ -1,0 +1,50 @@
+// Whether the player tends to set the hat too high or too low, over all their shows.
+import ./evening { Evening }
+import ./score { mark }
+import ./tour_score
+
+// The average is in tenths of an inch, and is negative for too low.
+pub type Habit {
+  pub readonly kicks: Int,
+  pub readonly too_high: Int,
+  pub readonly too_low: Int,
+  pub readonly just_right: Int,
+  pub readonly average_tenths: Int,
+}
+  claim @kicks > 0 and @too_high + @too_low + @just_right == @kicks
+
+// Returns how far off each show kick was. That would tell of the talents, so a tour gives none
+// until its third show.
+fn inches_off(evening: Evening) -> List<Int> {
+  kicks = if evening.is_tour {
+    tour_score.performances(evening.parts())
+  } else {
+    evening.performances()
+  }
+
+  kicks.map(kick => mark(kick).inches_off)
+}
+
+// Returns none if there are no kicks to count.
+pub fn habit_over(evenings: [Evening]) -> Habit? {
+  gaps = evenings.flat_map(evening => inches_off(evening))
+  if gaps.is_empty() { return none }
+  Habit {
+    kicks: gaps.size,
+    too_high: gaps.count(gap => gap > 0),
+    too_low: gaps.count(gap => gap < 0),
+    just_right: gaps.count(gap => gap == 0),
+    average_tenths: rounded(10 * gaps.sum(), gaps.size),
+  }
+}
+
+// Divides to the nearest whole number, and rounds a half away from zero.
+fn rounded(total: Int, count: Size) -> Int {
+  require count > 0
+
+  distance = (2 * total.abs() + count) / (2 * count)
+  if total < 0 { -distance } else { distance }
+}
+
+expect [-15, -14, -5, -4, 0, 4, 5, 14, 15].map(total => rounded(total, 10))
+  == [-2, -1, -1, 0, 0, 0, 1, 1, 2]

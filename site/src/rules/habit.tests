@@ -1,0 +1,53 @@
+import ./evening { Move }
+import ./odds { Height }
+import ./tours { mixed_tour, night, torleiv, tour_after, tuva, up_to_show }
+import ./troupe { Place, TroupeNumber }
+
+// The heights are in the troupe's order.
+fn danced(heights: [Height], practice: [(Place, Int)] = [], number: TroupeNumber = 1) -> Evening {
+  var evening = Evening(number)
+  chosen = troupe.all_places().map(place => (place, heights[place]))
+  for move in night(practice, chosen) + [:perform] { expect evening.play(move) }
+  evening
+}
+
+// Returns the kicks, those too high, too low and just right, and the average in tenths.
+fn figures(evenings: [Evening]) -> List<Int> {
+  it = habit_over(evenings) else return []
+  [it.kicks, it.too_high, it.too_low, it.just_right, it.average_tenths]
+}
+
+test "an evening's and a tour's show kicks are counted together, hit or miss" {
+  evening = danced([90, 110, 100, 82, 100], practice: [(tuva, 4)])
+  tour = tour_after(up_to_show(mixed_tour) + [:perform])
+  expect inches_off(evening) == [2, 7, -2, 0, 8]
+  expect figures([evening]) == [5, 3, 1, 1, 30]
+  expect figures([tour]) == [9, 4, 3, 2, 1]
+  expect figures([evening, Evening(2), tour]) == [14, 7, 4, 3, 11]
+}
+
+test "there's nothing to count before an evening's show, or a tour's third" {
+  expect habit_over([]) is none and habit_over([Evening(1)]) is none
+  moves = up_to_show(mixed_tour)
+  for count in 0..=moves.size { expect habit_over([tour_after(moves[..count])]) is none }
+}
+
+test "a height that's worth as much as the best is just right" {
+  evening = danced([88, 103, each(101, 102), 82, 92], practice: [(torleiv, 4)])
+  expect figures([evening]) == [5, 0, 0, 5, 0]
+}
+
+test "too low cancels too high" {
+  expect figures([danced([90, 101, 102, 82, 92])]) == [5, 1, 1, 3, 0]
+}
+
+test "a kick is measured from the best height for the dancer as tired as they were" {
+  expect figures([danced([88, 103, 102, 82, 92], practice: [(tuva, 8)])]) == [5, 1, 0, 4, 10]
+}
+
+test "an average of 1.05 inches too low rounds away from zero" {
+  evenings = [1, 2, 3, 4].map(number => danced([90; 5], number: number))
+  expect evenings.sum(evening => inches_off(evening).sum()) == -21
+  expect figures(evenings) == [20, 9, 10, 1, -11]
+  expect figures(evenings[..3]) == [15, 7, 7, 1, -7]
+}
