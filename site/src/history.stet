@@ -1,13 +1,23 @@
-// The list of the troupes that the player has worked with, for an evening or a tour.
+// The list of the troupes that the player has worked with, for an evening or a tour, under a
+// summary of how they've set the hat.
 import widgets/dialog
 import ./evenings
 import ./rules/diary { Entry }
+import ./rules/habit { habit_over }
 import ./rules/score
 import ./rules/tour_score { score_tour }
 import ./session
 import ./words
 
+// A tour's score or its inches off would tell of its talents before the third show was over.
+fn is_tour_on_stage(entry: Entry) -> Bool {
+  entry.booking is :tour(_) and entry.booking == evenings.booking and session.put_on_show.running
+}
+
 pub view History(on.close) {
+  live counted = evenings.diary.entries.filter(entry => not is_tour_on_stage(entry))
+  live habit = habit_over(@counted.map(entry => entry.evening()))
+
   <dialog.Dialog aria-label="Your evenings" on.close={on.close()}>
     <h2>"Your evenings"</h2>
     if evenings.is_damaged {
@@ -15,6 +25,7 @@ pub view History(on.close) {
     } else if evenings.diary.entries.is_empty() {
       <p>"There are none yet. Each troupe is listed here once you've begun with it."</p>
     }
+    if @habit is some(habit) { <p class="habit">{words.summary(habit)}</p> }
     <ul class="list history">
       for entry in evenings.diary.entries.reversed() key entry.booking {
         <li><Listing entry={entry} on.open={on.close()}/></li>
@@ -27,9 +38,6 @@ pub view History(on.close) {
 view Listing(entry: Entry, on.open) {
   live evening = entry.evening()
 
-  // A tour's score would tell of its talents before the third show was over.
-  live is_on_stage = session.put_on_show.running and entry.booking == evenings.booking
-
   <div>
     <a href={evenings.address_of(entry.booking)} on.click={on.open()}>
       {words.title(entry.booking)}
@@ -37,7 +45,7 @@ view Listing(entry: Entry, on.open) {
     <small>{@evening.dancers.map(dancer => dancer.person.first_name).join(", ")}</small>
   </div>
   <b>
-    if score_tour(@evening) is some(finished) and not @is_on_stage {
+    if score_tour(@evening) is some(finished) and not is_tour_on_stage(entry) {
       "{finished.total.percent}%"
     } else if @evening.is_tour {
       "Night {@evening.night}"

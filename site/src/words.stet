@@ -1,6 +1,7 @@
 // How the page puts its numbers into words.
 import ./rules/diary { Booking }
 import ./rules/evening { Dancer }
+import ./rules/habit { Habit }
 import ./rules/practice { Kick, Practice }
 import ./rules/troupe { Person }
 
@@ -65,3 +66,15 @@ pub fn latest_kick(dancer: Dancer) -> Text {
 pub fn hundredths(count: Size) -> Text { "{count / 100}.{(count % 100).zero_pad(2)}" }
 
 expect [0, 7, 2058].map(count => hundredths(count)) == ["0.00", "0.07", "20.58"]
+
+pub fn summary(habit: Habit) -> Text {
+  Habit { kicks, too_high, too_low, just_right, average_tenths } = habit
+  counts = "{too_high} too high, {too_low} too low and {just_right} just right"
+  "Of {kicks} show kicks, you set {counts}. On average, {leaning(average_tenths)}."
+}
+
+fn leaning(tenths: Int) -> Text {
+  if tenths == 0 { return "you're right on the mark" }
+  direction = if tenths > 0 { "high" } else { "low" }
+  "you set the hat {tenths.abs() / 10}.{tenths.abs() % 10} inches too {direction}"
+}

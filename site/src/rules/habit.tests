@@ -1,13 +1,11 @@
 import ./evening { Move }
 import ./odds { Height }
-import ./tours { mixed_tour, night, torleiv, tour_after, tuva, up_to_show }
+import ./tours { mixed_tour, torleiv, tour_after, tuva, up_to_show, whole_evening }
 import ./troupe { Place, TroupeNumber }
 
-// The heights are in the troupe's order.
 fn danced(heights: [Height], practice: [(Place, Int)] = [], number: TroupeNumber = 1) -> Evening {
   var evening = Evening(number)
-  chosen = troupe.all_places().map(place => (place, heights[place]))
-  for move in night(practice, chosen) + [:perform] { expect evening.play(move) }
+  for move in whole_evening(heights, practice: practice) { expect evening.play(move) }
   evening
 }
 

@@ -2,7 +2,7 @@
 // Eivind (5 free kicks), Tuva (2), Torleiv (3), Ola (2) and Ragna (4).
 import ./evening { Evening, Move }
 import ./odds { Height }
-import ./troupe { Place, TroupeNumber }
+import ./troupe { Place, TroupeNumber, all_places }
 
 pub const eivind: Place = 0
 pub const tuva: Place = 1
@@ -14,6 +14,11 @@ pub const ragna: Place = 4
 pub fn night(practice: [(Place, Int)], heights: [(Place, Height)]) -> List<Move> {
   practice.flat_map(((place, count)) => List.filled(count, Move.kick(place, 90)))
     + heights.map(((place, height)) => Move.choose(place, height))
+}
+
+// A single evening's moves, with its show. The heights are in the troupe's order.
+pub fn whole_evening(heights: [Height], practice: [(Place, Int)] = []) -> List<Move> {
+  night(practice, all_places().map(place => (place, heights[place]))) + [:perform]
 }
 
 // Returns the moves that play out these nights, and stop before the last one's show.
