@@ -59,6 +59,12 @@ pub view Help(on.close) {
       ". That has the best line-ups and heights with no practice, and pays for its shows as you do. "
       "The coach remembers every kick and names a line-up, but thinks only of tonight."
     </p>
+    <h3>"Too high or too low?"</h3>
+    <p>
+      "“Your evenings” begins with a summary of your saved show kicks, hit or miss: how many you set "
+      "too high, too low and just right, and how far off you were on average. A tour's kicks count "
+      "only once its third show is over, since until then they'd give the dancers' reach away."
+    </p>
     <div class="wide-only">
       <h3>"Keys in practice"</h3>
       <shortcuts.Sheet commands={keys.commands}/>

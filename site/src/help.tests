@@ -30,3 +30,10 @@ test "the help explains a tour" with test_tabs {
   expect tab.texts(css("dialog p b"))[2..]
     == ["8 practice kicks a night", "Exactly three dance", "3 inches of reach", "perfect tour"]
 }
+
+test "the help mentions the summary, and that a tour's kicks wait" with test_tabs {
+  tab = open_troupe()
+  tab.click("How to play")
+  expect tab.has_text(css("dialog"), "“Your evenings” begins with a summary")
+  expect tab.has_text(css("dialog"), "A tour's kicks count only once its third show is over")
+}
