@@ -1,1 +1,2 @@
 p { margin-block-start: 0.4rem; }
+.habit { color: inherit; }

@@ -1,8 +1,10 @@
 // What fits in the window together, on a phone that's held either way.
+import json
 import test_tabs { BrowserTab, css, open_blank_tab, wait }
 import ./helpers { call_up, choose, choose_for_everyone, save_tour, set_hat }
+import ./rules/diary { Diary, Entry }
 import ./rules/evening { Move }
-import ./rules/tours { mixed_tour, up_to_show, worn_out_tour }
+import ./rules/tours { mixed_tour, tuva, up_to_show, whole_evening, worn_out_tour }
 
 with test_tabs
 
@@ -197,5 +199,27 @@ test "every window has a tour's show in sight, and nothing overflows in its resu
     phone.resize(size)
     if nights == 2 { phone.expect_stage_in_sight() }
     expect not phone.tab.overflows_horizontally(css("html, main .panel, .figures > *"))
+  }
+}
+
+test "every window has the whole summary in sight, and nothing overflows around it" {
+  set_time_limit(3m)
+  var phone = open_phone(windows[0])
+  entries = [
+    Entry {
+      booking: :troupe(1),
+      moves: whole_evening([90, 110, 100, 82, 100], practice: [(tuva, 4)]),
+    },
+    Entry { booking: :tour(1), moves: up_to_show(mixed_tour) + [:perform] },
+  ]
+  phone.tab.store(:unsent, "how-high-the-hat", json.encode(Diary { entries }))
+  phone.tab.click("Your evenings")
+  wait(1s)
+  for size in windows {
+    phone.resize(size)
+    phone.expect_in_sight("dialog")
+    phone.expect_in_sight(".habit")
+    expect phone.tab.bounding_box(css(".habit")).y < phone.tab.bounding_box(css(".history")).y
+    expect not phone.tab.overflows_horizontally(css("dialog, .habit"))
   }
 }
