@@ -1,5 +1,6 @@
 // Whether the player tends to set the hat too high or too low, over all their shows.
 import ./evening { Evening }
+import ./report { report_on }
 import ./score { mark }
 import ./tour_score
 
@@ -13,9 +14,18 @@ pub type Habit {
 }
   claim @kicks > 0 and @too_high + @too_low + @just_right == @kicks
 
+  // Nobody is told that they lean a way in which they never erred.
+  claim (@average_tenths <= 0 or @too_high > 0) and (@average_tenths >= 0 or @too_low > 0)
+
 // Returns how far off each show kick was. That would tell of the talents, so a tour gives none
 // until its third show.
-fn inches_off(evening: Evening) -> List<Int> {
+pub fn inches_off(evening: Evening) -> List<Int> {
+  claim never panics
+  claim if not evening.is_finished() { result.is_empty() }
+  claim if report_on(evening) is some(report) {
+    result == report.reviews.map(review => review.mark.inches_off)
+  }
+
   kicks = if evening.is_tour {
     tour_score.performances(evening.parts())
   } else {
@@ -27,6 +37,16 @@ fn inches_off(evening: Evening) -> List<Int> {
 
 // Returns none if there are no kicks to count.
 pub fn habit_over(evenings: [Evening]) -> Habit? {
+  spec all = evenings.flat_map(evening => inches_off(evening))
+  claim (result is none) == all.is_empty()
+  claim if result is some(it) {
+    it.kicks == all.size
+      and it.too_high == all.count(gap => gap > 0)
+      and it.too_low == all.count(gap => gap < 0)
+      and it.just_right == all.count(gap => gap == 0)
+      and is_rounded(it.average_tenths, 10 * all.sum(), all.size)
+  }
+
   gaps = evenings.flat_map(evening => inches_off(evening))
   if gaps.is_empty() { return none }
   Habit {
@@ -38,9 +58,15 @@ pub fn habit_over(evenings: [Evening]) -> Habit? {
   }
 }
 
-// Divides to the nearest whole number, and rounds a half away from zero.
+// The quotient is the nearest whole number, and a half has gone away from zero.
+spec fn is_rounded(quotient: Int, total: Int, count: Int) -> Bool {
+  error = quotient * count - total
+  if total < 0 { -count <= 2 * error < count } else { -count < 2 * error <= count }
+}
+
 fn rounded(total: Int, count: Size) -> Int {
   require count > 0
+  claim is_rounded(result, total, count)
 
   distance = (2 * total.abs() + count) / (2 * count)
   if total < 0 { -distance } else { distance }

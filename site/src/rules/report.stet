@@ -47,6 +47,10 @@ pub fn review(performance: Performance) -> Review {
   }
 
   claim result.best.worth == result.mark.earned + result.mark.lost_to_height
+  claim (result.mark.inches_off == 0) == (result.player.worth == result.best.worth)
+  claim if result.player.worth < result.best.worth {
+    result.mark.inches_off == result.player.height - result.best.height
+  }
 
   (talent, fatigue) = (performance.talent, performance.practice.fatigue())
   Review {

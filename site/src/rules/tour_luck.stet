@@ -1,5 +1,7 @@
-// The proof that the same moves get a tour the same score, whatever the luck. Nothing here runs.
+// The proofs that the same moves get a tour the same score, and any play the same summary, whatever
+// the luck. Nothing here runs.
 import ./evening { Evening, Part, Performance, alike_but_for_luck, parts_alike, without_luck }
+import ./habit { habit_over, inches_off }
 import ./perfect_tour { Plan }
 import ./score { Mark, mark }
 import ./tour_score { performances, score_tour }
@@ -64,4 +66,24 @@ pub proof fn luck_never_changes_the_score(a: Evening, b: Evening) {
   if score_tour(a) is some(one) and score_tour(b) is some(other) {
     luck_never_changes_a_plan(a.parts(), b.parts(), one.played, other.played)
   }
+}
+
+proof fn luck_never_changes_the_inches_off(a: Evening, b: Evening) {
+  require alike_but_for_luck(a, b)
+  claim inches_off(a) == inches_off(b)
+
+  evening.luck_never_changes_a_part(a, b)
+  luck_never_changes_a_troupes_marks(a.parts(), b.parts())
+}
+
+pub proof fn luck_never_changes_the_summary(one: [Evening], other: [Evening]) {
+  require one.size == other.size
+  require every i, evening in one { alike_but_for_luck(evening, other[i]) }
+  claim habit_over(one) == habit_over(other)
+
+  prove every i in 0..one.size { inches_off(one[i]) == inches_off(other[i]) } by {
+    luck_never_changes_the_inches_off(one[i], other[i])
+  }
+
+  flat_map_same(one, it => inches_off(it), other, it => inches_off(it))
 }
