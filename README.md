@@ -191,6 +191,18 @@ which move a button sends, so each proof stops at the values that the page is ha
 - No list of moves makes the replay, the saving of another move, the coach, the score or the sums
   behind the luck chart panic. Putting those into words and pictures is only tested.
 
+**The summary**
+
+- It counts just the kicks that the results review, for each evening and tour that it's handed, and
+  none of a tour before its third show starts. Handing it the saved ones, and holding a tour back
+  while that show plays, are only tested.
+- A kick is just right if and only if it's worth as much as the best. Any other is off by its height
+  less the one that the results call best.
+- The three counts are of those kicks, and add up to their number. The average is theirs, to the
+  nearest tenth, with a half away from zero. It never leans a way in which no kick erred. Putting
+  these into words, in the summary and on the cards, is only tested.
+- Evenings and tours that differ only in luck get the same summary.
+
 **The secret**
 
 - The coach's height in the results depends on nothing but the free kicks, the hits and misses and
@@ -231,7 +243,7 @@ could learn.
   kicks and its show. Each screen opens at the top of the page.
 - That the stage fits with its controls, in an evening and on tour, in 40 windows from 320 by 448
   and 568 by 270 up to a small tablet's. That's in Chromium with a touch screen, and not on a real
-  phone.
+  phone. The summary fits in the same windows.
 
 The sound is tested only for turning on and off, and for each turn of the show lasting as long as
 the fiddle's phrase. Nobody has listened to it. Colors that a style sheet sets are checked only by
