@@ -123,8 +123,12 @@ each dancer's lost reach is under their name.
 
 ## What's proved
 
-These hold for every input to the code in site/src/rules. No claim says what the page draws, or
-which move a button sends, so each proof stops at the values that the page is handed.
+These hold for every input to the game's rules, in site/src/rules. Three things that they rest on
+are only tested:
+
+- What the page draws and says, which move a button sends, and what the page hands to the rules.
+- That the odds follow the formula above. In a proof, "true odds" are the ones that the game uses.
+- That the dice are fair, and that no practice throw foretells the show's.
 
 **The odds**
 
@@ -135,17 +139,17 @@ which move a button sends, so each proof stops at the values that the page is ha
   likely to hit two inches over it.
 - Every troupe has a steady, an uneven and an erratic dancer.
 - Dancers tire just as the rule says, and never recover within a night.
-- A kick hits just when a throw from 0 to 99 is under the dancer's chance at that height, as tired
-  as they are then. That goes for the show too. That the throws are fair is only tested.
-- Practice can't change a single evening's throw for the show, so more tiring never turns that miss
-  into a hit. That practice doesn't foretell it is only tested.
+- Each kick, in practice or a show, gets a throw of the dice from 0 to 99. It hits if and only if
+  that's under the dancer's chance at that height, as tired as they are then.
+- Practice can't change the throw for the show, so tiring a dancer never turns a miss there into a
+  hit. That's proved for a single evening, and not for a tour.
 
 **The moves of a single evening**
 
-- Before the show, a choice is always accepted, a kick is accepted unless the dancer is worn out,
-  and the show starts if and only if everyone has a height. Once it has, nothing can be changed.
-- A kick adds itself to that dancer's record, a choice sets that dancer's height, and starting the
-  show changes no dancer. No move changes anything else, such as a talent or the luck.
+- Before the show, you can always set a height, and can call for a kick unless the dancer is worn
+  out. You can start the show if and only if everyone has a height. After that, nothing can change.
+- A kick changes only that dancer's record, and setting a height changes only that height. Starting
+  the show changes no dancer, and no move changes a talent or the luck.
 
 **The results of a single evening**
 
@@ -160,56 +164,60 @@ which move a button sends, so each proof stops at the values that the page is ha
 
 **A tour**
 
-- No night has more than 8 practice kicks, and exactly three dance in each show. Before the show, a
-  kick is accepted unless the dancer is worn out or the 8 are gone, a height unless it's for a
-  fourth dancer, and taking out just for one who's in. After it, the only move is to go on, and
-  after the third there's none.
+- No night has more than 8 practice kicks, and exactly three dance in each show.
+- Before a show, you can call for a kick unless the dancer is worn out or the 8 are gone. You can
+  set a height for anyone but a fourth dancer, and take out anyone who's in. After a show you can
+  only go on, and after the third there's no move left.
 - Each night starts with nobody in and no kicks taken. Those who danced have lost 3 inches more and
   keep their count of kicks, and the others are fresh.
 - A dancer's record gains each kick with the reach lost at the time, and loses none overnight.
-  Handing that record to the slate and the coach is only tested.
 - The perfect tour is three line-ups that could be danced, and no others are worth more at the best
-  heights. The nine kicks that are scored are the ones that were danced. What's earned and the three
-  losses are as the rules say, and add up to the perfect tour. None is negative, so no tour beats
-  it.
+  heights.
+- The nine kicks that are scored are the ones that were danced. What's earned and the three losses
+  are as the rules say, and add up to the perfect tour. None is negative, so no tour beats it.
 - Two tours that differ only in luck allow the same moves, and the same moves get the same score.
-- The coach suggests no practice when told that no kicks are left. Of five expected worths, the
-  line-up takes the three highest, and the earlier of equals. Working those out is only tested.
+- The coach suggests no practice when told that no kicks are left.
+- Given what each dancer is expected to win, the coach picks the top three, and the earlier in the
+  troupe wins a tie. Working out what they're expected to win is only tested.
 
 **The saved evenings and tours**
 
-- A move is saved just when its evening allows it, and the saved moves bring back the evening that
-  they made. Turning them into text and back, and the browser's storage, are only tested.
-- Saving a move leaves every other evening as it was, except that a 101st drops the one that was
+These are about the list of moves that the page keeps. It isn't proved that the list reaches the
+browser's storage or comes back whole, and the [limits](#limits) give two ways to lose play.
+Finding the evenings in a saved text, damaged or not, and choosing one to resume are only tested.
+
+- A move is added to the list if and only if it's allowed, and replaying the list brings back the
+  evening as it was played.
+- Adding a move leaves every other evening as it was, except that a 101st drops the one that was
   played longest ago.
-- Of the evenings that were read from the saved text, each troupe and each tour keeps just its
-  first copy, in its place. No text makes the reading panic or list one twice. Finding the readable
-  evenings in a text, whole or damaged, is only tested.
-- The number that the page picks for a new troupe or tour is never saved as either, whatever is
-  drawn, unless 99,999 are saved. This claim is in evenings.stet, and assumes Stet's model of a
-  page.
-- No list of moves makes the replay, the saving of another move, the coach, the score or the sums
-  behind the luck chart panic. Putting those into words and pictures is only tested.
+- No saved text makes the reading crash, or gives a troupe or a tour twice. Of the copies that are
+  found, the first is kept, in its place.
+- A new troupe or tour never gets a number that's in the list as either, unless it has 99,999
+  entries. This claim is in evenings.stet, and assumes Stet's model of a page.
+- No list of moves can crash the replay, the adding of another move, the coach, the score or the
+  sums behind the luck chart.
 
 **The summary**
 
-- It counts just the kicks that the results review, for each evening and tour that it's handed, and
-  none of a tour before its third show starts. Handing it the saved ones, and holding a tour back
-  while that show plays, are only tested.
+- For each evening or tour that it's given, it counts just the show kicks that are in the results.
+  It counts none of a tour's before the third show starts.
 - A kick is just right if and only if it's worth as much as the best. Any other is off by its height
   less the one that the results call best.
-- The three counts are of those kicks, and add up to their number. The average is theirs, to the
-  nearest tenth, with a half away from zero. It never leans a way in which no kick erred. Putting
-  these into words, in the summary and on the cards, is only tested.
+- The three counts are right, and add up to the number of kicks. The average is right to the nearest
+  tenth, with a half rounded away from zero. It leans high only if some kick was too high, and low
+  only if some kick was too low.
 - Evenings and tours that differ only in luck get the same summary.
 
-**The secret**
+**The hidden talents**
 
-- The coach's height in the results depends on nothing but the free kicks, the hits and misses and
-  the tiring before that show. That the practice screen gives the coach only those is only tested.
-- Before the last show, two evenings or tours that differ only in talent and luck allow the same
-  moves, call up the same dancer and give out no talents. After the same move they still look alike,
-  unless a kick, in practice or a show, hit in one and missed in the other.
+- The coach's height in the results depends only on what you could see before that show: the free
+  kicks, the hits and misses, and the tiring. For the advice during practice, that's only tested.
+- There are no results until the last show starts. Before then, two games that differ only in talent
+  and luck allow the same moves, call up the same dancers and keep the same records, until a kick
+  hits in one and misses in the other.
+- That proof is about one evening or tour, and ends as its last show starts. Holding back a tour's
+  score and summary while that show plays is only tested. Another game with the same number still
+  gives the talents away, as the [limits](#limits) say.
 
 ## What the compiler checks
 
