@@ -264,10 +264,12 @@ that number pinned it skips nothing, and a page test presses all five dancers' t
 
 ## The code
 
-| In site/src | What it has | |-|-| | rules/ | The game and its claims, with no vars or views | |
-evenings.stet, session.stet, leaping.stet | The saved evening or tour, the player's place in it, and
-the leap that's in the air | | stage/ | The barn, the figures and the somersault | | practice/,
-show/, results/ | The three screens |
+| In site/src | What it has |
+|-|-|
+| rules/ | The game and its claims, with no vars or views |
+| evenings.stet, session.stet, leaping.stet | The saved evening or tour, the player's place in it, and the leap that's in the air |
+| stage/ | The barn, the figures and the somersault |
+| practice/, show/, results/ | The three screens |
 
 The page uses Stet's look, icons, tabs, dialog, toasts, shortcuts and data_table. It leaves out
 tooltips, since a finger can't hover and the one readout that follows the pointer is part of a
