@@ -56,3 +56,72 @@ All of it was on the built page, in Chromium.
 - A move made in the 50 ms before a crashed evening came back, which lost none of the earlier moves.
 
 The sound, a real phone, a screen reader and other browsers weren't tried.
+
+## 2027-01-09, at 0d97af6
+
+A second review of the same code, which looked where the first didn't. One bug, which loses play but
+takes unlucky timing. No figure in the results was wrong.
+
+### Bug: after a crash, a move made as the page opens erases the play that was about to come back
+
+- **Input.** Open `?troupe=3`, set one show height, and close and reopen the browser. Play
+  `?troupe=1` to its results. Wait 2 seconds, and kill the browser with SIGKILL, as test/crash.py
+  does. Start it with the same profile, open `?troupe=2`, and press S just as the page is first
+  drawn. A script can do that by polling for `#choose` with no pause.
+- **The right answer** is that "Your evenings" has troupes 3, 1 and 2, with troupe 1's score and its
+  five kicks in the summary. README.md says that an evening outlasts a killed browser, and that a
+  move leaves every other evening as it was. Its limits don't have this way of losing play.
+- **What it did.** It listed troupes 2 and 3, with no summary and no warning. Troupe 1 was still
+  gone after another restart, and nothing was set aside. With `?troupe=1` in the address, the
+  finished evening was replaced by the one new move. It was lost in 7 runs of 7. With no key
+  pressed, it came back.
+- **How likely it is.** The key has to come while the page is starting, and one that's pressed
+  before anything is drawn counts. It was lost with a key 60 to 140 ms after opening the address,
+  and kept from 180 ms on. With the processor slowed six times, it was lost from 300 to 700 ms, and
+  kept from 900. A click on "Use 90 in for the show" lost it in 1 try of 3. The first review's move
+  in that moment lost nothing, so it depends on the timing.
+- **Also seen,** with the browser's IndexedDB made to misbehave on the first visit after the crash.
+  When it took 3 seconds to open, a move after 2 seconds lost the evening in the same way. So did a
+  move when it wouldn't open at all.
+
+### For the owner to decide
+
+The first review's six still stand. Each of these was tried too, and could hurt a player.
+
+7. **On a phone, one stray tap starts the show, which can't be undone.** "Start the show" floats
+   over "Practice kick" and "Use … for the show" when they're at the foot of the window. The message
+   that refuses a fourth dancer then covers it, with its × on top. A double tap on the × is safe,
+   but another tap half a second later started the show, with all 8 practice kicks unused.
+8. **"Your changes couldn't be saved" isn't shown again once it's dismissed,** though later moves
+   fail too. On a phone it covers "Start the show", so it has to be dismissed.
+9. **A second damage replaces the text that the first set aside.** The first damaged evening is then
+   gone for good, though one mended letter would have brought it back.
+10. **In a window that's both narrow and short, the stage is too small to watch.** It's 100 pixels
+    wide at 360 by 300, as on a phone's split screen, and 60 at 320 by 256, as on a desktop at 400%
+    zoom. A tour's sign covers much of it, and at 60 pixels the kicks left are cut off. Those
+    windows are outside the forty that README.md lists as tested.
+11. **With a light high-contrast theme, the slate's chart is pale chalk on white.** Its marks and
+    numbers can hardly be read, and the dancers' cards lose their pips, apart from the one who's up.
+
+### What was tried
+
+All of it was on the built page, in Chromium.
+
+- 240 random evenings and tours, with heights at both ends of the range, against a separate model.
+  Every point of each chance curve, the tables' odds, earnings and losses to height, the luck
+  chart's totals and words, and the perfect line-ups agreed.
+- About 9,400 random keys, clicks, reloads and steps back and forward, in two tabs. Nothing
+  panicked, and at 280 stops the screen was the same as a fresh load's.
+- Three crashes in a row, two tabs opened after one, a clock set back a day, a tab that was frozen
+  or came back from the Back cache, and storage that filled and was freed. None lost a move.
+- Storage blocked, a site in a subfolder, plain HTTP, and Arabic, German and Turkish browsers.
+- The keys with the focus on the slider, the switch and the tabs, and with Ctrl, Shift and capitals.
+- Each screen in 19 windows, where no words were cut off at the sides. With the browser's font at
+  24 pixels, the words on a phone's cards run a little over their edges.
+- 100 finished tours: "Your evenings" opens in 0.1 seconds, or 0.4 with the processor slowed six
+  times.
+- The sound's level, which peaks at 0.4 and so doesn't clip. The fiddle finishes its phrase after a
+  skip.
+- The controls' names in the accessibility tree, on a tour's three screens. None was missing.
+
+Nobody listened to the sound, and a real phone, a screen reader and other browsers weren't tried.
