@@ -1,4 +1,5 @@
 """What the scripts share: the built site, and a Chromium that can be closed or killed."""
+import contextlib
 import functools
 import http.server
 import json
@@ -22,6 +23,24 @@ def texts(selector):
 HEIGHTS = texts(".plan.set")
 
 
+def storage_answers(when):
+    """A script that holds back IndexedDB's answer to each `open` until the promise `when` is kept."""
+    return """{
+      const open = IDBFactory.prototype.open;
+      IDBFactory.prototype.open = function (...args) {
+        const request = open.apply(this, args);
+        request.addEventListener("success", event => {
+          event.stopImmediatePropagation();
+          (%s).then(() => request.dispatchEvent(new Event("success")));
+        }, { once: true });
+        return request;
+      };
+    }""" % when
+
+
+SLOW_STORAGE = storage_answers("new Promise(done => setTimeout(done, 3000))")
+
+
 class Browser:
     """A Chromium that's driven over a pipe, and is killed at the end of its `with`."""
 
@@ -41,7 +60,14 @@ class Browser:
         return self
 
     def __exit__(self, *_):
-        os.killpg(self.process.pid, signal.SIGKILL)
+        with contextlib.suppress(ProcessLookupError):
+            os.killpg(self.process.pid, signal.SIGKILL)
+        self.process.wait()
+
+    def close(self):
+        """Closes it as a person would, so that all its storage is written."""
+        self.session = {}
+        self.call("Browser.close")
         self.process.wait()
 
     def call(self, method, **params):
@@ -57,10 +83,23 @@ class Browser:
             if "id" in reply:
                 return reply.get("result", {})
 
-    def open(self, address):
-        target = self.call("Target.createTarget", url=address)
+    def visit(self, address, script="", slowdown=1):
+        """Opens a tab that runs `script` before the page, and returns as the page is first drawn."""
+        self.session = {}
+        target = self.call("Target.createTarget", url="about:blank")
         self.session = self.call("Target.attachToTarget", flatten=True, **target)
-        self.expect("document.querySelectorAll('.plan').length", 5)
+        self.call("Page.enable")
+        self.call("Page.addScriptToEvaluateOnNewDocument", source=script)
+        self.call("Emulation.setCPUThrottlingRate", rate=slowdown)
+        self.call("Page.navigate", url=address)
+        self.expect("!!document.querySelector('main')", True, pause=0)
+
+    def open(self, address):
+        self.visit(address)
+        self.wait_until_ready()
+
+    def wait_until_ready(self):
+        self.expect("!!document.querySelector('main:not([aria-busy=true])')", True)
 
     def run(self, code):
         reply = self.call("Runtime.evaluate", expression=code, returnByValue=True, awaitPromise=True)
@@ -69,11 +108,30 @@ class Browser:
     def click(self, selector):
         self.run(f"document.querySelector({json.dumps(selector)}).click()")
 
-    def expect(self, code, expected):
-        deadline = time.monotonic() + 20
+    def press(self, key):
+        """Unlike `click`, this is input that the page can't tell from a person's."""
+        for kind in ["keyDown", "keyUp"]:
+            self.call("Input.dispatchKeyEvent", type=kind, key=key, code=f"Key{key.upper()}")
+
+    def expect(self, code, expected, pause=0.1):
+        deadline = time.monotonic() + 30
         while (found := self.run(code)) != expected:
             assert time.monotonic() < deadline, f"{code} is {found}, and not {expected}"
-            time.sleep(0.1)
+            time.sleep(pause)
+
+    def set_heights(self, count):
+        for done in range(count):
+            self.click("#choose")
+            self.expect(f"{HEIGHTS}.length", done + 1)
+
+    def start_show(self):
+        self.click("#start")
+        self.expect("!!document.querySelector('.program')", True)
+
+    def finish_evening(self):
+        self.set_heights(5)
+        self.start_show()
+        self.click(".program button")
 
     def wait_for_copy(self):
         """The page copies each save to IndexedDB a moment later. On a busy machine, opening a
@@ -104,3 +162,28 @@ def serve_site():
 
 def new_profile():
     return tempfile.TemporaryDirectory(ignore_cleanup_errors=True)
+
+
+def crash(profile, before, lost):
+    """Plays `before` and closes the browser, and then plays `lost` and kills it."""
+    with Browser(profile) as browser:
+        before(browser)
+        browser.wait_for_copy()
+        browser.close()
+
+    # Chromium may happen to write its local storage before the kill, so that's undone.
+    local_storage = f"{profile}/Default/Local Storage"
+    shutil.copytree(local_storage, f"{profile}/before")
+    with Browser(profile) as browser:
+        lost(browser)
+        browser.wait_for_copy()
+    shutil.rmtree(local_storage)
+    os.rename(f"{profile}/before", local_storage)
+
+
+@contextlib.contextmanager
+def copy_of(profile):
+    with new_profile() as copy:
+        ignored = shutil.ignore_patterns("Singleton*")
+        shutil.copytree(profile, copy, symlinks=True, ignore=ignored, dirs_exist_ok=True)
+        yield copy
