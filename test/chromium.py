@@ -113,6 +113,15 @@ class Browser:
         for kind in ["keyDown", "keyUp"]:
             self.call("Input.dispatchKeyEvent", type=kind, key=key, code=f"Key{key.upper()}")
 
+    def click_as_person(self, element):
+        x, y = self.run(f"""{{
+          {element}.scrollIntoView({{ block: "center" }});
+          const box = {element}.getBoundingClientRect();
+          [box.x + box.width / 2, box.y + box.height / 2]
+        }}""")
+        for kind in ["mousePressed", "mouseReleased"]:
+            self.call("Input.dispatchMouseEvent", type=kind, x=x, y=y, button="left", clickCount=1)
+
     def expect(self, code, expected, pause=0.1):
         deadline = time.monotonic() + 30
         while (found := self.run(code)) != expected:
