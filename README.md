@@ -34,6 +34,9 @@ The page is written in Stet, whose pages are experimental. It has been tried onl
   the same reason, troupe N's results give tour N's talents away, and the other way round.
 - A build from before tours, in a tab that was left open, takes a saved tour for damage. Its next
   move drops the tours, and sets the text aside as it would any damaged one.
+- Moves wait up to 20 seconds for the browser's IndexedDB, which has what a crash took. If it fails,
+  or hasn't answered by then, you can play all the same. But if the browser had just crashed, you
+  may then lose either the last minute before the crash or what you play on that visit.
 - Two tabs that save within a few milliseconds of each other may lose a move.
 
 ## The rules
@@ -51,6 +54,8 @@ The page is written in Stet, whose pages are experimental. It has been tried onl
 - **The show** gives each dancer one kick, and a hit wins a point for each inch above 72.
 - **The score** is what your heights win on average, by their true odds, as a share of what the best
   heights would win for fresh dancers. So tiring a dancer costs you, and the show's luck doesn't.
+- **After a crash,** the last moves come back a moment after the page opens. Until storage has
+  answered, on any visit, a move is ignored, and the page says so if that takes over a second.
 - **A damaged evening** never costs you one that can be read, even if the saved text is cut off or
   isn't JSON. It's left out whole, so its troupe starts afresh, and the others keep their order.
   "Your evenings" says that some saved play couldn't be read, until the next move is saved. The

@@ -1,6 +1,6 @@
 #!/usr/bin/env python3
 """An evening outlasts a browser that's killed. Page tests can't kill theirs, so this runs its own."""
-from chromium import HEIGHTS, KICKS, Browser, new_profile, serve_site
+from chromium import HEIGHTS, KICKS, Browser, new_profile, serve_site, texts
 
 address = serve_site() + "?troupe=1"
 heights = ["Show: 91 in"] * 4
@@ -21,3 +21,4 @@ with new_profile() as profile:
         browser.open(address)
         browser.expect(KICKS, 4)
         browser.expect(HEIGHTS, heights)
+        browser.expect(texts("[aria-selected=true] strong"), ["Ragna"])

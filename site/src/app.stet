@@ -1,11 +1,13 @@
 import site
 import widgets/toasts
+import ./evenings
 import ./keys
 import ./masthead { Masthead }
 import ./practice/practice_screen { PracticeScreen }
 import ./results/results_screen { ResultsScreen }
 import ./session
 import ./show/show_screen { ShowScreen }
+import ./storage_notice { StorageNotice }
 
 const config = site.Config { base: "./" }
 
@@ -22,7 +24,8 @@ task open_screen_at_top {
 view Page() {
   <div class="page" class.on-tour={session.evening.is_tour} on.keydown={keys.press(event)}>
     <Masthead/>
-    <main>
+    <StorageNotice/>
+    <main aria-busy={not evenings.is_ready}>
       if @is_at_show {
         <ShowScreen/>
       } else if session.report is some(report) {

@@ -22,6 +22,27 @@ pub live is_damaged = @diary.is_salvaged
   or @saved.is_unreadable
   or (@saved.found is none and @saved_earlier.is_unreadable)
 
+// Stet gives up on putting back what a crash took after this long, so nothing comes later.
+const longest_wait = 20s
+
+// What a crash took comes back after the page opens. A move that's saved first would erase it.
+pub var is_ready = false
+
+// Storage answers a tab's calls in order, and this one comes after Stet's own call for that play.
+task wait_for_storage {
+  run while not @is_ready
+
+  _ = await Storage.get_file(saved_key)
+  @is_ready = true
+}
+
+task give_up_on_storage {
+  run while not @is_ready
+
+  await sleep(longest_wait)
+  @is_ready = true
+}
+
 // This is for an address that names no troupe and no tour.
 var usual_booking = @diary.unfinished() else Booking.troupe(pick_new_troupe(@diary))
 
@@ -62,8 +83,9 @@ pub fn meet_new_troupe() { router.push(address_of(:troupe(pick_new_troupe(@diary
 
 pub fn begin_new_tour() { router.push(address_of(:tour(pick_new_troupe(@diary)))) }
 
-// Returns false if the move isn't allowed. It's judged by what any tab has saved.
+// Returns false if the move is too early, or isn't allowed. It's judged by what any tab has saved.
 pub fn play(move: Move) -> Bool {
+  if not @is_ready { return false }
   set_damaged_text_aside()
   playing = @booking
   @saved.change(it => it.play(playing, move))

@@ -2,6 +2,7 @@
 import widgets/toasts
 import ./evenings
 import ./leaping
+import ./rules/evening { Move }
 import ./rules/odds { Height, highest_height, lowest_height }
 import ./rules/report { report_on }
 import ./rules/troupe { Place, all_places, troupe_size }
@@ -34,12 +35,22 @@ task follow_troupe {
   take_up_evening()
 }
 
+// Otherwise the hat would stay at its starting height, over a dancer whose own had come back.
+task follow_play_that_comes_back {
+  run while not evenings.is_ready
+  restart on @evening
+
+  take_up_evening()
+}
+
 // What's saved can be erased in the middle of the show, which leaves no show to play out.
 task abandon_erased_show {
   run while put_on_show.running and not @evening.is_over
 
   take_up_evening()
 }
+
+pub fn can_play(move: Move) -> Bool { evenings.is_ready and @evening.allows(move) }
 
 // The stick stops at the ends of its range.
 pub fn move_hat(inches: Int) { @height = inches.clamp(lowest_height, highest_height) }
@@ -58,7 +69,7 @@ pub fn call_up(next: Place) {
 pub fn choose() {
   if evenings.play(:choose(@place, @height)) {
     if @evening.next_without_height(@place) is some(next) { call_up(next) }
-  } else if not @evening.is_over {
+  } else if evenings.is_ready and not @evening.is_over {
     name = @dancer.person.first_name
     toasts.show(
       "Only three dance each night. Take one out to make room for {name}.",
@@ -73,7 +84,7 @@ pub action kick() {
   skip if running
 
   (kicker, trial) = (@place, @height)
-  if not @evening.allows(:kick(kicker, trial)) { return }
+  if not can_play(:kick(kicker, trial)) { return }
   await leaping.rise(kicker, trial)
   if not evenings.play(:kick(kicker, trial)) { return leaping.clear() }
   seen = @evening.dancers[kicker].practice.kicks.last() else panic("a kick was just played")

@@ -1,5 +1,6 @@
 // The controls that go with the stage.
 import icons { Icon }
+import ../evenings
 import ../rules/odds { highest_height, lowest_height }
 import ../rules/practice { Practice, cost_of_kick }
 import ../rules/score { points_for }
@@ -25,7 +26,7 @@ view KickButton() {
     id="kick"
     class.primary={not session.evening.allows(:perform)}
     aria-disabled={
-      session.kick.running or not session.evening.allows(:kick(session.place, session.height))
+      session.kick.running or not session.can_play(:kick(session.place, session.height))
     }
     on.click={if event.click_count != 2 { session.kick() }}
   >
@@ -50,7 +51,11 @@ fn price_of_next_kick(practice: Practice) -> Text {
 
 // Choosing calls up the next dancer, who mustn't be given a height by a double click's second half.
 view ChooseButton() {
-  <button id="choose" on.click={if event.click_count < 2 { session.choose() }}>
+  <button
+    id="choose"
+    aria-disabled={not evenings.is_ready}
+    on.click={if event.click_count < 2 { session.choose() }}
+  >
     <strong>"Use {session.height} in for the show"</strong>
     <small>
       if session.evening.allows(:choose(session.place, session.height)) {

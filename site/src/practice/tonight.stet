@@ -27,7 +27,7 @@ pub view TonightsThree() {
     <button
       id="take-out"
       class="small"
-      aria-disabled={not session.evening.allows(:take_out(session.place))}
+      aria-disabled={not session.can_play(:take_out(session.place))}
       on.click={session.take_out()}
     >
       "Take {session.dancer.person.first_name} out"
