@@ -40,6 +40,10 @@ def storage_answers(when):
 
 SLOW_STORAGE = storage_answers("new Promise(done => setTimeout(done, 3000))")
 
+# It answers once a script has called `answer()`.
+HELD_STORAGE = "let answer; const answered = new Promise(done => answer = done);"
+HELD_STORAGE += storage_answers("answered")
+
 
 class Browser:
     """A Chromium that's driven over a pipe, and is killed at the end of its `with`."""

@@ -4,12 +4,10 @@ took comes back, and so does all that was shown as made."""
 import time
 
 from chromium import (
-    HEIGHTS, KICKS, Browser, copy_of, crash, new_profile, serve_site, storage_answers, texts,
+    HEIGHTS, HELD_STORAGE, KICKS, Browser, copy_of, crash, new_profile, serve_site, texts,
 )
 
 site = serve_site()
-HELD_STORAGE = "let answer; const answered = new Promise(done => answer = done);"
-HELD_STORAGE += storage_answers("answered")
 SHOWN = f"[{HEIGHTS}, {KICKS}, {texts('.night-sign .night')}, !!document.querySelector('.program, .percent')]"
 BUTTONS = "document.querySelectorAll('main button:not([role=tab])')"
 ACCEPT = "document.querySelector('dialog[open] .primary')"
