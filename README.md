@@ -55,7 +55,8 @@ The page is written in Stet, whose pages are experimental. It has been tried onl
 - **The score** is what your heights win on average, by their true odds, as a share of what the best
   heights would win for fresh dancers. So tiring a dancer costs you, and the show's luck doesn't.
 - **After a crash,** the last moves come back a moment after the page opens. Until storage has
-  answered, on any visit, a move is ignored, and the page says so if that takes over a second.
+  answered, on any visit, a move is ignored, and the page says so if that takes over a second. An
+  address with no number gets one only then, so it ends up where it would after a clean close.
 - **A damaged evening** never costs you one that can be read, even if the saved text is cut off or
   isn't JSON. It's left out whole, so its troupe starts afresh, and the others keep their order.
   "Your evenings" says that some saved play couldn't be read, until the next move is saved. The

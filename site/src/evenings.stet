@@ -43,8 +43,10 @@ task give_up_on_storage {
   @is_ready = true
 }
 
-// This is for an address that names no troupe and no tour.
-var usual_booking = @diary.unfinished() else Booking.troupe(pick_new_troupe(@diary))
+var spare_troupe = pick_new_troupe(@diary)
+
+// This is for an address that names no troupe and no tour. It follows any play that comes back.
+live usual_booking = @diary.unfinished() else Booking.troupe(@diary.unplayed_troupe(@spare_troupe))
 
 live booking_in_address = booking_named(router.query("troupe"), router.query("tour"))
 
@@ -63,8 +65,9 @@ pub fn address_of(wanted: Booking) -> Href {
   }
 }
 
+// A number in the address stays there, so it isn't written until all the saved play is known.
 task keep_booking_in_address {
-  run while @booking_in_address is none
+  run while @is_ready and @booking_in_address is none
 
   router.replace(address_of(@booking))
 }
