@@ -1,6 +1,6 @@
 // What fits in the window together, on a phone that's held either way.
 import json
-import test_tabs { BrowserTab, css, open_blank_tab, wait }
+import test_tabs { BoundingBox, BrowserTab, css, open_blank_tab, wait }
 import ./helpers { call_up, choose, choose_for_everyone, save_tour, set_hat }
 import ./rules/diary { Diary, Entry }
 import ./rules/evening { Move }
@@ -222,4 +222,51 @@ test "every window has the whole summary in sight, and nothing overflows around 
     expect phone.tab.bounding_box(css(".habit")).y < phone.tab.bounding_box(css(".history")).y
     expect not phone.tab.overflows_horizontally(css("dialog, .habit"))
   }
+}
+
+// Taps whatever is in the middle of this part of the window.
+fn Phone.tap_spot(self, spot: BoundingBox) {
+  top = @tab.bounding_box(css("html")).y
+  @tab.finger_down(css("html"), spot.x + spot.width / 2.0, spot.y + spot.height / 2.0 - top)
+  @tab.finger_up()
+}
+
+// Returns where it ends up, which is higher if the page can't scroll that far back.
+fn Phone.scroll_to_foot(self, selector: Str) -> BoundingBox {
+  box = @tab.bounding_box(css(selector))
+  @tab.scroll_by(css("main"), 0.0, box.y + box.height + 10.0 - F64(@height))
+  @tab.bounding_box(css(selector))
+}
+
+fn Phone.has_show_started(self) -> Bool { @tab.count(css(".program")) == 1 }
+
+test "taps that go on after the last height is set don't start the show" {
+  set_time_limit(120s)
+  phone = open_phone(each((390, 664), (667, 375)))
+  (address, taps, heights) = each(("/?tour=1", 5, 3), ("/?troupe=1", 7, 5))
+  phone.tab.visit(address)
+  spot = phone.scroll_to_foot("#choose")
+  for _ in 0..taps {
+    phone.tap_spot(spot)
+    wait(700ms)
+  }
+
+  expect not phone.has_show_started()
+  expect phone.tab.texts(css(".plan"))[..heights] == List.filled(heights, "Show: 90 in")
+}
+
+test "a second tap on the × of a refusal doesn't start the show, or spend a kick" {
+  phone = open_phone_on_tour((390, 664), [:choose(0, 90), :choose(1, 90), :choose(2, 90)])
+  call_up(phone.tab, "Ola")
+  phone.scroll_to_stage()
+  phone.tab.tap(css("#choose"))
+  wait(1s)
+  spot = phone.tab.bounding_box("Dismiss")
+  for _ in 0..2 {
+    phone.tap_spot(spot)
+    wait(600ms)
+  }
+
+  expect not phone.has_show_started()
+  expect phone.tab.texts(css(".kicks-left")) == ["8 kicks left"]
 }
