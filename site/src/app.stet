@@ -1,4 +1,5 @@
 import site
+import widgets/dialog
 import widgets/toasts
 import ./evenings
 import ./keys
@@ -10,6 +11,9 @@ import ./show/show_screen { ShowScreen }
 import ./storage_notice { StorageNotice }
 
 const config = site.Config { base: "./" }
+
+// A show can't be undone, so nothing on any screen starts one until the player has said yes.
+claim before session.put_on_show() { dialog.confirm returned true }
 
 // A show stays up until the player goes on, unless it's the last.
 live is_at_show = session.put_on_show.running or session.evening.allows(:go_on)
