@@ -51,7 +51,9 @@ The page is written in Stet, whose pages are experimental. It has been tried onl
 - **The coach** starts by thinking every talent equally likely, and weighs each by the kicks seen
   and the tiring rule. The coach suggests the most telling height while kicks are free, and after
   that another kick only if, looking one kick ahead, it's worth its cost.
-- **The show** gives each dancer one kick, and a hit wins a point for each inch above 72.
+- **The show** gives each dancer one kick, and a hit wins a point for each inch above 72. It
+  can't be undone, so "Start the show" asks first. The yes is never where that button was, and a tap
+  outside the question does nothing.
 - **The score** is what your heights win on average, by their true odds, as a share of what the best
   heights would win for fresh dancers. So tiring a dancer costs you, and the show's luck doesn't.
 - **After a crash,** the last moves come back a moment after the page opens. Until storage has

@@ -41,6 +41,10 @@ main, .beside { display: grid; grid-template-columns: minmax(0, 1fr); gap: 0.75r
   background: var(--panel);
 }
 
+/* The yes that starts the show is on the left, over the part of the stage that has no controls. */
+.confirm-buttons { flex-direction: row-reverse; justify-content: space-between; }
+dialog.confirm p { margin-block-start: 0.4rem; }
+
 /* The stage, with a column beside it that drops below on a narrow screen. */
 .hall { display: grid; grid-template-columns: minmax(0, 1fr); gap: 0.75rem; align-items: start; padding: 0; }
 
@@ -55,6 +59,7 @@ main, .beside { display: grid; grid-template-columns: minmax(0, 1fr); gap: 0.75r
   .hall { grid-template-columns: minmax(0, 1fr); }
   .with-stage { display: grid; grid-template-columns: minmax(0, var(--widest-stage)) minmax(14rem, 1fr); align-items: start; }
   .beside { grid-template-columns: repeat(2, minmax(0, 1fr)); align-items: start; }
+  dialog.confirm { inline-size: 15rem; margin-inline-start: 0.6rem; margin-block-end: 0.6rem; }
 }
 
 /* Each screen takes the focus as it appears, though it isn't a control. */

@@ -139,6 +139,8 @@ class Browser:
 
     def start_show(self):
         self.click("#start")
+        self.expect("!!document.querySelector('dialog[open]')", True)
+        self.click("dialog .primary")
         self.expect("!!document.querySelector('.program')", True)
 
     def finish_evening(self):

@@ -38,6 +38,7 @@ view Page() {
         <PracticeScreen/>
       }
     </main>
+    <dialog.ConfirmDialog/>
     <toasts.ToastList/>
   </div>
 }

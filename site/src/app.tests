@@ -1,5 +1,5 @@
 import test_tabs { BrowserTab, css, wait }
-import ./helpers { choose_for_everyone, open_tour, open_troupe }
+import ./helpers { choose_for_everyone, open_tour, open_troupe, start_show }
 import ./rules/tours { mixed_tour, up_to_show }
 
 with test_tabs
@@ -42,7 +42,7 @@ test "the keys do nothing behind the rules, or during the show" {
   tab.click("Back to the barn")
   expect tab.count(css(".plan.set")) == 0
   choose_for_everyone(tab)
-  tab.click(css("#start"))
+  start_show(tab)
   for key in ["up", "n", "k"] { tab.press(key) }
   expect tab.texts(css(".reading, [aria-current] strong")) == ["90 in", "Eivind"]
 }
@@ -54,7 +54,7 @@ test "every screen fits a small phone" {
   tab.click("Ask the coach")
   expect not tab.overflows_horizontally(css("html"))
   choose_for_everyone(tab)
-  tab.click(css("#start"))
+  start_show(tab)
   expect not tab.overflows_horizontally(css("html"))
   tab.click("Skip to the true odds")
   expect not tab.overflows_horizontally(css("html"))
@@ -80,7 +80,7 @@ test "each screen opens with its subject in sight, however far the last one was 
 
   choose_for_everyone(tab)
   expect_in_sight_after(other, height, ".percent", () => {
-    expect_in_sight_after(tab, height, ".hat", () => tab.click(css("#start")))
+    expect_in_sight_after(tab, height, ".hat", () => start_show(tab))
   })
 
   is_skipped = each(true, false)
@@ -113,7 +113,7 @@ test "sound is off until it's asked for, and can be turned off in the middle of 
   tab.click("Sound")
   expect tab.attribute("Sound", "aria-pressed") == "true"
   choose_for_everyone(tab)
-  tab.click(css("#start"))
+  start_show(tab)
   wait(4s)
   tab.click("Sound")
   expect tab.attribute("Sound", "aria-pressed") == "false"

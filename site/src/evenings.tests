@@ -2,7 +2,7 @@ import json
 import test_tabs { BrowserTab, TabStorageArea, css, open_blank_tab, open_tab, wait }
 import ./helpers {
   call_up, choose, choose_for_everyone, kick_at, open_tour, open_troupe, play_moves,
-  play_whole_evening,
+  play_whole_evening, start_show,
 }
 import ./rules/diary { Entry }
 import ./rules/odds { Height }
@@ -48,7 +48,7 @@ test "evenings that an earlier build kept in local storage are carried over" {
 test "a reload during the show goes to the results, and can't undo it" {
   tab = open_troupe()
   choose_for_everyone(tab)
-  tab.click(css("#start"))
+  start_show(tab)
   tab.reload()
   expect tab.texts(css(".luck h2")) == ["The show won 84 points"] and tab.count(css("#kick")) == 0
 }
@@ -69,7 +69,7 @@ test "a new troupe stops whatever was being danced, and Back returns to the old 
   tab = open_troupe()
   kick_at(tab, 100)
   choose_for_everyone(tab)
-  tab.click(css(each("#kick", "#start")))
+  if each(true, false) { tab.click(css("#kick")) } else { start_show(tab) }
   wait(300ms)
   tab.click("New troupe")
   wait(5s)
@@ -266,7 +266,7 @@ test "the show goes on when another evening is damaged in the middle of it" {
   tab = open_troupe()
   tab.set_frame_rate(4)
   choose_for_everyone(tab)
-  tab.click(css("#start"))
+  start_show(tab)
   text = tab.stored(:unsent, "how-high-the-hat") else panic("the moves were saved")
   tab.store(:unsent, "how-high-the-hat", text.replace(`"entries":[`, `"entries":[{"trou,`))
   wait(1s)

@@ -36,7 +36,10 @@ pub fn play_moves(tab: BrowserTab, moves: [Move]) {
       :kick(_, height) => kick_at(tab, height)
       :choose(_, height) => choose(tab, height)
       :take_out(_) => tab.click(css("#take-out"))
-      :perform => for button in ["#start", ".program button"] { tab.click(css(button)) }
+      :perform => {
+        start_show(tab)
+        tab.click(css(".program button"))
+      }
       :go_on => tab.click(css(".program button"))
     }
   }
@@ -63,6 +66,11 @@ pub fn choose(tab: BrowserTab, height: Int) {
   tab.click(css("#choose"))
 }
 
+pub fn start_show(tab: BrowserTab) {
+  tab.click(css("#start"))
+  tab.click("Yes, start")
+}
+
 pub fn number(tab: BrowserTab, selector: Str, attribute: Str) -> F64 {
   tab.attribute(css(selector), attribute)?.to_float() else panic("{attribute} isn't a number")
 }
@@ -79,6 +87,6 @@ pub fn play_whole_evening(tab: BrowserTab) {
   call_up(tab, "Tuva")
   for height in [96, 104, 112, 108] { kick_at(tab, height) }
   choose_for_everyone(tab)
-  tab.click(css("#start"))
+  start_show(tab)
   tab.click("Skip to the true odds")
 }

@@ -1,7 +1,7 @@
 import json
 import test_tabs { BrowserTab, css, open_tab, wait }
 import ./helpers {
-  call_up, choose, choose_for_everyone, kick_at, open_tour, open_troupe, play_moves,
+  call_up, choose, choose_for_everyone, kick_at, open_tour, open_troupe, play_moves, start_show,
 }
 import ./rules/diary { Diary }
 import ./rules/evening { Move }
@@ -44,7 +44,7 @@ test "there's no summary until the show is started" {
   for _ in 0..4 { kick_at(tab, 90) }
   choose_for_everyone(tab)
   expect summary(tab) is none
-  tab.click(css("#start"))
+  start_show(tab)
   expect summary(tab) == of_first_evening
   tab.click("Skip to the true odds")
   expect summary(tab) == of_first_evening
@@ -58,7 +58,7 @@ test "a tour's kicks are counted only once its third show is over" {
     expect summary(tab) is none
   }
 
-  tab.click(css("#start"))
+  start_show(tab)
   tab.click("Your evenings")
   wait(6s)
   expect tab.count(css(".outcome")) == 2 and tab.count(css(".habit")) == 0
@@ -72,7 +72,7 @@ test "while a tour's third show is on, the summary is of the other evenings" {
     Entry { booking: :tour(1), moves: up_to_show(mixed_tour) },
   ])
   tab.visit("/?tour=1")
-  tab.click(css("#start"))
+  start_show(tab)
   expect summary(tab) == of_first_evening
   tab.click("Skip to the true odds")
   expect summary(tab) == of_both

@@ -1,7 +1,7 @@
 // What fits in the window together, on a phone that's held either way.
 import json
 import test_tabs { BoundingBox, BrowserTab, css, open_blank_tab, wait }
-import ./helpers { call_up, choose, choose_for_everyone, save_tour, set_hat }
+import ./helpers { call_up, choose, choose_for_everyone, save_tour, set_hat, start_show }
 import ./rules/diary { Diary, Entry }
 import ./rules/evening { Move }
 import ./rules/tours { mixed_tour, tuva, up_to_show, whole_evening, worn_out_tour }
@@ -56,7 +56,7 @@ test "held sideways, a phone opens the show with the whole stage in sight" {
   set_time_limit(120s)
   phone = open_phone(each((844, 390), (667, 375)))
   choose_for_everyone(phone.tab)
-  phone.tab.click(css("#start"))
+  start_show(phone.tab)
   expect phone.tab.is_visible("The show")
   phone.expect_in_sight(".stage")
 }
@@ -111,7 +111,7 @@ test "every window has the show's whole stage in sight at the top of the page" {
   var phone = open_phone(windows[0])
   phone.tab.visit("/?troupe=88888")  // A long number takes more of the masthead.
   for _ in 0..5 { choose(phone.tab, 90) }
-  phone.tab.click(css("#start"))
+  start_show(phone.tab)
   for size in windows {
     phone.resize(size)
     expect phone.tab.is_visible("The show") and phone.tab.bounding_box(css("h1")).y > 0.0
@@ -226,8 +226,11 @@ test "every window has the whole summary in sight, and nothing overflows around 
 
 // Taps whatever is in the middle of this part of the window.
 fn Phone.tap_spot(self, spot: BoundingBox) {
-  top = @tab.bounding_box(css("html")).y
-  @tab.finger_down(css("html"), spot.x + spot.width / 2.0, spot.y + spot.height / 2.0 - top)
+  // While a dialog is open, the rest of the window is its backdrop.
+  layer = css(if @tab.count(css("dialog")) == 0 { "html" } else { "dialog" })
+  corner = @tab.bounding_box(layer)
+  (x, y) = (spot.x + spot.width / 2.0, spot.y + spot.height / 2.0)
+  @tab.finger_down(layer, x - corner.x, y - corner.y)
   @tab.finger_up()
 }
 
@@ -252,7 +255,14 @@ test "taps that go on after the last height is set don't start the show" {
   }
 
   expect not phone.has_show_started()
-  expect phone.tab.texts(css(".plan"))[..heights] == List.filled(heights, "Show: 90 in")
+  phone.tab.tap("Not yet")
+  expect phone.tab.texts(css(".plan"))[..heights] == List.filled(heights, "90 in")
+  for target in [css("#start"), "Yes, start"] {
+    wait(700ms)
+    phone.tab.tap(target)
+  }
+
+  expect phone.has_show_started()
 }
 
 test "a second tap on the × of a refusal doesn't start the show, or spend a kick" {
@@ -269,4 +279,24 @@ test "a second tap on the × of a refusal doesn't start the show, or spend a kic
 
   expect not phone.has_show_started()
   expect phone.tab.texts(css(".kicks-left")) == ["8 kicks left"]
+}
+
+// With the stage's buttons at the foot of the window, a tap that's meant for one asks the question.
+test "in every window, the yes that starts the show comes up clear of any control or message" {
+  set_time_limit(3m)
+  var phone = open_phone_on_tour(windows[0], [:choose(0, 90), :choose(1, 90), :choose(2, 90)])
+  call_up(phone.tab, "Ola")
+  for size in windows {
+    phone.resize(size)
+    _ = phone.scroll_to_foot("#choose")
+    phone.tab.press("s")
+    wait(500ms)
+    controls = phone.tab.bounding_boxes(css("button, input, label, .grip, .toast"))
+    phone.tab.press_in(css("#start"), "enter")
+    wait(500ms)
+    phone.expect_in_sight("dialog")
+    yes = phone.tab.bounding_box("Yes, start")
+    expect not controls.any(box => box.overlaps(yes))
+    for label in ["Dismiss", "Not yet"] { phone.tab.click(label) }
+  }
 }

@@ -1,4 +1,5 @@
 // Where the player is in the evening, and what they can do in it.
+import widgets/dialog
 import widgets/toasts
 import ./evenings
 import ./leaping
@@ -90,6 +91,27 @@ pub action kick() {
   seen = @evening.dancers[kicker].practice.kicks.last() else panic("a kick was just played")
   await leaping.strike(seen.is_hit)
   await leaping.land()
+}
+
+pub action ask_to_start_show() {
+  skip if running
+
+  if not can_play(:perform) { return }
+  is_meant = await dialog.confirm(
+    "Start the show?",
+    detail: "That ends tonight's practice, and can't be undone.",
+    accept: "Yes, start",
+    decline: "Not yet",
+  )
+
+  if is_meant { put_on_show() }
+}
+
+// Another tab may move the evening on, and a yes mustn't start some other show.
+task withdraw_question {
+  restart on evenings.booking, @evening.night, @evening.allows(:perform)
+
+  ask_to_start_show.stop()
 }
 
 // The show is settled as it starts. What follows only plays it out.

@@ -1,7 +1,7 @@
 // The practice screen shows the same for the same kicks, whatever the talents. Troupes 637 and 704
 // have the same people in the same order, and each has another reach and temperament in the other.
 import test_tabs { BrowserTab, becomes_true, css, open_tab, wait }
-import ../helpers { call_up, choose, kick_at, play_moves, set_hat }
+import ../helpers { call_up, choose, kick_at, play_moves, set_hat, start_show }
 import ../rules/evening { Evening, Move }
 import ../rules/odds { Height }
 import ../rules/troupe { Place, TroupeNumber }
@@ -163,7 +163,7 @@ test "every word and shape is the same for twins on tour, until the third show i
     expect_alike(tabs)
   }
 
-  for tab in tabs { tab.click(css("#start")) }
+  for tab in tabs { start_show(tab) }
   for _ in 0..3 {
     wait(2800ms)
     expect_alike(tabs)

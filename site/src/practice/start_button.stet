@@ -1,4 +1,4 @@
-// The button that ends the practice.
+// The button that ends the practice, once the player has said that they mean it.
 import ../session
 
 // On a phone it appears under the finger that set the last height, so a second tap is ignored.
@@ -9,7 +9,7 @@ pub view StartButton() {
     id="start"
     class.primary={@unset == 0}
     disabled={@unset > 0}
-    on.click={if event.click_count < 2 { session.put_on_show() }}
+    on.click={if event.click_count < 2 { session.ask_to_start_show() }}
   >
     <strong>"Start the show"</strong>
     <small>

@@ -1,6 +1,6 @@
 // The figures here were worked out by a separate program, from the rules in README.md.
 import test_tabs { BoundingBox, BrowserTab, css }
-import ../helpers { choose, kick_at, open_troupe, play_whole_evening }
+import ../helpers { choose, kick_at, open_troupe, play_whole_evening, start_show }
 
 with test_tabs
 
@@ -150,7 +150,7 @@ test "a hat at either end of its range scores next to nothing" {
   height = each(72, 120)
   tab = open_troupe()
   for _ in 0..5 { choose(tab, height) }
-  tab.click(css("#start"))
+  start_show(tab)
   tab.click("Skip to the true odds")
   expect tab.texts(css(".luck h2")) == ["The show won 0 points"]
 

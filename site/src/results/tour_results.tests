@@ -1,5 +1,5 @@
 import test_tabs { css, open_tab }
-import ../helpers { open_tour, open_tour_results, open_troupe, play_whole_evening }
+import ../helpers { open_tour, open_tour_results, open_troupe, play_whole_evening, start_show }
 import ../rules/tours {
   eivind, flawless_tour, mixed_tour, night, ola, ragna, torleiv, tuva, up_to_show, worn_out_tour,
 }
@@ -115,7 +115,7 @@ test "the luck is that of all nine kicks" {
 
 test "the score waits for the end of the third show, even in the list of evenings" {
   tab = open_tour(up_to_show(mixed_tour))
-  tab.click(css("#start"))
+  start_show(tab)
   for listed in ["Night 3", "91%"] {
     tab.click("Your evenings")
     expect tab.texts(css(".history b")) == [listed]
