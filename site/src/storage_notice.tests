@@ -1,5 +1,6 @@
-import test_tabs { BrowserTab, css }
-import ./helpers { choose, open_troupe, start_show }
+import test_tabs { BrowserTab, css, open_tab }
+import ./helpers { choose, kick_at, open_tour, open_troupe, start_show }
+import ./rules/saved_text { read_diary }
 
 with test_tabs
 
@@ -37,4 +38,57 @@ test "the warning goes once there's room and a move has saved everything" {
   expect not says_unsaved(tab)
   tab.reload()
   expect tab.count(css(".plan.set")) == 5
+}
+
+type Step = fill | free | dismiss | new_troupe | new_tour | next_dancer | move | move_elsewhere
+
+fn count_saved_moves(tab: BrowserTab) -> Int {
+  diary = read_diary(tab.stored(:unsent, "how-high-the-hat") else return 0)
+    else panic("only the page has written it")
+  diary.entries.sum(entry => entry.moves.size)
+}
+
+// Makes the move that leads towards the results, or one that's refused. Returns whether it counted.
+fn move_on(tab: BrowserTab) -> Bool {
+  if tab.count(css("#choose")) == 0 {
+    if tab.count(css(".program")) == 0 { return false }
+    is_move = tab.has_text(css(".program button"), "Go on")
+    tab.click(css(".program button"))
+    return is_move
+  }
+
+  is_refused = tab.has_text(css("#choose"), "Three are already in")
+  if is_refused or tab.is_disabled(css("#start")) { choose(tab, 90) } else { start_show(tab) }
+  not is_refused
+}
+
+test "the page says that play is unsaved if and only if storage lacks one of its moves" (
+  starts_full: Bool,
+  steps: List<Step>,
+) {
+  set_time_limit(5m)
+  (tab, other) = (open_tour([:choose(0, 90), :choose(1, 90)]), open_troupe())
+  var moves = 2, is_full = starts_full
+  for step in [Step.move] + steps {
+    tab.set_storage_full(is_full)
+    match step {
+      :fill => is_full = true
+      :free => is_full = false
+      :dismiss => if tab.count("Dismiss") == 1 { tab.click("Dismiss") }
+      :new_troupe => tab.click("New troupe")
+      :new_tour => tab.click(css("nav [aria-label='New tour']"))
+      :next_dancer => tab.press("n")
+      :move => if move_on(tab) { moves += 1 }
+      :move_elsewhere => if not is_full {
+        choose(other, 90)
+        moves += 1
+      }
+    }
+
+    is_unsaved = count_saved_moves(tab) != moves
+    expect says_unsaved(tab) == is_unsaved
+    tab.click("Your evenings")
+    expect says_unsaved(tab, part: "dialog") == is_unsaved
+    tab.click("Close")
+  }
 }
