@@ -37,6 +37,8 @@ The page is written in Stet, whose pages are experimental. It has been tried onl
 - Moves wait up to 20 seconds for the browser's IndexedDB, which has what a crash took. If it fails,
   or hasn't answered by then, you can play all the same. But if the browser had just crashed, you
   may then lose either the last minute before the crash or what you play on that visit.
+- If another tab saves while this one has unsaved play, this one can't save again until it's
+  reloaded, which loses that play. It goes on saying that its play is unsaved.
 - Two tabs that save within a few milliseconds of each other may lose a move.
 
 ## The rules
@@ -59,6 +61,8 @@ The page is written in Stet, whose pages are experimental. It has been tried onl
 - **After a crash,** the last moves come back a moment after the page opens. Until storage has
   answered, on any visit, a move is ignored, and the page says so if that takes over a second. An
   address with no number gets one only then, so it ends up where it would after a clean close.
+- **Unsaved play** is announced at the top of every screen, on the stage and in "Your evenings",
+  from a save that fails until one works. Each move tries to save it all again.
 - **A damaged evening** never costs you one that can be read, even if the saved text is cut off or
   isn't JSON. It's left out whole, so its troupe starts afresh, and the others keep their order.
   "Your evenings" says that some saved play couldn't be read, until the next move is saved. The

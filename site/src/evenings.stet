@@ -13,9 +13,12 @@ const saved_key = "how-high-the-hat"
 live saved_earlier = storage.slot(saved_key, Diary {}, from_text: read_diary)
 
 // In any other area, a browser that crashes can lose a minute of play.
-live saved = storage.slot(saved_key, @saved_earlier.value, from_text: read_diary, area: :unsent)
+live saved = storage.slot(saved_key, @saved_earlier.value, from_text: read_diary, area: :unsent, shows_notice: false)
 
 pub live diary = @saved.value
+
+// Each save has all the play in it, so only the latest matters.
+pub live has_unsaved_play = @saved.has_failed
 
 // Whether some saved play, or all of it, couldn't be read.
 pub live is_damaged = @diary.is_salvaged

@@ -7,6 +7,7 @@ import ./rules/habit { habit_over }
 import ./rules/score
 import ./rules/tour_score { score_tour }
 import ./session
+import ./storage_notice { UnsavedWarning }
 import ./words
 
 // A tour's score or its inches off would tell of its talents before the third show was over.
@@ -20,6 +21,7 @@ pub view History(on.close) {
 
   <dialog.Dialog aria-label="Your evenings" on.close={on.close()}>
     <h2>"Your evenings"</h2>
+    <UnsavedWarning/>
     if evenings.is_damaged {
       <p class="warning">"Some saved play couldn't be read, and has been left out."</p>
     } else if evenings.diary.entries.is_empty() {

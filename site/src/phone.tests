@@ -300,3 +300,21 @@ test "in every window, the yes that starts the show comes up clear of any contro
     for label in ["Dismiss", "Not yet"] { phone.tab.click(label) }
   }
 }
+
+test "every window has word of unsaved play in sight with the stage, and over no control" {
+  set_time_limit(3m)
+  var phone = open_phone_on_tour(windows[0], [:choose(0, 90), :choose(1, 90)])
+  phone.tab.set_storage_full(true)
+  choose(phone.tab, 90)
+  for size in windows {
+    phone.resize(size)
+    phone.scroll_to_stage()
+    phone.expect_in_sight("{tour_controls}, .unsaved-sign")
+    controls = phone.tab.bounding_boxes(css("button, input, .grip, .night-sign"))
+    for warning in phone.tab.bounding_boxes(css(".alert, .unsaved-sign")) {
+      expect not controls.any(box => box.overlaps(warning))
+    }
+  }
+
+  expect phone.tab.count("Dismiss") == 0
+}

@@ -3,6 +3,7 @@ import ./leaping { Flight }
 import ./session
 import ./stage/motion { Leap }
 import ./stage/stage { Stage }
+import ./storage_notice { UnsavedSign }
 
 pub view Scene(children: view()) {
   live shown = leaping.flight
@@ -18,5 +19,6 @@ pub view Scene(children: view()) {
     is_show={session.evening.is_over}
   >
     children()
+    <UnsavedSign/>
   </Stage>
 }

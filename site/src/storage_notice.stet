@@ -1,4 +1,4 @@
-// What the player has to know about storage. It takes its own room, so that it covers nothing.
+// What the player has to know about storage. None of it can be dismissed, or covers a control.
 import ./evenings
 
 pub view StorageNotice() {
@@ -12,4 +12,21 @@ pub view StorageNotice() {
   if @is_wait_noticeable and not evenings.is_ready {
     <p class="alert" role="status">"Looking for your saved play. Moves don't count just yet."</p>
   }
+  <UnsavedWarning/>
+}
+
+pub view UnsavedWarning() {
+  if evenings.has_unsaved_play {
+    <p class="alert danger" role="alert">
+      <span>
+        <b>"Some of your play is unsaved."</b> " Storage may be full. Each move tries again."
+      </span>
+    </p>
+  }
+}
+
+// This is for the stage, since the top of the page is out of sight while a phone is being played
+// on.
+pub view UnsavedSign() {
+  if evenings.has_unsaved_play { <p class="unsaved-sign">"Play unsaved"</p> }
 }

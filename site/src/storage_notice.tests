@@ -1,5 +1,6 @@
+import random
 import test_tabs { BrowserTab, css, open_tab }
-import ./helpers { choose, kick_at, open_tour, open_troupe, start_show }
+import ./helpers { call_up, choose, kick_at, open_tour, open_troupe, start_show }
 import ./rules/saved_text { read_diary }
 
 with test_tabs
@@ -40,7 +41,15 @@ test "the warning goes once there's room and a move has saved everything" {
   expect tab.count(css(".plan.set")) == 5
 }
 
-type Step = fill | free | dismiss | new_troupe | new_tour | next_dancer | move | move_elsewhere
+test "with storage full, a refused move brings no warning, and doesn't end one" {
+  tab = open_tour([:choose(0, 90), :choose(1, 90), :choose(2, 90)])
+  tab.set_storage_full(true)
+  has_moved = each(false, true)
+  if has_moved { choose(tab, 95) }
+  call_up(tab, "Ola")
+  choose(tab, 90)
+  expect tab.count(css(".toast")) == 1 and says_unsaved(tab) == has_moved
+}
 
 fn count_saved_moves(tab: BrowserTab) -> Int {
   diary = read_diary(tab.stored(:unsent, "how-high-the-hat") else return 0)
@@ -62,27 +71,23 @@ fn move_on(tab: BrowserTab) -> Bool {
   not is_refused
 }
 
-test "the page says that play is unsaved if and only if storage lacks one of its moves" (
-  starts_full: Bool,
-  steps: List<Step>,
-) {
-  set_time_limit(5m)
+test "the page says that play is unsaved if and only if storage lacks one of its moves" {
+  set_time_limit(120s)
+  var dice = random.new(each(0..6)), moves = 2
   (tab, other) = (open_tour([:choose(0, 90), :choose(1, 90)]), open_troupe())
-  var moves = 2, is_full = starts_full
-  for step in [Step.move] + steps {
+  for _ in 0..25 {
+    is_full = dice.below(2) == 0
     tab.set_storage_full(is_full)
-    match step {
-      :fill => is_full = true
-      :free => is_full = false
-      :dismiss => if tab.count("Dismiss") == 1 { tab.click("Dismiss") }
-      :new_troupe => tab.click("New troupe")
-      :new_tour => tab.click(css("nav [aria-label='New tour']"))
-      :next_dancer => tab.press("n")
-      :move => if move_on(tab) { moves += 1 }
-      :move_elsewhere => if not is_full {
+    match dice.below(12) {
+      0 => tab.click("New troupe")
+      1 => tab.click(css("nav [aria-label='New tour']"))
+      2 | 3 => tab.press("n")
+      4 => if tab.count("Dismiss") == 1 { tab.click("Dismiss") }
+      5 if not is_full => {
         choose(other, 90)
         moves += 1
       }
+      else => if move_on(tab) { moves += 1 }
     }
 
     is_unsaved = count_saved_moves(tab) != moves
