@@ -1,6 +1,7 @@
 #!/usr/bin/env python3
 """The evidence can be read with a high-contrast theme, which page tests can't turn on."""
 import base64
+import itertools
 import json
 import struct
 import zlib
@@ -90,16 +91,53 @@ def kick(browser, place, heights):
         browser.expect("document.querySelector('#kick').ariaDisabled == 'true'", False)
 
 
+def expect_readable_slate(browser):
+    expect_contrast(browser, ".slate :is(h2, h3, p, b, small, text)", 4.5)
+    expect_contrast(browser, ".slate :is(circle, path:not(.grid), rect:not(.tiring))", 3)
+
+
+def expect_readable_pips(browser, card):
+    """The kinds have to differ in how much of them is inked, and so not just in hue."""
+    kinds = [f"{card} .pips {kind}" for kind in [".used", ":not(.used, .tiring)", ".tiring:not(.used)"]]
+    pictures = [picture(browser, matches(browser, kind)[0]) for kind in kinds]
+    for first, second in itertools.combinations(pictures, 2):
+        assert abs(sum(first) / len(first) - sum(second) / len(second)) > 0.1, f"{card}'s pips look alike"
+
+
+def check_evening(browser):
+    expect_readable_slate(browser)
+    kick(browser, 2, [90])
+    expect_readable_pips(browser, "[aria-selected=true]")
+    kick(browser, 1, [84, 90, 100, 95])
+    assert [len(matches(browser, it)) for it in [".mark.hit", ".mark:not(.hit)"]] == [1, 3]
+    expect_readable_slate(browser)
+
+    tuva = "[role=tab]:nth-child(2)"
+    kinds = [".used", ":not(.used, .tiring)", ".tiring"]
+    assert [len(matches(browser, f"{tuva} .pips {kind}")) for kind in kinds] == [1, 1, 6]
+    expect_readable_pips(browser, tuva)
+    expect_contrast(browser, ".pips i", 3)
+
+    # The results draw with backgrounds too, as the pips do. These only have to show.
+    browser.finish_evening()
+    expect_contrast(browser, ".score :is(.earned, .misjudged)", 1.5)
+
+
+def check_second_night(browser):
+    kick(browser, 1, [80, 110])
+    browser.set_heights(3)
+    browser.start_show()
+    for _ in range(2):
+        browser.click(".program button")
+    kick(browser, 1, [100])
+    browser.set_heights(1)
+    browser.click("[role=tab]")
+    browser.click("[aria-label='Lower the hat']")  # Its line would hide the show's.
+    expect_readable_slate(browser)
+
+
 for theme in ["light", "dark"]:
     with new_profile() as profile, Browser(profile) as browser:
-        open_in_theme(browser, "?troupe=1", theme)
-        kick(browser, 2, [90])
-        kick(browser, 1, [84, 90, 100, 95])
-        assert [len(matches(browser, it)) for it in [".mark.hit", ".mark:not(.hit)"]] == [1, 3]
-        expect_contrast(browser, ".axis, .cost, .mark text", 4.5)
-        expect_contrast(browser, ".mark :is(circle, path)", 3)
-
-        tuva = "[role=tab]:nth-child(2) .pips"
-        kinds = [f"{tuva} {kind}" for kind in [".used", ":not(.used, .tiring)", ".tiring"]]
-        assert [len(matches(browser, kind)) for kind in kinds] == [1, 1, 6]
-        expect_contrast(browser, f"{tuva} i", 3)
+        for query, check in [("?troupe=1", check_evening), ("?tour=1", check_second_night)]:
+            open_in_theme(browser, query, theme)
+            check(browser)
