@@ -16,6 +16,9 @@ On a phone, held either way, the whole stage fits in the window with the height 
 buttons, and the show opens with it in sight. Held sideways, they're side by side. Held upright, the
 coach's suggestions are just under the kick button.
 
+With a high-contrast theme, the slate takes the theme's colors. On a dancer's card, a free kick's
+pip is then solid, a tiring one's is hollow, and a used one's is a dash.
+
 An evening takes a few minutes. The last 100 evenings and tours are saved in your browser, and
 "Your evenings" lists them under [a summary](#the-summary) of whether you set the hat too high. The
 troupe's number is in the address, so a link gives a friend the same dancers and the same luck.

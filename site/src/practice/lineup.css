@@ -37,6 +37,15 @@
 .pips .tiring { background: #e8925f; }
 .pips .used { background: var(--rule); }
 
+/* A high-contrast theme has few colors, so a free kick is solid, a tiring one hollow and a used one
+   a dash. */
+@media (forced-colors: active) {
+  .pips { forced-color-adjust: none; }
+  .pips i { block-size: 0.6rem; border: 1px solid CanvasText; background: CanvasText; }
+  .pips .tiring { background: Canvas; }
+  .pips .used { border-width: 0 0 2px; background: Canvas; }
+}
+
 @media (width < 64rem) {
   .prefix { display: none; }
 }

@@ -39,3 +39,12 @@ li.hit { color: #a8e6a1; }
 li.in-show { border-color: #f5cf7a; }
 li span { color: #f5cf7a; }
 li small { display: block; color: var(--faint); }
+
+/* A high-contrast theme replaces the board's color, but not an SVG's. Shape tells a hit from a miss. */
+@media (forced-colors: active) {
+  .slate { --chalk: CanvasText; --faint: CanvasText; --board: Canvas; }
+  .cost, .warm, .show-line text, :is(.mark, .earlier) circle { fill: CanvasText; }
+  .show-line path, :is(.mark, .earlier) path, rect.in-show { stroke: CanvasText; }
+  .next { opacity: 1; }
+  li:not(.in-show) { border-color: Canvas; }
+}

@@ -14,3 +14,6 @@ p { margin: 0; }
 ul { display: flex; flex-wrap: wrap; gap: 0.2rem 1.25rem; margin: 0; padding: 0; list-style: none; }
 li { margin: 0; }
 li i { display: inline-block; inline-size: 0.7rem; block-size: 0.7rem; margin-inline-end: 0.35rem; border-radius: 2px; }
+
+/* A high-contrast theme would otherwise blank them. */
+.bar, li i { forced-color-adjust: none; }
