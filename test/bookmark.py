@@ -19,6 +19,11 @@ def begin_troupe_2(browser):
     browser.set_heights(1)
 
 
+def begin_troupe_3(browser):
+    browser.open(site + "?troupe=3")
+    browser.set_heights(1)
+
+
 def begin_tour_1(browser):
     browser.open(site + "?tour=1")
     browser.click("#kick")
@@ -38,7 +43,7 @@ def expect_tour_1(browser):
 
 def expect_new_troupe(browser):
     number = re.fullmatch(r"\?troupe=(\d+)", browser.run("location.search"))[1]
-    assert number not in ["1", "2"], f"troupe {number} isn't new"
+    assert number not in ["1", "3"], f"troupe {number} isn't new"
     browser.expect(texts(".troupe-number, .plan"), [f"Troupe {number}"] + ["Not set"] * 5)
 
 
@@ -102,5 +107,5 @@ with new_profile() as crashed:
     expect_to_resume(crashed, expect_tour_1)
 
 with new_profile() as crashed:
-    crash(crashed, before=begin_troupe_2, lost=finish_troupe_1)
+    crash(crashed, before=begin_troupe_3, lost=finish_troupe_1)
     expect_to_resume(crashed, expect_new_troupe)
