@@ -13,7 +13,13 @@ const saved_key = "how-high-the-hat"
 live saved_earlier = storage.slot(saved_key, Diary {}, from_text: read_diary)
 
 // In any other area, a browser that crashes can lose a minute of play.
-live saved = storage.slot(saved_key, @saved_earlier.value, from_text: read_diary, area: :unsent, shows_notice: false)
+live saved = storage.slot(
+  saved_key,
+  @saved_earlier.value,
+  from_text: read_diary,
+  area: :unsent,
+  shows_notice: false,
+)
 
 pub live diary = @saved.value
 
