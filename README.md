@@ -43,6 +43,9 @@ The page is written in Stet, whose pages are experimental. It has been tried onl
 - If another tab saves while this one has unsaved play, this one can't save again until it's
   reloaded, which loses that play. It goes on saying that its play is unsaved.
 - Two tabs that save within a few milliseconds of each other may lose a move.
+- A damaged number can displace another evening, since the two then read as one that's saved twice.
+- Only the last damaged text is set aside, and only if there's room.
+- The stage is tiny in a window that's both narrow and short, as on a phone's split screen.
 
 ## The rules
 
@@ -138,8 +141,8 @@ each dancer's lost reach is under their name.
 
 ## What's proved
 
-These hold for every input to the game's rules, in site/src/rules. Three things that they rest on
-are only tested:
+These hold for every input to the game's rules, which are in site/src/rules unless another file is
+named. Three things that they rest on are only tested:
 
 - What the page draws and says, which move a button sends, and what the page hands to the rules.
 - That the odds follow the formula above. In a proof, "true odds" are the ones that the game uses.
@@ -165,6 +168,12 @@ are only tested:
   out. You can start the show if and only if everyone has a height. After that, nothing can change.
 - A kick changes only that dancer's record, and setting a height changes only that height. Starting
   the show changes no dancer, and no move changes a talent or the luck.
+
+**Starting the show**
+
+- Nothing on the page calls `put_on_show` unless the player has answered yes to a question. This
+  claim is in app.stet, and assumes Stet's model of a page. That no other code makes that move, what
+  the question says and where its yes is drawn are only tested.
 
 **The results of a single evening**
 
@@ -198,7 +207,7 @@ are only tested:
 **The saved evenings and tours**
 
 These are about the list of moves that the page keeps. It isn't proved that the list reaches the
-browser's storage or comes back whole, and the [limits](#limits) give two ways to lose play.
+browser's storage or comes back whole, and the [limits](#limits) give the ways to lose play.
 Finding the evenings in a saved text, damaged or not, and choosing one to resume are only tested.
 
 - A move is added to the list if and only if it's allowed, and replaying the list brings back the
@@ -260,8 +269,16 @@ could learn.
   The tests cut a saved text off at every byte, or put a wrong byte there, and expect just the
   evenings that were untouched. If it's erased during the show, the show ends and practice starts
   over. Evenings that an earlier build saved are carried over.
-- That an evening outlasts a killed browser, which test/crash.py tries in Chromium. The last moves
-  come back a moment after the page opens.
+- That the page says that play is unsaved just when storage lacks a move, and covers no control.
+- That an evening outlasts a killed browser, whatever is pressed as the page opens, and where an
+  address with no number then ends up. The scripts in test/ kill a Chromium, and make its storage
+  slow, silent or refused. The page relies on Stet to put lost play back before it answers the
+  page's first call for a file, and only those scripts would notice if that changed.
+- That taps on one spot never start the show. With the stage's buttons at the foot of the window,
+  where a stray tap can ask the question, its yes is clear of every control and of the refusal of a
+  fourth dancer, in the 40 windows below. Scrolled elsewhere, it may come up over a control.
+- That with Chromium's light and dark high-contrast themes, the slate's words have a contrast of 4.5
+  to 1, and its marks and the pips 3 to 1.
 - All that the page draws and does. Page tests read back its figures and curves, and interrupt its
   kicks and its show. Each screen opens at the top of the page.
 - That the stage fits with its controls, in an evening and on tour, in 40 windows from 320 by 448
@@ -269,9 +286,9 @@ could learn.
   phone. The summary fits in the same windows.
 
 The sound is tested only for turning on and off, and for each turn of the show lasting as long as
-the fiddle's phrase. Nobody has listened to it. Colors that a style sheet sets are checked only by
-eye, and that a double tap on "Go on" spends no practice kick only by hand. No rule of the game is
-left to a check at run time, except that saved moves are checked as they're read and replayed.
+the fiddle's phrase. Nobody has listened to it. The ordinary look's colors are checked only by eye,
+and that a double tap on "Go on" spends no practice kick only by hand. No rule of the game is left
+to a check at run time, except that saved moves are checked as they're read and replayed.
 
 The smoke test of `stet test --browser` lists a few controls as "covered or missing". They aren't
 covered. Their names depend on the troupe, and a visit with nothing saved meets a random one. With
@@ -283,10 +300,12 @@ that number pinned it skips nothing, and a page test presses all five dancers' t
 |-|-|
 | rules/ | The game and its claims, with no vars or views |
 | evenings.stet, session.stet, leaping.stet | The saved evening or tour, the player's place in it, and the leap that's in the air |
+| storage_notice.stet | What the page says while storage is slow, or play is unsaved |
 | stage/ | The barn, the figures and the somersault |
 | practice/, show/, results/ | The three screens |
 
 The page uses Stet's look, icons, tabs, dialog, toasts, shortcuts and data_table. It leaves out
 tooltips, since a finger can't hover and the one readout that follows the pointer is part of a
 chart. Stet has no part for charts, so those are SVG. A tour's kicks on the slate are a plain list
-and not a data_table, since they're a few words of chalk that wrap, with no columns to sort.
+and not a data_table, since they're a few words of chalk that wrap, with no columns to sort. The
+warning of unsaved play isn't a toast, since a toast can be dismissed and covers controls.

@@ -1,5 +1,7 @@
 # Reviews
 
+Both bugs below have since been fixed, as have points 7, 8 and 11. The owner accepts the others.
+
 ## 2027-01-09, at 60e7258
 
 One small bug, which loses no play. No score, count or suggestion was wrong.
