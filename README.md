@@ -172,8 +172,8 @@ named. Three things that they rest on are only tested:
 **Starting the show**
 
 - Nothing on the page calls `put_on_show` unless the player has answered yes to a question. This
-  claim is in app.stet, and assumes Stet's model of a page. That no other code makes that move, what
-  the question says and where its yes is drawn are only tested.
+  claim is in app.stet, and assumes Stet's model of a page. It's the only code that starts a
+  show, but that isn't proved. What the question says and where its yes is drawn are only tested.
 
 **The results of a single evening**
 
