@@ -117,14 +117,15 @@ class Browser:
         for kind in ["keyDown", "keyUp"]:
             self.call("Input.dispatchKeyEvent", type=kind, key=key, code=f"Key{key.upper()}")
 
-    def click_as_person(self, element):
+    def click_as_person(self, element, count=1):
+        """`count` says which click of a quick run this is."""
         x, y = self.run(f"""{{
           {element}.scrollIntoView({{ block: "center" }});
           const box = {element}.getBoundingClientRect();
           [box.x + box.width / 2, box.y + box.height / 2]
         }}""")
         for kind in ["mousePressed", "mouseReleased"]:
-            self.call("Input.dispatchMouseEvent", type=kind, x=x, y=y, button="left", clickCount=1)
+            self.call("Input.dispatchMouseEvent", type=kind, x=x, y=y, button="left", clickCount=count)
 
     def expect(self, code, expected, pause=0.1):
         deadline = time.monotonic() + 30

@@ -395,3 +395,22 @@ test "a full diary of finished tours is listed with every score" {
   tab.click("Your evenings")
   expect tab.count(css(".history a")) == 100 and tab.texts(css(".history b")).last() == "91%"
 }
+
+test "an address that names a troupe and a tour opens the troupe, if there is such a troupe" {
+  (address, title) = each(
+    ("/?troupe=2&tour=1", "Troupe 2"),
+    ("/?tour=1&troupe=2", "Troupe 2"),
+    ("/?troupe=0&tour=1", "Tour 1"),
+  )
+  expect troupe_of(open_tab(address)) == title
+}
+
+test "a saved move that isn't allowed is passed over, and isn't damage" {
+  tab = open_with_saved(
+    `{"entries":[{"troupe":1,"moves":["perform","go_on",{"choose":[0,88]},{"take_out":0}]}]}`
+  )
+  expect tab.texts(css(".plan")) == ["Show: 88 in", "Not set", "Not set", "Not set", "Not set"]
+  expect listed(tab) == (["Troupe 1"], false)
+  tab.click("Your evenings")
+  expect tab.texts(css(".history b")) == ["In practice"]
+}

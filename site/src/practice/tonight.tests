@@ -120,3 +120,19 @@ test "the coach weighs the show's kicks, and names a line-up for each night" {
   expect ask_coach_about(later, "Ola")[..2] == ["Hat to 85 for practice", "Hat to 82 for the show"]
   expect later.texts(css(".opinion b"))[0] == "81 to 90 in"
 }
+
+test "a full line-up is taken up at its first dancer, and each is called up at their own height" {
+  tab = open_tour()
+  for (name, height) in [("Ragna", 90), ("Ola", 80), ("Tuva", 100)] {
+    call_up(tab, name)
+    choose(tab, height)
+  }
+
+  tab.reload()
+  for (name, height) in [
+    ("Tuva", 100), ("Torleiv", 90), ("Ola", 80), ("Ragna", 90), ("Eivind", 90),
+  ] {
+    expect tab.texts(css("[aria-selected=true] strong, .reading")) == [name, "{height} in"]
+    tab.press("n")
+  }
+}

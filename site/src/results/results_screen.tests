@@ -167,6 +167,19 @@ test "a hat at either end of its range scores next to nothing" {
     }
 }
 
+test "a long shot that lands would hardly ever go better, and still scores little" {
+  tab = open_troupe()
+  for height in [101, 72, 72, 72, 103] { choose(tab, height) }
+  start_show(tab)
+  tab.click("Skip to the true odds")
+  expect tab.texts(css(".percent, .summary b")) == ["7%", "7.11", "95.53"]
+  expect tab.texts(css(".luck h2, .fortune, .rank")) == [
+    "The show won 31 points",
+    "Luck gave you 23.89 more than your heights are worth.",
+    "It would hardly ever go better.",
+  ]
+}
+
 test "on every curve, the player's mark is the largest, and leaves the others showing" {
   tab = open_results()
   (players, others) =

@@ -104,6 +104,15 @@ test "the table has the nine kicks in order, with the reach lost and the true od
     == ["95", "91", "95"]
 }
 
+test "a tour with no practice loses nothing to it, and its table has no column for Perfect" {
+  tab = open_tour_results(List.filled(3, night([], [(eivind, 90), (tuva, 90), (torleiv, 90)])))
+  expect tab.texts(css(".percent, .score li b")) == ["64%", "128.70", "57.45", "0.00", "12.30"]
+  expect tab.texts(css(".figures:not(.lineups) thead th")) == [
+    "Dancer", "Night", "Practice kicks", "Reach lost (in)", "Height (in)", "Points for a hit",
+    "True odds (%)", "Earned", "Lost to height", "Lost to practice",
+  ]
+}
+
 // Each night Ola and Ragna have no chance, and Tuva has 99% of 1, 2 and then 4 points.
 test "the luck is that of all nine kicks" {
   tab = open_tour_results([73, 74, 76].map(it => night([], [(tuva, it), (ola, 120), (ragna, 120)])))

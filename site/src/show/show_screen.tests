@@ -181,3 +181,19 @@ test "the question goes when another tab takes a dancer out or starts the show" 
   if each(true, false) { other.click("Take Eivind out") } else { start_show(other) }
   expect tab.count(css("dialog")) == 0
 }
+
+test "the question goes when Back leads to another troupe, though its show could start too" {
+  tab = open_troupe()
+  choose_for_everyone(tab)
+  tab.visit("/?troupe=2")
+  for _ in 0..5 { choose(tab, 90) }
+  tab.click("Your evenings")
+  tab.click(css(".history a", text: "Troupe 1"))
+  tab.click(css("#start"))
+  expect tab.is_visible("Start the show?")
+  tab.back()
+  expect tab.texts(css(".troupe-number")) == ["Troupe 2"] and tab.count(css("dialog")) == 0
+  tab.click("Your evenings")
+  expect tab.texts(css(".history a, .history b"))
+    == ["Troupe 2", "In practice", "Troupe 1", "In practice"]
+}
