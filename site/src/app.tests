@@ -1,6 +1,6 @@
 import test_tabs { BrowserTab, css, wait }
 import ./helpers { choose_for_everyone, open_tour, open_troupe, start_show }
-import ./rules/tours { mixed_tour, up_to_show }
+import ./rules/game_helpers { mixed_tour, up_to_show }
 
 with test_tabs
 

@@ -6,7 +6,7 @@ import ./helpers {
 }
 import ./rules/diary { Entry }
 import ./rules/odds { Height }
-import ./rules/tours { mixed_tour, up_to_show }
+import ./rules/game_helpers { mixed_tour, through_show, up_to_show }
 
 with test_tabs
 
@@ -327,7 +327,7 @@ test "an open tab keeps its evenings when the whole text is spoiled, and saves t
 
 test "an address with no number resumes a tour between its nights, but not a finished one" {
   nights = each(1, 2, 3)
-  tab = open_tour(up_to_show(mixed_tour[..nights]) + [:perform])
+  tab = open_tour(through_show(mixed_tour[..nights]))
   tab.visit(each("/", "/?tour=0", "/?tour=hat", "/?tour=100000"))
   if nights < 3 {
     expect troupe_of(tab) == "Tour 1" and tab.address() == "/?tour=1"
@@ -389,7 +389,7 @@ test "a new tour or troupe passes over a number that's saved as either"
 
 test "a full diary of finished tours is listed with every score" {
   set_time_limit(120s)
-  moves = up_to_show(mixed_tour) + [:perform]
+  moves = through_show(mixed_tour)
   entries = List.filled_by(100, i => Entry { booking: :tour(i + 1), moves })
   tab = open_with_saved(json.encode(Diary { entries }))
   tab.click("Your evenings")

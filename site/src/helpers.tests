@@ -3,7 +3,7 @@ import json
 import test_tabs { BrowserTab, css, open_tab, wait }
 import ./rules/diary { Diary, Entry }
 import ./rules/evening { Move }
-import ./rules/tours { up_to_show }
+import ./rules/game_helpers { mixed_evening, mixed_heights, through_show }
 
 // Troupe 1 is Eivind (reach 92, uneven), Tuva (109, uneven), Torleiv (110, erratic), Ola (84,
 // steady) and Ragna (98, erratic).
@@ -45,9 +45,7 @@ pub fn play_moves(tab: BrowserTab, moves: [Move]) {
   }
 }
 
-pub fn open_tour_results(nights: [List<Move>]) -> BrowserTab {
-  open_tour(up_to_show(nights) + [:perform])
-}
+pub fn open_tour_results(nights: [List<Move>]) -> BrowserTab { open_tour(through_show(nights)) }
 
 pub fn call_up(tab: BrowserTab, name: Str) { tab.click(css("[role=tab] strong", text: name)) }
 
@@ -75,18 +73,9 @@ pub fn number(tab: BrowserTab, selector: Str, attribute: Str) -> F64 {
   tab.attribute(css(selector), attribute)?.to_float() else panic("{attribute} isn't a number")
 }
 
-// In troupe 1, the dice for the show are 33, 51, 42, 52 and 18, and a kick hits if its odds are
-// more. These heights have odds of 73%, 38%, 92%, 92% and 38%, so only Tuva misses.
 pub fn choose_for_everyone(tab: BrowserTab) {
   call_up(tab, "Eivind")
-  for height in [90, 110, 100, 82, 100] { choose(tab, height) }
+  for height in mixed_heights { choose(tab, height) }
 }
 
-// Tuva hits twice and misses twice, which costs her ¾ of an inch. Nobody else practices.
-pub fn play_whole_evening(tab: BrowserTab) {
-  call_up(tab, "Tuva")
-  for height in [96, 104, 112, 108] { kick_at(tab, height) }
-  choose_for_everyone(tab)
-  start_show(tab)
-  tab.click("Skip to the true odds")
-}
+pub fn play_whole_evening(tab: BrowserTab) { play_moves(tab, mixed_evening) }

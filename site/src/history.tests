@@ -1,23 +1,20 @@
 import json
 import test_tabs { BrowserTab, css, open_tab, wait }
-import ./helpers {
-  call_up, choose, choose_for_everyone, kick_at, open_tour, open_troupe, play_moves, start_show,
-}
+import ./helpers { choose, open_tour, open_troupe, play_moves, play_whole_evening, start_show }
 import ./rules/diary { Diary }
 import ./rules/evening { Move }
 import ./rules/odds { Height }
-import ./rules/tours { mixed_tour, night, torleiv, tuva, up_to_show, whole_evening }
+import ./rules/game_helpers {
+  mixed_evening, mixed_tour, night, through_show, torleiv, tuva, up_to_show, whole_evening,
+}
 import ./rules/troupe { all_places }
 
 with test_tabs
 
-const first_evening = whole_evening([90, 110, 100, 82, 100], practice: [(tuva, 4)])
-const whole_tour = up_to_show(mixed_tour) + [:perform]
-
-const of_first_evening = "Of 5 show kicks, you set 3 too high, 1 too low and 1 just right. "
+const of_mixed_evening = "Of 5 show kicks, you set 3 too high, 1 too low and 1 just right. "
   + "On average, you set the hat 3.0 inches too high."
 
-const of_whole_tour = "Of 9 show kicks, you set 4 too high, 3 too low and 2 just right. "
+const of_mixed_tour = "Of 9 show kicks, you set 4 too high, 3 too low and 2 just right. "
   + "On average, you set the hat 0.1 inches too high."
 
 const of_both = "Of 14 show kicks, you set 7 too high, 4 too low and 3 just right. "
@@ -40,14 +37,12 @@ fn open_with(entries: [Entry]) -> BrowserTab {
 test "there's no summary until the show is started" {
   tab = open_troupe()
   expect summary(tab) is none
-  call_up(tab, "Tuva")
-  for _ in 0..4 { kick_at(tab, 90) }
-  choose_for_everyone(tab)
+  play_moves(tab, mixed_evening.filter(move => move != :perform))
   expect summary(tab) is none
   start_show(tab)
-  expect summary(tab) == of_first_evening
+  expect summary(tab) == of_mixed_evening
   tab.click("Skip to the true odds")
-  expect summary(tab) == of_first_evening
+  expect summary(tab) == of_mixed_evening
 }
 
 test "a tour's kicks are counted only once its third show is over" {
@@ -63,17 +58,17 @@ test "a tour's kicks are counted only once its third show is over" {
   wait(6s)
   expect tab.count(css(".outcome")) == 2 and tab.count(css(".habit")) == 0
   wait(6s)
-  expect tab.texts(css(".habit")) == [of_whole_tour]
+  expect tab.texts(css(".habit")) == [of_mixed_tour]
 }
 
 test "while a tour's third show is on, the summary is of the other evenings" {
   tab = open_with([
-    Entry { booking: :troupe(1), moves: first_evening },
+    Entry { booking: :troupe(1), moves: mixed_evening },
     Entry { booking: :tour(1), moves: up_to_show(mixed_tour) },
   ])
   tab.visit("/?tour=1")
   start_show(tab)
-  expect summary(tab) == of_first_evening
+  expect summary(tab) == of_mixed_evening
   tab.click("Skip to the true odds")
   expect summary(tab) == of_both
 }
@@ -82,10 +77,10 @@ test "the summary is the same after a reload, in a second tab, and after more pr
   set_time_limit(120s)
   (tab, watching) = (open_troupe(), open_tab("/?troupe=3"))
   watching.click("Your evenings")
-  play_moves(tab, first_evening)
-  expect watching.texts(css(".habit")) == [of_first_evening]
+  play_whole_evening(tab)
+  expect watching.texts(css(".habit")) == [of_mixed_evening]
   tab.visit("/?tour=1")
-  play_moves(tab, whole_tour)
+  play_moves(tab, through_show(mixed_tour))
   expect summary(tab) == of_both and watching.texts(css(".habit")) == [of_both]
   tab.reload()
   expect summary(tab) == of_both and summary(open_tab("/")) == of_both
@@ -136,14 +131,14 @@ test "an evening that's dropped by the limit of 100 no longer counts" {
   begun = List.filled_by(98, i => Entry { booking: :troupe(i + 2), moves: [:kick(0, 90)] })
   tab = open_with(
     [
-      Entry { booking: :troupe(1), moves: first_evening },
-      Entry { booking: :tour(1), moves: whole_tour },
+      Entry { booking: :troupe(1), moves: mixed_evening },
+      Entry { booking: :tour(1), moves: through_show(mixed_tour) },
     ] + begun
   )
   expect summary(tab) == of_both
   tab.visit("/?troupe=500")
   choose(tab, 90)
-  expect summary(tab) == of_whole_tour
+  expect summary(tab) == of_mixed_tour
 }
 
 // Reads a card's remark, such as "You set it 2 inches too high. The chance was…".

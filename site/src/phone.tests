@@ -4,7 +4,7 @@ import test_tabs { BoundingBox, BrowserTab, css, open_blank_tab, wait }
 import ./helpers { call_up, choose, choose_for_everyone, save_tour, set_hat, start_show }
 import ./rules/diary { Diary, Entry }
 import ./rules/evening { Move }
-import ./rules/tours { mixed_tour, tuva, up_to_show, whole_evening, worn_out_tour }
+import ./rules/game_helpers { mixed_evening, mixed_tour, through_show, up_to_show, worn_out_tour }
 
 with test_tabs
 
@@ -194,7 +194,7 @@ test "every window has room for a tour's stage and controls, with nothing over t
 test "every window has a tour's show in sight, and nothing overflows in its results" {
   set_time_limit(3m)
   nights = each(2, 3)
-  var phone = open_phone_on_tour(windows[0], up_to_show(mixed_tour[..nights]) + [:perform])
+  var phone = open_phone_on_tour(windows[0], through_show(mixed_tour[..nights]))
   for size in windows {
     phone.resize(size)
     if nights == 2 { phone.expect_stage_in_sight() }
@@ -206,11 +206,8 @@ test "every window has the whole summary in sight, and nothing overflows around 
   set_time_limit(3m)
   var phone = open_phone(windows[0])
   entries = [
-    Entry {
-      booking: :troupe(1),
-      moves: whole_evening([90, 110, 100, 82, 100], practice: [(tuva, 4)]),
-    },
-    Entry { booking: :tour(1), moves: up_to_show(mixed_tour) + [:perform] },
+    Entry { booking: :troupe(1), moves: mixed_evening },
+    Entry { booking: :tour(1), moves: through_show(mixed_tour) },
   ]
   phone.tab.store(:unsent, "how-high-the-hat", json.encode(Diary { entries }))
   phone.tab.click("Your evenings")

@@ -1,6 +1,6 @@
 import random
-import test_tabs { BrowserTab, css, open_tab }
-import ./helpers { call_up, choose, kick_at, open_tour, open_troupe, start_show }
+import test_tabs { BrowserTab, css }
+import ./helpers { call_up, choose, open_tour, open_troupe, start_show }
 import ./rules/saved_text { read_diary }
 
 with test_tabs

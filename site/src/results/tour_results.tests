@@ -1,6 +1,6 @@
 import test_tabs { css, open_tab }
 import ../helpers { open_tour, open_tour_results, open_troupe, play_whole_evening, start_show }
-import ../rules/tours {
+import ../rules/game_helpers {
   eivind, flawless_tour, mixed_tour, night, ola, ragna, torleiv, tuva, up_to_show, worn_out_tour,
 }
 

@@ -1,4 +1,4 @@
-import ./tours { mixed_tour, tour_after, up_to_show }
+import ./game_helpers { mixed_tour, through_show, tour_after }
 
 test "a saved diary brings back each evening as it was played" (moves: List<(Bool, Move)>) {
   var diary = Diary {}, evenings = [Evening(1), Evening(2)]
@@ -41,7 +41,7 @@ test "the text that the page has saved is still read as the same moves" {
 test "a tour and its troupe's single evening are saved apart, and each comes back" {
   var diary = Diary {}, played = List<Move>()
   expect diary.play(:troupe(1), :kick(0, 90))
-  for move in up_to_show(mixed_tour) + [:perform] {
+  for move in through_show(mixed_tour) {
     expect diary.unfinished() == some(if played.is_empty() { :troupe(1) } else { :tour(1) })
     expect diary.play(:tour(1), move)
     played.push(move)

@@ -1,4 +1,6 @@
-import ./tours { eivind, ola, ragna, torleiv, tour_after, tuva, up_to_show, worn_out_tour }
+import ./game_helpers {
+  eivind, ola, ragna, through_show, torleiv, tour_after, tuva, up_to_show, worn_out_tour,
+}
 
 fn choose_all(edit evening: Evening, height: Height) {
   for place in 0..troupe_size { expect evening.play(:choose(place, height)) }
@@ -96,7 +98,7 @@ test "the troupe shares eight kicks a night, and a worn-out dancer can dance but
     expect tour.dancers[tuva].practice.fatigue() == [21, 33, 45][nights - 1]
   }
 
-  var tour = tour_after(up_to_show(worn_out_tour) + [:perform])
+  var tour = tour_after(through_show(worn_out_tour))
   expect tour.is_finished() and not tour.play(:go_on)
 }
 

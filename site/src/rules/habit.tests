@@ -1,12 +1,13 @@
-import ./evening { Move }
+import ./evening
 import ./odds { Height }
-import ./tours { mixed_tour, torleiv, tour_after, tuva, up_to_show, whole_evening }
+import ./game_helpers {
+  evening_after, mixed_evening, mixed_tour, through_show, torleiv, tour_after, tuva, up_to_show,
+  whole_evening,
+}
 import ./troupe { Place, TroupeNumber }
 
 fn danced(heights: [Height], practice: [(Place, Int)] = [], number: TroupeNumber = 1) -> Evening {
-  var evening = Evening(number)
-  for move in whole_evening(heights, practice: practice) { expect evening.play(move) }
-  evening
+  evening_after(whole_evening(heights, practice: practice), number: number)
 }
 
 // Returns the kicks, those too high, too low and just right, and the average in tenths.
@@ -16,8 +17,8 @@ fn figures(evenings: [Evening]) -> List<Int> {
 }
 
 test "an evening's and a tour's show kicks are counted together, hit or miss" {
-  evening = danced([90, 110, 100, 82, 100], practice: [(tuva, 4)])
-  tour = tour_after(up_to_show(mixed_tour) + [:perform])
+  evening = evening_after(mixed_evening)
+  tour = tour_after(through_show(mixed_tour))
   expect inches_off(evening) == [2, 7, -2, 0, 8]
   expect figures([evening]) == [5, 3, 1, 1, 30]
   expect figures([tour]) == [9, 4, 3, 2, 1]

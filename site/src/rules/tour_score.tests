@@ -1,6 +1,7 @@
-import ./evening { Move }
 import ./odds { Height, Talent }
-import ./tours { flawless_tour, mixed_tour, tour_after, up_to_show, worn_out_tour }
+import ./game_helpers {
+  flawless_tour, mixed_tour, through_show, tour_after, up_to_show, worn_out_tour,
+}
 import ./troupe { Place, TroupeNumber }
 
 fn figures(tour: Evening) -> List<Int> {
@@ -8,16 +9,15 @@ fn figures(tour: Evening) -> List<Int> {
   [total.percent, total.earned, total.lost_to_height, total.lost_to_tiring, total.lost_to_lineups]
 }
 
-fn finished(nights: [List<Move>]) -> Evening { tour_after(up_to_show(nights) + [:perform]) }
-
 test "a tour's score accounts for every point of the perfect one" {
-  expect figures(finished(flawless_tour)) == [100, 19845, 0, 0, 0]
-  expect figures(finished(mixed_tour)) == [91, 18080, 296, 249, 1220]
-  expect figures(finished(worn_out_tour)) == [88, 17554, 381, 1436, 474]
+  expect figures(tour_after(through_show(flawless_tour))) == [100, 19845, 0, 0, 0]
+  expect figures(tour_after(through_show(mixed_tour))) == [91, 18080, 296, 249, 1220]
+  expect figures(tour_after(through_show(worn_out_tour))) == [88, 17554, 381, 1436, 474]
 }
 
 test "each of the nine kicks is scored as tired as the dancer was" {
-  nine = performances(finished(mixed_tour).parts()).sorted_by(it => it.practice.night())
+  nine =
+    performances(tour_after(through_show(mixed_tour)).parts()).sorted_by(it => it.practice.night())
   expect nine.map(it => it.practice.fatigue()) == [0, 3, 0, 18, 12, 0, 0, 27, 12]
   expect nine.map(it => it.talent.chance(it.height, it.practice.fatigue()))
     == [73, 89, 92, 90, 90, 73, 88, 86, 78]

@@ -1,6 +1,6 @@
 import test_tabs { becomes_true, css, open_tab, wait }
 import ../helpers { choose, choose_for_everyone, kick_at, open_tour, open_troupe, start_show }
-import ../rules/tours { eivind, mixed_tour, night, ola, ragna, torleiv, tuva, up_to_show }
+import ../rules/game_helpers { eivind, mixed_tour, night, ola, ragna, torleiv, tuva, up_to_show }
 
 with test_tabs
 

@@ -1,5 +1,5 @@
-// The tours of the ticket's cases, for the tests of the rules and of the page to share. Tour 1 is
-// Eivind (5 free kicks), Tuva (2), Torleiv (3), Ola (2) and Ragna (4).
+// The games that the tests of the rules and of the page share, as lists of moves. Troupe 1 and tour
+// 1 are Eivind (5 free kicks), Tuva (2), Torleiv (3), Ola (2) and Ragna (4).
 import ./evening { Evening, Move }
 import ./odds { Height }
 import ./troupe { Place, TroupeNumber, all_places }
@@ -32,11 +32,27 @@ pub fn up_to_show(nights: [List<Move>]) -> List<Move> {
   moves
 }
 
-pub fn tour_after(moves: [Move], number: TroupeNumber = 1) -> Evening {
-  var tour = Evening(number, is_tour: true)
-  for move in moves { expect tour.play(move) }
-  tour
+// The same, with the last one's show.
+pub fn through_show(nights: [List<Move>]) -> List<Move> { up_to_show(nights) + [:perform] }
+
+fn after(take game: Evening, moves: [Move]) -> Evening {
+  for move in moves { expect game.play(move) }
+  game
 }
+
+pub fn evening_after(moves: [Move], number: TroupeNumber = 1) -> Evening {
+  after(Evening(number), moves)
+}
+
+pub fn tour_after(moves: [Move]) -> Evening { after(Evening(1, is_tour: true), moves) }
+
+// In troupe 1, the dice for the show are 33, 51, 42, 52 and 18, and a kick hits if its odds are
+// more. These heights have odds of 73%, 38%, 92%, 92% and 38%, so only Tuva misses.
+pub const mixed_heights: List<Height> = [90, 110, 100, 82, 100]
+
+// Tuva hits twice and misses twice, which costs her ¾ of an inch. Nobody else practices.
+pub const mixed_evening: List<Move> =
+  [96, 104, 112, 108].map(height => Move.kick(tuva, height)) + whole_evening(mixed_heights)
 
 pub const flawless_tour: List<List<Move>> = [
   night([], [(tuva, 103), (torleiv, 102), (ragna, 92)]),
