@@ -1,8 +1,8 @@
 import json
 import test_tabs { BrowserTab, TabStorageArea, css, open_blank_tab, open_tab, wait }
 import ./helpers {
-  call_up, choose, choose_for_everyone, kick_at, open_tour, open_troupe, play_moves,
-  play_whole_evening, start_show,
+  call_up, choose, choose_for_everyone, diary_key, diary_text, kick_at, open_tour, open_troupe,
+  open_with_saved, plant, play_moves, play_whole_evening, saved_text_in, start_show, unread_key,
 }
 import ./rules/diary { Entry }
 import ./rules/odds { Height }
@@ -34,7 +34,7 @@ test "all that the page saves is in the one area of storage that outlasts a cras
 
 test "evenings that an earlier build kept in local storage are carried over" {
   tab = open_blank_tab()
-  tab.store(:local, "how-high-the-hat", `{"entries":[{"troupe":1,"moves":[{"choose":[0,88]}]}]}`)
+  plant(tab, `{"entries":[{"troupe":1,"moves":[{"choose":[0,88]}]}]}`, area: :local)
   tab.visit("/")
   expect troupe_of(tab) == "Troupe 1" and tab.texts(css(".plan.set")) == ["Show: 88 in"]
   tab.visit("/?troupe=2")
@@ -96,7 +96,7 @@ test "the game goes on when nothing can be saved, or what was saved can't be rea
     tab.set_storage_full(true)
   } else {
     area: TabStorageArea = each(:unsent, :local)
-    tab.store(area, "how-high-the-hat", `{"entries":[{"troupe":1,"moves":[{"kick":[9,500]}]}]}`)
+    plant(tab, `{"entries":[{"troupe":1,"moves":[{"kick":[9,500]}]}]}`, area: area)
     tab.reload()
   }
 
@@ -130,13 +130,6 @@ test "a friend who follows the challenge meets the same dancers, with nothing gi
   expect friend.count(css(".truth, .used")) == 0
 }
 
-fn open_with_saved(text: Str, area: TabStorageArea = :unsent) -> BrowserTab {
-  tab = open_troupe()
-  tab.store(area, "how-high-the-hat", text)
-  tab.reload()
-  tab
-}
-
 // Returns the troupes in "Your evenings", and whether it says that some play couldn't be read.
 fn listed(tab: BrowserTab) -> (List<Text>, Bool) {
   tab.click("Your evenings")
@@ -162,7 +155,7 @@ test "a damaged evening is left out and set aside, and the others are kept" {
   expect listed(tab) == (["Troupe 2", "Troupe 3", "Troupe 1"], false)
 
   // What an earlier build saved is never written over, so it needs no copy.
-  key = if area == :unsent { "how-high-the-hat.unread" } else { "how-high-the-hat" }
+  key = if area == :unsent { unread_key } else { diary_key }
   expect tab.stored(area, key) == one_of_three_damaged
 }
 
@@ -173,7 +166,7 @@ test "the list says so when nothing could be read, until an evening is saved" {
   play_whole_evening(tab)
   tab.reload()
   expect listed(tab) == (["Troupe 1"], false) and tab.texts(css(".percent")) == ["73%"]
-  expect tab.stored(:unsent, "how-high-the-hat.unread") == cut_short
+  expect tab.stored(:unsent, unread_key) == cut_short
   expect listed(open_tab("/", browser: "new")) == ([], false)
 }
 
@@ -231,7 +224,7 @@ test "wherever the text is cut off or has a wrong byte, every evening that's unt
   tab.click("Your evenings")
   for at in 0..text.size {
     damaged = text[..at] + (wrong_byte.map(it => it + text[at + 1..]) else "")
-    tab.store(:unsent, "how-high-the-hat", damaged)
+    plant(tab, damaged)
     untouched = [3, 2, 1].filter(it => damaged.contains(evenings[it - 1])).map(it => "Troupe {it}")
     expect tab.texts(css(".history a")) == untouched
     expect tab.has_text(css("dialog"), "couldn't be read") == (damaged != text)
@@ -241,10 +234,10 @@ test "wherever the text is cut off or has a wrong byte, every evening that's unt
 test "a move keeps the readable evenings of a text that was damaged while the tab was open" {
   tab = open_troupe()
   if each(false, true) { choose(tab, 75) }
-  tab.store(:unsent, "how-high-the-hat", one_of_three_damaged, is_heard: each(false, true))
+  plant(tab, one_of_three_damaged, is_heard: each(false, true))
   call_up(tab, "Tuva")
   choose(tab, 100)
-  expect tab.stored(:unsent, "how-high-the-hat.unread") == one_of_three_damaged
+  expect tab.stored(:unsent, unread_key) == one_of_three_damaged
   tab.reload()
   expect listed(tab) == (["Troupe 1", "Troupe 3"], false)
   expect tab.texts(css(".plan.set")) == ["Show: 88 in", "Show: 100 in"]
@@ -267,8 +260,8 @@ test "the show goes on when another evening is damaged in the middle of it" {
   tab.set_frame_rate(4)
   choose_for_everyone(tab)
   start_show(tab)
-  text = tab.stored(:unsent, "how-high-the-hat") else panic("the moves were saved")
-  tab.store(:unsent, "how-high-the-hat", text.replace(`"entries":[`, `"entries":[{"trou,`))
+  text = saved_text_in(tab) else panic("the moves were saved")
+  plant(tab, text.replace(`"entries":[`, `"entries":[{"trou,`))
   wait(1s)
   expect tab.is_visible("The show") and listed(tab) == (["Troupe 1"], true)
 }
@@ -278,14 +271,14 @@ test "with storage full, the readable evenings are kept and the damaged text isn
   tab.set_storage_full(true)
   for height in [90, 91] { kick_at(tab, height) }
   expect listed(tab).0 == ["Troupe 1", "Troupe 3"] and tab.texts(css(".mark")) == ["90", "91"]
-  expect tab.stored(:unsent, "how-high-the-hat") == one_of_three_damaged
+  expect saved_text_in(tab) == one_of_three_damaged
 }
 
 test "an earlier build's evenings stand in only when none of the newer ones can be read" {
   tab = open_with_saved(`{"entries":[{"troupe":2,"moves":[{"choose":[0,80]}]}]}`, area: :local)
-  tab.store(:unsent, "how-high-the-hat", one_of_three_damaged)
+  plant(tab, one_of_three_damaged)
   expect listed(tab) == (["Troupe 3", "Troupe 1"], true)
-  tab.store(:unsent, "how-high-the-hat", "hat")
+  plant(tab, "hat")
   tab.reload()
   expect listed(tab) == (["Troupe 2"], true)
 }
@@ -299,15 +292,18 @@ test "a full diary of the longest evenings loses only the one that's damaged" {
   expect says_so and troupes.size == 99 and not troupes.has("Troupe 50")
 }
 
-type HighestDraw {}
+type FixedDraw = lowest | highest
 
-HighestDraw is Random {
-  fn below(self, n: Int) -> Int { max(n - 1, 0) }
-  fn bytes(self, n: Int) -> List<u8> { List.filled(n, u8(255)) }
+FixedDraw is Random {
+  fn below(self, n: Int) -> Int {
+    if self == :lowest { 0 } else { max(n - 1, 0) }
+  }
+
+  fn bytes(self, n: Int) -> List<u8> { List.filled(n, u8(@below(256))) }
 }
 
 test "a new troupe isn't a saved one, even when a saved one's number is drawn"
-    with Random = HighestDraw {} {
+    with Random = FixedDraw.highest {
   var played = Diary {}
   expect pick_new_troupe(played) == 99_999
   for troupe in [99_999, 1, 2] { expect played.play(:troupe(troupe), :kick(0, 90)) }
@@ -317,7 +313,7 @@ test "a new troupe isn't a saved one, even when a saved one's number is drawn"
 test "an open tab keeps its evenings when the whole text is spoiled, and saves them again" {
   tab = open_troupe()
   choose(tab, 88)
-  tab.store(:unsent, "how-high-the-hat", "hat")
+  plant(tab, "hat")
   expect listed(tab) == (["Troupe 1"], true)
   choose(tab, 100)
   tab.reload()
@@ -371,15 +367,8 @@ test "a tour is saved move by move beside its troupe's evening, and is resumed a
   expect tab.texts(css(".percent")) == ["73%"]
 }
 
-type LowestDraw {}
-
-LowestDraw is Random {
-  fn below(self, _: Int) -> Int { 0 }
-  fn bytes(self, n: Int) -> List<u8> { List.filled(n, u8(0)) }
-}
-
 test "a new tour or troupe passes over a number that's saved as either"
-    with Random = LowestDraw {} {
+    with Random = FixedDraw.lowest {
   var played = Diary {}
   expect pick_new_troupe(played) == 1
   saved_as: List<Booking> = each([:tour(1)], [:troupe(1)], [:troupe(1), :tour(1)])
@@ -391,7 +380,7 @@ test "a full diary of finished tours is listed with every score" {
   set_time_limit(120s)
   moves = through_show(mixed_tour)
   entries = List.filled_by(100, i => Entry { booking: :tour(i + 1), moves })
-  tab = open_with_saved(json.encode(Diary { entries }))
+  tab = open_with_saved(diary_text(entries))
   tab.click("Your evenings")
   expect tab.count(css(".history a")) == 100 and tab.texts(css(".history b")).last() == "91%"
 }

@@ -1,6 +1,6 @@
 // Steps that the page tests share.
 import json
-import test_tabs { BrowserTab, css, open_tab, wait }
+import test_tabs { BrowserTab, TabStorageArea, css, open_tab, wait }
 import ./rules/diary { Diary, Entry }
 import ./rules/evening { Move }
 import ./rules/game_helpers { mixed_evening, mixed_heights, through_show }
@@ -9,20 +9,36 @@ import ./rules/game_helpers { mixed_evening, mixed_heights, through_show }
 // steady) and Ragna (98, erratic).
 pub fn open_troupe() -> BrowserTab { open_tab("/?troupe=1") }
 
-pub fn save_tour(tab: BrowserTab, moves: [Move], number: Int = 1) {
-  diary = Diary { entries: [Entry { booking: :tour(number), moves }] }
-  tab.store(:unsent, "how-high-the-hat", json.encode(diary))
+// They're written out again here, since a page that used other keys would lose all saved play.
+pub const diary_key = "how-high-the-hat"
+pub const unread_key = "{diary_key}.unread"
+
+pub fn diary_text(entries: [Entry]) -> Text { json.encode(Diary { entries }) }
+
+pub fn tour_text(moves: [Move]) -> Text { diary_text([Entry { booking: :tour(1), moves }]) }
+
+// Saves this text as another tab would, or erases what's saved. Earlier builds saved in `:local`.
+pub fn plant(tab: BrowserTab, text: Str?, area: TabStorageArea = :unsent, is_heard: Bool = true) {
+  tab.store(area, diary_key, text, is_heard: is_heard)
 }
 
-// Tour 1 has the same dancers. It's opened as it stands after these moves.
-pub fn open_tour(moves: [Move] = []) -> BrowserTab {
-  tab = open_tab("/?tour=1")
-  if not moves.is_empty() {
-    save_tour(tab, moves)
-    tab.reload()
-  }
+pub fn saved_text_in(tab: BrowserTab) -> Text? { tab.stored(:unsent, diary_key) }
 
+pub fn open_with_saved(
+  text: Str,
+  address: Str = "/?troupe=1",
+  area: TabStorageArea = :unsent,
+) -> BrowserTab {
+  tab = open_tab(address)
+  plant(tab, text, area: area)
+  tab.reload()
   tab
+}
+
+// Tour 1 has the same dancers as troupe 1. It's opened as it stands after these moves.
+pub fn open_tour(moves: [Move] = []) -> BrowserTab {
+  if moves.is_empty() { return open_tab("/?tour=1") }
+  open_with_saved(tour_text(moves), address: "/?tour=1")
 }
 
 // Makes these moves with the page's own controls, and skips through each show.

@@ -1,11 +1,13 @@
-import json
 import test_tabs { BrowserTab, css, open_tab, wait }
-import ./helpers { choose, open_tour, open_troupe, play_moves, play_whole_evening, start_show }
-import ./rules/diary { Diary }
+import ./helpers {
+  choose, diary_text, open_tour, open_troupe, open_with_saved, plant, play_moves,
+  play_whole_evening, saved_text_in, start_show,
+}
 import ./rules/evening { Move }
 import ./rules/odds { Height }
 import ./rules/game_helpers {
-  mixed_evening, mixed_tour, night, through_show, torleiv, tuva, up_to_show, whole_evening,
+  mixed_evening, mixed_games, mixed_tour, night, through_show, torleiv, tuva, up_to_show,
+  whole_evening,
 }
 import ./rules/troupe { all_places }
 
@@ -25,13 +27,6 @@ fn summary(tab: BrowserTab) -> Text? {
   shown = tab.texts(css(".habit")).first()
   tab.click("Close")
   shown
-}
-
-fn open_with(entries: [Entry]) -> BrowserTab {
-  tab = open_troupe()
-  tab.store(:unsent, "how-high-the-hat", json.encode(Diary { entries }))
-  tab.reload()
-  tab
 }
 
 test "there's no summary until the show is started" {
@@ -62,11 +57,11 @@ test "a tour's kicks are counted only once its third show is over" {
 }
 
 test "while a tour's third show is on, the summary is of the other evenings" {
-  tab = open_with([
+  entries = [
     Entry { booking: :troupe(1), moves: mixed_evening },
     Entry { booking: :tour(1), moves: up_to_show(mixed_tour) },
-  ])
-  tab.visit("/?tour=1")
+  ]
+  tab = open_with_saved(diary_text(entries), address: "/?tour=1")
   start_show(tab)
   expect summary(tab) == of_mixed_evening
   tab.click("Skip to the true odds")
@@ -90,7 +85,7 @@ test "the summary is the same after a reload, in a second tab, and after more pr
 }
 
 fn summary_after(moves: [Move]) -> Text? {
-  summary(open_with([Entry { booking: :troupe(1), moves }]))
+  summary(open_with_saved(diary_text([Entry { booking: :troupe(1), moves }])))
 }
 
 test "all three counts are given, and an average of 0.0 is right on the mark" {
@@ -109,16 +104,13 @@ test "a whole inch keeps its decimal" {
 }
 
 test "a damaged evening no longer counts, and the warning is still shown" {
-  tab = open_with([1, 2, 3, 4].map(it => Entry {
-    booking: :troupe(it),
-    moves: whole_evening([90; 5]),
-  }))
-
+  entries = [1, 2, 3, 4].map(it => Entry { booking: :troupe(it), moves: whole_evening([90; 5]) })
+  tab = open_with_saved(diary_text(entries))
   expect summary(tab)
     == "Of 20 show kicks, you set 9 too high, 10 too low and 1 just right. "
       + "On average, you set the hat 1.1 inches too low."
-  text = tab.stored(:unsent, "how-high-the-hat") else panic("the evenings were saved")
-  tab.store(:unsent, "how-high-the-hat", text.replace(`"troupe":4,`, `"troupe:4,`))
+  text = saved_text_in(tab) else panic("the evenings were saved")
+  plant(tab, text.replace(`"troupe":4,`, `"troupe:4,`))
   if each(false, true) { tab.reload() }
   expect summary(tab)
     == "Of 15 show kicks, you set 7 too high, 7 too low and 1 just right. "
@@ -129,12 +121,7 @@ test "a damaged evening no longer counts, and the warning is still shown" {
 
 test "an evening that's dropped by the limit of 100 no longer counts" {
   begun = List.filled_by(98, i => Entry { booking: :troupe(i + 2), moves: [:kick(0, 90)] })
-  tab = open_with(
-    [
-      Entry { booking: :troupe(1), moves: mixed_evening },
-      Entry { booking: :tour(1), moves: through_show(mixed_tour) },
-    ] + begun
-  )
+  tab = open_with_saved(diary_text(mixed_games + begun))
   expect summary(tab) == of_both
   tab.visit("/?troupe=500")
   choose(tab, 90)
@@ -153,8 +140,8 @@ test "the summary is what comes of adding up the cards in the results" {
   number = each(1..=12)
   heights: List<Height> = all_places().map(place => 72 + (11 * number + 17 * place) % 49)
   moves = whole_evening(heights, practice: [(number % 5, 8)])
-  tab = open_with([Entry { booking: :troupe(number), moves }])
-  tab.visit("/?troupe={number}")
+  text = diary_text([Entry { booking: :troupe(number), moves }])
+  tab = open_with_saved(text, address: "/?troupe={number}")
   gaps = tab.texts(css(".remark")).map(remark => inches_off_in(remark))
   (high, low) = (gaps.count(gap => gap > 0), gaps.count(gap => gap < 0))
   average = (F64(gaps.sum()) / 5.0).abs().to_fixed(1)

@@ -1,10 +1,10 @@
 // What fits in the window together, on a phone that's held either way.
-import json
 import test_tabs { BoundingBox, BrowserTab, css, open_blank_tab, wait }
-import ./helpers { call_up, choose, choose_for_everyone, save_tour, set_hat, start_show }
-import ./rules/diary { Diary, Entry }
+import ./helpers {
+  call_up, choose, choose_for_everyone, diary_text, plant, set_hat, start_show, tour_text,
+}
 import ./rules/evening { Move }
-import ./rules/game_helpers { mixed_evening, mixed_tour, through_show, up_to_show, worn_out_tour }
+import ./rules/game_helpers { mixed_games, mixed_tour, through_show, up_to_show, worn_out_tour }
 
 with test_tabs
 
@@ -150,7 +150,7 @@ test "every upright window has the suggestions with the stage, and a tall one th
 
 fn open_phone_on_tour(size: (Int, Int), moves: [Move]) -> Phone {
   phone = open_phone(size)
-  save_tour(phone.tab, moves)
+  plant(phone.tab, tour_text(moves))
   phone.tab.visit("/?tour=1")
   phone
 }
@@ -205,11 +205,7 @@ test "every window has a tour's show in sight, and nothing overflows in its resu
 test "every window has the whole summary in sight, and nothing overflows around it" {
   set_time_limit(3m)
   var phone = open_phone(windows[0])
-  entries = [
-    Entry { booking: :troupe(1), moves: mixed_evening },
-    Entry { booking: :tour(1), moves: through_show(mixed_tour) },
-  ]
-  phone.tab.store(:unsent, "how-high-the-hat", json.encode(Diary { entries }))
+  plant(phone.tab, diary_text(mixed_games))
   phone.tab.click("Your evenings")
   wait(1s)
   for size in windows {

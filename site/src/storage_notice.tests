@@ -1,6 +1,6 @@
 import random
 import test_tabs { BrowserTab, css }
-import ./helpers { call_up, choose, open_tour, open_troupe, start_show }
+import ./helpers { call_up, choose, open_tour, open_troupe, saved_text_in, start_show }
 import ./rules/saved_text { read_diary }
 
 with test_tabs
@@ -52,8 +52,7 @@ test "with storage full, a refused move brings no warning, and doesn't end one" 
 }
 
 fn count_saved_moves(tab: BrowserTab) -> Int {
-  diary = read_diary(tab.stored(:unsent, "how-high-the-hat") else return 0)
-    else panic("only the page has written it")
+  diary = read_diary(saved_text_in(tab) else return 0) else panic("only the page has written it")
   diary.entries.sum(entry => entry.moves.size)
 }
 

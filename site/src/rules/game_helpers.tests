@@ -1,5 +1,6 @@
 // The games that the tests of the rules and of the page share, as lists of moves. Troupe 1 and tour
 // 1 are Eivind (5 free kicks), Tuva (2), Torleiv (3), Ola (2) and Ragna (4).
+import ./diary { Entry }
 import ./evening { Evening, Move }
 import ./odds { Height }
 import ./troupe { Place, TroupeNumber, all_places }
@@ -70,4 +71,9 @@ pub const worn_out_tour: List<List<Move>> = [
   night([(tuva, 8)], [(tuva, 98), (torleiv, 100), (ragna, 92)]),
   night([], [(tuva, 96), (torleiv, 100), (ragna, 92)]),
   night([], [(tuva, 92), (torleiv, 100), (ragna, 92)]),
+]
+
+pub const mixed_games: List<Entry> = [
+  Entry { booking: :troupe(1), moves: mixed_evening },
+  Entry { booking: :tour(1), moves: through_show(mixed_tour) },
 ]

@@ -1,5 +1,7 @@
 import test_tabs { becomes_true, css, open_tab, wait }
-import ../helpers { choose, choose_for_everyone, kick_at, open_tour, open_troupe, start_show }
+import ../helpers {
+  choose, choose_for_everyone, kick_at, open_tour, open_troupe, plant, start_show,
+}
 import ../rules/game_helpers { eivind, mixed_tour, night, ola, ragna, torleiv, tuva, up_to_show }
 
 with test_tabs
@@ -74,11 +76,7 @@ test "a show that's under way ends if the player leaves, or if its evening is er
   start_show(tab)
   wait(6s)
   expect tab.texts(css(".outcome")) == ["Hit, +18", "Miss"]
-  if each(true, false) {
-    tab.click("New troupe")
-  } else {
-    tab.store(:unsent, "how-high-the-hat", none)
-  }
+  if each(true, false) { tab.click("New troupe") } else { plant(tab, none) }
 
   for pause in [0s, 20s] {
     wait(pause)
