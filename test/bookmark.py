@@ -5,6 +5,7 @@ import contextlib
 import re
 
 from chromium import HELD_STORAGE, KICKS, Browser, copy_of, crash, new_profile, serve_site, texts
+from games import begin_troupe_3, finish_troupe_1
 
 site = serve_site()
 WHERE = f"[location.search, {texts('.troupe-number')}]"
@@ -19,21 +20,11 @@ def begin_troupe_2(browser):
     browser.set_heights(1)
 
 
-def begin_troupe_3(browser):
-    browser.open(site + "?troupe=3")
-    browser.set_heights(1)
-
-
 def begin_tour_1(browser):
     browser.open(site + "?tour=1")
     browser.click("#kick")
     browser.expect(KICKS, 1)
     browser.set_heights(2)
-
-
-def finish_troupe_1(browser):
-    browser.open(site + "?troupe=1")
-    browser.finish_evening()
 
 
 def expect_tour_1(browser):

@@ -161,8 +161,9 @@ class QuietHandler(http.server.SimpleHTTPRequestHandler):
         pass
 
 
+@functools.cache
 def serve_site():
-    """Returns the site's address. A machine with no Chromium skips the script."""
+    """Returns the site's address, and starts its server once. With no Chromium, it skips the script."""
     if not CHROMIUM:
         with open(os.environ["SKIP_FILE"], "w") as reason:
             reason.write("there's no Chromium")

@@ -6,6 +6,7 @@ import time
 from chromium import (
     HEIGHTS, HELD_STORAGE, KICKS, Browser, copy_of, crash, new_profile, serve_site, texts,
 )
+from games import finish_troupe_1
 
 site = serve_site()
 SHOWN = f"[{HEIGHTS}, {KICKS}, {texts('.night-sign .night')}, !!document.querySelector('.program, .percent')]"
@@ -18,11 +19,6 @@ def leave_games_at_each_stage(browser):
         browser.open(f"{site}?{game}")
         browser.set_heights(heights)
     browser.start_show()
-
-
-def finish_troupe_1(browser):
-    browser.open(site + "?troupe=1")
-    browser.finish_evening()
 
 
 def press_everything(browser):

@@ -3,22 +3,13 @@
 import time
 
 from chromium import SLOW_STORAGE, Browser, copy_of, crash, new_profile, serve_site, texts
+from games import begin_troupe_3, finish_troupe_1
 
 site = serve_site()
 SUMMARY = (
     "Of 5 show kicks, you set 2 too high, 3 too low and 0 just right. "
     "On average, you set the hat 3.4 inches too low."
 )
-
-
-def begin_troupe_3(browser):
-    browser.open(site + "?troupe=3")
-    browser.set_heights(1)
-
-
-def finish_troupe_1(browser):
-    browser.open(site + "?troupe=1")
-    browser.finish_evening()
 
 
 def expect_both_evenings(browser):
