@@ -5,8 +5,8 @@ import ./helpers {
   open_with_saved, plant, play_moves, play_whole_evening, saved_text_in, start_show, unread_key,
 }
 import ./rules/diary { Entry }
-import ./rules/odds { Height }
 import ./rules/game_helpers { mixed_tour, through_show, up_to_show }
+import ./rules/odds { Height }
 
 with test_tabs
 

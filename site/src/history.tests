@@ -4,11 +4,11 @@ import ./helpers {
   play_whole_evening, saved_text_in, start_show,
 }
 import ./rules/evening { Move }
-import ./rules/odds { Height }
 import ./rules/game_helpers {
   mixed_evening, mixed_games, mixed_tour, night, through_show, torleiv, tuva, up_to_show,
   whole_evening,
 }
+import ./rules/odds { Height }
 import ./rules/troupe { all_places }
 
 with test_tabs

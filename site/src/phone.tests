@@ -1,37 +1,10 @@
 // What fits in the window together, on a phone that's held either way.
-import test_tabs { BoundingBox, BrowserTab, css, open_blank_tab, wait }
-import ./helpers {
-  call_up, choose, choose_for_everyone, diary_text, plant, set_hat, start_show, tour_text,
-}
-import ./rules/evening { Move }
+import test_tabs { css, wait }
+import ./helpers { call_up, choose, choose_for_everyone, diary_text, plant, set_hat, start_show }
+import ./phone_helpers { Phone, open_phone, open_phone_on_tour, windows }
 import ./rules/game_helpers { mixed_games, mixed_tour, through_show, up_to_show, worn_out_tour }
 
 with test_tabs
-
-data Phone { tab: BrowserTab, width: Int, height: Int }
-
-fn open_phone(size: (Int, Int)) -> Phone {
-  (width, height) = size
-  tab = open_blank_tab()
-  tab.add_touch_screen()
-  tab.resize(width, height)
-  tab.visit("/?troupe=1")
-  tab.set_frame_rate(4)
-  Phone { tab, width, height }
-}
-
-fn Phone.scroll_to_stage(self) {
-  @tab.scroll_by(css("main"), 0.0, @tab.bounding_box(css(".stage")).y - 2.0)
-}
-
-fn Phone.expect_in_sight(self, selector: Str) {
-  for box in @tab.bounding_boxes(css(selector)) {
-    expect 0.0 <= box.x and box.x + box.width <= F64(@width)
-    expect 0.0 <= box.y and box.y + box.height <= F64(@height)
-  }
-
-  expect not @tab.overflows_horizontally(css("html"))
-}
 
 test "held sideways, a phone shows the stage and its controls, and stays still for a kick" {
   set_time_limit(120s)
@@ -59,23 +32,6 @@ test "held sideways, a phone opens the show with the whole stage in sight" {
   start_show(phone.tab)
   expect phone.tab.is_visible("The show")
   phone.expect_in_sight(".stage")
-}
-
-// Each screen is held both ways, with and without the room that a browser's bars take. The last
-// three are small tablets, whose windows are neither narrow nor short.
-const windows: List<(Int, Int)> = [
-  (320, 568), (360, 640), (375, 667), (360, 800), (390, 844), (412, 915), (440, 956),
-  (600, 960), (690, 829), (736, 884),
-].flat_map(((short, long)) => [
-  (short, long),
-  (short, long - 120),
-  (long, short),
-  (long, short - 50),
-])
-
-fn Phone.resize(edit self, size: (Int, Int)) {
-  (@width, @height) = size
-  @tab.resize(@width, @height)
 }
 
 // A stage that fitted by shrinking to a stamp would be no use.
@@ -148,13 +104,6 @@ test "every upright window has the suggestions with the stage, and a tall one th
   }
 }
 
-fn open_phone_on_tour(size: (Int, Int), moves: [Move]) -> Phone {
-  phone = open_phone(size)
-  plant(phone.tab, tour_text(moves))
-  phone.tab.visit("/?tour=1")
-  phone
-}
-
 const tour_controls = ".stage, .picker > *, #kick, #choose, .kicks-left"
 
 test "on a tour's third night, a phone has the stage, its controls and the kicks left in sight" {
@@ -214,83 +163,6 @@ test "every window has the whole summary in sight, and nothing overflows around 
     phone.expect_in_sight(".habit")
     expect phone.tab.bounding_box(css(".habit")).y < phone.tab.bounding_box(css(".history")).y
     expect not phone.tab.overflows_horizontally(css("dialog, .habit"))
-  }
-}
-
-// Taps whatever is in the middle of this part of the window.
-fn Phone.tap_spot(self, spot: BoundingBox) {
-  // While a dialog is open, the rest of the window is its backdrop.
-  layer = css(if @tab.count(css("dialog")) == 0 { "html" } else { "dialog" })
-  corner = @tab.bounding_box(layer)
-  (x, y) = (spot.x + spot.width / 2.0, spot.y + spot.height / 2.0)
-  @tab.finger_down(layer, x - corner.x, y - corner.y)
-  @tab.finger_up()
-}
-
-// Returns where it ends up, which is higher if the page can't scroll that far back.
-fn Phone.scroll_to_foot(self, selector: Str) -> BoundingBox {
-  box = @tab.bounding_box(css(selector))
-  @tab.scroll_by(css("main"), 0.0, box.y + box.height + 10.0 - F64(@height))
-  @tab.bounding_box(css(selector))
-}
-
-fn Phone.has_show_started(self) -> Bool { @tab.count(css(".program")) == 1 }
-
-test "taps that go on after the last height is set don't start the show" {
-  set_time_limit(120s)
-  phone = open_phone(each((390, 664), (667, 375)))
-  (address, taps, heights) = each(("/?tour=1", 5, 3), ("/?troupe=1", 7, 5))
-  phone.tab.visit(address)
-  spot = phone.scroll_to_foot("#choose")
-  for _ in 0..taps {
-    phone.tap_spot(spot)
-    wait(700ms)
-  }
-
-  expect not phone.has_show_started()
-  phone.tab.tap("Not yet")
-  expect phone.tab.texts(css(".plan"))[..heights] == List.filled(heights, "90 in")
-  for target in [css("#start"), "Yes, start"] {
-    wait(700ms)
-    phone.tab.tap(target)
-  }
-
-  expect phone.has_show_started()
-}
-
-test "a second tap on the × of a refusal doesn't start the show, or spend a kick" {
-  phone = open_phone_on_tour((390, 664), [:choose(0, 90), :choose(1, 90), :choose(2, 90)])
-  call_up(phone.tab, "Ola")
-  phone.scroll_to_stage()
-  phone.tab.tap(css("#choose"))
-  wait(1s)
-  spot = phone.tab.bounding_box("Dismiss")
-  for _ in 0..2 {
-    phone.tap_spot(spot)
-    wait(600ms)
-  }
-
-  expect not phone.has_show_started()
-  expect phone.tab.texts(css(".kicks-left")) == ["8 kicks left"]
-}
-
-// With the stage's buttons at the foot of the window, a tap that's meant for one asks the question.
-test "in every window, the yes that starts the show comes up clear of any control or message" {
-  set_time_limit(3m)
-  var phone = open_phone_on_tour(windows[0], [:choose(0, 90), :choose(1, 90), :choose(2, 90)])
-  call_up(phone.tab, "Ola")
-  for size in windows {
-    phone.resize(size)
-    _ = phone.scroll_to_foot("#choose")
-    phone.tab.press("s")
-    wait(500ms)
-    controls = phone.tab.bounding_boxes(css("button, input, label, .grip, .toast"))
-    phone.tab.press_in(css("#start"), "enter")
-    wait(500ms)
-    phone.expect_in_sight("dialog")
-    yes = phone.tab.bounding_box("Yes, start")
-    expect not controls.any(box => box.overlaps(yes))
-    for label in ["Dismiss", "Not yet"] { phone.tab.click(label) }
   }
 }
 

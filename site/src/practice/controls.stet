@@ -5,6 +5,7 @@ import ../rules/odds { highest_height, lowest_height }
 import ../rules/practice { Practice, cost_of_kick }
 import ../rules/score { points_for }
 import ../session
+import ../taps
 import ../words
 
 pub view Controls() {
@@ -28,7 +29,7 @@ view KickButton() {
     aria-disabled={
       session.kick.running or not session.can_play(:kick(session.place, session.height))
     }
-    on.click={if event.click_count != 2 { session.kick() }}
+    on.click={if taps.is_not_second(event) { session.kick() }}
   >
     if @practice.is_worn_out() {
       <strong>"Worn out"</strong>
@@ -54,7 +55,7 @@ view ChooseButton() {
   <button
     id="choose"
     aria-disabled={not evenings.is_ready}
-    on.click={if event.click_count < 2 { session.choose() }}
+    on.click={if taps.is_first(event) { session.choose() }}
   >
     <strong>"Use {session.height} in for the show"</strong>
     <small>

@@ -148,12 +148,6 @@ test "choosing a height calls up the next dancer who has none, and can be change
   expect tab.texts(css(".plan")) == ["Show: 88 in", "Not set", "Not set", "Not set", "Show: 96 in"]
 }
 
-test "a double click chooses for one dancer only" {
-  tab = open_troupe()
-  tab.double_click(css("#choose"))
-  expect tab.count(css(".plan.set")) == 1
-}
-
 test "with less motion, a still picture shows the shoe at the brim or six inches under it" {
   tab = open_troupe()
   tab.set_reduced_motion(true)

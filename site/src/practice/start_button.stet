@@ -1,7 +1,9 @@
-// The button that ends the practice, once the player has said that they mean it.
+// The button that asks whether to start the show.
 import ../session
+import ../taps
 
-// On a phone it appears under the finger that set the last height, so a second tap is ignored.
+// On a phone it comes up under the finger that set the last height, whose double tap mustn't put
+// the question.
 pub view StartButton() {
   live unset = session.evening.heights_to_set()
 
@@ -9,7 +11,7 @@ pub view StartButton() {
     id="start"
     class.primary={@unset == 0}
     disabled={@unset > 0}
-    on.click={if event.click_count < 2 { session.ask_to_start_show() }}
+    on.click={if taps.is_first(event) { session.ask_to_start_show() }}
   >
     <strong>"Start the show"</strong>
     <small>

@@ -1,6 +1,6 @@
 import ./evening { Evening, Performance }
-import ./practice { Kick, Stamina }
 import ./game_helpers { eivind, night, ola, ragna, torleiv, tour_after, tuva }
+import ./practice { Kick, Stamina }
 
 fn hit(height: Height) -> Kick { Kick { height, is_hit: true } }
 fn miss(height: Height) -> Kick { Kick { height, is_hit: false } }

@@ -1,9 +1,9 @@
 import ./evening
-import ./odds { Height }
 import ./game_helpers {
   evening_after, mixed_evening, mixed_tour, through_show, torleiv, tour_after, tuva, up_to_show,
   whole_evening,
 }
+import ./odds { Height }
 import ./troupe { Place, TroupeNumber }
 
 fn danced(heights: [Height], practice: [(Place, Int)] = [], number: TroupeNumber = 1) -> Evening {

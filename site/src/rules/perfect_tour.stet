@@ -3,7 +3,7 @@ import ./evening { lineup_size }
 import ./odds { Talent }
 import ./practice { cost_of_show, tour_nights }
 import ./score { Worth, best_worth }
-import ./troupe { Place, all_places, count_by_place, troupe_size }
+import ./troupe { Place, all_places, troupe_size }
 
 // Whether each dancer is in the show, by their place.
 pub type Lineup = [Bool; troupe_size] where it.count(dances => dances) == lineup_size

@@ -1,7 +1,7 @@
-import ./odds { Height, Talent }
 import ./game_helpers {
   flawless_tour, mixed_tour, through_show, tour_after, up_to_show, worn_out_tour,
 }
+import ./odds { Height, Talent }
 import ./troupe { Place, TroupeNumber }
 
 fn figures(tour: Evening) -> List<Int> {

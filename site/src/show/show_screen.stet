@@ -5,6 +5,7 @@ import ../rules/troupe { Person }
 import ../scene { Scene }
 import ../session
 import ../stage/figure { Portrait }
+import ../taps
 import ../words
 
 pub view ShowScreen() {
@@ -14,6 +15,7 @@ pub view ShowScreen() {
   live shown = if @is_playing { session.kicks_shown } else { @acts.size }
   live total = @acts[..@shown].sum(act => points_won(act.kick))
 
+  // One button skips and then goes on, so a double tap mustn't do both.
   fn move_on() {
     if @is_playing { session.stop_dancing() } else { session.go_on() }
   }
@@ -37,7 +39,7 @@ pub view ShowScreen() {
         }
       </ol>
       <p class="total">"Tonight's total " <strong>{words.points(@total)}</strong></p>
-      <button class.primary={not @is_playing} on.click={if event.click_count < 2 { move_on() }}>
+      <button class.primary={not @is_playing} on.click={if taps.is_first(event) { move_on() }}>
         if @evening.is_finished() {
           "Skip to the true odds"
         } else if @is_playing {
