@@ -12,7 +12,7 @@ limits site
 
   // Nothing may learn them early by trying moves on a copy of the evening, or on a made-up one.
   only site/src/rules/diary may use site/src/rules/evening.Evening.new, site/src/rules/evening.Evening.play
-  only site/src/evenings, site/src/history may use site/src/rules/diary.Entry.evening
-  only site/src/evenings may use site/src/rules/diary.Diary.play
+  only site/src/current, site/src/history may use site/src/rules/diary.Entry.evening
+  only site/src/current may use site/src/rules/diary.Diary.play, site/src/saving.change
 
 ui site/

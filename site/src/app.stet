@@ -1,11 +1,11 @@
 import site
 import widgets/dialog
 import widgets/toasts
-import ./evenings
 import ./keys
 import ./masthead { Masthead }
 import ./practice/practice_screen { PracticeScreen }
 import ./results/results_screen { ResultsScreen }
+import ./saving
 import ./session
 import ./show/show_screen { ShowScreen }
 import ./storage_notice { StorageNotice }
@@ -29,7 +29,7 @@ view Page() {
   <div class="page" class.on-tour={session.evening.is_tour} on.keydown={keys.press(event)}>
     <Masthead/>
     <StorageNotice/>
-    <main aria-busy={not evenings.is_ready}>
+    <main aria-busy={not saving.is_ready}>
       if @is_at_show {
         <ShowScreen/>
       } else if session.report is some(report) {

@@ -95,3 +95,15 @@ pub fn choose_for_everyone(tab: BrowserTab) {
 }
 
 pub fn play_whole_evening(tab: BrowserTab) { play_moves(tab, mixed_evening) }
+
+pub fn title_of(tab: BrowserTab) -> Text { tab.texts(css(".troupe-number")).join("") }
+
+// Returns the games in "Your evenings", and whether it says that some play couldn't be read.
+pub fn listed(tab: BrowserTab) -> (List<Text>, Bool) {
+  tab.click("Your evenings")
+  titles = tab.texts(css(".history a"))
+  says_so = tab.has_text(css("dialog"), "Some saved play couldn't be read")
+  expect tab.has_text(css("dialog"), "There are none yet") == (titles.is_empty() and not says_so)
+  tab.click("Close")
+  (titles, says_so)
+}

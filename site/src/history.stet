@@ -1,35 +1,36 @@
 // The list of the troupes that the player has worked with, for an evening or a tour, under a
 // summary of how they've set the hat.
 import widgets/dialog
-import ./evenings
+import ./address
 import ./rules/diary { Entry }
 import ./rules/habit { habit_over }
 import ./rules/score
 import ./rules/tour_score { score_tour }
+import ./saving
 import ./session
 import ./storage_notice { UnsavedWarning }
 import ./words
 
 // A tour's score or its inches off would tell of its talents before the third show was over.
 fn is_tour_on_stage(entry: Entry) -> Bool {
-  entry.booking is :tour(_) and entry.booking == evenings.booking and session.put_on_show.running
+  entry.booking is :tour(_) and entry.booking == address.booking and session.put_on_show.running
 }
 
 pub view History(on.close) {
-  live counted = evenings.diary.entries.filter(entry => not is_tour_on_stage(entry))
+  live counted = saving.diary.entries.filter(entry => not is_tour_on_stage(entry))
   live habit = habit_over(@counted.map(entry => entry.evening()))
 
   <dialog.Dialog aria-label="Your evenings" on.close={on.close()}>
     <h2>"Your evenings"</h2>
     <UnsavedWarning/>
-    if evenings.is_damaged {
+    if saving.is_damaged {
       <p class="warning">"Some saved play couldn't be read, and has been left out."</p>
-    } else if evenings.diary.entries.is_empty() {
+    } else if saving.diary.entries.is_empty() {
       <p>"There are none yet. Each troupe is listed here once you've begun with it."</p>
     }
     if @habit is some(habit) { <p class="habit">{words.summary(habit)}</p> }
     <ul class="list history">
-      for entry in evenings.diary.entries.reversed() key entry.booking {
+      for entry in saving.diary.entries.reversed() key entry.booking {
         <li><Listing entry={entry} on.open={on.close()}/></li>
       }
     </ul>
@@ -41,9 +42,7 @@ view Listing(entry: Entry, on.open) {
   live evening = entry.evening()
 
   <div>
-    <a href={evenings.address_of(entry.booking)} on.click={on.open()}>
-      {words.title(entry.booking)}
-    </a>
+    <a href={address.link_to(entry.booking)} on.click={on.open()}>{words.title(entry.booking)}</a>
     <small>{@evening.dancers.map(dancer => dancer.person.first_name).join(", ")}</small>
   </div>
   <b>

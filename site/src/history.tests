@@ -1,7 +1,7 @@
 import test_tabs { BrowserTab, css, open_tab, wait }
 import ./helpers {
-  choose, diary_text, open_tour, open_troupe, open_with_saved, plant, play_moves,
-  play_whole_evening, saved_text_in, start_show,
+  choose, diary_text, kick_at, open_tour, open_troupe, open_with_saved, plant, play_moves,
+  play_whole_evening, saved_text_in, start_show, title_of,
 }
 import ./rules/evening { Move }
 import ./rules/game_helpers {
@@ -152,4 +152,41 @@ test "the summary is what comes of adding up the cards in the results" {
       } else {
         "On average, you set the hat {average} inches too {if gaps.sum() > 0 { "high" } else { "low" }}."
       }
+}
+
+test "the list of evenings has each score, newest first, and leads back to them" {
+  tab = open_troupe()
+  tab.click("Your evenings")
+  expect tab.has_text(css("dialog"), "There are none yet.")
+  tab.click("Close")
+  play_whole_evening(tab)
+  tab.click("Try another troupe")
+  kick_at(tab, 90)
+  tab.click("Your evenings")
+  expect tab.texts(css(".history a, .history b"))
+    == [title_of(tab), "In practice", "Troupe 1", "73%"]
+  tab.click(css(".history a", text: "Troupe 1"))
+  expect tab.texts(css(".percent")) == ["73%"] and tab.count(css("dialog")) == 0
+}
+
+test "a full diary of finished tours is listed with every score" {
+  set_time_limit(120s)
+  moves = through_show(mixed_tour)
+  entries = List.filled_by(100, i => Entry { booking: :tour(i + 1), moves })
+  tab = open_with_saved(diary_text(entries))
+  tab.click("Your evenings")
+  expect tab.count(css(".history a")) == 100 and tab.texts(css(".history b")).last() == "91%"
+}
+
+test "the score waits for the end of the third show, even in the list of evenings" {
+  tab = open_tour(up_to_show(mixed_tour))
+  start_show(tab)
+  for listed in ["Night 3", "91%"] {
+    tab.click("Your evenings")
+    expect tab.texts(css(".history b")) == [listed]
+    tab.click("Close")
+    if listed == "Night 3" { tab.click("Skip to the true odds") }
+  }
+
+  expect tab.texts(css(".percent")) == ["91%"]
 }

@@ -1,6 +1,6 @@
 // The title, and the buttons that are there on every screen.
 import icons { Icon }
-import ./evenings
+import ./address
 import ./help { Help }
 import ./history { History }
 import ./sound
@@ -16,9 +16,9 @@ pub view Masthead() {
       <p>"Learn each halling dancer's reach before practice tires them out."</p>
     </hgroup>
     <nav aria-label="Game">
-      <span class="troupe-number">{words.title(evenings.booking)}</span>
-      <Tool label="New troupe" icon={icons.shuffle} on.click={evenings.meet_new_troupe()}/>
-      <Tool label="New tour" icon={icons.route} on.click={evenings.begin_new_tour()}/>
+      <span class="troupe-number">{words.title(address.booking)}</span>
+      <Tool label="New troupe" icon={icons.shuffle} on.click={address.meet_new_troupe()}/>
+      <Tool label="New tour" icon={icons.route} on.click={address.begin_new_tour()}/>
       <Tool
         id="your-evenings"
         label="Your evenings"

@@ -1,12 +1,14 @@
 // Where the player is in the evening, and what they can do in it.
 import widgets/dialog
 import widgets/toasts
-import ./evenings
+import ./address
+import ./current
 import ./leaping
 import ./rules/evening { Move }
 import ./rules/odds { Height, highest_height, lowest_height }
 import ./rules/report { report_on }
 import ./rules/troupe { Place, all_places, troupe_size }
+import ./saving
 import ./sound
 
 const starting_height = 90
@@ -19,7 +21,7 @@ pub var is_asking_coach = false
 // How many of the show's kicks the player has watched.
 pub var kicks_shown: Size = 0
 
-pub live evening = evenings.current
+pub live evening = current.game
 pub live dancer = @evening.dancers[@place]
 pub live report = report_on(@evening)
 
@@ -31,14 +33,14 @@ fn take_up_evening() {
 }
 
 task follow_troupe {
-  restart on evenings.booking, @evening.night
+  restart on address.booking, @evening.night
 
   take_up_evening()
 }
 
 // Otherwise the hat would stay at its starting height, over a dancer whose own had come back.
 task follow_play_that_comes_back {
-  run while not evenings.is_ready
+  run while not saving.is_ready
   restart on @evening
 
   take_up_evening()
@@ -51,7 +53,7 @@ task abandon_erased_show {
   take_up_evening()
 }
 
-pub fn can_play(move: Move) -> Bool { evenings.is_ready and @evening.allows(move) }
+pub fn can_play(move: Move) -> Bool { saving.is_ready and @evening.allows(move) }
 
 // The stick stops at the ends of its range.
 pub fn move_hat(inches: Int) { @height = inches.clamp(lowest_height, highest_height) }
@@ -68,9 +70,9 @@ pub fn call_up(next: Place) {
 
 // Gives the hat's height to this dancer for the show, and calls up the next who has none.
 pub fn choose() {
-  if evenings.play(:choose(@place, @height)) {
+  if current.play(:choose(@place, @height)) {
     if @evening.next_without_height(@place) is some(next) { call_up(next) }
-  } else if evenings.is_ready and not @evening.is_over {
+  } else if saving.is_ready and not @evening.is_over {
     name = @dancer.person.first_name
     toasts.show(
       "Only three dance each night. Take one out to make room for {name}.",
@@ -79,7 +81,7 @@ pub fn choose() {
   }
 }
 
-pub fn take_out() { _ = evenings.play(:take_out(@place)) }
+pub fn take_out() { _ = current.play(:take_out(@place)) }
 
 pub action kick() {
   skip if running
@@ -87,7 +89,7 @@ pub action kick() {
   (kicker, trial) = (@place, @height)
   if not can_play(:kick(kicker, trial)) { return }
   await leaping.rise(kicker, trial)
-  if not evenings.play(:kick(kicker, trial)) { return leaping.clear() }
+  if not current.play(:kick(kicker, trial)) { return leaping.clear() }
   seen = @evening.dancers[kicker].practice.kicks.last() else panic("a kick was just played")
   await leaping.strike(seen.is_hit)
   await leaping.land()
@@ -109,7 +111,7 @@ pub action ask_to_start_show() {
 
 // Another tab may move the evening on, and a yes mustn't start some other show.
 task withdraw_question {
-  restart on evenings.booking, @evening.night, @evening.allows(:perform)
+  restart on address.booking, @evening.night, @evening.allows(:perform)
 
   ask_to_start_show.stop()
 }
@@ -118,7 +120,7 @@ task withdraw_question {
 pub action put_on_show() {
   skip if running
 
-  if not evenings.play(:perform) { return }
+  if not current.play(:perform) { return }
   stop_practicing()
   @kicks_shown = 0
   for turn, act in @evening.acts() {
@@ -138,7 +140,7 @@ pub action put_on_show() {
   await sleep(1200ms)
 }
 
-pub fn go_on() { _ = evenings.play(:go_on) }
+pub fn go_on() { _ = current.play(:go_on) }
 
 fn stop_practicing() {
   kick.stop()

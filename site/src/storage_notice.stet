@@ -1,5 +1,5 @@
 // What the player has to know about storage. None of it can be dismissed, or covers a control.
-import ./evenings
+import ./saving
 
 pub view StorageNotice() {
   var is_wait_noticeable = false
@@ -9,14 +9,14 @@ pub view StorageNotice() {
     @is_wait_noticeable = true
   }
 
-  if @is_wait_noticeable and not evenings.is_ready {
+  if @is_wait_noticeable and not saving.is_ready {
     <p class="alert" role="status">"Looking for your saved play. Moves don't count just yet."</p>
   }
   <UnsavedWarning/>
 }
 
 pub view UnsavedWarning() {
-  if evenings.has_unsaved_play {
+  if saving.has_unsaved_play {
     <p class="alert danger" role="alert">
       <span>
         <b>"Some of your play is unsaved."</b> " Storage may be full. Each move tries again."
@@ -28,5 +28,5 @@ pub view UnsavedWarning() {
 // This is for the stage, since the top of the page is out of sight while a phone is being played
 // on.
 pub view UnsavedSign() {
-  if evenings.has_unsaved_play { <p class="unsaved-sign">"Play unsaved"</p> }
+  if saving.has_unsaved_play { <p class="unsaved-sign">"Play unsaved"</p> }
 }

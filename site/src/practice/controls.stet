@@ -1,9 +1,9 @@
 // The controls that go with the stage.
 import icons { Icon }
-import ../evenings
 import ../rules/odds { highest_height, lowest_height }
 import ../rules/practice { Practice, cost_of_kick }
 import ../rules/score { points_for }
+import ../saving
 import ../session
 import ../taps
 import ../words
@@ -54,7 +54,7 @@ fn price_of_next_kick(practice: Practice) -> Text {
 view ChooseButton() {
   <button
     id="choose"
-    aria-disabled={not evenings.is_ready}
+    aria-disabled={not saving.is_ready}
     on.click={if taps.is_first(event) { session.choose() }}
   >
     <strong>"Use {session.height} in for the show"</strong>

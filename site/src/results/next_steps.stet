@@ -2,13 +2,14 @@
 import browser
 import icons { Icon }
 import widgets/toasts
-import ../evenings
+import ../address
+import ../current
 
 pub view NextSteps(percent: Int) {
   action share() {
     skip if running
 
-    game = if evenings.current.is_tour { "tour" } else { "troupe" }
+    game = if current.game.is_tour { "tour" } else { "troupe" }
     challenge =
       "I scored {percent}% at How High the Hat. Try the same {game}: {window.location.href}"
     if await Clipboard.write(challenge) {
@@ -19,8 +20,8 @@ pub view NextSteps(percent: Int) {
   }
 
   <div class="row">
-    <button class="primary" on.click={evenings.meet_new_troupe()}>"Try another troupe"</button>
-    <button on.click={evenings.begin_new_tour()}><Icon name={icons.route}/>"New tour"</button>
+    <button class="primary" on.click={address.meet_new_troupe()}>"Try another troupe"</button>
+    <button on.click={address.begin_new_tour()}><Icon name={icons.route}/>"New tour"</button>
     <button on.click={share()}><Icon name={icons.link}/>"Challenge a friend"</button>
   </div>
 }

@@ -1,7 +1,7 @@
-import test_tabs { css, open_tab }
-import ../helpers { open_tour, open_tour_results, open_troupe, play_whole_evening, start_show }
+import test_tabs { css }
+import ../helpers { open_tour_results }
 import ../rules/game_helpers {
-  eivind, flawless_tour, mixed_tour, night, ola, ragna, torleiv, tuva, up_to_show, worn_out_tour,
+  eivind, flawless_tour, mixed_tour, night, ola, ragna, torleiv, tuva, worn_out_tour,
 }
 
 with test_tabs
@@ -120,35 +120,4 @@ test "the luck is that of all nine kicks" {
   expect tab.texts(css(".fortune")) == ["Luck gave you 0.07 more than your heights are worth."]
   expect tab.count(css(".luck .outcome")) == 8
   expect tab.texts(css(".luck [data-points='7'] text")) == ["this tour"]
-}
-
-test "the score waits for the end of the third show, even in the list of evenings" {
-  tab = open_tour(up_to_show(mixed_tour))
-  start_show(tab)
-  for listed in ["Night 3", "91%"] {
-    tab.click("Your evenings")
-    expect tab.texts(css(".history b")) == [listed]
-    tab.click("Close")
-    if listed == "Night 3" { tab.click("Skip to the true odds") }
-  }
-
-  expect tab.texts(css(".percent")) == ["91%"]
-}
-
-test "a friend who follows the challenge begins the same tour" {
-  tab = open_tour_results(mixed_tour)
-  tab.click("Challenge a friend")
-  challenge = tab.copied() else ""
-  expect challenge.starts_with("I scored 91% at How High the Hat. Try the same tour: ")
-  expect challenge.ends_with("/?tour=1")
-  expect open_tab("/?tour=1", browser: "friend").texts(css(".night")) == ["Night 1 of 3"]
-}
-
-test "a new tour is offered after any results" {
-  is_after_tour = each(true, false)
-  tab = if is_after_tour { open_tour_results(mixed_tour) } else { open_troupe() }
-  if not is_after_tour { play_whole_evening(tab) }
-  tab.click(css(".score button", text: "New tour"))
-  expect tab.address().starts_with("/?tour=") and tab.address() != "/?tour=1"
-  expect tab.texts(css(".night")) == ["Night 1 of 3"]
 }
