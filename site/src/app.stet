@@ -16,17 +16,17 @@ const config = site.Config { base: "./" }
 claim before session.put_on_show() { dialog.confirm returned true }
 
 // A show stays up until the player goes on, unless it's the last.
-live is_at_show = session.put_on_show.running or session.evening.allows(:go_on)
+live is_at_show = session.put_on_show.running or session.game.allows(:go_on)
 
 // The screens share an address, so each would otherwise open wherever the last was scrolled to.
 task open_screen_at_top {
-  restart on @is_at_show, session.evening.is_over
+  restart on @is_at_show, session.game.has_show_begun
 
   Window.scroll("html", 0, 0)
 }
 
 view Page() {
-  <div class="page" class.on-tour={session.evening.is_tour} on.keydown={keys.press(event)}>
+  <div class="page" class.on-tour={session.game.is_tour} on.keydown={keys.press(event)}>
     <Masthead/>
     <StorageNotice/>
     <main aria-busy={not saving.is_ready}>

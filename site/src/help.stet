@@ -2,7 +2,7 @@
 import widgets/dialog
 import widgets/shortcuts
 import ./keys
-import ./rules/evening { kicks_a_night }
+import ./rules/game { kicks_a_night }
 import ./rules/odds {
   Talent, Temperament, highest_height, longest_reach, lowest_height, shortest_reach,
 }

@@ -2,7 +2,7 @@
 import json
 import test_tabs { BrowserTab, TabStorageArea, css, open_tab, wait }
 import ./rules/diary { Diary, Entry }
-import ./rules/evening { Move }
+import ./rules/game { Move }
 import ./rules/game_helpers { mixed_evening, mixed_heights, through_show }
 
 // Troupe 1 is Eivind (reach 92, uneven), Tuva (109, uneven), Torleiv (110, erratic), Ola (84,

@@ -18,7 +18,7 @@ fn is_tour_on_stage(entry: Entry) -> Bool {
 
 pub view History(on.close) {
   live counted = saving.diary.entries.filter(entry => not is_tour_on_stage(entry))
-  live habit = habit_over(@counted.map(entry => entry.evening()))
+  live habit = habit_over(@counted.map(entry => entry.game()))
 
   <dialog.Dialog aria-label="Your evenings" on.close={on.close()}>
     <h2>"Your evenings"</h2>
@@ -39,19 +39,19 @@ pub view History(on.close) {
 }
 
 view Listing(entry: Entry, on.open) {
-  live evening = entry.evening()
+  live game = entry.game()
 
   <div>
     <a href={address.link_to(entry.booking)} on.click={on.open()}>{words.title(entry.booking)}</a>
-    <small>{@evening.dancers.map(dancer => dancer.person.first_name).join(", ")}</small>
+    <small>{@game.dancers.map(dancer => dancer.person.first_name).join(", ")}</small>
   </div>
   <b>
-    if score_tour(@evening) is some(finished) and not is_tour_on_stage(entry) {
+    if score_tour(@game) is some(finished) and not is_tour_on_stage(entry) {
       "{finished.total.percent}%"
-    } else if @evening.is_tour {
-      "Night {@evening.night}"
-    } else if @evening.is_over {
-      "{score.total(@evening.performances()).percent}%"
+    } else if @game.is_tour {
+      "Night {@game.night}"
+    } else if @game.has_show_begun {
+      "{score.total(@game.performances()).percent}%"
     } else {
       "In practice"
     }

@@ -3,7 +3,7 @@ import ./helpers {
   choose, diary_text, kick_at, open_tour, open_troupe, open_with_saved, plant, play_moves,
   play_whole_evening, saved_text_in, start_show, title_of,
 }
-import ./rules/evening { Move }
+import ./rules/game { Move }
 import ./rules/game_helpers {
   mixed_evening, mixed_games, mixed_tour, night, through_show, torleiv, tuva, up_to_show,
   whole_evening,

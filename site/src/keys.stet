@@ -17,7 +17,7 @@ pub const commands: List<Command<Shortcut>> = [
 var listener = shortcuts.Listener()
 
 pub fn press(event: KeyEvent) {
-  if session.evening.is_over { return }
+  if session.game.has_show_begun { return }
   shortcut = @listener.press(event, commands) else return
 
   // A key that's held down may go on moving the hat, but mustn't wear a dancer out.

@@ -1,7 +1,7 @@
 // A tab with a touch screen, and the windows that it's tried in.
 import test_tabs { BrowserTab, css, open_blank_tab }
 import ./helpers { plant, tour_text }
-import ./rules/evening { Move }
+import ./rules/game { Move }
 
 pub data Phone { tab: BrowserTab, width: Int, height: Int }
 

@@ -8,15 +8,15 @@ import ./storage_notice { UnsavedSign }
 pub view Scene(children: view()) {
   live shown = leaping.flight
     else Flight { place: session.place, leap: Leap { height: session.height } }
-  live dancer = session.evening.dancers[@shown.place]
-  live onlookers = session.evening.dancers.map(it => it.person).filter(it => it != @dancer.person)
+  live dancer = session.game.dancers[@shown.place]
+  live onlookers = session.game.dancers.map(it => it.person).filter(it => it != @dancer.person)
 
   <Stage
     person={@dancer.person}
     fatigue={@dancer.practice.fatigue()}
     leap={@shown.leap}
     onlookers={@onlookers}
-    is_show={session.evening.is_over}
+    is_show={session.game.has_show_begun}
   >
     children()
     <UnsavedSign/>

@@ -1,10 +1,10 @@
-// Where the player is in the evening, and what they can do in it.
+// Where the player is in the game, and what they can do in it.
 import widgets/dialog
 import widgets/toasts
 import ./address
 import ./current
 import ./leaping
-import ./rules/evening { Move }
+import ./rules/game { Move }
 import ./rules/odds { Height, highest_height, lowest_height }
 import ./rules/report { report_on }
 import ./rules/troupe { Place, all_places, troupe_size }
@@ -21,39 +21,39 @@ pub var is_asking_coach = false
 // How many of the show's kicks the player has watched.
 pub var kicks_shown: Size = 0
 
-pub live evening = current.game
-pub live dancer = @evening.dancers[@place]
-pub live report = report_on(@evening)
+pub live game = current.game
+pub live dancer = @game.dancers[@place]
+pub live report = report_on(@game)
 
-// An evening is taken up at the first dancer who still needs a height, or else the first who's in.
-fn take_up_evening() {
+// A game is taken up at the first dancer who still needs a height, or else the first who's in.
+fn take_up_game() {
   stop_dancing()
-  first_in = all_places().first_where(it => @evening.dancers[it].show_height is not none)
-  call_up(@evening.next_without_height(troupe_size - 1) else first_in else 0)
+  first_in = all_places().first_where(it => @game.dancers[it].is_dancing())
+  call_up(@game.next_without_height(troupe_size - 1) else first_in else 0)
 }
 
-task follow_troupe {
-  restart on address.booking, @evening.night
+task follow_game {
+  restart on address.booking, @game.night
 
-  take_up_evening()
+  take_up_game()
 }
 
 // Otherwise the hat would stay at its starting height, over a dancer whose own had come back.
 task follow_play_that_comes_back {
   run while not saving.is_ready
-  restart on @evening
+  restart on @game
 
-  take_up_evening()
+  take_up_game()
 }
 
 // What's saved can be erased in the middle of the show, which leaves no show to play out.
 task abandon_erased_show {
-  run while put_on_show.running and not @evening.is_over
+  run while put_on_show.running and not @game.has_show_begun
 
-  take_up_evening()
+  take_up_game()
 }
 
-pub fn can_play(move: Move) -> Bool { saving.is_ready and @evening.allows(move) }
+pub fn can_play(move: Move) -> Bool { saving.is_ready and @game.allows(move) }
 
 // The stick stops at the ends of its range.
 pub fn move_hat(inches: Int) { @height = inches.clamp(lowest_height, highest_height) }
@@ -71,8 +71,8 @@ pub fn call_up(next: Place) {
 // Gives the hat's height to this dancer for the show, and calls up the next who has none.
 pub fn choose() {
   if current.play(:choose(@place, @height)) {
-    if @evening.next_without_height(@place) is some(next) { call_up(next) }
-  } else if saving.is_ready and not @evening.is_over {
+    if @game.next_without_height(@place) is some(next) { call_up(next) }
+  } else if saving.is_ready and not @game.has_show_begun {
     name = @dancer.person.first_name
     toasts.show(
       "Only three dance each night. Take one out to make room for {name}.",
@@ -90,7 +90,7 @@ pub action kick() {
   if not can_play(:kick(kicker, trial)) { return }
   await leaping.rise(kicker, trial)
   if not current.play(:kick(kicker, trial)) { return leaping.clear() }
-  seen = @evening.dancers[kicker].practice.kicks.last() else panic("a kick was just played")
+  seen = @game.dancers[kicker].practice.kicks.last() else panic("a kick was just played")
   await leaping.strike(seen.is_hit)
   await leaping.land()
 }
@@ -109,9 +109,9 @@ pub action ask_to_start_show() {
   if is_meant { put_on_show() }
 }
 
-// Another tab may move the evening on, and a yes mustn't start some other show.
+// Another tab may move the game on, and a yes mustn't start some other show.
 task withdraw_question {
-  restart on address.booking, @evening.night, @evening.allows(:perform)
+  restart on address.booking, @game.night, @game.allows(:perform)
 
   ask_to_start_show.stop()
 }
@@ -123,7 +123,7 @@ pub action put_on_show() {
   if not current.play(:perform) { return }
   stop_practicing()
   @kicks_shown = 0
-  for turn, act in @evening.acts() {
+  for turn, act in @game.acts() {
     call_up(act.place)
     sound.play_fiddle(turn)
     phrase_end = Clock.monotonic() + sound.phrase_length

@@ -1,6 +1,6 @@
 // How the page puts its numbers into words.
 import ./rules/diary { Booking }
-import ./rules/evening { Dancer }
+import ./rules/game { Dancer }
 import ./rules/habit { Habit }
 import ./rules/practice { Kick, Practice }
 import ./rules/troupe { Person }

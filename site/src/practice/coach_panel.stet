@@ -1,6 +1,6 @@
 // The coach's suggestion, for a player who asks for it.
 import ../rules/coach { Hunch }
-import ../rules/evening { kicks_a_night }
+import ../rules/game { kicks_a_night }
 import ../rules/odds { Height, longest_reach, shortest_reach }
 import ../rules/practice { Practice }
 import ../session
@@ -24,7 +24,7 @@ pub view CoachPanel() {
     </header>
     if session.is_asking_coach {
       <Suggestion name={session.dancer.person.first_name} practice={session.dancer.practice}/>
-      if session.evening.is_tour { <SuggestedLineup/> }
+      if session.game.is_tour { <SuggestedLineup/> }
     } else {
       <Steps/>
     }
@@ -41,7 +41,7 @@ view Steps() {
     </li>
     <li>
       <b>"Know when to stop. "</b>
-      if session.evening.is_tour {
+      if session.game.is_tour {
         "The troupe shares {kicks_a_night} kicks a night. After a dancer's free ones, each costs "
         "reach until they sit a show out."
       } else {
@@ -50,7 +50,7 @@ view Steps() {
     </li>
     <li>
       <b>"Set the show. "</b>
-      if session.evening.is_tour {
+      if session.game.is_tour {
         "Three dance, and a hit wins a point for every inch above 72. The show costs each of them "
         "3 inches of reach, and the other two start the next night fresh."
       } else {
@@ -61,7 +61,7 @@ view Steps() {
 }
 
 view Suggestion(name: Str, practice: Practice) {
-  live advice = coach.advise(practice, is_out_of_kicks: session.evening.is_out_of_kicks())
+  live advice = coach.advise(practice, is_out_of_kicks: session.game.is_out_of_kicks())
   live likely = @advice.hunch.likely_reach()
   live percent = (100.0 * @advice.hunch.chance(session.height)).to_fixed(0)
 
@@ -85,7 +85,7 @@ view Suggestion(name: Str, practice: Practice) {
 }
 
 view SuggestedLineup() {
-  live dancers = session.evening.dancers
+  live dancers = session.game.dancers
   live picked = coach.lineup(@dancers.map(dancer => dancer.practice))
 
   <p class="coach-lineup">

@@ -25,7 +25,7 @@ view KickButton() {
 
   <button
     id="kick"
-    class.primary={not session.evening.allows(:perform)}
+    class.primary={not session.game.allows(:perform)}
     aria-disabled={
       session.kick.running or not session.can_play(:kick(session.place, session.height))
     }
@@ -34,7 +34,7 @@ view KickButton() {
     if @practice.is_worn_out() {
       <strong>"Worn out"</strong>
       <small>"No more practice tonight"</small>
-    } else if session.evening.is_out_of_kicks() {
+    } else if session.game.is_out_of_kicks() {
       <strong>"No kicks left"</strong>
       <small>"No more practice tonight"</small>
     } else {
@@ -59,7 +59,7 @@ view ChooseButton() {
   >
     <strong>"Use {session.height} in for the show"</strong>
     <small>
-      if session.evening.allows(:choose(session.place, session.height)) {
+      if session.game.allows(:choose(session.place, session.height)) {
         "A hit wins {words.points(points_for(session.height))}"
       } else {
         "Three are already in"

@@ -1,6 +1,6 @@
 // The row of dancers, from which the player picks one to work with.
 import widgets/tabs
-import ../rules/evening { Dancer }
+import ../rules/game { Dancer }
 import ../rules/troupe { all_places }
 import ../session
 import ../stage/figure { Portrait }
@@ -17,7 +17,7 @@ pub view Lineup() {
     selected={session.place}
     on.select={session.call_up(value)}
   >
-    view label(place) { <Card dancer={session.evening.dancers[place]}/> }
+    view label(place) { <Card dancer={session.game.dancers[place]}/> }
   </tabs.Tabs>
 }
 
@@ -25,17 +25,17 @@ view Card(dancer: Dancer) {
   <Portrait person={dancer.person}/>
   <span class="about">
     <strong>{dancer.person.first_name}</strong>
-    <span class="plan" class.set={dancer.show_height is not none}>
+    <span class="plan" class.set={dancer.is_dancing()}>
       if dancer.show_height is some(height) {
         <span class="prefix">"Show: "</span>
         "{height} in"
-      } else if session.evening.is_tour {
+      } else if session.game.is_tour {
         "Sits out"
       } else {
         "Not set"
       }
     </span>
-    if session.evening.is_tour {
+    if session.game.is_tour {
       <span class="lost">{words.reach_lost(dancer.practice.fatigue())}</span>
     }
     <span class="pips" aria-hidden="true">

@@ -15,13 +15,13 @@ pub view PracticeScreen() {
   <div class="troupe">
     <Lineup/>
     <StartButton/>
-    if session.evening.is_tour { <TonightsThree/> }
+    if session.game.is_tour { <TonightsThree/> }
   </div>
   <tabs.Panel id="lineup" class="hall">
     <div class="panel with-stage">
       <Scene>
         <HatGrip on.move={session.move_hat(value)}/>
-        if session.evening.kicks_left() is some(count) { <NightSign kicks_left={count}/> }
+        if session.game.kicks_left() is some(count) { <NightSign kicks_left={count}/> }
       </Scene>
       <Controls/>
     </div>

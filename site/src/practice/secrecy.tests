@@ -2,7 +2,7 @@
 // have the same people in the same order, and each has another reach and temperament in the other.
 import test_tabs { BrowserTab, becomes_true, css, open_tab, wait }
 import ../helpers { call_up, choose, kick_at, play_moves, set_hat, start_show }
-import ../rules/evening { Evening, Move }
+import ../rules/game { Game, Move }
 import ../rules/odds { Height }
 import ../rules/troupe { Place, TroupeNumber }
 
@@ -19,7 +19,7 @@ test "the twin troupes differ in every talent, and in nothing that's public" {
 // Returns heights that wear this dancer out, and go the same way in both troupes. They're by turns
 // the highest that both hit and the lowest that both miss, so the two had very different odds.
 fn trials_for(place: Place) -> List<Height> {
-  var evenings = twins.map(number => Evening(number)), trials = List<Height>()
+  var evenings = twins.map(number => Game(number)), trials = List<Height>()
   while evenings[0].allows(:kick(place, 72)) {
     hits = odds.all_heights().filter(height => evenings.all(it => would_hit(it, place, height)))
     misses =
@@ -37,7 +37,7 @@ fn trials_for(place: Place) -> List<Height> {
   trials
 }
 
-fn would_hit(take evening: Evening, place: Place, height: Height) -> Bool {
+fn would_hit(take evening: Game, place: Place, height: Height) -> Bool {
   expect evening.play(:kick(place, height))
   evening.dancers[place].practice.kicks.last()?.is_hit == true
 }
@@ -69,7 +69,7 @@ test "every word and shape is the same for twins, before, during and after each 
   place: Place = each(0..5)
   tabs = open_twins()
   for tab in tabs {
-    call_up(tab, Evening(twins[0]).dancers[place].person.first_name)
+    call_up(tab, Game(twins[0]).dancers[place].person.first_name)
   }
 
   expect_alike(tabs)
@@ -116,12 +116,12 @@ test "twins are painted alike" with test_tabs {
 }
 
 // Returns the highest hat that both twins hit with these moves, or the lowest that both miss.
-fn height_alike(tours: [Evening], is_hit: Bool, goes: fn(Evening, Height) -> Bool) -> Height {
+fn height_alike(tours: [Game], is_hit: Bool, goes: fn(Game, Height) -> Bool) -> Height {
   alike = odds.all_heights().filter(height => tours.all(tour => goes(tour, height) == is_hit))
   (if is_hit { alike.last() } else { alike.first() }) else panic("the twins never kick alike")
 }
 
-fn would_hit_in_show(take tour: Evening, place: Place, height: Height) -> Bool {
+fn would_hit_in_show(take tour: Game, place: Place, height: Height) -> Bool {
   expect tour.play(:choose(place, height))
   for other in 0..5 {
     if other != place { _ = tour.play(:choose(other, 90)) }
@@ -133,9 +133,9 @@ fn would_hit_in_show(take tour: Evening, place: Place, height: Height) -> Bool {
 
 // Returns a whole tour's moves, in which each kick goes the same way for both twins.
 fn moves_alike() -> List<Move> {
-  var tours = twins.map(number => Evening(number, is_tour: true)), moves = List<Move>()
-  for night in 0..3 {
-    for place in night..night + 3 {
+  var tours = twins.map(number => Game(number, is_tour: true)), moves = List<Move>()
+  for night in 1..=3 {
+    for place in night - 1..night + 2 {
       is_hit = place % 2 == 0
       trial = height_alike(tours, not is_hit, (tour, height) => would_hit(tour, place, height))
       for edit tour in tours { expect tour.play(:kick(place, trial)) }
@@ -145,10 +145,10 @@ fn moves_alike() -> List<Move> {
     }
 
     for edit tour in tours {
-      expect tour.play(:perform) and tour.play(:go_on) == (night < 2)
+      expect tour.play(:perform) and tour.play(:go_on) == (night < 3)
     }
 
-    if night < 2 { moves.extend([:perform, :go_on]) }
+    if night < 3 { moves.extend([:perform, :go_on]) }
   }
 
   moves

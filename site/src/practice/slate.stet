@@ -57,7 +57,7 @@ pub view Slate() {
         <Mark kick={kick} x={middle_of(@dancer.practice, i)}/>
       }
     </svg>
-    if session.evening.is_tour {
+    if session.game.is_tour {
       for i, kicks in @dancer.practice.slate() key i {
         if not kicks.is_empty() { <Tally night={i + 1} kicks={kicks}/> }
       }
@@ -103,7 +103,7 @@ view ShowLine(height: Height) {
 view NextKick(practice: Practice, height: Height) {
   <g class="next" transform="translate(0 {y_of(height)})">
     <path d="M{left} 0 H{right}"/>
-    if session.evening.allows(:kick(session.place, height)) {
+    if session.game.allows(:kick(session.place, height)) {
       <circle cx={middle_of(practice, practice.kicks.size)} r="6"/>
     }
   </g>

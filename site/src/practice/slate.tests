@@ -1,6 +1,6 @@
 import test_tabs { css }
 import ../helpers { call_up, kick_at, number, open_tour, open_troupe }
-import ../rules/evening { Move }
+import ../rules/game { Move }
 import ../rules/game_helpers { eivind, night, ola, ragna, torleiv, tuva, up_to_show, worn_out_tour }
 
 with test_tabs

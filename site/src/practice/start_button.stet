@@ -5,7 +5,7 @@ import ../taps
 // On a phone it comes up under the finger that set the last height, whose double tap mustn't put
 // the question.
 pub view StartButton() {
-  live unset = session.evening.heights_to_set()
+  live unset = session.game.heights_to_set()
 
   <button
     id="start"
@@ -16,7 +16,7 @@ pub view StartButton() {
     <strong>"Start the show"</strong>
     <small>
       if @unset == 0 {
-        if session.evening.is_tour { "All three are ready" } else { "Everyone is ready" }
+        if session.game.is_tour { "All three are ready" } else { "Everyone is ready" }
       } else {
         "{@unset.with_noun("height", "heights")} to set"
       }

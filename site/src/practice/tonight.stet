@@ -6,15 +6,14 @@ import ../words
 // It hangs in a corner of the stage, since a small phone has no room for it among the controls.
 pub view NightSign(kicks_left: Int) {
   <p class="night-sign">
-    <span class="night">"Night {session.evening.night} of {tour_nights}"</span>
+    <span class="night">"Night {session.game.night} of {tour_nights}"</span>
     <strong class="kicks-left">"{kicks_left.with_noun("kick", "kicks")} left"</strong>
   </p>
 }
 
 // The button is only marked as disabled, since one that's really disabled would lose the focus.
 pub view TonightsThree() {
-  live dancing =
-    session.evening.dancers.filter(it => it.show_height is not none).map(it => it.person)
+  live dancing = session.game.dancers.filter(it => it.is_dancing()).map(it => it.person)
 
   <div class="tonights-three">
     <p aria-live="polite">

@@ -1,6 +1,6 @@
 import test_tabs { BrowserTab, css, open_tab, wait }
 import ../helpers { call_up, choose, kick_at, open_tour, open_troupe }
-import ../rules/evening { Move }
+import ../rules/game { Move }
 import ../rules/game_helpers {
   eivind, mixed_tour, night, ola, ragna, tuva, up_to_show, worn_out_tour,
 }

@@ -1,5 +1,5 @@
 // The truth about one dancer, and the key to the drawing of it.
-import ../rules/evening { Part }
+import ../rules/game { Part }
 import ../rules/odds { Fatigue, Height, Talent }
 import ../rules/report { Review }
 import ../rules/score { best_height }

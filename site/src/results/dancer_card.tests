@@ -1,4 +1,4 @@
-import ../rules/evening { Performance }
+import ../rules/game { Performance }
 import ../rules/practice { Practice }
 
 // 92% of 22 points and 88% of 23 are both 20.24.

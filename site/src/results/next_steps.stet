@@ -9,11 +9,11 @@ pub view NextSteps(percent: Int) {
   action share() {
     skip if running
 
-    game = if current.game.is_tour { "tour" } else { "troupe" }
+    kind = if current.game.is_tour { "tour" } else { "troupe" }
     challenge =
-      "I scored {percent}% at How High the Hat. Try the same {game}: {window.location.href}"
+      "I scored {percent}% at How High the Hat. Try the same {kind}: {window.location.href}"
     if await Clipboard.write(challenge) {
-      toasts.show("A link to this {game} was copied.", kind: :success)
+      toasts.show("A link to this {kind} was copied.", kind: :success)
     } else {
       toasts.show("The link couldn't be copied. Send this page's address instead.", kind: :error)
     }

@@ -1,6 +1,6 @@
 // The coach, who is given a dancer's Practice and nothing else. That's the kicks that everyone saw
 // and the stated tiring rule, so the coach can't know more than the player does.
-import ./evening { lineup_size }
+import ./game { lineup_size }
 import ./odds { Fatigue, Height, Reach, Talent, Temperament, longest_reach, shortest_reach }
 import ./practice { Chalked, Practice }
 import ./score

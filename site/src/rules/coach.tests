@@ -1,4 +1,4 @@
-import ./evening { Evening, Performance }
+import ./game { Game, Performance }
 import ./game_helpers { eivind, night, ola, ragna, torleiv, tour_after, tuva }
 import ./practice { Kick, Stamina }
 
@@ -64,7 +64,7 @@ test "following the coach earns 93% of a perfect score, and its ranges are hones
   // Many dancers kick alike, so each piece of advice is worked out once.
   var known = Map<Practice, Advice>()
   for number in 1..=1000 {
-    var evening = Evening(number)
+    var evening = Game(number)
     for place in 0..5 {
       loop {
         practice = copy evening.dancers[place].practice
@@ -91,7 +91,7 @@ test "following the coach earns 93% of a perfect score, and its ranges are hones
   expect reaches_in_range >= 4000
 }
 
-fn lineup_for(tour: Evening) -> List<Place> { lineup(tour.dancers.map(dancer => dancer.practice)) }
+fn lineup_for(tour: Game) -> List<Place> { lineup(tour.dancers.map(dancer => dancer.practice)) }
 
 test "on tour, the coach learns from the show's kicks and allows for what they cost" {
   var tour = tour_after([])

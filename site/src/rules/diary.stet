@@ -1,8 +1,8 @@
-// What's kept between visits. Only moves are saved, and an evening is rebuilt by playing them
-// again, so what's saved holds no talents and can't describe an evening that the rules wouldn't
+// What's kept between visits. Only moves are saved, and a game is rebuilt by playing them
+// again, so what's saved holds no talents and can't describe a game that the rules wouldn't
 // allow.
 import json { Json }
-import ./evening { Evening, Move, after_move }
+import ./game { Game, Move, after_move }
 import ./troupe { TroupeNumber, last_troupe }
 
 pub const most_entries = 100
@@ -16,7 +16,7 @@ pub fn Booking.number(self) -> TroupeNumber {
   }
 }
 
-fn Booking.first_evening(self) -> Evening { Evening(@number(), is_tour: self is :tour(_)) }
+fn Booking.new_game(self) -> Game { Game(@number(), is_tour: self is :tour(_)) }
 
 pub data Entry { booking: Booking, moves: List<Move> }
 
@@ -48,18 +48,18 @@ pub data Diary { entries: List<Entry> = [], is_salvaged: Bool = false }
 pub SavedEntry is Json
 pub Diary is Json { skip is_salvaged }
 
-spec fn replayed(booking: Booking, moves: [Move]) -> Evening {
-  last = moves.last() else return booking.first_evening()
+spec fn replayed(booking: Booking, moves: [Move]) -> Game {
+  last = moves.last() else return booking.new_game()
   after_move(replayed(booking, moves[..moves.size - 1]), last)
 }
 
-pub fn Entry.evening(self) -> Evening {
+pub fn Entry.game(self) -> Game {
   claim never panics
   claim result == replayed(@booking, @moves)
 
-  var evening = @booking.first_evening()
-  for move in @moves { _ = evening.play(move) }
-  evening
+  var game = @booking.new_game()
+  for move in @moves { _ = game.play(move) }
+  game
 }
 
 pub fn Diary.entry_for(self, booking: Booking) -> Entry {
@@ -76,15 +76,15 @@ pub fn Diary.entry_for(self, booking: Booking) -> Entry {
 // Returns false, and changes nothing, if the move isn't allowed.
 pub fn Diary.play(edit self, booking: Booking, move: Move) -> Bool {
   claim never panics
-  spec before = old @entry_for(booking).evening()
+  spec before = old @entry_for(booking).game()
   claim result == before.allows(move)
   claim if result { not @is_salvaged } else { identical(self, old self) }
-  claim if result { @entry_for(booking).evening() == after_move(before, move) }
+  claim if result { @entry_for(booking).game() == after_move(before, move) }
   claim if result {
     @entry_for(booking).moves == old @entry_for(booking).moves + [move]
   }
 
-  // The other evenings stay as they were, in order, apart from the oldest when there's no room.
+  // The other games stay as they were, in order, apart from the oldest when there's no room.
   spec others = (old @entries).filter(entry => entry.booking != booking)
   claim if result {
     @entries == others[max(others.size - 99, 0)..] + [@entry_for(booking)]
@@ -98,7 +98,7 @@ pub fn Diary.play(edit self, booking: Booking, move: Move) -> Bool {
   }
 
   var entry = @entry_for(booking)
-  if not entry.evening().allows(move) { return false }
+  if not entry.game().allows(move) { return false }
   entry.moves.push(move)
   @entries.retain(other => other.booking != booking)
   if @entries.size >= most_entries { @entries.remove_range(0, @entries.size - most_entries + 1) }
@@ -107,12 +107,12 @@ pub fn Diary.play(edit self, booking: Booking, move: Move) -> Bool {
   true
 }
 
-// Returns what was played last, unless its last show is over.
+// Returns what was played last, unless it's finished.
 pub fn Diary.unfinished(self) -> Booking? {
   claim never panics
 
   entry = try @entries.last()
-  if entry.evening().is_finished() { none } else { entry.booking }
+  if entry.game().is_finished() { none } else { entry.booking }
 }
 
 spec fn steps_to(troupe: TroupeNumber, start: TroupeNumber) -> Int {

@@ -1,16 +1,14 @@
 import ./game_helpers { mixed_tour, through_show, tour_after }
 
 test "a saved diary brings back each evening as it was played" (moves: List<(Bool, Move)>) {
-  var diary = Diary {}, evenings = [Evening(1), Evening(2)]
+  var diary = Diary {}, evenings = [Game(1), Game(2)]
   for (is_second, move) in moves {
     i = if is_second { 1 } else { 0 }
     expect diary.play(:troupe(i + 1), move) == evenings[i].play(move)
   }
 
   restored = json.decode<Diary>(json.encode(diary))
-  for i, evening in evenings {
-    expect restored.entry_for(:troupe(i + 1)).evening() == evening
-  }
+  for i, evening in evenings { expect restored.entry_for(:troupe(i + 1)).game() == evening }
 }
 
 test "a full diary forgets the evening that was left longest ago" {
@@ -32,10 +30,10 @@ test "the text that the page has saved is still read as the same moves" {
   diary = json.decode<Diary>(
     `{"entries":[{"troupe":7,"moves":[{"kick":[4,96]},{"choose":[0,88]},"perform"]}]}`
   )
-  evenings = diary.entries.map(entry => entry.evening())
+  evenings = diary.entries.map(entry => entry.game())
   expect diary.entries
     == [Entry { booking: :troupe(7), moves: [:kick(4, 96), :choose(0, 88), :perform] }]
-  expect evenings[0].dancers[0].show_height == 88 and not evenings[0].is_over
+  expect evenings[0].dancers[0].show_height == 88 and not evenings[0].has_show_begun
 }
 
 test "a tour and its troupe's single evening are saved apart, and each comes back" {
@@ -46,7 +44,7 @@ test "a tour and its troupe's single evening are saved apart, and each comes bac
     expect diary.play(:tour(1), move)
     played.push(move)
     diary = json.decode<Diary>(json.encode(diary))
-    expect diary.entry_for(:tour(1)).evening() == tour_after(played)
+    expect diary.entry_for(:tour(1)).game() == tour_after(played)
   }
 
   expect diary.entry_for(:troupe(1)).moves == [:kick(0, 90)] and diary.unfinished() is none

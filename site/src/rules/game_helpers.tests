@@ -1,7 +1,7 @@
 // The games that the tests of the rules and of the page share, as lists of moves. Troupe 1 and tour
 // 1 are Eivind (5 free kicks), Tuva (2), Torleiv (3), Ola (2) and Ragna (4).
 import ./diary { Entry }
-import ./evening { Evening, Move }
+import ./game as evening { Game, Move }
 import ./odds { Height }
 import ./troupe { Place, TroupeNumber, all_places }
 
@@ -36,16 +36,14 @@ pub fn up_to_show(nights: [List<Move>]) -> List<Move> {
 // The same, with the last one's show.
 pub fn through_show(nights: [List<Move>]) -> List<Move> { up_to_show(nights) + [:perform] }
 
-fn after(take game: Evening, moves: [Move]) -> Evening {
+fn after(take game: Game, moves: [Move]) -> Game {
   for move in moves { expect game.play(move) }
   game
 }
 
-pub fn evening_after(moves: [Move], number: TroupeNumber = 1) -> Evening {
-  after(Evening(number), moves)
-}
+pub fn evening_after(moves: [Move], number: TroupeNumber = 1) -> Game { after(Game(number), moves) }
 
-pub fn tour_after(moves: [Move]) -> Evening { after(Evening(1, is_tour: true), moves) }
+pub fn tour_after(moves: [Move]) -> Game { after(Game(1, is_tour: true), moves) }
 
 // In troupe 1, the dice for the show are 33, 51, 42, 52 and 18, and a kick hits if its odds are
 // more. These heights have odds of 73%, 38%, 92%, 92% and 38%, so only Tuva misses.

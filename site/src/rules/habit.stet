@@ -1,5 +1,5 @@
 // Whether the player tends to set the hat too high or too low, over all their shows.
-import ./evening { Evening }
+import ./game { Game }
 import ./report { report_on }
 import ./score { mark }
 import ./tour_score
@@ -19,25 +19,21 @@ pub type Habit {
 
 // Returns how far off each show kick was. That would tell of the talents, so a tour gives none
 // until its third show.
-pub fn inches_off(evening: Evening) -> List<Int> {
+pub fn inches_off(game: Game) -> List<Int> {
   claim never panics
-  claim if not evening.is_finished() { result.is_empty() }
-  claim if report_on(evening) is some(report) {
+  claim if not game.is_finished() { result.is_empty() }
+  claim if report_on(game) is some(report) {
     result == report.reviews.map(review => review.mark.inches_off)
   }
 
-  kicks = if evening.is_tour {
-    tour_score.performances(evening.parts())
-  } else {
-    evening.performances()
-  }
+  kicks = if game.is_tour { tour_score.performances(game.parts()) } else { game.performances() }
 
   kicks.map(kick => mark(kick).inches_off)
 }
 
 // Returns none if there are no kicks to count.
-pub fn habit_over(evenings: [Evening]) -> Habit? {
-  spec all = evenings.flat_map(evening => inches_off(evening))
+pub fn habit_over(games: [Game]) -> Habit? {
+  spec all = games.flat_map(game => inches_off(game))
   claim (result is none) == all.is_empty()
   claim if result is some(it) {
     it.kicks == all.size
@@ -47,7 +43,7 @@ pub fn habit_over(evenings: [Evening]) -> Habit? {
       and is_rounded(it.average_tenths, 10 * all.sum(), all.size)
   }
 
-  gaps = evenings.flat_map(evening => inches_off(evening))
+  gaps = games.flat_map(game => inches_off(game))
   if gaps.is_empty() { return none }
   Habit {
     kicks: gaps.size,

@@ -1,4 +1,4 @@
-import ./evening
+import ./game
 import ./game_helpers {
   evening_after, mixed_evening, mixed_tour, through_show, torleiv, tour_after, tuva, up_to_show,
   whole_evening,
@@ -6,12 +6,12 @@ import ./game_helpers {
 import ./odds { Height }
 import ./troupe { Place, TroupeNumber }
 
-fn danced(heights: [Height], practice: [(Place, Int)] = [], number: TroupeNumber = 1) -> Evening {
+fn danced(heights: [Height], practice: [(Place, Int)] = [], number: TroupeNumber = 1) -> Game {
   evening_after(whole_evening(heights, practice: practice), number: number)
 }
 
 // Returns the kicks, those too high, too low and just right, and the average in tenths.
-fn figures(evenings: [Evening]) -> List<Int> {
+fn figures(evenings: [Game]) -> List<Int> {
   it = habit_over(evenings) else return []
   [it.kicks, it.too_high, it.too_low, it.just_right, it.average_tenths]
 }
@@ -22,11 +22,11 @@ test "an evening's and a tour's show kicks are counted together, hit or miss" {
   expect inches_off(evening) == [2, 7, -2, 0, 8]
   expect figures([evening]) == [5, 3, 1, 1, 30]
   expect figures([tour]) == [9, 4, 3, 2, 1]
-  expect figures([evening, Evening(2), tour]) == [14, 7, 4, 3, 11]
+  expect figures([evening, Game(2), tour]) == [14, 7, 4, 3, 11]
 }
 
 test "there's nothing to count before an evening's show, or a tour's third" {
-  expect habit_over([]) is none and habit_over([Evening(1)]) is none
+  expect habit_over([]) is none and habit_over([Game(1)]) is none
   moves = up_to_show(mixed_tour)
   for count in 0..=moves.size { expect habit_over([tour_after(moves[..count])]) is none }
 }

@@ -1,5 +1,5 @@
 // The best that a troupe could do on tour, with no practice and with its talents known.
-import ./evening { lineup_size }
+import ./game { lineup_size }
 import ./odds { Talent }
 import ./practice { cost_of_show, tour_nights }
 import ./score { Worth, best_worth }
@@ -8,6 +8,7 @@ import ./troupe { Place, all_places, troupe_size }
 // Whether each dancer is in the show, by their place.
 pub type Lineup = [Bool; troupe_size] where it.count(dances => dances) == lineup_size
 
+// The line-ups of a tour, in the order of its nights.
 pub type Plan = [Lineup; tour_nights]
 
 pub type Talents = List<Talent> where it.size == troupe_size

@@ -1,6 +1,6 @@
 // Everything that the player is told once the last show is over.
 import ./coach
-import ./evening { Evening, Performance }
+import ./game { Game, Performance }
 import ./odds { Fatigue, Height, Percent, Talent }
 import ./practice { Kick }
 import ./score { Mark, Total, Worth }
@@ -77,17 +77,13 @@ pub data Report {
   tour: TourScore?,
 }
 
-pub fn report_on(evening: Evening) -> Report? {
+pub fn report_on(game: Game) -> Report? {
   claim never panics
   claim terminates
-  claim (result is not none) == (evening.is_over and (not evening.is_tour or evening.night == 3))
-  spec show = if evening.is_tour {
-    tour_score.performances(evening.parts())
-  } else {
-    evening.performances()
-  }
+  claim (result is not none) == (game.has_show_begun and (not game.is_tour or game.night == 3))
+  spec show = if game.is_tour { tour_score.performances(game.parts()) } else { game.performances() }
 
-  claim if result is some(report) { report.tour == score_tour(evening) }
+  claim if result is some(report) { report.tour == score_tour(game) }
   claim if result is some(report) { report.total == (report.tour?.total else score.total(show)) }
   claim if result is some(report) {
     report.reviews == show.map(performance => review(performance))
@@ -101,12 +97,12 @@ pub fn report_on(evening: Evening) -> Report? {
     report.points_won == show.filter(it => it.is_hit).sum(it => it.height - 72)
   }
 
-  if not evening.is_finished() { return none }
-  tour = score_tour(evening)
+  if not game.is_finished() { return none }
+  tour = score_tour(game)
   performances = if tour is some(it) {
     tour_score.performances(it.parts)
   } else {
-    evening.performances()
+    game.performances()
   }
 
   reviews = performances.map(performance => review(performance))

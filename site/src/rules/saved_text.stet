@@ -2,7 +2,7 @@
 import json
 import ./diary { Diary, Entry }
 
-// Returns none if the text is damaged and has no evening left in it.
+// Returns none if the text is damaged and has no game left in it.
 pub fn read_diary(text: Str) -> Diary? {
   claim never panics
   claim if result is some(found) {
@@ -21,7 +21,7 @@ pub fn read_diary(text: Str) -> Diary? {
   Diary { entries: first_copies(salvaged), is_salvaged: true }
 }
 
-// Damage may leave the text around an evening in any state, so each pair of braces is tried alone.
+// Damage may leave the text around a game in any state, so each pair of braces is tried alone.
 fn entries_in(text: Str) -> List<Entry> {
   objects_in(text).filter_map(object => json.try_decode<Entry>(object))
 }

@@ -1,5 +1,5 @@
 // What a choice of height is worth. Nothing here but `points_won` looks at how the show went.
-import ./evening { Performance }
+import ./game { Performance }
 import ./odds { Fatigue, Height, Talent, lowest_height }
 import ./practice { Kick, Practice }
 

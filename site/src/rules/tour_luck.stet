@@ -1,6 +1,6 @@
 // The proofs that the same moves get a tour the same score, and any play the same summary, whatever
 // the luck. Nothing here runs.
-import ./evening { Evening, Part, Performance, alike_but_for_luck, parts_alike, without_luck }
+import ./game { Game, Part, Performance, alike_but_for_luck, parts_alike, without_luck }
 import ./habit { habit_over, inches_off }
 import ./perfect_tour { Plan }
 import ./score { Mark, mark }
@@ -10,7 +10,7 @@ spec fn marks_of(kicks: [Performance]) -> [Mark] { kicks.map(kick => mark(kick))
 
 proof fn luck_never_changes_a_dancers_marks(one: [Performance?], other: [Performance?]) {
   require one.size == other.size and one.size <= 3
-  require every night, show in one { without_luck(show) == without_luck(other[night]) }
+  require every i, show in one { without_luck(show) == without_luck(other[i]) }
   claim marks_of(one.filter_map(show => show)) == marks_of(other.filter_map(show => show))
 
   if one.size > 0 {
@@ -43,7 +43,7 @@ proof fn sums_go_by_marks(one: [Performance], other: [Performance]) {
 
 spec fn is_plan_of(plan: Plan, parts: [Part]) -> Bool {
   every place, part in parts {
-    every night, show in part.shows { plan[night][place] == (show is not none) }
+    every i, show in part.shows { plan[i][place] == (show is not none) }
   }
 }
 
@@ -54,12 +54,12 @@ proof fn luck_never_changes_a_plan(one: [Part], other: [Part], plan: Plan, other
   claim plan == other_plan
 }
 
-// The same moves keep two tours alike but for luck, as evening.stet proves.
-pub proof fn luck_never_changes_the_score(a: Evening, b: Evening) {
+// The same moves keep two tours alike but for luck, as game.stet proves.
+pub proof fn luck_never_changes_the_score(a: Game, b: Game) {
   require alike_but_for_luck(a, b)
   claim score_tour(a)?.total == score_tour(b)?.total
 
-  evening.luck_never_changes_a_part(a, b)
+  game.luck_never_changes_a_part(a, b)
   luck_never_changes_a_troupes_marks(a.parts(), b.parts())
   sums_go_by_marks(performances(a.parts()), performances(b.parts()))
   prove a.parts().map(part => part.talent) == b.parts().map(part => part.talent)
@@ -68,17 +68,17 @@ pub proof fn luck_never_changes_the_score(a: Evening, b: Evening) {
   }
 }
 
-proof fn luck_never_changes_the_inches_off(a: Evening, b: Evening) {
+proof fn luck_never_changes_the_inches_off(a: Game, b: Game) {
   require alike_but_for_luck(a, b)
   claim inches_off(a) == inches_off(b)
 
-  evening.luck_never_changes_a_part(a, b)
+  game.luck_never_changes_a_part(a, b)
   luck_never_changes_a_troupes_marks(a.parts(), b.parts())
 }
 
-pub proof fn luck_never_changes_the_summary(one: [Evening], other: [Evening]) {
+pub proof fn luck_never_changes_the_summary(one: [Game], other: [Game]) {
   require one.size == other.size
-  require every i, evening in one { alike_but_for_luck(evening, other[i]) }
+  require every i, game in one { alike_but_for_luck(game, other[i]) }
   claim habit_over(one) == habit_over(other)
 
   prove every i in 0..one.size { inches_off(one[i]) == inches_off(other[i]) } by {

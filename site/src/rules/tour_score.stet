@@ -1,5 +1,6 @@
 // The score of a finished tour, which is set against the perfect one.
-import ./evening { Evening, Part, Performance }
+import ./practice { Night }
+import ./game { Game, Part, Performance }
 import ./perfect_tour { Lineup, Plan, perfect_tour, worth_of, worth_of_nights }
 import ./score { Total, best_worth, mark }
 import ./troupe { count_by_place, sum_by_place }
@@ -17,7 +18,7 @@ pub fn performances(parts: [Part]) -> List<Performance> {
 }
 
 spec fn unpracticed(part: Part) -> Int {
-  worth_of_nights(part.talent, part.danced_on(0), part.danced_on(1), part.danced_on(2))
+  worth_of_nights(part.talent, part.danced_on(1), part.danced_on(2), part.danced_on(3))
 }
 
 // What these kicks would have won at the best heights, with no practice.
@@ -56,15 +57,15 @@ proof fn a_troupe_pays_for_each_show(parts: [Part]) {
 }
 
 // Returns none until the third show.
-pub fn score_tour(tour: Evening) -> TourScore? {
+pub fn score_tour(tour: Game) -> TourScore? {
   claim never panics
-  claim (result is not none) == (tour.is_tour and tour.is_over and tour.night == 3)
+  claim (result is not none) == (tour.is_tour and tour.has_show_begun and tour.night == 3)
 
   spec nine = performances(tour.parts())
   spec talents = tour.parts().map(part => part.talent)
   claim if result is some(it) {
     it.parts == tour.parts() and every place, part in it.parts {
-      every night, show in part.shows { it.played[night][place] == (show is not none) }
+      every i, show in part.shows { it.played[i][place] == (show is not none) }
     }
   }
 
@@ -94,7 +95,7 @@ pub fn score_tour(tour: Evening) -> TourScore? {
 
   parts = tour.parts()
   if parts.is_empty() { return none }
-  played = [lineup_on(parts, 0), lineup_on(parts, 1), lineup_on(parts, 2)]
+  played = [lineup_on(parts, 1), lineup_on(parts, 2), lineup_on(parts, 3)]
   best = perfect_tour(parts.map(part => part.talent), played)
   kicks = performances(parts)
   proof a_troupe_pays_for_each_show(parts)
@@ -117,9 +118,8 @@ pub fn score_tour(tour: Evening) -> TourScore? {
   TourScore { parts, total, played, perfect_plan: best.plan }
 }
 
-// `night` counts from 0.
-fn lineup_on(parts: [Part], night: Size) -> Lineup {
-  require parts.size == 5 and night < 3
+fn lineup_on(parts: [Part], night: Night) -> Lineup {
+  require parts.size == 5
   require parts.count(part => part.danced_on(night)) == 3
   claim every place, part in parts { result[place] == part.danced_on(night) }
 

@@ -4,7 +4,7 @@ import ./game_helpers {
 import ./odds { Height, Talent }
 import ./troupe { Place, TroupeNumber }
 
-fn figures(tour: Evening) -> List<Int> {
+fn figures(tour: Game) -> List<Int> {
   total = score_tour(tour)?.total else panic("the tour isn't over")
   [total.percent, total.earned, total.lost_to_height, total.lost_to_tiring, total.lost_to_lineups]
 }
@@ -80,7 +80,7 @@ test "any tour is played and scored as a plain one is" (
   set_time_limit(120s)
   members = troupe.draw(number)
   talents = members.map(member => member.talent)
-  var tour = Evening(number, is_tour: true)
+  var tour = Game(number, is_tour: true)
   var counts = [0; 5], lost = [0.0; 5], earned = 0, best_as_tired = 0
   for i, night in nights {
     var kicks_left = 8

@@ -9,8 +9,8 @@ import ../taps
 import ../words
 
 pub view ShowScreen() {
-  live evening = session.evening
-  live acts = @evening.acts()
+  live game = session.game
+  live acts = @game.acts()
   live is_playing = session.put_on_show.running
   live shown = if @is_playing { session.kicks_shown } else { @acts.size }
   live total = @acts[..@shown].sum(act => points_won(act.kick))
@@ -25,27 +25,23 @@ pub view ShowScreen() {
     <section class="panel program">
       <h2>
         "The show"
-        if @evening.is_tour { ", night {@evening.night} of {tour_nights}" }
+        if @game.is_tour { ", night {@game.night} of {tour_nights}" }
       </h2>
       <ol aria-live="polite">
         for turn, act in @acts key turn {
           <li aria-current={if @is_playing and act.place == session.place { "step" }}>
-            <Turn
-              person={@evening.dancers[act.place].person}
-              kick={act.kick}
-              is_done={turn < @shown}
-            />
+            <Turn person={@game.dancers[act.place].person} kick={act.kick} is_done={turn < @shown}/>
           </li>
         }
       </ol>
       <p class="total">"Tonight's total " <strong>{words.points(@total)}</strong></p>
       <button class.primary={not @is_playing} on.click={if taps.is_first(event) { move_on() }}>
-        if @evening.is_finished() {
+        if @game.is_finished() {
           "Skip to the true odds"
         } else if @is_playing {
           "Skip to the hits and misses"
         } else {
-          "Go on to night {@evening.night + 1}"
+          "Go on to night {@game.night + 1}"
         }
       </button>
       if not @is_playing { <Overnight/> }
@@ -67,7 +63,7 @@ view Turn(person: Person, kick: Kick, is_done: Bool) {
 }
 
 view Overnight() {
-  live resting = session.evening.dancers.filter(it => it.show_height is none).map(it => it.person)
+  live resting = session.game.dancers.filter(it => not it.is_dancing()).map(it => it.person)
 
   <p class="overnight">
     "The show has cost each of them {words.quarters(cost_of_show)} inches of reach. "

@@ -2,12 +2,12 @@ import ./game_helpers {
   eivind, ola, ragna, through_show, torleiv, tour_after, tuva, up_to_show, worn_out_tour,
 }
 
-fn choose_all(edit evening: Evening, height: Height) {
+fn choose_all(edit evening: Game, height: Height) {
   for place in 0..troupe_size { expect evening.play(:choose(place, height)) }
 }
 
 test "the show waits until everyone has a height, and then nothing can change" {
-  var evening = Evening(7)
+  var evening = Game(7)
   for place in 0..4 { expect evening.play(:choose(place, 90)) }
   expect not evening.play(:perform) and evening.performances().is_empty()
   expect evening.play(:choose(4, 91)) and evening.play(:choose(0, 85)) and evening.play(:perform)
@@ -19,7 +19,7 @@ test "every dancer wears out, and can still be given a height" (
   number: TroupeNumber,
   place: Place,
 ) {
-  var evening = Evening(number), kicks = 0
+  var evening = Game(number), kicks = 0
   while evening.play(:kick(place, 90)) { kicks += 1 }
   expect kicks == evening.dancers[place].person.stamina + 6
   expect evening.play(:choose(place, 80))
@@ -28,7 +28,7 @@ test "every dancer wears out, and can still be given a height" (
 test "kicks land as often as their odds say, when fresh, when tired and in the show" {
   var fresh_hits = 0, tired_hits = 0, show_hits = 0, both_first_hits = 0
   for number in 1..=2000 {
-    var evening = Evening(number)
+    var evening = Game(number)
     talent = Talent { reach: 96, temperament: :erratic }
     evening.dancers[0] = Dancer { ..evening.dancers[0], talent, practice: Practice(2) }
     while evening.play(:kick(0, 94)) {}
@@ -50,7 +50,7 @@ test "kicks land as often as their odds say, when fresh, when tired and in the s
 
 // Otherwise a practice kick would tell the player how the show's will go.
 test "no practice throw says anything about the show's" {
-  lucks = List.filled_by(2000, i => Evening(i + 1)).flat_map(it => it.dancers.map(d => d.luck))
+  lucks = List.filled_by(2000, i => Game(i + 1)).flat_map(it => it.dancers.map(d => d.luck))
   for kick in 1..=11 {
     alike = lucks.count(luck => (throw_of(luck, kick) < 50) == (throw_of(luck, 0) < 50))
     expect (F64(alike) / F64(lucks.size)).is_near(0.5, 0.02)
@@ -60,17 +60,16 @@ test "no practice throw says anything about the show's" {
 // A saved evening holds only its moves, and a link only its number. If these ever change, as they
 // would with other dice, then so does every evening that has been saved or shared.
 test "a troupe's number always brings the same dancers and the same throws" {
-  dancers = Evening(1).dancers
+  dancers = Game(1).dancers
   expect dancers.map(dancer => dancer.person) == [:eivind, :tuva, :torleiv, :ola, :ragna]
   expect dancers.map(dancer => dancer.talent.reach) == [92, 109, 110, 84, 98]
-  expect dancers.map(dancer => throw_of(dancer.luck, Evening(1).show_throw()))
-    == [33, 51, 42, 52, 18]
+  expect dancers.map(dancer => throw_of(dancer.luck, Game(1).show_throw())) == [33, 51, 42, 52, 18]
   expect List.filled_by(11, i => throw_of(dancers[0].luck, i + 1))
     == [68, 78, 36, 99, 19, 41, 88, 73, 37, 24, 79]
 }
 
 test "a single evening has no line-up to change, no shared kicks and no second night" {
-  var evening = Evening(1)
+  var evening = Game(1)
   for i in 0..20 { expect evening.play(:kick(i % 5, 90)) }
   choose_all(edit evening, 90)
   expect not evening.play(:take_out(ola)) and evening.play(:perform)
@@ -87,7 +86,7 @@ test "exactly three dance, and each night starts with nobody in" {
     == [(tuva, 101), (torleiv, 100), (ola, 80)]
   expect tour.performances().is_empty() and not tour.is_finished()
   expect not tour.play(:take_out(ola)) and tour.play(:go_on)
-  expect tour.night == 2 and tour.dancers.all(dancer => dancer.show_height is none)
+  expect tour.night == 2 and tour.dancers.all(dancer => not dancer.is_dancing())
 }
 
 test "the troupe shares eight kicks a night, and a worn-out dancer can dance but not practice" {
@@ -108,7 +107,7 @@ test "each kick of a tour has its own throw, which isn't one of the single eveni
   for number in 1..=600 {
     var hits = List<Bool>()
     for is_tour in [false, true] {
-      var evening = Evening(number, is_tour: is_tour)
+      var evening = Game(number, is_tour: is_tour)
       loop {
         // The first dancer is made fresh each night, so that every kick is an even chance.
         talent = Talent { reach: 90, temperament: :erratic }
@@ -144,7 +143,7 @@ fn rested_until(night: Night) -> Practice {
 }
 
 test "a tour's number always brings the troupe's dancers, and the same throws" {
-  expect Evening(1, is_tour: true).dancers == Evening(1).dancers
+  expect Game(1, is_tour: true).dancers == Game(1).dancers
   throws = [1, 2, 3].map(nights => {
     tour = tour_after(up_to_show(worn_out_tour[..nights]))
     luck = tour.dancers[ragna].luck

@@ -1,5 +1,5 @@
-// An evening with one troupe: the practice, the choice of heights, and the show. It stands alone,
-// or is one night of a tour, which goes on to become the next.
+// A game with one troupe, which is a single evening or a tour of three nights. Each night has
+// practice, the choice of heights, and a show.
 import random
 import ./odds { Fatigue, Height, Talent }
 import ./practice { Kick, Night, Practice, after_sleep, tour_nights }
@@ -24,33 +24,35 @@ pub type Dancer {
   claim is_run_of(@talent, @earlier_shows)
   claim @practice.shows_carried == shows_running(@earlier_shows, @earlier_shows.size)
 
-// An evening is over once its show has begun.
-pub type Evening {
+// `has_show_begun` is about tonight's show, so on tour it turns false again with the next night.
+pub type Game {
   pub readonly dancers: List<Dancer>,
   pub readonly is_tour: Bool,
   pub readonly night: Night,
-  pub readonly is_over: Bool,
+  pub readonly has_show_begun: Bool,
 }
   claim @dancers.size == troupe_size
   claim @is_tour or @night == 1
   claim every dancer in @dancers { dancer.practice.night() == @night }
-  claim if @is_over and not @is_tour {
-    every dancer in @dancers { dancer.show_height is not none }
+  claim if @has_show_begun and not @is_tour {
+    every dancer in @dancers { dancer.is_dancing() }
   }
 
   // No night of a tour has more than 8 practice kicks, and exactly three dance in its show.
   claim if @is_tour { @dancers.sum(dancer => dancer.practice.kicks.size) <= 8 }
-  claim if @is_tour {
-    @dancers.count(dancer => dancer.show_height is not none) <= 3
-  }
-  claim if @is_tour and @is_over {
-    @dancers.count(dancer => dancer.show_height is not none) == 3
-  }
-  claim every earlier in 0..@night - 1 { dancing_on(@dancers, earlier) == 3 }
+  claim if @is_tour { @dancers.count(dancer => dancer.is_dancing()) <= 3 }
+  claim if @is_tour and @has_show_begun { @dancers.count(dancer => dancer.is_dancing()) == 3 }
+  claim every earlier in 1..@night { dancing_on(@dancers, earlier) == 3 }
 
-// `night` counts from 0.
+// Giving a dancer a height puts them in tonight's show.
+pub fn Dancer.is_dancing(self) -> Bool {
+  claim result == (@show_height is not none)
+
+  @show_height is not none
+}
+
 spec fn danced_on(dancer: Dancer, night: Int) -> Bool {
-  0 <= night < dancer.earlier_shows.size and dancer.earlier_shows[night] is not none
+  1 <= night <= dancer.earlier_shows.size and dancer.earlier_shows[night - 1] is not none
 }
 
 spec fn dancing_on(dancers: [Dancer], night: Int) -> Int {
@@ -105,11 +107,11 @@ pub spec fn is_run_of(talent: Talent, shows: [Performance?]) -> Bool {
 
 // Each night has a hundred throws of the dice to itself. The show takes the first and practice
 // kicks take the rest in turn, so practice can't change the show's luck.
-fn Evening.show_throw(self) -> Int {
+fn Game.show_throw(self) -> Int {
   if @is_tour { 100 * @night } else { 0 }
 }
 
-fn Evening.next_throw(self, place: Place) -> Int {
+fn Game.next_throw(self, place: Place) -> Int {
   claim @show_throw() < result < @show_throw() + 100
 
   @show_throw() + @dancers[place].practice.kicks.size + 1
@@ -149,10 +151,10 @@ pub proof fn a_kick_that_hits_would_hit_a_lower_hat(
   odds.raising_the_hat_never_helps(dancer.talent, low, high, dancer.practice.fatigue())
 }
 
-pub fn Evening.new(number: TroupeNumber, is_tour: Bool = false) -> Evening {
-  claim not result.is_over and result.is_tour == is_tour and result.night == 1
+pub fn Game.new(number: TroupeNumber, is_tour: Bool = false) -> Game {
+  claim not result.has_show_begun and result.is_tour == is_tour and result.night == 1
   claim every dancer in result.dancers {
-    dancer.practice.kicks.is_empty() and dancer.show_height is none
+    dancer.practice.kicks.is_empty() and not dancer.is_dancing()
   }
 
   claim every place, member in troupe.draw(number) {
@@ -161,18 +163,18 @@ pub fn Evening.new(number: TroupeNumber, is_tour: Bool = false) -> Evening {
   }
 
   dancers = troupe.draw(number).map(member => Dancer(member))
-  Evening { dancers, is_tour, night: 1, is_over: false }
+  Game { dancers, is_tour, night: 1, has_show_begun: false }
 }
 
-// Whether the last show has begun, so that there's nothing more to play.
-pub fn Evening.is_finished(self) -> Bool {
-  claim result == (@is_over and (not @is_tour or @night == 3))
+// Whether no move is left. A show is settled as it begins, so the page may still be playing it out.
+pub fn Game.is_finished(self) -> Bool {
+  claim result == (@has_show_begun and (not @is_tour or @night == 3))
 
-  @is_over and (not @is_tour or @night == tour_nights)
+  @has_show_begun and (not @is_tour or @night == tour_nights)
 }
 
 // Returns none unless the troupe shares its practice kicks.
-pub fn Evening.kicks_left(self) -> Int? {
+pub fn Game.kicks_left(self) -> Int? {
   if @is_tour {
     kicks_a_night - @dancers.sum(dancer => dancer.practice.kicks.size)
   } else {
@@ -180,48 +182,48 @@ pub fn Evening.kicks_left(self) -> Int? {
   }
 }
 
-pub fn Evening.is_out_of_kicks(self) -> Bool { @kicks_left() == 0 }
+pub fn Game.is_out_of_kicks(self) -> Bool { @kicks_left() == 0 }
 
-pub fn Evening.heights_to_set(self) -> Int {
+pub fn Game.heights_to_set(self) -> Int {
   needed = if @is_tour { lineup_size } else { troupe_size }
-  needed - @dancers.count(dancer => dancer.show_height is not none)
+  needed - @dancers.count(dancer => dancer.is_dancing())
 }
 
-pub fn Evening.allows(self, move: Move) -> Bool {
-  spec dancing = @dancers.count(dancer => dancer.show_height is not none)
+pub fn Game.allows(self, move: Move) -> Bool {
+  spec dancing = @dancers.count(dancer => dancer.is_dancing())
   spec kicks_taken = @dancers.sum(dancer => dancer.practice.kicks.size)
-  claim if @is_over or move is :go_on {
-    result == (move is :go_on and @is_over and @is_tour and @night < 3)
+  claim if @has_show_begun or move is :go_on {
+    result == (move is :go_on and @has_show_begun and @is_tour and @night < 3)
   }
 
-  claim if move is :kick(place, _) and not @is_over {
+  claim if move is :kick(place, _) and not @has_show_begun {
     practice = @dancers[place].practice
     result == (practice.kick_count() < practice.stamina + 6 and (not @is_tour or kicks_taken < 8))
   }
 
-  claim if move is :choose(place, _) and not @is_over {
-    result == (not @is_tour or @dancers[place].show_height is not none or dancing < 3)
+  claim if move is :choose(place, _) and not @has_show_begun {
+    result == (not @is_tour or @dancers[place].is_dancing() or dancing < 3)
   }
 
-  claim if move is :take_out(place) and not @is_over {
-    result == (@is_tour and @dancers[place].show_height is not none)
+  claim if move is :take_out(place) and not @has_show_begun {
+    result == (@is_tour and @dancers[place].is_dancing())
   }
 
-  claim if move is :perform and not @is_over {
+  claim if move is :perform and not @has_show_begun {
     result
       == if @is_tour {
         dancing == 3
       } else {
-        every dancer in @dancers { dancer.show_height is not none }
+        every dancer in @dancers { dancer.is_dancing() }
       }
   }
 
-  if @is_over { return move is :go_on and not @is_finished() }
+  if @has_show_begun { return move is :go_on and not @is_finished() }
   match move {
     :kick(place, _) => not @dancers[place].practice.is_worn_out() and not @is_out_of_kicks()
-    :choose(place, _) => @dancers[place].show_height is not none or @heights_to_set() > 0
+    :choose(place, _) => @dancers[place].is_dancing() or @heights_to_set() > 0
     :perform => @heights_to_set() == 0
-    :take_out(place) => @is_tour and @dancers[place].show_height is not none
+    :take_out(place) => @is_tour and @dancers[place].is_dancing()
     :go_on => false
   }
 }
@@ -232,42 +234,41 @@ spec fn places_between(from: Place, to: Place) -> Int {
 
 // Looks along the troupe from the place after `from`, and then round from the start. Returns none
 // once the show has all its dancers.
-pub fn Evening.next_without_height(self, from: Place) -> Place? {
+pub fn Game.next_without_height(self, from: Place) -> Place? {
   claim never panics
   claim (result is none)
     == if @is_tour {
-      @dancers.count(dancer => dancer.show_height is not none) == 3
+      @dancers.count(dancer => dancer.is_dancing()) == 3
     } else {
-      @dancers.all(dancer => dancer.show_height is not none)
+      @dancers.all(dancer => dancer.is_dancing())
     }
 
-  claim if result is some(place) { @dancers[place].show_height is none }
+  claim if result is some(place) { not @dancers[place].is_dancing() }
   claim if result is some(place) {
     every other: Place {
-      @dancers[other].show_height is not none
-        or places_between(from, place) <= places_between(from, other)
+      @dancers[other].is_dancing() or places_between(from, place) <= places_between(from, other)
     }
   }
 
   if @heights_to_set() == 0 { return none }
   for place in from + 1..troupe_size {
-    if @dancers[place].show_height is none { return place }
+    if not @dancers[place].is_dancing() { return place }
   }
 
   for place in 0..=from {
-    if @dancers[place].show_height is none { return place }
+    if not @dancers[place].is_dancing() { return place }
   }
 
   none
 }
 
 // Returns false, and changes nothing, if the move isn't allowed.
-pub fn Evening.play(edit self, move: Move) -> Bool {
+pub fn Game.play(edit self, move: Move) -> Bool {
   claim result == old @allows(move)
   claim if not result { identical(self, old self) }
   spec goes_on = result and move is :go_on
-  claim if old @is_over and not goes_on { identical(self, old self) }
-  claim @is_over == (not goes_on and (old @is_over or (result and move is :perform)))
+  claim if old @has_show_begun and not goes_on { identical(self, old self) }
+  claim @has_show_begun == (not goes_on and (old @has_show_begun or (result and move is :perform)))
   claim @is_tour == old @is_tour and @night == old @night + (if goes_on { 1 } else { 0 })
   claim every place, before in old @dancers {
     after = @dancers[place]
@@ -306,9 +307,9 @@ pub fn Evening.play(edit self, move: Move) -> Bool {
   claim if goes_on {
     every place, before in old @dancers {
       after = @dancers[place]
-      after.show_height is none
+      not after.is_dancing()
         and after.practice.kicks.is_empty()
-        and if before.show_height is none {
+        and if not before.is_dancing() {
           after.practice.fatigue() == 0
             and after.practice.kick_count() == 0
             and after.practice.shows_carried == 0
@@ -344,18 +345,18 @@ pub fn Evening.play(edit self, move: Move) -> Bool {
       @dancers[place].practice.record(Kick { height, is_hit })
     }
     :choose(place, height) => @dancers[place].show_height = height
-    :perform => @is_over = true
+    :perform => @has_show_begun = true
     :take_out(place) => @dancers[place].show_height = none
     :go_on => {
       throw = @show_throw()
       rested = @dancers.map(dancer => dancer.next_morning(throw))
-      proof count_by_place(@dancers, dancer => dancer.show_height is not none)
-      prove every night in 0..@night { dancing_on(rested, night) == 3 } by {
+      proof count_by_place(@dancers, dancer => dancer.is_dancing())
+      prove every night in 1..=@night { dancing_on(rested, night) == 3 } by {
         count_by_place(rested, dancer => danced_on(dancer, night))
         count_by_place(@dancers, dancer => danced_on(dancer, night))
       }
 
-      (@dancers, @night, @is_over) = (rested, @night + 1, false)
+      (@dancers, @night, @has_show_begun) = (rested, @night + 1, false)
     }
   }
 
@@ -378,18 +379,18 @@ fn Dancer.next_morning(self, show_throw: Int) -> Dancer {
 }
 
 // Returns tonight's show, in the troupe's order. It's empty until the show has begun.
-pub fn Evening.acts(self) -> List<Act> {
-  claim result.size == if not @is_over { 0 } else if @is_tour { 3 } else { 5 }
+pub fn Game.acts(self) -> List<Act> {
+  claim result.size == if not @has_show_begun { 0 } else if @is_tour { 3 } else { 5 }
   claim every act in result {
     dancer = @dancers[act.place]
     dancer.show_height == act.kick.height
       and act.kick.is_hit == dancer.hits(act.kick.height, @show_throw())
   }
 
-  if not @is_over { return [] }
+  if not @has_show_begun { return [] }
   var acts = List<Act>()
   for place, dancer in @dancers {
-    invariant acts.size == @dancers[..place].count(it => it.show_height is not none)
+    invariant acts.size == @dancers[..place].count(it => it.is_dancing())
 
     if dancer.show_kick(@show_throw()) is some(kick) { acts.push(Act { place, kick }) }
   }
@@ -397,15 +398,15 @@ pub fn Evening.acts(self) -> List<Act> {
   acts
 }
 
-pub spec fn after_move(evening: Evening, move: Move) -> Evening {
-  var next = evening
+pub spec fn after_move(game: Game, move: Move) -> Game {
+  var next = game
   _ = next.play(move)
   next
 }
 
-// Two evenings that differ in nothing but the dancers' talents and luck.
-spec fn look_alike(a: Evening, b: Evening) -> Bool {
-  a.is_over == b.is_over and a.is_tour == b.is_tour and every place: Place {
+// Two games that differ in nothing but the dancers' talents and luck.
+spec fn look_alike(a: Game, b: Game) -> Bool {
+  a.has_show_begun == b.has_show_begun and a.is_tour == b.is_tour and every place: Place {
     (one, other) = (a.dancers[place], b.dancers[place])
     one.person == other.person
       and one.practice == other.practice
@@ -413,15 +414,15 @@ spec fn look_alike(a: Evening, b: Evening) -> Bool {
   }
 }
 
-spec fn shows_go_alike(a: Evening, b: Evening) -> Bool {
+spec fn shows_go_alike(a: Game, b: Game) -> Bool {
   every place: Place {
     a.dancers[place].show_kick(a.show_throw()) == b.dancers[place].show_kick(b.show_throw())
   }
 }
 
-// The evening's answers before the last show are the same whatever the talents are, and all that a
+// The game's answers before the last show are the same whatever the talents are, and all that a
 // move adds to them is whether a kick hit.
-pub proof fn practice_shows_only_hits_and_misses(a: Evening, b: Evening, move: Move, from: Place) {
+pub proof fn practice_shows_only_hits_and_misses(a: Game, b: Game, move: Move, from: Place) {
   require look_alike(a, b) and not a.is_finished()
   claim a.allows(move) == b.allows(move)
   claim a.next_without_height(from) == b.next_without_height(from)
@@ -436,7 +437,7 @@ pub proof fn practice_shows_only_hits_and_misses(a: Evening, b: Evening, move: M
         != next_b.dancers[place].practice.kicks.last()?.is_hit)
     or (move is :go_on and not shows_go_alike(a, b))
 
-  prove if move is :go_on and a.is_over and shows_go_alike(a, b) {
+  prove if move is :go_on and a.has_show_begun and shows_go_alike(a, b) {
     every place: Place {
       next_a.dancers[place].practice == next_b.dancers[place].practice
     }
@@ -444,8 +445,8 @@ pub proof fn practice_shows_only_hits_and_misses(a: Evening, b: Evening, move: M
 }
 
 // This is the only way to get a dancer's talent from a single evening. It's empty before the show.
-pub fn Evening.performances(self) -> List<Performance> {
-  claim result.size == if @is_over and not @is_tour { troupe_size } else { 0 }
+pub fn Game.performances(self) -> List<Performance> {
+  claim result.size == if @has_show_begun and not @is_tour { troupe_size } else { 0 }
   claim every place, performance in result {
     dancer = @dancers[place]
     performance.person == dancer.person
@@ -460,17 +461,17 @@ pub fn Evening.performances(self) -> List<Performance> {
     performance.is_hit == (throw_of(@dancers[place].luck, 0) < tired_odds)
   }
 
-  if not @is_over or @is_tour { return [] }
+  if not @has_show_begun or @is_tour { return [] }
   @dancers.map(dancer => {
     dancer.perform(@show_throw()) else panic("the show began before every height was chosen")
   })
 }
 
 // This is the only way to get a dancer's talent from a tour. It's empty before the third show.
-pub fn Evening.parts(self) -> List<Part> {
-  claim result.size == if @is_tour and @is_over and @night == 3 { troupe_size } else { 0 }
+pub fn Game.parts(self) -> List<Part> {
+  claim result.size == if @is_tour and @has_show_begun and @night == 3 { troupe_size } else { 0 }
   claim result.is_empty()
-    or every night in 0..3 { result.count(part => part.danced_on(night)) == 3 }
+    or every night in 1..=3 { result.count(part => part.danced_on(night)) == 3 }
 
   claim every place, part in result {
     dancer = @dancers[place]
@@ -487,8 +488,8 @@ pub fn Evening.parts(self) -> List<Part> {
     shows: dancer.earlier_shows + [dancer.perform(@show_throw())],
   })
 
-  proof count_by_place(@dancers, dancer => dancer.show_height is not none)
-  prove every night in 0..3 { parts.count(part => part.danced_on(night)) == 3 } by {
+  proof count_by_place(@dancers, dancer => dancer.is_dancing())
+  prove every night in 1..=3 { parts.count(part => part.danced_on(night)) == 3 } by {
     count_by_place(parts, part => part.danced_on(night))
     count_by_place(@dancers, dancer => danced_on(dancer, night))
   }
@@ -496,13 +497,12 @@ pub fn Evening.parts(self) -> List<Part> {
   parts
 }
 
-// `night` counts from 0.
-pub fn Part.danced_on(self, night: Int) -> Bool { @shows.get(night) is some(some(_)) }
+pub fn Part.danced_on(self, night: Night) -> Bool { @shows.get(night - 1) is some(some(_)) }
 
 pub fn Part.performances(self) -> List<Performance> { @shows.filter_map(show => show) }
 
 fn Dancer.perform(self, show_throw: Int) -> Performance? {
-  claim (result is none) == (@show_height is none)
+  claim (result is none) == (not @is_dancing())
   claim if result is some(it) {
     it.talent == @talent
       and it.practice == @practice
@@ -516,11 +516,14 @@ fn Dancer.perform(self, show_throw: Int) -> Performance? {
 
 // Nobody can fish for a luckier show. With other practice, the same height lands whenever it would
 // have landed for a dancer who was at least as tired.
-pub proof fn practice_never_rethrows_the_show(rested: Evening, tired: Evening, place: Place) {
+pub proof fn practice_never_rethrows_the_show(rested: Game, tired: Game, place: Place) {
   spec a = rested.dancers[place]
   spec b = tired.dancers[place]
 
-  require rested.is_over and tired.is_over and not rested.is_tour and not tired.is_tour
+  require rested.has_show_begun
+    and tired.has_show_begun
+    and not rested.is_tour
+    and not tired.is_tour
   require a.talent == b.talent and a.luck == b.luck and a.show_height == b.show_height
   require a.practice.fatigue() <= b.practice.fatigue()
 
@@ -544,26 +547,26 @@ spec fn dance_alike(one: Dancer, other: Dancer) -> Bool {
     and one.practice.kicks_carried == other.practice.kicks_carried
     and one.practice.shows_carried == other.practice.shows_carried
     and one.earlier_shows.size == other.earlier_shows.size
-    and every night, show in one.earlier_shows {
-      without_luck(show) == without_luck(other.earlier_shows[night])
+    and every i, show in one.earlier_shows {
+      without_luck(show) == without_luck(other.earlier_shows[i])
     }
 }
 
-// Two evenings that may differ in their luck, and so in which kicks hit.
-pub spec fn alike_but_for_luck(a: Evening, b: Evening) -> Bool {
-  a.is_over == b.is_over
+// Two games that may differ in their luck, and so in which kicks hit.
+pub spec fn alike_but_for_luck(a: Game, b: Game) -> Bool {
+  a.has_show_begun == b.has_show_begun
     and a.is_tour == b.is_tour
     and a.night == b.night
     and every place: Place { dance_alike(a.dancers[place], b.dancers[place]) }
 }
 
-pub proof fn luck_never_changes_a_move(a: Evening, b: Evening, move: Move) {
+pub proof fn luck_never_changes_a_move(a: Game, b: Game, move: Move) {
   require alike_but_for_luck(a, b)
   claim a.allows(move) == b.allows(move)
   claim alike_but_for_luck(after_move(a, move), after_move(b, move))
 
-  count_by_place(a.dancers, dancer => dancer.show_height is not none)
-  count_by_place(b.dancers, dancer => dancer.show_height is not none)
+  count_by_place(a.dancers, dancer => dancer.is_dancing())
+  count_by_place(b.dancers, dancer => dancer.is_dancing())
   sum_by_place(a.dancers, dancer => dancer.practice.kicks.size)
   sum_by_place(b.dancers, dancer => dancer.practice.kicks.size)
   prove a.allows(move) == b.allows(move)
@@ -580,12 +583,11 @@ pub proof fn luck_never_changes_a_move(a: Evening, b: Evening, move: Move) {
 }
 
 pub spec fn parts_alike(one: Part, other: Part) -> Bool {
-  one.talent == other.talent and every night in 0..3 {
-    without_luck(one.shows[night]) == without_luck(other.shows[night])
-  }
+  one.talent == other.talent
+    and every i in 0..3 { without_luck(one.shows[i]) == without_luck(other.shows[i]) }
 }
 
-pub proof fn luck_never_changes_a_part(a: Evening, b: Evening) {
+pub proof fn luck_never_changes_a_part(a: Game, b: Game) {
   require alike_but_for_luck(a, b)
   claim a.parts().size == b.parts().size
   claim every place, part in a.parts() { parts_alike(part, b.parts()[place]) }
