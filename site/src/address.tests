@@ -72,7 +72,7 @@ test "a new troupe isn't a saved one, even when a saved one's number is drawn"
     with Random = FixedDraw.highest {
   var played = Diary {}
   expect pick_new_troupe(played) == 99_999
-  for troupe in [99_999, 1, 2] { expect played.play(:troupe(troupe), :kick(0, 90)) }
+  for troupe in [99_999, 1, 2] { expect played.play(:troupe(troupe), :kick(0, 90)) is none }
   expect pick_new_troupe(played) == 3
 }
 
@@ -81,6 +81,6 @@ test "a new tour or troupe passes over a number that's saved as either"
   var played = Diary {}
   expect pick_new_troupe(played) == 1
   saved_as: List<Booking> = each([:tour(1)], [:troupe(1)], [:troupe(1), :tour(1)])
-  for it in saved_as { expect played.play(it, :kick(0, 90)) }
+  for it in saved_as { expect played.play(it, :kick(0, 90)) is none }
   expect pick_new_troupe(played) == 2
 }

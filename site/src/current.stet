@@ -1,13 +1,26 @@
-// The game that's in the barn, and the only way to make a move in it.
+// The game that's in the barn, and the checks that every move in it has to pass.
 import ./address
-import ./rules/game { Move }
+import ./rules/game { Move, Refusal }
 import ./saving
 
 pub live game = saving.diary.entry_for(address.booking).game()
 
-// Returns false if the move is too early, or isn't allowed. It's judged by what any tab has saved.
-pub fn play(move: Move) -> Bool {
-  if not saving.is_ready { return false }
+// A move is too early until storage has answered, whatever the rules would say of it.
+pub type Ruling = allowed | too_early | refused(Refusal)
+
+pub fn ruling_on(move: Move) -> Ruling {
+  if saving.is_ready { ruling_from(@game.refusal_of(move)) } else { :too_early }
+}
+
+pub fn can_play(move: Move) -> Bool { ruling_on(move) == :allowed }
+
+// Another tab may have moved since this one last heard, so the saved game has the last word.
+pub fn play(move: Move) -> Ruling {
+  if ruling_on(move) == :too_early { return :too_early }
   booking = address.booking
-  saving.change(diary => diary.play(booking, move))
+  ruling_from(saving.change(diary => diary.play(booking, move)))
+}
+
+fn ruling_from(refusal: Refusal?) -> Ruling {
+  if refusal is some(why) { :refused(why) } else { :allowed }
 }

@@ -4,7 +4,7 @@ import widgets/toasts
 import ./address
 import ./current
 import ./leaping
-import ./rules/game { Move }
+import ./rules/game
 import ./rules/odds { Height, highest_height, lowest_height }
 import ./rules/report { report_on }
 import ./rules/troupe { Place, all_places, troupe_size }
@@ -53,8 +53,6 @@ task abandon_erased_show {
   take_up_game()
 }
 
-pub fn can_play(move: Move) -> Bool { saving.is_ready and @game.allows(move) }
-
 // The stick stops at the ends of its range.
 pub fn move_hat(inches: Int) { @height = inches.clamp(lowest_height, highest_height) }
 
@@ -70,14 +68,16 @@ pub fn call_up(next: Place) {
 
 // Gives the hat's height to this dancer for the show, and calls up the next who has none.
 pub fn choose() {
-  if current.play(:choose(@place, @height)) {
-    if @game.next_without_height(@place) is some(next) { call_up(next) }
-  } else if saving.is_ready and not @game.has_show_begun {
-    name = @dancer.person.first_name
-    toasts.show(
-      "Only three dance each night. Take one out to make room for {name}.",
-      kind: :warning,
-    )
+  match current.play(:choose(@place, @height)) {
+    :allowed => if @game.next_without_height(@place) is some(next) { call_up(next) }
+    :refused(:lineup_is_full) => {
+      name = @dancer.person.first_name
+      toasts.show(
+        "Only three dance each night. Take one out to make room for {name}.",
+        kind: :warning,
+      )
+    }
+    else => {}
   }
 }
 
@@ -87,9 +87,9 @@ pub action kick() {
   skip if running
 
   (kicker, trial) = (@place, @height)
-  if not can_play(:kick(kicker, trial)) { return }
+  if not current.can_play(:kick(kicker, trial)) { return }
   await leaping.rise(kicker, trial)
-  if not current.play(:kick(kicker, trial)) { return leaping.clear() }
+  if current.play(:kick(kicker, trial)) != :allowed { return leaping.clear() }
   seen = @game.dancers[kicker].practice.kicks.last() else panic("a kick was just played")
   await leaping.strike(seen.is_hit)
   await leaping.land()
@@ -98,7 +98,7 @@ pub action kick() {
 pub action ask_to_start_show() {
   skip if running
 
-  if not can_play(:perform) { return }
+  if not current.can_play(:perform) { return }
   is_meant = await dialog.confirm(
     "Start the show?",
     detail: "That ends tonight's practice, and can't be undone.",
@@ -120,7 +120,7 @@ task withdraw_question {
 pub action put_on_show() {
   skip if running
 
-  if not current.play(:perform) { return }
+  if current.play(:perform) != :allowed { return }
   stop_practicing()
   @kicks_shown = 0
   for turn, act in @game.acts() {

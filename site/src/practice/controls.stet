@@ -1,9 +1,10 @@
 // The controls that go with the stage.
 import icons { Icon }
+import ../current
+import ../rules/game { Move }
 import ../rules/odds { highest_height, lowest_height }
 import ../rules/practice { Practice, cost_of_kick }
 import ../rules/score { points_for }
-import ../saving
 import ../session
 import ../taps
 import ../words
@@ -21,25 +22,24 @@ pub view Controls() {
 // It's only marked as disabled, since a button that's really disabled would lose the focus. On a
 // phone it may come up under the finger that went on to this night, so a second tap is ignored.
 view KickButton() {
-  live practice = session.dancer.practice
+  live move = Move.kick(session.place, session.height)
+  live refusal = session.game.refusal_of(@move)
 
   <button
     id="kick"
     class.primary={not session.game.allows(:perform)}
-    aria-disabled={
-      session.kick.running or not session.can_play(:kick(session.place, session.height))
-    }
+    aria-disabled={session.kick.running or not current.can_play(@move)}
     on.click={if taps.is_not_second(event) { session.kick() }}
   >
-    if @practice.is_worn_out() {
+    if @refusal == :worn_out {
       <strong>"Worn out"</strong>
       <small>"No more practice tonight"</small>
-    } else if session.game.is_out_of_kicks() {
+    } else if @refusal == :out_of_kicks {
       <strong>"No kicks left"</strong>
       <small>"No more practice tonight"</small>
     } else {
       <strong>"Practice kick"</strong>
-      <small>{price_of_next_kick(@practice)}</small>
+      <small>{price_of_next_kick(session.dancer.practice)}</small>
     }
   </button>
 }
@@ -51,18 +51,21 @@ fn price_of_next_kick(practice: Practice) -> Text {
 }
 
 // Choosing calls up the next dancer, who mustn't be given a height by a double click's second half.
+// It can be pressed for a fourth dancer, so that the player is told how to make room.
 view ChooseButton() {
+  live move = Move.choose(session.place, session.height)
+
   <button
     id="choose"
-    aria-disabled={not saving.is_ready}
+    aria-disabled={current.ruling_on(@move) == :too_early}
     on.click={if taps.is_first(event) { session.choose() }}
   >
     <strong>"Use {session.height} in for the show"</strong>
     <small>
-      if session.game.allows(:choose(session.place, session.height)) {
-        "A hit wins {words.points(points_for(session.height))}"
-      } else {
+      if session.game.refusal_of(@move) == :lineup_is_full {
         "Three are already in"
+      } else {
+        "A hit wins {words.points(points_for(session.height))}"
       }
     </small>
   </button>

@@ -1,4 +1,5 @@
 // What a night of a tour adds to the practice screen.
+import ../current
 import ../rules/practice { tour_nights }
 import ../session
 import ../words
@@ -26,7 +27,7 @@ pub view TonightsThree() {
     <button
       id="take-out"
       class="small"
-      aria-disabled={not session.can_play(:take_out(session.place))}
+      aria-disabled={not current.can_play(:take_out(session.place))}
       on.click={session.take_out()}
     >
       "Take {session.dancer.person.first_name} out"

@@ -2,7 +2,7 @@
 // again, so what's saved holds no talents and can't describe a game that the rules wouldn't
 // allow.
 import json { Json }
-import ./game { Game, Move, after_move }
+import ./game { Game, Move, Refusal, after_move }
 import ./troupe { TroupeNumber, last_troupe }
 
 pub const most_entries = 100
@@ -73,20 +73,20 @@ pub fn Diary.entry_for(self, booking: Booking) -> Entry {
   @entries.first_where(entry => entry.booking == booking) else Entry { booking, moves: [] }
 }
 
-// Returns false, and changes nothing, if the move isn't allowed.
-pub fn Diary.play(edit self, booking: Booking, move: Move) -> Bool {
+// If the move isn't allowed, this changes nothing and returns why.
+pub fn Diary.play(edit self, booking: Booking, move: Move) -> Refusal? {
   claim never panics
   spec before = old @entry_for(booking).game()
-  claim result == before.allows(move)
-  claim if result { not @is_salvaged } else { identical(self, old self) }
-  claim if result { @entry_for(booking).game() == after_move(before, move) }
-  claim if result {
+  claim result == before.refusal_of(move) and (result is none) == before.allows(move)
+  claim if result is none { not @is_salvaged } else { identical(self, old self) }
+  claim if result is none { @entry_for(booking).game() == after_move(before, move) }
+  claim if result is none {
     @entry_for(booking).moves == old @entry_for(booking).moves + [move]
   }
 
   // The other games stay as they were, in order, apart from the oldest when there's no room.
   spec others = (old @entries).filter(entry => entry.booking != booking)
-  claim if result {
+  claim if result is none {
     @entries == others[max(others.size - 99, 0)..] + [@entry_for(booking)]
   }
 
@@ -98,13 +98,13 @@ pub fn Diary.play(edit self, booking: Booking, move: Move) -> Bool {
   }
 
   var entry = @entry_for(booking)
-  if not entry.game().allows(move) { return false }
+  if entry.game().refusal_of(move) is some(refusal) { return refusal }
   entry.moves.push(move)
   @entries.retain(other => other.booking != booking)
   if @entries.size >= most_entries { @entries.remove_range(0, @entries.size - most_entries + 1) }
   @entries.push(entry)
   @is_salvaged = false
-  true
+  none
 }
 
 // Returns what was played last, unless it's finished.

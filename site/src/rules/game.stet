@@ -67,6 +67,15 @@ pub type Move =
   | take_out(place: Place)
   | go_on
 
+// Why a move isn't allowed. Until the show begins it's out of turn to go on, and then all else is.
+pub type Refusal =
+  | out_of_turn
+  | worn_out
+  | out_of_kicks
+  | lineup_is_full
+  | heights_unset
+  | not_in_lineup
+
 // All that the audience sees of a kick in the show.
 pub data Act { place: Place, kick: Kick }
 
@@ -218,13 +227,29 @@ pub fn Game.allows(self, move: Move) -> Bool {
       }
   }
 
-  if @has_show_begun { return move is :go_on and not @is_finished() }
+  @refusal_of(move) is none
+}
+
+// Returns none if the move is allowed.
+pub fn Game.refusal_of(self, move: Move) -> Refusal? {
+  // Nobody is told to take a dancer out unless that would make room.
+  claim (result == :lineup_is_full)
+    == (@is_tour
+      and not @has_show_begun
+      and @dancers.count(dancer => dancer.is_dancing()) == 3
+      and move is :choose(place, _)
+      and not @dancers[place].is_dancing())
+
   match move {
-    :kick(place, _) => not @dancers[place].practice.is_worn_out() and not @is_out_of_kicks()
-    :choose(place, _) => @dancers[place].is_dancing() or @heights_to_set() > 0
-    :perform => @heights_to_set() == 0
-    :take_out(place) => @is_tour and @dancers[place].is_dancing()
-    :go_on => false
+    :go_on => if @has_show_begun and not @is_finished() { none } else { :out_of_turn }
+    _ if @has_show_begun => :out_of_turn
+    :kick(place, _) if @dancers[place].practice.is_worn_out() => :worn_out
+    :kick(_, _) if @is_out_of_kicks() => :out_of_kicks
+    :choose(place, _) if not @dancers[place].is_dancing() and @heights_to_set() == 0 =>
+      :lineup_is_full
+    :perform if @heights_to_set() > 0 => :heights_unset
+    :take_out(place) if not @is_tour or not @dancers[place].is_dancing() => :not_in_lineup
+    else => none
   }
 }
 
@@ -424,7 +449,7 @@ spec fn shows_go_alike(a: Game, b: Game) -> Bool {
 // move adds to them is whether a kick hit.
 pub proof fn practice_shows_only_hits_and_misses(a: Game, b: Game, move: Move, from: Place) {
   require look_alike(a, b) and not a.is_finished()
-  claim a.allows(move) == b.allows(move)
+  claim a.allows(move) == b.allows(move) and a.refusal_of(move) == b.refusal_of(move)
   claim a.next_without_height(from) == b.next_without_height(from)
   claim a.performances() == b.performances() and a.parts() == b.parts()
   claim a.kicks_left() == b.kicks_left() and a.heights_to_set() == b.heights_to_set()

@@ -152,3 +152,20 @@ test "a tour's number always brings the troupe's dancers, and the same throws" {
 
   expect throws == [(77, 3), (6, 89), (75, 29)]
 }
+
+test "a refusal says why" {
+  var tour = tour_after(worn_out_tour[0])
+  for (move, why) in [
+    (Move.kick(tuva, 90), Refusal.worn_out),
+    (:kick(ola, 90), :out_of_kicks),
+    (:choose(ola, 90), :lineup_is_full),
+    (:take_out(ola), :not_in_lineup),
+    (:go_on, :out_of_turn),
+  ] {
+    expect tour.refusal_of(move) == why
+  }
+
+  expect tour.refusal_of(:choose(tuva, 90)) is none and tour.play(:perform)
+  expect tour.refusal_of(:choose(ola, 90)) == :out_of_turn
+  expect tour_after([]).refusal_of(:perform) == :heights_unset
+}

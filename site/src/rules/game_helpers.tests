@@ -1,7 +1,7 @@
 // The games that the tests of the rules and of the page share, as lists of moves. Troupe 1 and tour
 // 1 are Eivind (5 free kicks), Tuva (2), Torleiv (3), Ola (2) and Ragna (4).
 import ./diary { Entry }
-import ./game as evening { Game, Move }
+import ./game { Game, Move }
 import ./odds { Height }
 import ./troupe { Place, TroupeNumber, all_places }
 

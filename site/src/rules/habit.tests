@@ -1,4 +1,3 @@
-import ./game
 import ./game_helpers {
   evening_after, mixed_evening, mixed_tour, through_show, torleiv, tour_after, tuva, up_to_show,
   whole_evening,

@@ -1,7 +1,7 @@
 // The score of a finished tour, which is set against the perfect one.
-import ./practice { Night }
 import ./game { Game, Part, Performance }
 import ./perfect_tour { Lineup, Plan, perfect_tour, worth_of, worth_of_nights }
+import ./practice { Night }
 import ./score { Total, best_worth, mark }
 import ./troupe { count_by_place, sum_by_place }
 
