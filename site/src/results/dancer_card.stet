@@ -77,7 +77,7 @@ fn remark(review: Review) -> Text {
     "You set it {distance} too {if gap > 0 { "high" } else { "low" }}."
   }
 
-  outcome = if review.performance.is_hit { "it landed" } else { "it missed" }
+  outcome = if review.performance.kick.is_hit { "it landed" } else { "it missed" }
   "{judgment} The chance was {review.player.chance}%, and {outcome}."
 }
 

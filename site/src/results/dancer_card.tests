@@ -1,5 +1,5 @@
 import ../rules/game { Performance }
-import ../rules/practice { Practice }
+import ../rules/practice { Kick, Practice }
 
 // 92% of 22 points and 88% of 23 are both 20.24.
 test "a height that ties with the best isn't called too high" {
@@ -7,8 +7,7 @@ test "a height that ties with the best isn't called too high" {
     person: :ola,
     talent: Talent { reach: 99, temperament: :uneven },
     practice: Practice(2),
-    height: 95,
-    is_hit: true,
+    kick: Kick { height: 95, is_hit: true },
   })
 
   expect tied.best.height == 94

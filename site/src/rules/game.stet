@@ -80,13 +80,7 @@ pub type Refusal =
 pub data Act { place: Place, kick: Kick }
 
 // The whole truth about a dancer's part in the show.
-pub data Performance {
-  person: Person,
-  talent: Talent,
-  practice: Practice,
-  height: Height,
-  is_hit: Bool,
-}
+pub data Performance { person: Person, talent: Talent, practice: Practice, kick: Kick }
 
 // The whole truth about a dancer's tour. `shows` has none for each night that they sat out.
 pub type Part {
@@ -477,13 +471,13 @@ pub fn Game.performances(self) -> List<Performance> {
     performance.person == dancer.person
       and performance.talent == dancer.talent
       and performance.practice == dancer.practice
-      and dancer.show_height == performance.height
+      and dancer.show_height == performance.kick.height
   }
 
   // The show's kick has the tired dancer's odds, and a throw that no practice kick takes.
   claim every place, performance in result {
-    tired_odds = performance.talent.chance(performance.height, performance.practice.fatigue())
-    performance.is_hit == (throw_of(@dancers[place].luck, 0) < tired_odds)
+    tired_odds = performance.talent.chance(performance.kick.height, performance.practice.fatigue())
+    performance.kick.is_hit == (throw_of(@dancers[place].luck, 0) < tired_odds)
   }
 
   if not @has_show_begun or @is_tour { return [] }
@@ -531,12 +525,12 @@ fn Dancer.perform(self, show_throw: Int) -> Performance? {
   claim if result is some(it) {
     it.talent == @talent
       and it.practice == @practice
-      and @show_height == it.height
-      and it.is_hit == @hits(it.height, show_throw)
+      and @show_height == it.kick.height
+      and it.kick.is_hit == @hits(it.kick.height, show_throw)
   }
 
-  Kick { height, is_hit } = try @show_kick(show_throw)
-  Performance { person: @person, talent: @talent, practice: @practice, height, is_hit }
+  kick = try @show_kick(show_throw)
+  Performance { person: @person, talent: @talent, practice: @practice, kick }
 }
 
 // Nobody can fish for a luckier show. With other practice, the same height lands whenever it would
@@ -552,16 +546,16 @@ pub proof fn practice_never_rethrows_the_show(rested: Game, tired: Game, place: 
   require a.talent == b.talent and a.luck == b.luck and a.show_height == b.show_height
   require a.practice.fatigue() <= b.practice.fatigue()
 
-  claim if tired.performances()[place].is_hit { rested.performances()[place].is_hit }
+  claim if tired.performances()[place].kick.is_hit { rested.performances()[place].kick.is_hit }
 
-  height = tired.performances()[place].height
+  height = tired.performances()[place].kick.height
   odds.tiring_never_helps(a.talent, height, a.practice.fatigue(), b.practice.fatigue())
 }
 
 // All of a show's kick but how it and the kicks before it went.
 pub spec fn without_luck(show: Performance?) -> (Talent, Height, Fatigue, Fatigue)? {
   it = try show
-  (it.talent, it.height, it.practice.fatigue(), it.practice.fatigue_from_shows())
+  (it.talent, it.kick.height, it.practice.fatigue(), it.practice.fatigue_from_shows())
 }
 
 spec fn dance_alike(one: Dancer, other: Dancer) -> Bool {

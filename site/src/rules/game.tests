@@ -12,7 +12,7 @@ test "the show waits until everyone has a height, and then nothing can change" {
   expect not evening.play(:perform) and evening.performances().is_empty()
   expect evening.play(:choose(4, 91)) and evening.play(:choose(0, 85)) and evening.play(:perform)
   expect not evening.play(:kick(0, 90)) and not evening.play(:choose(0, 90))
-  expect evening.performances().map(performance => performance.height) == [85, 90, 90, 90, 91]
+  expect evening.performances().map(performance => performance.kick.height) == [85, 90, 90, 90, 91]
 }
 
 test "every dancer wears out, and can still be given a height" (
@@ -38,7 +38,7 @@ test "kicks land as often as their odds say, when fresh, when tired and in the s
     if kicks[0].is_hit { fresh_hits += 1 }
     if kicks[0].is_hit and kicks[1].is_hit { both_first_hits += 1 }
     if kicks[7].is_hit { tired_hits += 1 }
-    if evening.performances()[0].is_hit { show_hits += 1 }
+    if evening.performances()[0].kick.is_hit { show_hits += 1 }
   }
 
   // The hat is 2 inches under the fresh reach, and then 1¾ and 3¼ inches over the tired one.

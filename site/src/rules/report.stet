@@ -2,7 +2,6 @@
 import ./coach
 import ./game { Game, Performance }
 import ./odds { Fatigue, Height, Percent, Talent }
-import ./practice { Kick }
 import ./score { Mark, Total, Worth }
 import ./tour_score { TourScore, score_tour }
 
@@ -38,7 +37,8 @@ pub fn review(performance: Performance) -> Review {
   claim terminates
   claim result.performance == performance and result.mark == score.mark(performance)
   claim every shown in [result.player, result.coach, result.best] { is_true_of(shown, performance) }
-  claim result.player.height == performance.height and result.player.worth == result.mark.earned
+  claim result.player.height == performance.kick.height
+    and result.player.worth == result.mark.earned
   claim result.coach.height == coach.advise(performance.practice).show_height
   claim result.player.worth <= result.best.worth and result.coach.worth <= result.best.worth
   claim every height: Height {
@@ -56,7 +56,7 @@ pub fn review(performance: Performance) -> Review {
   Review {
     performance,
     mark: score.mark(performance),
-    player: choice(talent, performance.height, fatigue),
+    player: choice(talent, performance.kick.height, fatigue),
     coach: choice(talent, coach.advise(performance.practice).show_height, fatigue),
     best: choice(talent, score.best_height(talent, fatigue), fatigue),
   }
@@ -94,7 +94,7 @@ pub fn report_on(game: Game) -> Report? {
   }
 
   claim if result is some(report) {
-    report.points_won == show.filter(it => it.is_hit).sum(it => it.height - 72)
+    report.points_won == show.filter(it => it.kick.is_hit).sum(it => it.kick.height - 72)
   }
 
   if not game.is_finished() { return none }
@@ -112,10 +112,7 @@ pub fn report_on(game: Game) -> Report? {
     reviews,
     total: tour?.total else score.total(performances),
     earned_by_coach: reviews.sum(review => review.coach.worth),
-    points_won: performances.sum(it => score.points_won(Kick {
-      height: it.height,
-      is_hit: it.is_hit,
-    })),
+    points_won: performances.sum(it => score.points_won(it.kick)),
     tour,
   }
 }

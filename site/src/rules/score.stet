@@ -74,8 +74,9 @@ pub type Mark {
 pub fn mark(performance: Performance) -> Mark {
   claim never panics
   claim terminates
-  spec true_odds = performance.talent.chance(performance.height, performance.practice.fatigue())
-  claim result.earned == true_odds * (performance.height - 72)
+  spec true_odds =
+    performance.talent.chance(performance.kick.height, performance.practice.fatigue())
+  claim result.earned == true_odds * (performance.kick.height - 72)
   spec unpracticed = 12 * performance.practice.shows_carried
   claim every height: Height {
     worth(performance.talent, height, unpracticed) <= result.perfect
@@ -95,12 +96,12 @@ pub fn mark(performance: Performance) -> Mark {
 
   // A height that's worth as much as the best is 0 inches off.
   claim if result.lost_to_height > 0 {
-    result.inches_off == performance.height - best_height(performance.talent, tonight)
+    result.inches_off == performance.kick.height - best_height(performance.talent, tonight)
   }
 
   talent = performance.talent
   fatigue = performance.practice.fatigue()
-  earned = worth(talent, performance.height, fatigue)
+  earned = worth(talent, performance.kick.height, fatigue)
   best = best_height(talent, fatigue)
   best_when_tired = worth(talent, best, fatigue)
   perfect = best_worth(talent, performance.practice.fatigue_from_shows())
@@ -109,12 +110,13 @@ pub fn mark(performance: Performance) -> Mark {
     lost_to_height: best_when_tired - earned,
     lost_to_tiring: perfect - best_when_tired,
     perfect,
-    inches_off: if earned == best_when_tired { 0 } else { performance.height - best },
+    inches_off: if earned == best_when_tired { 0 } else { performance.kick.height - best },
   }
 }
 
 pub proof fn luck_never_changes_a_mark(performance: Performance, is_hit: Bool) {
-  claim mark(Performance { ..performance, is_hit }) == mark(performance)
+  spec kick = Kick { ..performance.kick, is_hit }
+  claim mark(Performance { ..performance, kick }) == mark(performance)
 }
 
 // Otherwise a player could raise their share by wearing out a dancer whom they'd misjudged.
@@ -125,8 +127,8 @@ pub proof fn tiring_never_raises_a_mark(performance: Performance, longer: Practi
   spec tired = mark(Performance { ..performance, practice: longer })
   claim tired.earned <= mark(performance).earned and tired.perfect == mark(performance).perfect
 
-  Performance { talent, height, practice, .. } = performance
-  odds.tiring_never_helps(talent, height, practice.fatigue(), longer.fatigue())
+  Performance { talent, kick, practice, .. } = performance
+  odds.tiring_never_helps(talent, kick.height, practice.fatigue(), longer.fatigue())
 }
 
 // The sum of several marks. `percent` is the share of a perfect score that was earned, and is
@@ -179,13 +181,14 @@ pub fn outcomes(performances: [Performance]) -> List<Outcome> {
   for kicks, performance in performances {
     invariant every points, _ in chances { points <= 48 * kicks }
 
-    hit = F64(performance.talent.chance(performance.height, performance.practice.fatigue())) / 100.0
+    hit = F64(performance.talent.chance(performance.kick.height, performance.practice.fatigue()))
+      / 100.0
     var next = Map<Int, F64>()
     for points, chance in chances {
       invariant every sum, _ in next { sum <= 48 * (kicks + 1) }
 
       next.get_or_insert(points, 0.0) += chance * (1.0 - hit)
-      next.get_or_insert(points + points_for(performance.height), 0.0) += chance * hit
+      next.get_or_insert(points + points_for(performance.kick.height), 0.0) += chance * hit
     }
 
     chances = next

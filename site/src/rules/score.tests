@@ -9,8 +9,7 @@ fn performed(reach: Reach, temperament: Temperament, kicks: Int, height: Height)
     person: :ola,
     talent: Talent { reach, temperament },
     practice,
-    height,
-    is_hit: true,
+    kick: Kick { height, is_hit: true },
   }
 }
 

@@ -19,7 +19,7 @@ test "each of the nine kicks is scored as tired as the dancer was" {
   nine =
     performances(tour_after(through_show(mixed_tour)).parts()).sorted_by(it => it.practice.night())
   expect nine.map(it => it.practice.fatigue()) == [0, 3, 0, 18, 12, 0, 0, 27, 12]
-  expect nine.map(it => it.talent.chance(it.height, it.practice.fatigue()))
+  expect nine.map(it => it.talent.chance(it.kick.height, it.practice.fatigue()))
     == [73, 89, 92, 90, 90, 73, 88, 86, 78]
 }
 
