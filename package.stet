@@ -5,10 +5,10 @@ limits site
   may connect to self
 
   // Only a game may know the talents, and it gives them out only once its last show has begun.
-  only site/src/rules/game may use site/src/rules/troupe.draw
+  only site/src/rules/game may use site/src/rules/dice.stet
 
   // The same dice, seeded with the troupe's number, would give them away too.
-  only site/src/rules/troupe, site/src/rules/game may use random
+  only site/src/rules/dice may use random
 
   // Nothing may learn them early by trying moves on a copy of the game, or on a made-up one.
   only site/src/rules/diary may use site/src/rules/game.Game.new, site/src/rules/game.Game.play

@@ -2,6 +2,7 @@
 // have the same people in the same order, and each has another reach and temperament in the other.
 import test_tabs { BrowserTab, becomes_true, css, open_tab, wait }
 import ../helpers { call_up, choose, kick_at, play_moves, set_hat, start_show }
+import ../rules/dice
 import ../rules/game { Game, Move }
 import ../rules/odds { Height }
 import ../rules/troupe { Place, TroupeNumber }
@@ -9,8 +10,8 @@ import ../rules/troupe { Place, TroupeNumber }
 const twins: List<TroupeNumber> = [637, 704]
 
 test "the twin troupes differ in every talent, and in nothing that's public" {
-  for place, one in troupe.draw(twins[0]) {
-    other = troupe.draw(twins[1])[place]
+  for place, one in dice.draw(twins[0]) {
+    other = dice.draw(twins[1])[place]
     expect one.person == other.person and one.talent.temperament != other.talent.temperament
     expect (one.talent.reach - other.talent.reach).abs() >= 4
   }

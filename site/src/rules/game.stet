@@ -1,13 +1,30 @@
 // A game with one troupe, which is a single evening or a tour of three nights. Each night has
 // practice, the choice of heights, and a show.
-import random
-import ./odds { Fatigue, Height, Talent }
+import ./dice { Member, throw_of }
+import ./odds { Height, Talent }
 import ./practice { Kick, Night, Practice, after_sleep, tour_nights }
-import ./troupe { Member, Person, Place, TroupeNumber, count_by_place, sum_by_place, troupe_size }
+import ./troupe { Person, Place, TroupeNumber, count_by_place, troupe_size }
 
 // On tour, the troupe shares this many practice kicks a night, and this many of them dance.
 pub const kicks_a_night = 8
 pub const lineup_size = 3
+
+// The last two are only for a tour.
+pub type Move =
+  | kick(place: Place, height: Height)
+  | choose(place: Place, height: Height)
+  | perform
+  | take_out(place: Place)
+  | go_on
+
+// Why a move isn't allowed. Until the show begins it's out of turn to go on, and then all else is.
+pub type Refusal =
+  | out_of_turn
+  | worn_out
+  | out_of_kicks
+  | lineup_is_full
+  | heights_unset
+  | not_in_lineup
 
 // The talent and the luck are private, so other files can't read them until the last show gives
 // them out.
@@ -44,13 +61,6 @@ pub type Game {
   claim if @is_tour and @has_show_begun { @dancers.count(dancer => dancer.is_dancing()) == 3 }
   claim every earlier in 1..@night { dancing_on(@dancers, earlier) == 3 }
 
-// Giving a dancer a height puts them in tonight's show.
-pub fn Dancer.is_dancing(self) -> Bool {
-  claim result == (@show_height is not none)
-
-  @show_height is not none
-}
-
 spec fn danced_on(dancer: Dancer, night: Int) -> Bool {
   1 <= night <= dancer.earlier_shows.size and dancer.earlier_shows[night - 1] is not none
 }
@@ -59,65 +69,19 @@ spec fn dancing_on(dancers: [Dancer], night: Int) -> Int {
   dancers.count(dancer => danced_on(dancer, night))
 }
 
-// The last two are only for a tour.
-pub type Move =
-  | kick(place: Place, height: Height)
-  | choose(place: Place, height: Height)
-  | perform
-  | take_out(place: Place)
-  | go_on
-
-// Why a move isn't allowed. Until the show begins it's out of turn to go on, and then all else is.
-pub type Refusal =
-  | out_of_turn
-  | worn_out
-  | out_of_kicks
-  | lineup_is_full
-  | heights_unset
-  | not_in_lineup
-
-// All that the audience sees of a kick in the show.
-pub data Act { place: Place, kick: Kick }
-
-// The whole truth about a dancer's part in the show.
-pub data Performance { person: Person, talent: Talent, practice: Practice, kick: Kick }
-
-// The whole truth about a dancer's tour. `shows` has none for each night that they sat out.
-pub type Part {
-  pub readonly person: Person,
-  pub readonly talent: Talent,
-  pub readonly practice: Practice,
-  pub readonly shows: List<Performance?>,
-}
-  claim @shows.size == tour_nights and is_run_of(@talent, @shows)
-
-// How many shows a dancer has danced without a rest, after this many nights.
-pub spec fn shows_running(shows: [Performance?], nights: Int) -> Int {
-  if nights < 1 or shows[nights - 1] is none { return 0 }
-  if nights < 2 or shows[nights - 2] is none { 1 } else { 2 }
-}
-
-// These shows are one dancer's, night by night, and each was paid for.
-pub spec fn is_run_of(talent: Talent, shows: [Performance?]) -> Bool {
-  every nights, show in shows {
-    if show is some(it) {
-      it.talent == talent
-        and it.practice.night() == nights + 1
-        and it.practice.shows_carried == shows_running(shows, nights)
-    }
+pub fn Game.new(number: TroupeNumber, is_tour: Bool = false) -> Game {
+  claim not result.has_show_begun and result.is_tour == is_tour and result.night == 1
+  claim every dancer in result.dancers {
+    dancer.practice.kicks.is_empty() and not dancer.is_dancing()
   }
-}
 
-// Each night has a hundred throws of the dice to itself. The show takes the first and practice
-// kicks take the rest in turn, so practice can't change the show's luck.
-fn Game.show_throw(self) -> Int {
-  if @is_tour { 100 * @night } else { 0 }
-}
+  claim every place, member in dice.draw(number) {
+    dancer = result.dancers[place]
+    dancer.person == member.person and dancer.talent == member.talent and dancer.luck == member.luck
+  }
 
-fn Game.next_throw(self, place: Place) -> Int {
-  claim @show_throw() < result < @show_throw() + 100
-
-  @show_throw() + @dancers[place].practice.kicks.size + 1
+  dancers = dice.draw(number).map(member => Dancer(member))
+  Game { dancers, is_tour, night: 1, has_show_begun: false }
 }
 
 fn Dancer.new(member: Member) -> Dancer {
@@ -126,70 +90,29 @@ fn Dancer.new(member: Member) -> Dancer {
   Dancer { person, practice, show_height: none, talent, luck, earlier_shows: [] }
 }
 
-// Each throw is fixed by the troupe's number, so loading the page again doesn't give a second try.
-fn throw_of(luck: u64, number: Int) -> Int {
-  claim 0 <= result < 100
+// ---- The moves ----
 
-  var dice = random.stream(luck, number)
-  dice.below(100)
-}
+// Returns none if the move is allowed.
+pub fn Game.refusal_of(self, move: Move) -> Refusal? {
+  // Nobody is told to take a dancer out unless that would make room.
+  claim (result == :lineup_is_full)
+    == (@is_tour
+      and not @has_show_begun
+      and @dancers.count(dancer => dancer.is_dancing()) == 3
+      and move is :choose(place, _)
+      and not @dancers[place].is_dancing())
 
-// A chance of n% wins on just n of the hundred throws.
-fn Dancer.hits(self, height: Height, throw: Int) -> Bool {
-  spec true_odds = @talent.chance(height, @practice.fatigue())
-  claim result == (throw_of(@luck, throw) < true_odds)
-  claim if true_odds == 0 { not result }
-
-  throw_of(@luck, throw) < @talent.chance(height, @practice.fatigue())
-}
-
-pub proof fn a_kick_that_hits_would_hit_a_lower_hat(
-  dancer: Dancer,
-  low: Height,
-  high: Height,
-  throw: Int,
-) {
-  claim if low <= high and dancer.hits(high, throw) { dancer.hits(low, throw) }
-
-  odds.raising_the_hat_never_helps(dancer.talent, low, high, dancer.practice.fatigue())
-}
-
-pub fn Game.new(number: TroupeNumber, is_tour: Bool = false) -> Game {
-  claim not result.has_show_begun and result.is_tour == is_tour and result.night == 1
-  claim every dancer in result.dancers {
-    dancer.practice.kicks.is_empty() and not dancer.is_dancing()
+  match move {
+    :go_on => if @has_show_begun and not @is_finished() { none } else { :out_of_turn }
+    _ if @has_show_begun => :out_of_turn
+    :kick(place, _) if @dancers[place].practice.is_worn_out() => :worn_out
+    :kick(_, _) if @is_out_of_kicks() => :out_of_kicks
+    :choose(place, _) if not @dancers[place].is_dancing() and @heights_to_set() == 0 =>
+      :lineup_is_full
+    :perform if @heights_to_set() > 0 => :heights_unset
+    :take_out(place) if not @is_tour or not @dancers[place].is_dancing() => :not_in_lineup
+    else => none
   }
-
-  claim every place, member in troupe.draw(number) {
-    dancer = result.dancers[place]
-    dancer.person == member.person and dancer.talent == member.talent and dancer.luck == member.luck
-  }
-
-  dancers = troupe.draw(number).map(member => Dancer(member))
-  Game { dancers, is_tour, night: 1, has_show_begun: false }
-}
-
-// Whether no move is left. A show is settled as it begins, so the page may still be playing it out.
-pub fn Game.is_finished(self) -> Bool {
-  claim result == (@has_show_begun and (not @is_tour or @night == 3))
-
-  @has_show_begun and (not @is_tour or @night == tour_nights)
-}
-
-// Returns none unless the troupe shares its practice kicks.
-pub fn Game.kicks_left(self) -> Int? {
-  if @is_tour {
-    kicks_a_night - @dancers.sum(dancer => dancer.practice.kicks.size)
-  } else {
-    none
-  }
-}
-
-pub fn Game.is_out_of_kicks(self) -> Bool { @kicks_left() == 0 }
-
-pub fn Game.heights_to_set(self) -> Int {
-  needed = if @is_tour { lineup_size } else { troupe_size }
-  needed - @dancers.count(dancer => dancer.is_dancing())
 }
 
 pub fn Game.allows(self, move: Move) -> Bool {
@@ -222,63 +145,6 @@ pub fn Game.allows(self, move: Move) -> Bool {
   }
 
   @refusal_of(move) is none
-}
-
-// Returns none if the move is allowed.
-pub fn Game.refusal_of(self, move: Move) -> Refusal? {
-  // Nobody is told to take a dancer out unless that would make room.
-  claim (result == :lineup_is_full)
-    == (@is_tour
-      and not @has_show_begun
-      and @dancers.count(dancer => dancer.is_dancing()) == 3
-      and move is :choose(place, _)
-      and not @dancers[place].is_dancing())
-
-  match move {
-    :go_on => if @has_show_begun and not @is_finished() { none } else { :out_of_turn }
-    _ if @has_show_begun => :out_of_turn
-    :kick(place, _) if @dancers[place].practice.is_worn_out() => :worn_out
-    :kick(_, _) if @is_out_of_kicks() => :out_of_kicks
-    :choose(place, _) if not @dancers[place].is_dancing() and @heights_to_set() == 0 =>
-      :lineup_is_full
-    :perform if @heights_to_set() > 0 => :heights_unset
-    :take_out(place) if not @is_tour or not @dancers[place].is_dancing() => :not_in_lineup
-    else => none
-  }
-}
-
-spec fn places_between(from: Place, to: Place) -> Int {
-  if to > from { to - from - 1 } else { to - from - 1 + troupe_size }
-}
-
-// Looks along the troupe from the place after `from`, and then round from the start. Returns none
-// once the show has all its dancers.
-pub fn Game.next_without_height(self, from: Place) -> Place? {
-  claim never panics
-  claim (result is none)
-    == if @is_tour {
-      @dancers.count(dancer => dancer.is_dancing()) == 3
-    } else {
-      @dancers.all(dancer => dancer.is_dancing())
-    }
-
-  claim if result is some(place) { not @dancers[place].is_dancing() }
-  claim if result is some(place) {
-    every other: Place {
-      @dancers[other].is_dancing() or places_between(from, place) <= places_between(from, other)
-    }
-  }
-
-  if @heights_to_set() == 0 { return none }
-  for place in from + 1..troupe_size {
-    if not @dancers[place].is_dancing() { return place }
-  }
-
-  for place in 0..=from {
-    if not @dancers[place].is_dancing() { return place }
-  }
-
-  none
 }
 
 // Returns false, and changes nothing, if the move isn't allowed.
@@ -360,7 +226,8 @@ pub fn Game.play(edit self, move: Move) -> Bool {
   if not @allows(move) { return false }
   match move {
     :kick(place, height) => {
-      is_hit = @dancers[place].hits(height, @next_throw(place))
+      is_hit =
+        @dancers[place].hits(height, dice.next_practice_throw(@is_tour, @dancers[place].practice))
       @dancers[place].practice.record(Kick { height, is_hit })
     }
     :choose(place, height) => @dancers[place].show_height = height
@@ -382,12 +249,6 @@ pub fn Game.play(edit self, move: Move) -> Bool {
   true
 }
 
-// Returns none for a dancer who sits the show out.
-fn Dancer.show_kick(self, throw: Int) -> Kick? {
-  height = try @show_height
-  Kick { height, is_hit: @hits(height, throw) }
-}
-
 fn Dancer.next_morning(self, show_throw: Int) -> Dancer {
   require @practice.night() < tour_nights
 
@@ -396,6 +257,109 @@ fn Dancer.next_morning(self, show_throw: Int) -> Dancer {
   earlier_shows = @earlier_shows + [@perform(show_throw)]
   Dancer { ..self, practice, show_height: none, earlier_shows }
 }
+
+// ---- How the game stands ----
+
+// Giving a dancer a height puts them in tonight's show.
+pub fn Dancer.is_dancing(self) -> Bool {
+  claim result == (@show_height is not none)
+
+  @show_height is not none
+}
+
+// Whether no move is left. A show is settled as it begins, so the page may still be playing it out.
+pub fn Game.is_finished(self) -> Bool {
+  claim result == (@has_show_begun and (not @is_tour or @night == 3))
+
+  @has_show_begun and (not @is_tour or @night == tour_nights)
+}
+
+// Returns none unless the troupe shares its practice kicks.
+pub fn Game.kicks_left(self) -> Int? {
+  if @is_tour {
+    kicks_a_night - @dancers.sum(dancer => dancer.practice.kicks.size)
+  } else {
+    none
+  }
+}
+
+pub fn Game.is_out_of_kicks(self) -> Bool { @kicks_left() == 0 }
+
+pub fn Game.heights_to_set(self) -> Int {
+  needed = if @is_tour { lineup_size } else { troupe_size }
+  needed - @dancers.count(dancer => dancer.is_dancing())
+}
+
+spec fn places_between(from: Place, to: Place) -> Int {
+  if to > from { to - from - 1 } else { to - from - 1 + troupe_size }
+}
+
+// Looks along the troupe from the place after `from`, and then round from the start. Returns none
+// once the show has all its dancers.
+pub fn Game.next_without_height(self, from: Place) -> Place? {
+  claim never panics
+  claim (result is none)
+    == if @is_tour {
+      @dancers.count(dancer => dancer.is_dancing()) == 3
+    } else {
+      @dancers.all(dancer => dancer.is_dancing())
+    }
+
+  claim if result is some(place) { not @dancers[place].is_dancing() }
+  claim if result is some(place) {
+    every other: Place {
+      @dancers[other].is_dancing() or places_between(from, place) <= places_between(from, other)
+    }
+  }
+
+  if @heights_to_set() == 0 { return none }
+  for place in from + 1..troupe_size {
+    if not @dancers[place].is_dancing() { return place }
+  }
+
+  for place in 0..=from {
+    if not @dancers[place].is_dancing() { return place }
+  }
+
+  none
+}
+
+// ---- How a kick goes ----
+
+fn Game.show_throw(self) -> Int { dice.show_throw(@is_tour, @night) }
+
+// A chance of n% wins on just n of the hundred throws.
+fn Dancer.hits(self, height: Height, throw: Int) -> Bool {
+  spec true_odds = @talent.chance(height, @practice.fatigue())
+  claim result == (throw_of(@luck, throw) < true_odds)
+  claim if true_odds == 0 { not result }
+
+  throw_of(@luck, throw) < @talent.chance(height, @practice.fatigue())
+}
+
+// Returns none for a dancer who sits the show out.
+fn Dancer.show_kick(self, throw: Int) -> Kick? {
+  height = try @show_height
+  Kick { height, is_hit: @hits(height, throw) }
+}
+
+fn Dancer.perform(self, show_throw: Int) -> Performance? {
+  claim (result is none) == (not @is_dancing())
+  claim if result is some(it) {
+    it.talent == @talent
+      and it.practice == @practice
+      and @show_height == it.kick.height
+      and it.kick.is_hit == @hits(it.kick.height, show_throw)
+  }
+
+  kick = try @show_kick(show_throw)
+  Performance { person: @person, talent: @talent, practice: @practice, kick }
+}
+
+// ---- What's given out once a show has begun ----
+
+// All that the audience sees of a kick in the show.
+pub data Act { place: Place, kick: Kick }
 
 // Returns tonight's show, in the troupe's order. It's empty until the show has begun.
 pub fn Game.acts(self) -> List<Act> {
@@ -417,51 +381,38 @@ pub fn Game.acts(self) -> List<Act> {
   acts
 }
 
-pub spec fn after_move(game: Game, move: Move) -> Game {
-  var next = game
-  _ = next.play(move)
-  next
+// The whole truth about a dancer's part in the show.
+pub data Performance { person: Person, talent: Talent, practice: Practice, kick: Kick }
+
+// The whole truth about a dancer's tour. `shows` has none for each night that they sat out.
+pub type Part {
+  pub readonly person: Person,
+  pub readonly talent: Talent,
+  pub readonly practice: Practice,
+  pub readonly shows: List<Performance?>,
+}
+  claim @shows.size == tour_nights and is_run_of(@talent, @shows)
+
+// How many shows a dancer has danced without a rest, after this many nights.
+pub spec fn shows_running(shows: [Performance?], nights: Int) -> Int {
+  if nights < 1 or shows[nights - 1] is none { return 0 }
+  if nights < 2 or shows[nights - 2] is none { 1 } else { 2 }
 }
 
-// Two games that differ in nothing but the dancers' talents and luck.
-spec fn look_alike(a: Game, b: Game) -> Bool {
-  a.has_show_begun == b.has_show_begun and a.is_tour == b.is_tour and every place: Place {
-    (one, other) = (a.dancers[place], b.dancers[place])
-    one.person == other.person
-      and one.practice == other.practice
-      and one.show_height == other.show_height
-  }
-}
-
-spec fn shows_go_alike(a: Game, b: Game) -> Bool {
-  every place: Place {
-    a.dancers[place].show_kick(a.show_throw()) == b.dancers[place].show_kick(b.show_throw())
-  }
-}
-
-// The game's answers before the last show are the same whatever the talents are, and all that a
-// move adds to them is whether a kick hit.
-pub proof fn practice_shows_only_hits_and_misses(a: Game, b: Game, move: Move, from: Place) {
-  require look_alike(a, b) and not a.is_finished()
-  claim a.allows(move) == b.allows(move) and a.refusal_of(move) == b.refusal_of(move)
-  claim a.next_without_height(from) == b.next_without_height(from)
-  claim a.performances() == b.performances() and a.parts() == b.parts()
-  claim a.kicks_left() == b.kicks_left() and a.heights_to_set() == b.heights_to_set()
-
-  spec next_a = after_move(a, move)
-  spec next_b = after_move(b, move)
-  claim look_alike(next_a, next_b)
-    or (move is :kick(place, _)
-      and next_a.dancers[place].practice.kicks.last()?.is_hit
-        != next_b.dancers[place].practice.kicks.last()?.is_hit)
-    or (move is :go_on and not shows_go_alike(a, b))
-
-  prove if move is :go_on and a.has_show_begun and shows_go_alike(a, b) {
-    every place: Place {
-      next_a.dancers[place].practice == next_b.dancers[place].practice
+// These shows are one dancer's, night by night, and each was paid for.
+pub spec fn is_run_of(talent: Talent, shows: [Performance?]) -> Bool {
+  every nights, show in shows {
+    if show is some(it) {
+      it.talent == talent
+        and it.practice.night() == nights + 1
+        and it.practice.shows_carried == shows_running(shows, nights)
     }
   }
 }
+
+pub fn Part.danced_on(self, night: Night) -> Bool { @shows.get(night - 1) is some(some(_)) }
+
+pub fn Part.performances(self) -> List<Performance> { @shows.filter_map(show => show) }
 
 // This is the only way to get a dancer's talent from a single evening. It's empty before the show.
 pub fn Game.performances(self) -> List<Performance> {
@@ -516,98 +467,19 @@ pub fn Game.parts(self) -> List<Part> {
   parts
 }
 
-pub fn Part.danced_on(self, night: Night) -> Bool { @shows.get(night - 1) is some(some(_)) }
+// ---- For the proofs in other files. A spec function never runs, so these give nothing away ----
 
-pub fn Part.performances(self) -> List<Performance> { @shows.filter_map(show => show) }
-
-fn Dancer.perform(self, show_throw: Int) -> Performance? {
-  claim (result is none) == (not @is_dancing())
-  claim if result is some(it) {
-    it.talent == @talent
-      and it.practice == @practice
-      and @show_height == it.kick.height
-      and it.kick.is_hit == @hits(it.kick.height, show_throw)
-  }
-
-  kick = try @show_kick(show_throw)
-  Performance { person: @person, talent: @talent, practice: @practice, kick }
+pub spec fn after_move(game: Game, move: Move) -> Game {
+  var next = game
+  _ = next.play(move)
+  next
 }
 
-// Nobody can fish for a luckier show. With other practice, the same height lands whenever it would
-// have landed for a dancer who was at least as tired.
-pub proof fn practice_never_rethrows_the_show(rested: Game, tired: Game, place: Place) {
-  spec a = rested.dancers[place]
-  spec b = tired.dancers[place]
+pub spec fn Dancer.hidden_talent(self) -> Talent { @talent }
+pub spec fn Dancer.hidden_luck(self) -> u64 { @luck }
+pub spec fn Dancer.hidden_shows(self) -> [Performance?] { @earlier_shows }
+pub spec fn Dancer.would_hit(self, height: Height, throw: Int) -> Bool { @hits(height, throw) }
 
-  require rested.has_show_begun
-    and tired.has_show_begun
-    and not rested.is_tour
-    and not tired.is_tour
-  require a.talent == b.talent and a.luck == b.luck and a.show_height == b.show_height
-  require a.practice.fatigue() <= b.practice.fatigue()
-
-  claim if tired.performances()[place].kick.is_hit { rested.performances()[place].kick.is_hit }
-
-  height = tired.performances()[place].kick.height
-  odds.tiring_never_helps(a.talent, height, a.practice.fatigue(), b.practice.fatigue())
-}
-
-// All of a show's kick but how it and the kicks before it went.
-pub spec fn without_luck(show: Performance?) -> (Talent, Height, Fatigue, Fatigue)? {
-  it = try show
-  (it.talent, it.kick.height, it.practice.fatigue(), it.practice.fatigue_from_shows())
-}
-
-spec fn dance_alike(one: Dancer, other: Dancer) -> Bool {
-  one.person == other.person
-    and one.talent == other.talent
-    and one.show_height == other.show_height
-    and one.practice.kicks.size == other.practice.kicks.size
-    and one.practice.kicks_carried == other.practice.kicks_carried
-    and one.practice.shows_carried == other.practice.shows_carried
-    and one.earlier_shows.size == other.earlier_shows.size
-    and every i, show in one.earlier_shows {
-      without_luck(show) == without_luck(other.earlier_shows[i])
-    }
-}
-
-// Two games that may differ in their luck, and so in which kicks hit.
-pub spec fn alike_but_for_luck(a: Game, b: Game) -> Bool {
-  a.has_show_begun == b.has_show_begun
-    and a.is_tour == b.is_tour
-    and a.night == b.night
-    and every place: Place { dance_alike(a.dancers[place], b.dancers[place]) }
-}
-
-pub proof fn luck_never_changes_a_move(a: Game, b: Game, move: Move) {
-  require alike_but_for_luck(a, b)
-  claim a.allows(move) == b.allows(move)
-  claim alike_but_for_luck(after_move(a, move), after_move(b, move))
-
-  count_by_place(a.dancers, dancer => dancer.is_dancing())
-  count_by_place(b.dancers, dancer => dancer.is_dancing())
-  sum_by_place(a.dancers, dancer => dancer.practice.kicks.size)
-  sum_by_place(b.dancers, dancer => dancer.practice.kicks.size)
-  prove a.allows(move) == b.allows(move)
-  prove every place: Place {
-    without_luck(a.dancers[place].perform(a.show_throw()))
-      == without_luck(b.dancers[place].perform(b.show_throw()))
-  }
-
-  prove every place: Place {
-    dance_alike(after_move(a, move).dancers[place], after_move(b, move).dancers[place])
-  } by {
-    cases move
-  }
-}
-
-pub spec fn parts_alike(one: Part, other: Part) -> Bool {
-  one.talent == other.talent
-    and every i in 0..3 { without_luck(one.shows[i]) == without_luck(other.shows[i]) }
-}
-
-pub proof fn luck_never_changes_a_part(a: Game, b: Game) {
-  require alike_but_for_luck(a, b)
-  claim a.parts().size == b.parts().size
-  claim every place, part in a.parts() { parts_alike(part, b.parts()[place]) }
+pub spec fn Game.performance_at(self, place: Place) -> Performance? {
+  @dancers[place].perform(@show_throw())
 }

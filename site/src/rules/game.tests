@@ -147,7 +147,10 @@ test "a tour's number always brings the troupe's dancers, and the same throws" {
   throws = [1, 2, 3].map(nights => {
     tour = tour_after(up_to_show(worn_out_tour[..nights]))
     luck = tour.dancers[ragna].luck
-    (throw_of(luck, tour.next_throw(ragna)), throw_of(luck, tour.show_throw()))
+    (
+      throw_of(luck, dice.next_practice_throw(true, tour.dancers[ragna].practice)),
+      throw_of(luck, tour.show_throw()),
+    )
   })
 
   expect throws == [(77, 3), (6, 89), (75, 29)]

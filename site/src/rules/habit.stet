@@ -1,5 +1,6 @@
 // Whether the player tends to set the hat too high or too low, over all their shows.
 import ./game { Game }
+import ./luck_proofs { alike_but_for_luck }
 import ./report { report_on }
 import ./score { mark }
 import ./tour_score
@@ -70,3 +71,23 @@ fn rounded(total: Int, count: Size) -> Int {
 
 expect [-15, -14, -5, -4, 0, 4, 5, 14, 15].map(total => rounded(total, 10))
   == [-2, -1, -1, 0, 0, 0, 1, 1, 2]
+
+proof fn luck_never_changes_the_inches_off(a: Game, b: Game) {
+  require alike_but_for_luck(a, b)
+  claim inches_off(a) == inches_off(b)
+
+  luck_proofs.luck_never_changes_a_part(a, b)
+  luck_proofs.luck_never_changes_a_troupes_marks(a.parts(), b.parts())
+}
+
+pub proof fn luck_never_changes_the_summary(one: [Game], other: [Game]) {
+  require one.size == other.size
+  require every i, game in one { alike_but_for_luck(game, other[i]) }
+  claim habit_over(one) == habit_over(other)
+
+  prove every i in 0..one.size { inches_off(one[i]) == inches_off(other[i]) } by {
+    luck_never_changes_the_inches_off(one[i], other[i])
+  }
+
+  flat_map_same(one, it => inches_off(it), other, it => inches_off(it))
+}

@@ -1,3 +1,4 @@
+import ./dice
 import ./game_helpers {
   flawless_tour, mixed_tour, through_show, tour_after, up_to_show, worn_out_tour,
 }
@@ -78,7 +79,7 @@ test "any tour is played and scored as a plain one is" (
   nights: [PlainNight; 3],
 ) {
   set_time_limit(120s)
-  members = troupe.draw(number)
+  members = dice.draw(number)
   talents = members.map(member => member.talent)
   var tour = Game(number, is_tour: true)
   var counts = [0; 5], lost = [0.0; 5], earned = 0, best_as_tired = 0

@@ -1,6 +1,4 @@
-// The invented dancers, and how a troupe is drawn from them.
-import random
-import ./odds { Talent, Temperament, longest_reach, shortest_reach }
+// What anyone can know about a troupe: its number, its places, and the people who may be in it.
 import ./practice { Stamina }
 
 pub const troupe_size = 5
@@ -39,27 +37,4 @@ pub table Person | first_name: Str | home: Str      | stamina: Stamina {
   ola            | "Ola"           | "Gudbrandsdal" | 2
   tuva           | "Tuva"          | "Røros"        | 2
   sindre         | "Sindre"        | "Sunnfjord"    | 3
-}
-
-// `luck` is the seed of the dice that decide this dancer's kicks.
-pub data Member { person: Person, talent: Talent, luck: u64 }
-
-pub fn draw(number: TroupeNumber) -> List<Member> {
-  claim result.size == troupe_size
-  claim every temperament: Temperament {
-    any member in result { member.talent.temperament == temperament }
-  }
-
-  var dice = random.new(number)
-  people = dice.sample(Person.all, troupe_size)
-  var members = List<Member>()
-  for place in 0..troupe_size {
-    // The first three have one temperament each, and the last two may have any.
-    temperament = Temperament.all[if place < 3 { place } else { dice.below(3) }]
-    talent = Talent { reach: dice.between(shortest_reach, longest_reach), temperament }
-    members.push(Member { person: people[place], talent, luck: dice.next() })
-  }
-
-  dice.shuffle(edit members)
-  members
 }

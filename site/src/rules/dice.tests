@@ -1,3 +1,5 @@
+import ./troupe { last_troupe }
+
 test "every troupe has five different people" {
   for number in 1..=last_troupe {
     expect Set.of(draw(number).map(member => member.person)).size == 5
