@@ -3,9 +3,8 @@
 import widgets/dialog
 import ./address
 import ./rules/diary { Entry }
+import ./rules/game_score { score_of }
 import ./rules/habit { habit_over }
-import ./rules/score
-import ./rules/tour_score { score_tour }
 import ./saving
 import ./session
 import ./storage_notice { UnsavedWarning }
@@ -46,12 +45,10 @@ view Listing(entry: Entry, on.open) {
     <small>{@game.dancers.map(dancer => dancer.person.first_name).join(", ")}</small>
   </div>
   <b>
-    if score_tour(@game) is some(finished) and not is_tour_on_stage(entry) {
-      "{finished.total.percent}%"
+    if score_of(@game) is some(score) and not is_tour_on_stage(entry) {
+      "{score.total.percent}%"
     } else if @game.is_tour {
       "Night {@game.night}"
-    } else if @game.has_show_begun {
-      "{score.total(@game.performances()).percent}%"
     } else {
       "In practice"
     }

@@ -1,9 +1,9 @@
 // The truth about one dancer, and the key to the drawing of it.
-import ../rules/game { Part }
 import ../rules/odds { Fatigue, Height, Talent }
 import ../rules/report { Review }
 import ../rules/score { best_height }
 import ../rules/troupe { Person }
+import ../rules/truth { DancerTruth }
 import ../stage/figure { Portrait }
 import ../words
 import ./curves { Chooser, Curves, KickSign, Sign }
@@ -34,14 +34,14 @@ pub view DancerCard(review: Review, is_tour: Bool) {
   </article>
 }
 
-pub view RestedCard(part: Part) {
-  live name = part.person.first_name
+pub view RestedCard(truth: DancerTruth) {
+  live name = truth.person.first_name
 
-  <article class="panel" id={part.person.name}>
-    <Truth person={part.person} title={@name} talent={part.talent} fatigue={0}/>
-    <Curves name={@name} talent={part.talent} practice={part.practice} review={none}/>
+  <article class="panel" id={truth.person.name}>
+    <Truth person={truth.person} title={@name} talent={truth.talent} fatigue={0}/>
+    <Curves name={@name} talent={truth.talent} practice={truth.practice} review={none}/>
     <ul class="choices">
-      <Chosen chooser={:best} label="Best" height={best_height(part.talent, 0)}/>
+      <Chosen chooser={:best} label="Best" height={best_height(truth.talent, 0)}/>
     </ul>
     <p class="remark">"{@name} never danced, so this is the fresh curve."</p>
   </article>

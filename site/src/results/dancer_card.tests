@@ -1,5 +1,5 @@
-import ../rules/game { Performance }
 import ../rules/practice { Kick, Practice }
+import ../rules/truth { Performance }
 
 // 92% of 22 points and 88% of 23 are both 20.24.
 test "a height that ties with the best isn't called too high" {

@@ -1,21 +1,22 @@
 // The player's three line-ups, beside those of a perfect tour.
 import fields
 import extra/data_table { column }
+import ../rules/lineup_score { LineupScore }
 import ../rules/perfect_tour { Lineup }
 import ../rules/practice { tour_nights }
-import ../rules/tour_score { TourScore }
 import ../rules/troupe { all_places }
+import ../rules/truth { DancerTruth }
 import ../words
 
 data Entry { night: Text, played: Text, perfect: Text }
 
 pub Entry is fields.Fields
 
-fn names_in(lineup: Lineup, tour: TourScore) -> Text {
-  words.names(all_places().filter(place => lineup[place]).map(place => tour.parts[place].person))
+fn names_in(lineup: Lineup, truths: [DancerTruth]) -> Text {
+  words.names(all_places().filter(place => lineup[place]).map(place => truths[place].person))
 }
 
-pub view Lineups(tour: TourScore) {
+pub view Lineups(score: LineupScore, truths: [DancerTruth]) {
   live columns = [
     column("night", "Show", sortable: false),
     column("played", "Your line-up", sortable: false),
@@ -24,8 +25,8 @@ pub view Lineups(tour: TourScore) {
 
   live entries = List.filled_by(tour_nights, i => Entry {
     night: "Night {i + 1}",
-    played: names_in(tour.played[i], tour),
-    perfect: names_in(tour.perfect_plan[i], tour),
+    played: names_in(score.played[i], truths),
+    perfect: names_in(score.perfect[i], truths),
   })
 
   live table = data_table.table(@entries, entry => copy entry.night, @columns)

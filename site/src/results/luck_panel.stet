@@ -10,7 +10,7 @@ const bottom = 112.0
 
 pub view LuckPanel(report: Report) {
   live outcomes = score.outcomes(report.reviews.map(review => review.performance))
-  live is_tour = report.tour is not none
+  live is_tour = report.is_tour()
 
   <section class="panel luck">
     <h2>
@@ -89,7 +89,7 @@ view Spread(outcomes: [Outcome], report: Report) {
           <Caption
             x={x_of(F64(outcome.points))}
             y={-10.0}
-            label={if report.tour is none { "tonight" } else { "this tour" }}
+            label={if report.is_tour() { "this tour" } else { "tonight" }}
           />
         }
       </g>

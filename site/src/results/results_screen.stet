@@ -8,24 +8,22 @@ import ./next_steps { NextSteps }
 import ./score_panel { ScorePanel }
 
 pub view ResultsScreen(report: Report) {
-  live is_tour = report.tour is not none
+  live is_tour = report.is_tour()
 
   <div class="overview" tabindex="-1" autofocus>
     <ScorePanel report={report}><NextSteps percent={report.total.percent}/></ScorePanel>
     <LuckPanel report={report}/>
   </div>
-  if report.tour is some(tour) {
-    <div class="panel figures lineups"><Lineups tour={tour}/></div>
+  if report.lineups is some(lineups) {
+    <div class="panel figures lineups"><Lineups score={lineups} truths={report.truths}/></div>
   }
   <section class="dancers" aria-label="Each dancer's true curve">
     for review in report.reviews
         key (review.performance.person, review.performance.practice.night()) {
       <DancerCard review={review} is_tour={@is_tour}/>
     }
-    if report.tour is some(tour) {
-      for part in tour.parts key part.person {
-        if part.performances().is_empty() { <RestedCard part={part}/> }
-      }
+    for truth in report.truths key truth.person {
+      if truth.performances().is_empty() { <RestedCard truth={truth}/> }
     }
     <Key is_tour={@is_tour}/>
   </section>

@@ -13,7 +13,7 @@ table title_for(percent: Int) -> Str {
 }
 
 pub view ScorePanel(report: Report, children: view()) {
-  live is_tour = report.tour is not none
+  live is_tour = report.is_tour()
   live parts = parts_of(report.total, @is_tour)
 
   <section class="panel score">

@@ -1,6 +1,7 @@
-import ./game { Game, Performance }
+import ./game { Game }
 import ./game_helpers { eivind, night, ola, ragna, torleiv, tour_after, tuva }
 import ./practice { Kick, Stamina }
+import ./truth { Performance }
 
 fn hit(height: Height) -> Kick { Kick { height, is_hit: true } }
 fn miss(height: Height) -> Kick { Kick { height, is_hit: false } }
@@ -77,7 +78,7 @@ test "following the coach earns 93% of a perfect score, and its ranges are hones
     }
 
     expect evening.play(:perform)
-    shown_percents.push(score.total(evening.performances()).percent)
+    shown_percents.push(score.total(evening.performances(), 0).percent)
     for performance in evening.performances() {
       performances.push(performance)
       (low, high) = known[performance.practice].hunch.likely_reach()
@@ -85,7 +86,7 @@ test "following the coach earns 93% of a perfect score, and its ranges are hones
     }
   }
 
-  total = score.total(performances)
+  total = score.total(performances, 0)
   expect (100.0 * F64(total.earned) / F64(total.perfect)).to_fixed(1) == "93.2"
   expect shown_percents.count(percent => 88 <= percent <= 96) >= 800
   expect reaches_in_range >= 4000

@@ -4,6 +4,7 @@ import ./dice { Member, throw_of }
 import ./odds { Height, Talent }
 import ./practice { Kick, Night, Practice, after_sleep, tour_nights }
 import ./troupe { Person, Place, TroupeNumber, count_by_place, troupe_size }
+import ./truth { DancerTruth, Performance, is_run_of, performances_in, shows_running }
 
 // On tour, the troupe shares this many practice kicks a night, and this many of them dance.
 pub const kicks_a_night = 8
@@ -261,11 +262,7 @@ fn Dancer.next_morning(self, show_throw: Int) -> Dancer {
 // ---- How the game stands ----
 
 // Giving a dancer a height puts them in tonight's show.
-pub fn Dancer.is_dancing(self) -> Bool {
-  claim result == (@show_height is not none)
-
-  @show_height is not none
-}
+pub fn Dancer.is_dancing(self) -> Bool { @show_height is not none }
 
 // Whether no move is left. A show is settled as it begins, so the page may still be playing it out.
 pub fn Game.is_finished(self) -> Bool {
@@ -381,90 +378,68 @@ pub fn Game.acts(self) -> List<Act> {
   acts
 }
 
-// The whole truth about a dancer's part in the show.
-pub data Performance { person: Person, talent: Talent, practice: Practice, kick: Kick }
-
-// The whole truth about a dancer's tour. `shows` has none for each night that they sat out.
-pub type Part {
-  pub readonly person: Person,
-  pub readonly talent: Talent,
-  pub readonly practice: Practice,
-  pub readonly shows: List<Performance?>,
-}
-  claim @shows.size == tour_nights and is_run_of(@talent, @shows)
-
-// How many shows a dancer has danced without a rest, after this many nights.
-pub spec fn shows_running(shows: [Performance?], nights: Int) -> Int {
-  if nights < 1 or shows[nights - 1] is none { return 0 }
-  if nights < 2 or shows[nights - 2] is none { 1 } else { 2 }
-}
-
-// These shows are one dancer's, night by night, and each was paid for.
-pub spec fn is_run_of(talent: Talent, shows: [Performance?]) -> Bool {
-  every nights, show in shows {
-    if show is some(it) {
-      it.talent == talent
-        and it.practice.night() == nights + 1
-        and it.practice.shows_carried == shows_running(shows, nights)
-    }
+// This is the only way to get a dancer's talent. It's empty until the game is finished.
+pub fn Game.truths(self) -> List<DancerTruth> {
+  claim result.size
+    == if @has_show_begun and (not @is_tour or @night == 3) { troupe_size } else { 0 }
+  claim if @is_tour and not result.is_empty() {
+    every night: Night { result.count(truth => truth.danced_on(night)) == 3 }
   }
-}
 
-pub fn Part.danced_on(self, night: Night) -> Bool { @shows.get(night - 1) is some(some(_)) }
-
-pub fn Part.performances(self) -> List<Performance> { @shows.filter_map(show => show) }
-
-// This is the only way to get a dancer's talent from a single evening. It's empty before the show.
-pub fn Game.performances(self) -> List<Performance> {
-  claim result.size == if @has_show_begun and not @is_tour { troupe_size } else { 0 }
-  claim every place, performance in result {
+  claim every place, truth in result {
     dancer = @dancers[place]
-    performance.person == dancer.person
-      and performance.talent == dancer.talent
-      and performance.practice == dancer.practice
-      and dancer.show_height == performance.kick.height
+    truth.person == dancer.person
+      and truth.talent == dancer.talent
+      and truth.shows == dancer.earlier_shows + [dancer.perform(@show_throw())]
   }
 
-  // The show's kick has the tired dancer's odds, and a throw that no practice kick takes.
-  claim every place, performance in result {
-    tired_odds = performance.talent.chance(performance.kick.height, performance.practice.fatigue())
-    performance.kick.is_hit == (throw_of(@dancers[place].luck, 0) < tired_odds)
-  }
-
-  if not @has_show_begun or @is_tour { return [] }
-  @dancers.map(dancer => {
-    dancer.perform(@show_throw()) else panic("the show began before every height was chosen")
-  })
-}
-
-// This is the only way to get a dancer's talent from a tour. It's empty before the third show.
-pub fn Game.parts(self) -> List<Part> {
-  claim result.size == if @is_tour and @has_show_begun and @night == 3 { troupe_size } else { 0 }
-  claim result.is_empty()
-    or every night in 1..=3 { result.count(part => part.danced_on(night)) == 3 }
-
-  claim every place, part in result {
-    dancer = @dancers[place]
-    part.person == dancer.person
-      and part.talent == dancer.talent
-      and part.shows == dancer.earlier_shows + [dancer.perform(@show_throw())]
-  }
-
-  if not @is_tour or not @is_finished() { return [] }
-  parts = @dancers.map(dancer => Part {
-    person: dancer.person,
-    talent: dancer.talent,
-    practice: dancer.practice,
-    shows: dancer.earlier_shows + [dancer.perform(@show_throw())],
+  if not @is_finished() { return [] }
+  truths = @dancers.map(dancer => {
+    shows = dancer.earlier_shows + [dancer.perform(@show_throw())]
+    DancerTruth(dancer.person, dancer.talent, dancer.practice, shows)
   })
 
   proof count_by_place(@dancers, dancer => dancer.is_dancing())
-  prove every night in 1..=3 { parts.count(part => part.danced_on(night)) == 3 } by {
-    count_by_place(parts, part => part.danced_on(night))
+  prove every night: Night {
+    if @is_tour { truths.count(truth => truth.danced_on(night)) == 3 }
+  } by {
+    count_by_place(truths, truth => truth.danced_on(night))
     count_by_place(@dancers, dancer => danced_on(dancer, night))
   }
 
-  parts
+  truths
+}
+
+// Returns an evening's five show kicks or a tour's nine. It's empty until the game is finished.
+pub fn Game.performances(self) -> List<Performance> {
+  claim result == performances_in(@truths())
+  claim if not @is_finished() { result.is_empty() }
+  claim if @has_show_begun and not @is_tour { result.size == troupe_size }
+  claim if not @is_tour {
+    every place, performance in result {
+      dancer = @dancers[place]
+      performance.person == dancer.person
+        and performance.talent == dancer.talent
+        and performance.practice == dancer.practice
+        and dancer.show_height == performance.kick.height
+    }
+  }
+
+  // The show's kick has the tired dancer's odds, and a throw that no practice kick takes.
+  claim if not @is_tour {
+    every place, performance in result {
+      Performance { talent, practice, kick, .. } = performance
+      kick.is_hit
+        == (throw_of(@dancers[place].luck, 0) < talent.chance(kick.height, practice.fatigue()))
+    }
+  }
+
+  truths = @truths()
+  if not @is_tour {
+    proof truth.one_show_each_keeps_the_order(truths)
+  }
+
+  performances_in(truths)
 }
 
 // ---- For the proofs in other files. A spec function never runs, so these give nothing away ----

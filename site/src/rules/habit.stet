@@ -3,7 +3,6 @@ import ./game { Game }
 import ./luck_proofs { alike_but_for_luck }
 import ./report { report_on }
 import ./score { mark }
-import ./tour_score
 
 // The average is in tenths of an inch, and is negative for too low.
 pub type Habit {
@@ -27,9 +26,7 @@ pub fn inches_off(game: Game) -> List<Int> {
     result == report.reviews.map(review => review.mark.inches_off)
   }
 
-  kicks = if game.is_tour { tour_score.performances(game.parts()) } else { game.performances() }
-
-  kicks.map(kick => mark(kick).inches_off)
+  game.performances().map(kick => mark(kick).inches_off)
 }
 
 // Returns none if there are no kicks to count.
@@ -76,8 +73,8 @@ proof fn luck_never_changes_the_inches_off(a: Game, b: Game) {
   require alike_but_for_luck(a, b)
   claim inches_off(a) == inches_off(b)
 
-  luck_proofs.luck_never_changes_a_part(a, b)
-  luck_proofs.luck_never_changes_a_troupes_marks(a.parts(), b.parts())
+  luck_proofs.luck_never_changes_a_truth(a, b)
+  luck_proofs.luck_never_changes_a_troupes_marks(a.truths(), b.truths())
 }
 
 pub proof fn luck_never_changes_the_summary(one: [Game], other: [Game]) {

@@ -1,11 +1,13 @@
 // The proofs that a player can't fish for luck, and that luck changes no move and no score. Nothing
 // here runs.
-import ./game { Dancer, Game, Move, Part, Performance, after_move }
+import ./game { Dancer, Game, Move, after_move }
+import ./game_score { score_of }
+import ./lineup_score { is_plan_of }
 import ./odds { Fatigue, Height, Talent }
 import ./perfect_tour { Plan }
 import ./score { Mark, mark }
-import ./tour_score { performances, score_tour }
 import ./troupe { Place, count_by_place, sum_by_place }
+import ./truth { DancerTruth, Performance, performances_in }
 
 pub proof fn a_kick_that_hits_would_hit_a_lower_hat(
   dancer: Dancer,
@@ -87,15 +89,16 @@ pub proof fn luck_never_changes_a_move(a: Game, b: Game, move: Move) {
   }
 }
 
-pub spec fn parts_alike(one: Part, other: Part) -> Bool {
+pub spec fn truths_alike(one: DancerTruth, other: DancerTruth) -> Bool {
   one.talent == other.talent
-    and every i in 0..3 { without_luck(one.shows[i]) == without_luck(other.shows[i]) }
+    and one.shows.size == other.shows.size
+    and every i, show in one.shows { without_luck(show) == without_luck(other.shows[i]) }
 }
 
-pub proof fn luck_never_changes_a_part(a: Game, b: Game) {
+pub proof fn luck_never_changes_a_truth(a: Game, b: Game) {
   require alike_but_for_luck(a, b)
-  claim a.parts().size == b.parts().size
-  claim every place, part in a.parts() { parts_alike(part, b.parts()[place]) }
+  claim a.truths().size == b.truths().size
+  claim every place, truth in a.truths() { truths_alike(truth, b.truths()[place]) }
 }
 
 pub spec fn marks_of(kicks: [Performance]) -> [Mark] { kicks.map(kick => mark(kick)) }
@@ -110,17 +113,20 @@ proof fn luck_never_changes_a_dancers_marks(one: [Performance?], other: [Perform
   }
 }
 
-pub proof fn luck_never_changes_a_troupes_marks(one: [Part], other: [Part]) {
+pub proof fn luck_never_changes_a_troupes_marks(one: [DancerTruth], other: [DancerTruth]) {
   require one.size == other.size and one.size <= 5
-  require every place, part in one { parts_alike(part, other[place]) }
-  claim marks_of(performances(one)) == marks_of(performances(other))
+  require every place, truth in one { truths_alike(truth, other[place]) }
+  claim marks_of(performances_in(one)) == marks_of(performances_in(other))
 
   if one.size > 0 {
     last = one.size - 1
     luck_never_changes_a_troupes_marks(one[..last], other[..last])
     luck_never_changes_a_dancers_marks(one[last].shows, other[last].shows)
-    prove identical(performances(one), performances(one[..last]) + one[last].performances())
-    prove identical(performances(other), performances(other[..last]) + other[last].performances())
+    prove identical(performances_in(one), performances_in(one[..last]) + one[last].performances())
+    prove identical(
+      performances_in(other),
+      performances_in(other[..last]) + other[last].performances(),
+    )
   }
 }
 
@@ -133,29 +139,28 @@ proof fn sums_go_by_marks(one: [Performance], other: [Performance]) {
   prove one.sum(kick => mark(kick).earned) == marks_of(one).sum(it => it.earned)
 }
 
-spec fn is_plan_of(plan: Plan, parts: [Part]) -> Bool {
-  every place, part in parts {
-    every i, show in part.shows { plan[i][place] == (show is not none) }
-  }
-}
-
-proof fn luck_never_changes_a_plan(one: [Part], other: [Part], plan: Plan, other_plan: Plan) {
-  require one.size == 5 and other.size == 5
-  require every place, part in one { parts_alike(part, other[place]) }
+proof fn luck_never_changes_a_plan(
+  one: [DancerTruth],
+  other: [DancerTruth],
+  plan: Plan,
+  other_plan: Plan,
+) {
+  require one.size == 5 and other.size == 5 and every truth in one { truth.shows.size == 3 }
+  require every place, truth in one { truths_alike(truth, other[place]) }
   require is_plan_of(plan, one) and is_plan_of(other_plan, other)
   claim plan == other_plan
 }
 
-// The same moves keep two tours alike but for luck, as is proved above.
+// The same moves keep two games alike but for luck, as is proved above.
 pub proof fn luck_never_changes_the_score(a: Game, b: Game) {
   require alike_but_for_luck(a, b)
-  claim score_tour(a)?.total == score_tour(b)?.total
+  claim score_of(a)?.total == score_of(b)?.total
 
-  luck_never_changes_a_part(a, b)
-  luck_never_changes_a_troupes_marks(a.parts(), b.parts())
-  sums_go_by_marks(performances(a.parts()), performances(b.parts()))
-  prove a.parts().map(part => part.talent) == b.parts().map(part => part.talent)
-  if score_tour(a) is some(one) and score_tour(b) is some(other) {
-    luck_never_changes_a_plan(a.parts(), b.parts(), one.played, other.played)
+  luck_never_changes_a_truth(a, b)
+  luck_never_changes_a_troupes_marks(a.truths(), b.truths())
+  sums_go_by_marks(performances_in(a.truths()), performances_in(b.truths()))
+  prove a.truths().map(truth => truth.talent) == b.truths().map(truth => truth.talent)
+  if score_of(a)?.lineups is some(one) and score_of(b)?.lineups is some(other) {
+    luck_never_changes_a_plan(a.truths(), b.truths(), one.played, other.played)
   }
 }

@@ -81,11 +81,12 @@ const lineups: List<Lineup> = [
 
 proof fn every_lineup_is_listed(lineup: Lineup) { claim lineups.has(lineup) }
 
-// `worth` is in hundredths of a point.
-pub data PerfectTour { plan: Plan, worth: Int }
+// `lead` is how much more it's worth than the plan that was played, in hundredths of a point.
+pub data PerfectTour { plan: Plan, worth: Int, lead: Int }
 
 spec fn is_sound(best: PerfectTour, played: Plan, talents: Talents) -> Bool {
   best.worth == worth_of(best.plan, talents)
+    and best.lead == best.worth - worth_of(played, talents)
     and (best.plan == played or best.worth > worth_of(played, talents))
 }
 
@@ -93,11 +94,13 @@ spec fn is_sound(best: PerfectTour, played: Plan, talents: Talents) -> Bool {
 pub fn perfect_tour(talents: Talents, played: Plan) -> PerfectTour {
   claim never panics
   claim result.worth == worth_of(result.plan, talents)
+  claim result.lead == result.worth - worth_of(played, talents)
   claim every plan: Plan { worth_of(plan, talents) <= result.worth }
   claim if worth_of(played, talents) == result.worth { result.plan == played }
 
   forms: Forms = talents.map(talent => form_of(talent))
-  var best = PerfectTour { plan: played, worth: won_by(played, forms) }
+  as_played = won_by(played, forms)
+  var best = PerfectTour { plan: played, worth: as_played, lead: 0 }
   prove every plan: Plan { won_by(plan, forms) == worth_of(plan, talents) } by {
     plans_win_their_worth(plan, talents)
   }
@@ -130,7 +133,7 @@ pub fn perfect_tour(talents: Talents, played: Plan) -> PerfectTour {
 
         plan = [first, second, third]
         worth = won_by(plan, forms)
-        if worth > best.worth { best = PerfectTour { plan, worth } }
+        if worth > best.worth { best = PerfectTour { plan, worth, lead: worth - as_played } }
       }
     }
   }

@@ -8,8 +8,8 @@ const talents: List<Talent> = [
 
 test "in tour 1, it pays to rest the third best dancer on the second night" {
   (with_ragna, with_eivind) = (lineups[7], lineups[0])
-  expect perfect_tour(talents, [lineups[9]; 3])
-    == PerfectTour { plan: [with_ragna, with_eivind, with_ragna], worth: 19845 }
+  best = perfect_tour(talents, [lineups[9]; 3])
+  expect best.plan == [with_ragna, with_eivind, with_ragna] and best.worth == 19845
 }
 
 test "of several perfect tours, the player's own is the one that's named" {

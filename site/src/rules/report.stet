@@ -1,9 +1,11 @@
 // Everything that the player is told once the last show is over.
 import ./coach
-import ./game { Game, Performance }
+import ./game { Game }
+import ./game_score { GameScore, score_of }
+import ./lineup_score { LineupScore }
 import ./odds { Fatigue, Height, Percent, Talent }
 import ./score { Mark, Total, Worth }
-import ./tour_score { TourScore, score_tour }
+import ./truth { DancerTruth, Performance }
 
 // A height, with its true odds and worth for the dancer as they were in the show.
 pub data Choice { height: Height, chance: Percent, worth: Worth }
@@ -68,23 +70,26 @@ pub proof fn the_coach_goes_by_the_practice_alone(one: Performance, other: Perfo
   claim review(one).coach.height == review(other).coach.height
 }
 
-// `earned_by_coach` is in hundredths of a point. `tour` is none for a single evening.
+// `earned_by_coach` is in hundredths of a point. `lineups` is none for a single evening.
 pub data Report {
+  truths: List<DancerTruth>,
   reviews: List<Review>,
   total: Total,
+  lineups: LineupScore?,
   earned_by_coach: Int,
   points_won: Int,
-  tour: TourScore?,
 }
+
+pub fn Report.is_tour(self) -> Bool { @lineups is not none }
 
 pub fn report_on(game: Game) -> Report? {
   claim never panics
   claim terminates
   claim (result is not none) == (game.has_show_begun and (not game.is_tour or game.night == 3))
-  spec show = if game.is_tour { tour_score.performances(game.parts()) } else { game.performances() }
+  claim result?.total == score_of(game)?.total and result?.lineups == score_of(game)?.lineups
+  claim if result is some(report) { report.truths == game.truths() }
 
-  claim if result is some(report) { report.tour == score_tour(game) }
-  claim if result is some(report) { report.total == (report.tour?.total else score.total(show)) }
+  spec show = game.performances()
   claim if result is some(report) {
     report.reviews == show.map(performance => review(performance))
   }
@@ -97,22 +102,17 @@ pub fn report_on(game: Game) -> Report? {
     report.points_won == show.filter(it => it.kick.is_hit).sum(it => it.kick.height - 72)
   }
 
-  if not game.is_finished() { return none }
-  tour = score_tour(game)
-  performances = if tour is some(it) {
-    tour_score.performances(it.parts)
-  } else {
-    game.performances()
-  }
-
+  GameScore { total, lineups } = try score_of(game)
+  performances = game.performances()
   reviews = performances.map(performance => review(performance))
   prove every it in reviews { it.coach.worth == it.coach.chance * (it.coach.height - 72) }
   proof sum_same(reviews, it => it.coach.worth, it => it.coach.chance * (it.coach.height - 72))
   Report {
+    truths: game.truths(),
     reviews,
-    total: tour?.total else score.total(performances),
+    total,
+    lineups,
     earned_by_coach: reviews.sum(review => review.coach.worth),
     points_won: performances.sum(it => score.points_won(it.kick)),
-    tour,
   }
 }

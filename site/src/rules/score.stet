@@ -1,7 +1,7 @@
 // What a choice of height is worth. Nothing here but `points_won` looks at how the show went.
-import ./game { Performance }
 import ./odds { Fatigue, Height, Talent, lowest_height }
 import ./practice { Kick, Practice }
+import ./truth { Performance }
 
 // Points, in hundredths. A whole percentage of a whole number of points is exact in these.
 pub type Worth = Int where 0 <= it <= 4800
@@ -137,28 +137,34 @@ pub data Total {
   earned: Int,
   lost_to_height: Int,
   lost_to_tiring: Int,
-  lost_to_lineups: Int = 0,
+  lost_to_lineups: Int,
   perfect: Int,
   percent: Int,
 }
 
-pub fn total(performances: [Performance]) -> Total {
-  require not performances.is_empty()
+// `lost_to_lineups` is what other line-ups could have won beyond these kicks at their best.
+pub fn total(performances: [Performance], lost_to_lineups: Int) -> Total {
+  require not performances.is_empty() and lost_to_lineups >= 0
+  claim result.lost_to_lineups == lost_to_lineups
   claim result.earned == performances.sum(performance => mark(performance).earned)
   claim result.lost_to_height == performances.sum(performance => mark(performance).lost_to_height)
   claim result.lost_to_tiring == performances.sum(performance => mark(performance).lost_to_tiring)
-  claim result.perfect == performances.sum(performance => mark(performance).perfect)
-  claim result.earned + result.lost_to_height + result.lost_to_tiring == result.perfect
+  claim result.perfect
+    == performances.sum(performance => mark(performance).perfect) + lost_to_lineups
+  claim result.earned + result.lost_to_height + result.lost_to_tiring + lost_to_lineups
+    == result.perfect
   claim result.percent == 100 * result.earned / result.perfect
   claim 0 <= result.percent <= 100 and (result.percent == 100) == (result.earned == result.perfect)
 
   marks = performances.map(performance => mark(performance))
-  (earned, perfect) = (marks.sum(mark => mark.earned), marks.sum(mark => mark.perfect))
+  earned = marks.sum(mark => mark.earned)
+  perfect = marks.sum(mark => mark.perfect) + lost_to_lineups
   proof sum_bounds(marks, mark => mark.earned, 0, 4800)
   Total {
     earned,
     lost_to_height: marks.sum(mark => mark.lost_to_height),
     lost_to_tiring: marks.sum(mark => mark.lost_to_tiring),
+    lost_to_lineups,
     perfect,
     percent: 100 * earned / perfect,
   }

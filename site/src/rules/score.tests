@@ -33,11 +33,11 @@ test "heights that tie for best are 0 inches off, and others are measured from t
 
 test "the evening's share is of the total, and is rounded down" {
   best = performed(96, :steady, 0, 93)
-  expect total([best]).percent == 100
-  expect total([best, best, performed(96, :steady, 0, 94)]).percent == 99
+  expect total([best], 0).percent == 100
+  expect total([best, best, performed(96, :steady, 0, 94)], 0).percent == 99
 
   // This is 20.58 out of 20.58 + 5.52, or 78.9%.
-  expect total([best, performed(80, :steady, 0, 120)]).percent == 78
+  expect total([best, performed(80, :steady, 0, 120)], 0).percent == 78
 }
 
 test "two even chances give four totals, and a hopeless kick adds none" {

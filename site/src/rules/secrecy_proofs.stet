@@ -24,7 +24,7 @@ pub proof fn practice_shows_only_hits_and_misses(a: Game, b: Game, move: Move, f
   require look_alike(a, b) and not a.is_finished()
   claim a.allows(move) == b.allows(move) and a.refusal_of(move) == b.refusal_of(move)
   claim a.next_without_height(from) == b.next_without_height(from)
-  claim a.performances() == b.performances() and a.parts() == b.parts()
+  claim a.performances() == b.performances() and a.truths() == b.truths()
   claim a.kicks_left() == b.kicks_left() and a.heights_to_set() == b.heights_to_set()
 
   spec next_a = after_move(a, move)

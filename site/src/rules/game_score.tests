@@ -1,12 +1,13 @@
 import ./dice
 import ./game_helpers {
-  flawless_tour, mixed_tour, through_show, tour_after, up_to_show, worn_out_tour,
+  evening_after, flawless_tour, mixed_evening, mixed_tour, through_show, tour_after, up_to_show,
+  worn_out_tour,
 }
 import ./odds { Height, Talent }
 import ./troupe { Place, TroupeNumber }
 
-fn figures(tour: Game) -> List<Int> {
-  total = score_tour(tour)?.total else panic("the tour isn't over")
+fn figures(game: Game) -> List<Int> {
+  total = score_of(game)?.total else panic("the game isn't finished")
   [total.percent, total.earned, total.lost_to_height, total.lost_to_tiring, total.lost_to_lineups]
 }
 
@@ -16,9 +17,12 @@ test "a tour's score accounts for every point of the perfect one" {
   expect figures(tour_after(through_show(worn_out_tour))) == [88, 17554, 381, 1436, 474]
 }
 
+test "a single evening is scored by the same call, and loses nothing to line-ups" {
+  expect figures(evening_after(mixed_evening)) == [73, 6976, 2515, 62, 0]
+}
+
 test "each of the nine kicks is scored as tired as the dancer was" {
-  nine =
-    performances(tour_after(through_show(mixed_tour)).parts()).sorted_by(it => it.practice.night())
+  nine = tour_after(through_show(mixed_tour)).performances().sorted_by(it => it.practice.night())
   expect nine.map(it => it.practice.fatigue()) == [0, 3, 0, 18, 12, 0, 0, 27, 12]
   expect nine.map(it => it.talent.chance(it.kick.height, it.practice.fatigue()))
     == [73, 89, 92, 90, 90, 73, 88, 86, 78]
@@ -28,7 +32,7 @@ test "there's no score and no talent to be had until the third show" {
   moves = up_to_show(mixed_tour)
   for count in 0..=moves.size {
     tour = tour_after(moves[..count])
-    expect score_tour(tour) is none and tour.parts().is_empty() and tour.performances().is_empty()
+    expect score_of(tour) is none and tour.truths().is_empty() and tour.performances().is_empty()
   }
 }
 
