@@ -88,7 +88,7 @@ test "each screen opens with its subject in sight, however far the last one was 
     if is_skipped { tab.click("Skip to the true odds") } else { wait(20s) }
   })
 
-  expect_in_sight_after(tab, height, ".lineup", () => tab.click("Try another troupe"))
+  expect_in_sight_after(tab, height, ".dancer-tabs", () => tab.click("Try another troupe"))
 }
 
 test "no run of clicks, keys and reloads breaks the page" {

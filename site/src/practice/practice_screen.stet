@@ -6,18 +6,18 @@ import ../stage/stage { HatGrip }
 import ../words
 import ./coach_panel { CoachPanel }
 import ./controls { Controls }
-import ./lineup { Lineup }
+import ./dancer_tabs { DancerTabs }
 import ./slate { Slate }
 import ./start_button { StartButton }
 import ./tonight { NightSign, TonightsThree }
 
 pub view PracticeScreen() {
   <div class="troupe">
-    <Lineup/>
+    <DancerTabs/>
     <StartButton/>
     if session.game.is_tour { <TonightsThree/> }
   </div>
-  <tabs.Panel id="lineup" class="hall">
+  <tabs.Panel id="dancer-tabs" class="hall">
     <div class="panel with-stage">
       <Scene>
         <HatGrip on.move={session.move_hat(value)}/>

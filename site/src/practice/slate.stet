@@ -54,7 +54,7 @@ pub view Slate() {
       }
       <NextKick practice={@dancer.practice} height={session.height}/>
       for i, kick in @dancer.practice.kicks key (@dancer.person, i) {
-        <Mark kick={kick} x={middle_of(@dancer.practice, i)}/>
+        <ChalkMark kick={kick} x={middle_of(@dancer.practice, i)}/>
       }
     </svg>
     if session.game.is_tour {
@@ -109,7 +109,7 @@ view NextKick(practice: Practice, height: Height) {
   </g>
 }
 
-view Mark(kick: Kick, x: F64) {
+view ChalkMark(kick: Kick, x: F64) {
   <g class="mark" class.hit={kick.is_hit} transform="translate({x} {y_of(kick.height)})">
     <Chalk is_hit={kick.is_hit}/>
     <text y="-11">"{kick.height}"</text>

@@ -23,7 +23,7 @@ pub view DancerCard(review: Review, is_tour: Bool) {
     class="panel"
     id={if is_tour { "night-{@practice.night()}-{@person.name}" } else { @person.name }}
   >
-    <Truth person={@person} title={@title} talent={@talent} fatigue={@practice.fatigue()}/>
+    <CardHeader person={@person} title={@title} talent={@talent} fatigue={@practice.fatigue()}/>
     <Curves name={@title} talent={@talent} practice={@practice} review={review}/>
     <ul class="choices">
       <Chosen chooser={:player} label="You" height={review.player.height}/>
@@ -38,7 +38,7 @@ pub view RestedCard(truth: DancerTruth) {
   live name = truth.person.first_name
 
   <article class="panel" id={truth.person.name}>
-    <Truth person={truth.person} title={@name} talent={truth.talent} fatigue={0}/>
+    <CardHeader person={truth.person} title={@name} talent={truth.talent} fatigue={0}/>
     <Curves name={@name} talent={truth.talent} practice={truth.practice} review={none}/>
     <ul class="choices">
       <Chosen chooser={:best} label="Best" height={best_height(truth.talent, 0)}/>
@@ -47,7 +47,7 @@ pub view RestedCard(truth: DancerTruth) {
   </article>
 }
 
-view Truth(person: Person, title: Str, talent: Talent, fatigue: Fatigue) {
+view CardHeader(person: Person, title: Str, talent: Talent, fatigue: Fatigue) {
   <header>
     <Portrait person={person}/>
     <div>
@@ -69,7 +69,7 @@ view Swatch(children: view()) {
 }
 
 fn remark(review: Review) -> Text {
-  gap = review.mark.inches_off
+  gap = review.score.inches_off
   distance = gap.abs().with_noun("inch", "inches")
   judgment = if gap == 0 {
     "You couldn't have set it better."

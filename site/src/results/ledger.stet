@@ -7,7 +7,7 @@ import ../rules/score
 type Points = Decimal(2)
 type Inches = Decimal(2)
 
-data Entry {
+data LedgerRow {
   name: Text,
   night: Int,
   kicks: Int,
@@ -21,10 +21,10 @@ data Entry {
   perfect: Points,
 }
 
-pub Entry is fields.Fields
+pub LedgerRow is fields.Fields
 
-fn entry_for(review: Review) -> Entry {
-  Entry {
+fn row_for(review: Review) -> LedgerRow {
+  LedgerRow {
     name: review.performance.person.first_name,
     night: review.performance.practice.night(),
     kicks: review.performance.practice.kicks.size,
@@ -32,10 +32,10 @@ fn entry_for(review: Review) -> Entry {
     height: review.player.height,
     points: score.points_for(review.player.height),
     chance: review.player.chance,
-    earned: Points.units(review.mark.earned),
-    lost_to_height: Points.units(review.mark.lost_to_height),
-    lost_to_tiring: Points.units(review.mark.lost_to_tiring),
-    perfect: Points.units(review.mark.perfect),
+    earned: Points.units(review.score.earned),
+    lost_to_height: Points.units(review.score.lost_to_height),
+    lost_to_tiring: Points.units(review.score.lost_to_tiring),
+    perfect: Points.units(review.score.perfect),
   }
 }
 
@@ -59,8 +59,8 @@ pub view Ledger(reviews: [Review], is_tour: Bool) {
     it.field is not "night" | "reach_lost"
   })
 
-  live entries = reviews.map(review => entry_for(review)).sorted_by(entry => entry.night)
-  live table = data_table.table(@entries, entry => "{entry.name} {entry.night}", @columns)
+  live rows = reviews.map(review => row_for(review)).sorted_by(row => row.night)
+  live table = data_table.table(@rows, row => "{row.name} {row.night}", @columns)
 
   <data_table.Table
     table={@table}

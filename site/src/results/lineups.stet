@@ -8,9 +8,9 @@ import ../rules/troupe { all_places }
 import ../rules/truth { DancerTruth }
 import ../words
 
-data Entry { night: Text, played: Text, perfect: Text }
+data NightRow { night: Text, played: Text, perfect: Text }
 
-pub Entry is fields.Fields
+pub NightRow is fields.Fields
 
 fn names_in(lineup: Lineup, truths: [DancerTruth]) -> Text {
   words.names(all_places().filter(place => lineup[place]).map(place => truths[place].person))
@@ -23,13 +23,13 @@ pub view Lineups(score: LineupScore, truths: [DancerTruth]) {
     column("perfect", "A perfect tour's", sortable: false),
   ]
 
-  live entries = List.filled_by(tour_nights, i => Entry {
+  live rows = List.filled_by(tour_nights, i => NightRow {
     night: "Night {i + 1}",
     played: names_in(score.played[i], truths),
     perfect: names_in(score.perfect[i], truths),
   })
 
-  live table = data_table.table(@entries, entry => copy entry.night, @columns)
+  live table = data_table.table(@rows, row => copy row.night, @columns)
 
   <data_table.Table table={@table} label="Your line-ups, and a perfect tour's"/>
 }

@@ -14,7 +14,7 @@ table title_for(percent: Int) -> Str {
 
 pub view ScorePanel(report: Report, children: view()) {
   live is_tour = report.is_tour()
-  live parts = parts_of(report.total, @is_tour)
+  live segments = segments_of(report.total, @is_tour)
 
   <section class="panel score">
     <header>
@@ -36,16 +36,16 @@ pub view ScorePanel(report: Report, children: view()) {
       </div>
     </header>
     <div class="bar" aria-hidden="true">
-      for part in @parts key part.label {
+      for segment in @segments key segment.label {
         <i
-          class={part.kind}
-          style.width="{100.0 * F64(part.worth) / F64(report.total.perfect)}%"
+          class={segment.kind}
+          style.width="{100.0 * F64(segment.worth) / F64(report.total.perfect)}%"
         ></i>
       }
     </div>
     <ul>
-      for part in @parts key part.label {
-        <li><i class={part.kind}></i>"{part.label} "<b>{hundredths(part.worth)}</b></li>
+      for segment in @segments key segment.label {
+        <li><i class={segment.kind}></i>"{segment.label} "<b>{hundredths(segment.worth)}</b></li>
       }
     </ul>
     <p class="against-coach">
@@ -56,21 +56,26 @@ pub view ScorePanel(report: Report, children: view()) {
   </section>
 }
 
-data Part { kind: Literal, label: Text, worth: Int }
+// One piece of the score's bar.
+data Segment { kind: Literal, label: Text, worth: Int }
 
-fn parts_of(total: Total, is_tour: Bool) -> List<Part> {
+fn segments_of(total: Total, is_tour: Bool) -> List<Segment> {
   tiring = if is_tour { "practice" } else { "tiring" }
-  var parts: List<Part> = [
-    Part { kind: "earned", label: "Earned", worth: total.earned },
-    Part { kind: "misjudged", label: "Lost to your heights", worth: total.lost_to_height },
-    Part { kind: "tired", label: "Lost to {tiring}", worth: total.lost_to_tiring },
+  var segments: List<Segment> = [
+    Segment { kind: "earned", label: "Earned", worth: total.earned },
+    Segment { kind: "misjudged", label: "Lost to your heights", worth: total.lost_to_height },
+    Segment { kind: "tired", label: "Lost to {tiring}", worth: total.lost_to_tiring },
   ]
 
   if is_tour {
-    parts.push(Part { kind: "miscast", label: "Lost to line-ups", worth: total.lost_to_lineups })
+    segments.push(Segment {
+      kind: "miscast",
+      label: "Lost to line-ups",
+      worth: total.lost_to_lineups,
+    })
   }
 
-  parts
+  segments
 }
 
 fn against_coach(lead: Int) -> Text {

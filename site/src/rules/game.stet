@@ -412,6 +412,8 @@ pub fn Game.truths(self) -> List<DancerTruth> {
 
 // Returns an evening's five show kicks or a tour's nine. It's empty until the game is finished.
 pub fn Game.performances(self) -> List<Performance> {
+  claim never panics
+  claim terminates
   claim result == performances_in(@truths())
   claim if not @is_finished() { result.is_empty() }
   claim if @has_show_begun and not @is_tour { result.size == troupe_size }

@@ -2,7 +2,7 @@
 import ./game { Game }
 import ./lineup_score { LineupScore, is_plan_of, score_lineups }
 import ./perfect_tour { Plan, worth_of }
-import ./score { Total, mark }
+import ./score { Total, score_kick }
 import ./truth { performances_in }
 
 // `lineups` is none for a single evening, in which everyone dances.
@@ -21,8 +21,8 @@ pub fn score_of(game: Game) -> GameScore? {
 
   claim if result is some(it) {
     Total { earned, lost_to_height, lost_to_tiring, lost_to_lineups, perfect, percent } = it.total
-    earned == kicks.sum(kick => mark(kick).earned)
-      and lost_to_height == kicks.sum(kick => mark(kick).lost_to_height)
+    earned == kicks.sum(kick => score_kick(kick).earned)
+      and lost_to_height == kicks.sum(kick => score_kick(kick).lost_to_height)
       and earned + lost_to_height + lost_to_tiring + lost_to_lineups == perfect
       and percent == 100 * earned / perfect
   }

@@ -2,7 +2,7 @@
 import ./game { Game }
 import ./luck_proofs { alike_but_for_luck }
 import ./report { report_on }
-import ./score { mark }
+import ./score { score_kick }
 
 // The average is in tenths of an inch, and is negative for too low.
 pub type Habit {
@@ -23,10 +23,10 @@ pub fn inches_off(game: Game) -> List<Int> {
   claim never panics
   claim if not game.is_finished() { result.is_empty() }
   claim if report_on(game) is some(report) {
-    result == report.reviews.map(review => review.mark.inches_off)
+    result == report.reviews.map(review => review.score.inches_off)
   }
 
-  game.performances().map(kick => mark(kick).inches_off)
+  game.performances().map(kick => score_kick(kick).inches_off)
 }
 
 // Returns none if there are no kicks to count.
@@ -74,7 +74,7 @@ proof fn luck_never_changes_the_inches_off(a: Game, b: Game) {
   claim inches_off(a) == inches_off(b)
 
   luck_proofs.luck_never_changes_a_truth(a, b)
-  luck_proofs.luck_never_changes_a_troupes_marks(a.truths(), b.truths())
+  luck_proofs.luck_never_changes_a_troupes_scores(a.truths(), b.truths())
 }
 
 pub proof fn luck_never_changes_the_summary(one: [Game], other: [Game]) {

@@ -1,7 +1,7 @@
 // What a finished tour's line-ups lost, beside those of the perfect one.
 import ./perfect_tour { Lineup, Plan, perfect_tour, worth_of, worth_of_nights }
 import ./practice { Night }
-import ./score { best_worth, mark }
+import ./score { best_worth, score_kick }
 import ./troupe { count_by_place, sum_by_place }
 import ./truth { DancerTruth, Performance, performances_in }
 
@@ -21,7 +21,7 @@ pub fn score_lineups(truths: [DancerTruth]) -> LineupScore {
 
   // So the line-ups lose just what the nine kicks' own scores leave out.
   spec nine = performances_in(truths)
-  claim worth_of(result.played, talents) == nine.sum(kick => mark(kick).perfect)
+  claim worth_of(result.played, talents) == nine.sum(kick => score_kick(kick).perfect)
   claim worth_of(result.played, talents) > 0
 
   played = [lineup_on(truths, 1), lineup_on(truths, 2), lineup_on(truths, 3)]
@@ -32,7 +32,7 @@ pub fn score_lineups(truths: [DancerTruth]) -> LineupScore {
   prove at_best(nine) > 0
   proof sum_same(
     nine,
-    kick => mark(kick).perfect,
+    kick => score_kick(kick).perfect,
     kick => best_worth(kick.talent, kick.practice.fatigue_from_shows()),
   )
   LineupScore { played, perfect: best.plan, lost: best.lead }

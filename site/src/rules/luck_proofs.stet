@@ -5,7 +5,7 @@ import ./game_score { score_of }
 import ./lineup_score { is_plan_of }
 import ./odds { Fatigue, Height, Talent }
 import ./perfect_tour { Plan }
-import ./score { Mark, mark }
+import ./score { KickScore, score_kick }
 import ./troupe { Place, count_by_place, sum_by_place }
 import ./truth { DancerTruth, Performance, performances_in }
 
@@ -101,27 +101,27 @@ pub proof fn luck_never_changes_a_truth(a: Game, b: Game) {
   claim every place, truth in a.truths() { truths_alike(truth, b.truths()[place]) }
 }
 
-pub spec fn marks_of(kicks: [Performance]) -> [Mark] { kicks.map(kick => mark(kick)) }
+pub spec fn scores_of(kicks: [Performance]) -> [KickScore] { kicks.map(kick => score_kick(kick)) }
 
-proof fn luck_never_changes_a_dancers_marks(one: [Performance?], other: [Performance?]) {
+proof fn luck_never_changes_a_dancers_scores(one: [Performance?], other: [Performance?]) {
   require one.size == other.size and one.size <= 3
   require every i, show in one { without_luck(show) == without_luck(other[i]) }
-  claim marks_of(one.filter_map(show => show)) == marks_of(other.filter_map(show => show))
+  claim scores_of(one.filter_map(show => show)) == scores_of(other.filter_map(show => show))
 
   if one.size > 0 {
-    luck_never_changes_a_dancers_marks(one[..one.size - 1], other[..one.size - 1])
+    luck_never_changes_a_dancers_scores(one[..one.size - 1], other[..one.size - 1])
   }
 }
 
-pub proof fn luck_never_changes_a_troupes_marks(one: [DancerTruth], other: [DancerTruth]) {
+pub proof fn luck_never_changes_a_troupes_scores(one: [DancerTruth], other: [DancerTruth]) {
   require one.size == other.size and one.size <= 5
   require every place, truth in one { truths_alike(truth, other[place]) }
-  claim marks_of(performances_in(one)) == marks_of(performances_in(other))
+  claim scores_of(performances_in(one)) == scores_of(performances_in(other))
 
   if one.size > 0 {
     last = one.size - 1
-    luck_never_changes_a_troupes_marks(one[..last], other[..last])
-    luck_never_changes_a_dancers_marks(one[last].shows, other[last].shows)
+    luck_never_changes_a_troupes_scores(one[..last], other[..last])
+    luck_never_changes_a_dancers_scores(one[last].shows, other[last].shows)
     prove identical(performances_in(one), performances_in(one[..last]) + one[last].performances())
     prove identical(
       performances_in(other),
@@ -130,13 +130,14 @@ pub proof fn luck_never_changes_a_troupes_marks(one: [DancerTruth], other: [Danc
   }
 }
 
-proof fn sums_go_by_marks(one: [Performance], other: [Performance]) {
-  require marks_of(one) == marks_of(other)
-  claim one.sum(kick => mark(kick).earned) == other.sum(kick => mark(kick).earned)
-  claim one.sum(kick => mark(kick).lost_to_height) == other.sum(kick => mark(kick).lost_to_height)
+proof fn sums_go_by_scores(one: [Performance], other: [Performance]) {
+  require scores_of(one) == scores_of(other)
+  claim one.sum(kick => score_kick(kick).earned) == other.sum(kick => score_kick(kick).earned)
+  claim one.sum(kick => score_kick(kick).lost_to_height)
+    == other.sum(kick => score_kick(kick).lost_to_height)
 
   // Each of these sums goes the same way as this one.
-  prove one.sum(kick => mark(kick).earned) == marks_of(one).sum(it => it.earned)
+  prove one.sum(kick => score_kick(kick).earned) == scores_of(one).sum(it => it.earned)
 }
 
 proof fn luck_never_changes_a_plan(
@@ -157,8 +158,8 @@ pub proof fn luck_never_changes_the_score(a: Game, b: Game) {
   claim score_of(a)?.total == score_of(b)?.total
 
   luck_never_changes_a_truth(a, b)
-  luck_never_changes_a_troupes_marks(a.truths(), b.truths())
-  sums_go_by_marks(performances_in(a.truths()), performances_in(b.truths()))
+  luck_never_changes_a_troupes_scores(a.truths(), b.truths())
+  sums_go_by_scores(performances_in(a.truths()), performances_in(b.truths()))
   prove a.truths().map(truth => truth.talent) == b.truths().map(truth => truth.talent)
   if score_of(a)?.lineups is some(one) and score_of(b)?.lineups is some(other) {
     luck_never_changes_a_plan(a.truths(), b.truths(), one.played, other.played)

@@ -4,7 +4,7 @@ import ./game { Game }
 import ./game_score { GameScore, score_of }
 import ./lineup_score { LineupScore }
 import ./odds { Fatigue, Height, Percent, Talent }
-import ./score { Mark, Total, Worth }
+import ./score { KickScore, Total, Worth }
 import ./truth { DancerTruth, Performance }
 
 // A height, with its true odds and worth for the dancer as they were in the show.
@@ -12,7 +12,7 @@ pub data Choice { height: Height, chance: Percent, worth: Worth }
 
 pub data Review {
   performance: Performance,
-  mark: Mark,
+  score: KickScore,
   player: Choice,
   coach: Choice,
   best: Choice,
@@ -37,10 +37,10 @@ pub fn choice(talent: Talent, height: Height, fatigue: Fatigue) -> Choice {
 pub fn review(performance: Performance) -> Review {
   claim never panics
   claim terminates
-  claim result.performance == performance and result.mark == score.mark(performance)
+  claim result.performance == performance and result.score == score.score_kick(performance)
   claim every shown in [result.player, result.coach, result.best] { is_true_of(shown, performance) }
   claim result.player.height == performance.kick.height
-    and result.player.worth == result.mark.earned
+    and result.player.worth == result.score.earned
   claim result.coach.height == coach.advise(performance.practice).show_height
   claim result.player.worth <= result.best.worth and result.coach.worth <= result.best.worth
   claim every height: Height {
@@ -48,16 +48,16 @@ pub fn review(performance: Performance) -> Review {
     score.worth(talent, height, fatigue) <= score.worth(talent, result.best.height, fatigue)
   }
 
-  claim result.best.worth == result.mark.earned + result.mark.lost_to_height
-  claim (result.mark.inches_off == 0) == (result.player.worth == result.best.worth)
+  claim result.best.worth == result.score.earned + result.score.lost_to_height
+  claim (result.score.inches_off == 0) == (result.player.worth == result.best.worth)
   claim if result.player.worth < result.best.worth {
-    result.mark.inches_off == result.player.height - result.best.height
+    result.score.inches_off == result.player.height - result.best.height
   }
 
   (talent, fatigue) = (performance.talent, performance.practice.fatigue())
   Review {
     performance,
-    mark: score.mark(performance),
+    score: score.score_kick(performance),
     player: choice(talent, performance.kick.height, fatigue),
     coach: choice(talent, coach.advise(performance.practice).show_height, fatigue),
     best: choice(talent, score.best_height(talent, fatigue), fatigue),

@@ -57,9 +57,9 @@ pub fn best_worth(talent: Talent, fatigue: Fatigue) -> Worth {
   worth(talent, best_height(talent, fatigue), fatigue)
 }
 
-// A choice beside the best that could have been made. `perfect` is the best height's worth for a
-// dancer who hadn't practiced, so tiring a dancer out never lowers the bar.
-pub type Mark {
+// A show kick's height beside the best that could have been set. `perfect` is the best height's
+// worth for a dancer who hadn't practiced, so tiring a dancer out never lowers the bar.
+pub type KickScore {
   pub readonly earned: Worth,
   pub readonly lost_to_height: Worth,
   pub readonly lost_to_tiring: Worth,
@@ -71,7 +71,7 @@ pub type Mark {
   claim -48 <= @inches_off <= 48
   claim (@inches_off == 0) == (@lost_to_height == 0)
 
-pub fn mark(performance: Performance) -> Mark {
+pub fn score_kick(performance: Performance) -> KickScore {
   claim never panics
   claim terminates
   spec true_odds =
@@ -105,7 +105,7 @@ pub fn mark(performance: Performance) -> Mark {
   best = best_height(talent, fatigue)
   best_when_tired = worth(talent, best, fatigue)
   perfect = best_worth(talent, performance.practice.fatigue_from_shows())
-  Mark {
+  KickScore {
     earned,
     lost_to_height: best_when_tired - earned,
     lost_to_tiring: perfect - best_when_tired,
@@ -114,25 +114,26 @@ pub fn mark(performance: Performance) -> Mark {
   }
 }
 
-pub proof fn luck_never_changes_a_mark(performance: Performance, is_hit: Bool) {
+pub proof fn luck_never_changes_a_kicks_score(performance: Performance, is_hit: Bool) {
   spec kick = Kick { ..performance.kick, is_hit }
-  claim mark(Performance { ..performance, kick }) == mark(performance)
+  claim score_kick(Performance { ..performance, kick }) == score_kick(performance)
 }
 
 // Otherwise a player could raise their share by wearing out a dancer whom they'd misjudged.
-pub proof fn tiring_never_raises_a_mark(performance: Performance, longer: Practice) {
+pub proof fn tiring_never_raises_a_kicks_score(performance: Performance, longer: Practice) {
   require longer.fatigue() >= performance.practice.fatigue()
   require longer.shows_carried == performance.practice.shows_carried
 
-  spec tired = mark(Performance { ..performance, practice: longer })
-  claim tired.earned <= mark(performance).earned and tired.perfect == mark(performance).perfect
+  spec tired = score_kick(Performance { ..performance, practice: longer })
+  claim tired.earned <= score_kick(performance).earned
+    and tired.perfect == score_kick(performance).perfect
 
   Performance { talent, kick, practice, .. } = performance
   odds.tiring_never_helps(talent, kick.height, practice.fatigue(), longer.fatigue())
 }
 
-// The sum of several marks. `percent` is the share of a perfect score that was earned, and is
-// rounded down, so that only a perfect score gets 100.
+// The sum of several kicks' scores. `percent` is the share of a perfect score that was earned, and
+// is rounded down, so that only a perfect score gets 100.
 pub data Total {
   earned: Int,
   lost_to_height: Int,
@@ -146,24 +147,26 @@ pub data Total {
 pub fn total(performances: [Performance], lost_to_lineups: Int) -> Total {
   require not performances.is_empty() and lost_to_lineups >= 0
   claim result.lost_to_lineups == lost_to_lineups
-  claim result.earned == performances.sum(performance => mark(performance).earned)
-  claim result.lost_to_height == performances.sum(performance => mark(performance).lost_to_height)
-  claim result.lost_to_tiring == performances.sum(performance => mark(performance).lost_to_tiring)
+  claim result.earned == performances.sum(performance => score_kick(performance).earned)
+  claim result.lost_to_height
+    == performances.sum(performance => score_kick(performance).lost_to_height)
+  claim result.lost_to_tiring
+    == performances.sum(performance => score_kick(performance).lost_to_tiring)
   claim result.perfect
-    == performances.sum(performance => mark(performance).perfect) + lost_to_lineups
+    == performances.sum(performance => score_kick(performance).perfect) + lost_to_lineups
   claim result.earned + result.lost_to_height + result.lost_to_tiring + lost_to_lineups
     == result.perfect
   claim result.percent == 100 * result.earned / result.perfect
   claim 0 <= result.percent <= 100 and (result.percent == 100) == (result.earned == result.perfect)
 
-  marks = performances.map(performance => mark(performance))
-  earned = marks.sum(mark => mark.earned)
-  perfect = marks.sum(mark => mark.perfect) + lost_to_lineups
-  proof sum_bounds(marks, mark => mark.earned, 0, 4800)
+  scores = performances.map(performance => score_kick(performance))
+  earned = scores.sum(it => it.earned)
+  perfect = scores.sum(it => it.perfect) + lost_to_lineups
+  proof sum_bounds(scores, it => it.earned, 0, 4800)
   Total {
     earned,
-    lost_to_height: marks.sum(mark => mark.lost_to_height),
-    lost_to_tiring: marks.sum(mark => mark.lost_to_tiring),
+    lost_to_height: scores.sum(it => it.lost_to_height),
+    lost_to_tiring: scores.sum(it => it.lost_to_tiring),
     lost_to_lineups,
     perfect,
     percent: 100 * earned / perfect,

@@ -19,15 +19,20 @@ test "an erratic dancer is best given a lower hat than a steady one of the same 
   expect best_height(Talent { reach: 96, temperament: :erratic }, 0) == 91
 }
 
-test "a mark tells what was lost by the height from what was lost by tiring" {
+test "a kick's score tells what was lost by the height from what was lost by tiring" {
   // Six kicks cost 2½ inches. Then 94 inches is a 35% shot at 22 points, and 91 a 96% shot at 19.
-  expect mark(performed(96, :steady, 6, 94))
-    == Mark { earned: 770, lost_to_height: 1054, lost_to_tiring: 234, perfect: 2058, inches_off: 3 }
+  expect score_kick(performed(96, :steady, 6, 94)) == KickScore {
+    earned: 770,
+    lost_to_height: 1054,
+    lost_to_tiring: 234,
+    perfect: 2058,
+    inches_off: 3,
+  }
 }
 
 // 92% of 22 points and 88% of 23 are both 20.24.
 test "heights that tie for best are 0 inches off, and others are measured from the lower" {
-  expect [93, 94, 95, 96].map(height => mark(performed(99, :uneven, 0, height)).inches_off)
+  expect [93, 94, 95, 96].map(height => score_kick(performed(99, :uneven, 0, height)).inches_off)
     == [-1, 0, 0, 2]
 }
 
@@ -51,5 +56,5 @@ test "two even chances give four totals, and a hopeless kick adds none" {
 
 test "the show's totals average to what its heights earned" (show: [Performance; 5]) {
   average = outcomes(show).sum(outcome => F64(outcome.points) * outcome.chance)
-  expect average.is_near(F64(show.sum(performance => mark(performance).earned)) / 100.0, 1e-9)
+  expect average.is_near(F64(show.sum(performance => score_kick(performance).earned)) / 100.0, 1e-9)
 }

@@ -8,10 +8,10 @@ import ../words
 
 const places = all_places()
 
-pub view Lineup() {
+pub view DancerTabs() {
   <tabs.Tabs
-    id="lineup"
-    class="lineup"
+    id="dancer-tabs"
+    class="dancer-tabs"
     aria-label="Dancers"
     items={places}
     selected={session.place}

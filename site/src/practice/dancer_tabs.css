@@ -1,4 +1,4 @@
-.lineup {
+.dancer-tabs {
   display: grid;
   grid-template-columns: repeat(5, minmax(0, 1fr));
   gap: 0.4rem;
@@ -9,7 +9,7 @@
   box-shadow: none;
 }
 
-.lineup :global([role="tab"]) {
+.dancer-tabs :global([role="tab"]) {
   display: flex;
   justify-content: start;
   gap: 0.55rem;
@@ -23,7 +23,7 @@
   box-shadow: none;
 }
 
-.lineup :global([role="tab"][aria-selected="true"]) {
+.dancer-tabs :global([role="tab"][aria-selected="true"]) {
   border-color: var(--primary-text);
   box-shadow: inset 0 0 0 1px var(--primary-text);
 }
@@ -56,8 +56,8 @@
 }
 
 @media (width < 56rem) {
-  .lineup { gap: 0.25rem; }
-  .lineup :global([role="tab"]) { flex-direction: column; gap: 0.2rem; padding: 0.4rem 0.25rem; }
+  .dancer-tabs { gap: 0.25rem; }
+  .dancer-tabs :global([role="tab"]) { flex-direction: column; gap: 0.2rem; padding: 0.4rem 0.25rem; }
   .about { inline-size: 100%; font-size: 0.85rem; text-align: center; }
   .pips { justify-content: center; }
 }
