@@ -1,5 +1,4 @@
-// The list of the troupes that the player has worked with, for an evening or a tour, under a
-// summary of how they've set the hat.
+// The list of the player's evenings and tours, under a summary of how they've set the hat.
 import widgets/dialog
 import ./address
 import ./rules/diary { Entry }

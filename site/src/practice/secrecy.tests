@@ -38,9 +38,9 @@ fn trials_for(place: Place) -> List<Height> {
   trials
 }
 
-fn would_hit(take evening: Game, place: Place, height: Height) -> Bool {
-  expect evening.play(:kick(place, height))
-  evening.dancers[place].practice.kicks.last()?.is_hit == true
+fn would_hit(take game: Game, place: Place, height: Height) -> Bool {
+  expect game.play(:kick(place, height))
+  game.dancers[place].practice.kicks.last()?.is_hit == true
 }
 
 fn open_twins(kind: Str = "troupe") -> List<BrowserTab> {

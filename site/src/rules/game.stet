@@ -1,5 +1,5 @@
 // A game with one troupe, which is a single evening or a tour of three nights. Each night has
-// practice, the choice of heights, and a show.
+// practice, the choice of heights, and a show. Only this file can read a dancer's talent or luck.
 import ./dice { Member, throw_of }
 import ./odds { Height, Talent }
 import ./practice { Kick, Night, Practice, after_sleep, tour_nights }
@@ -227,8 +227,8 @@ pub fn Game.play(edit self, move: Move) -> Bool {
   if not @allows(move) { return false }
   match move {
     :kick(place, height) => {
-      is_hit =
-        @dancers[place].hits(height, dice.next_practice_throw(@is_tour, @dancers[place].practice))
+      throw = dice.next_practice_throw(@is_tour, @dancers[place].practice)
+      is_hit = @dancers[place].hits(height, throw)
       @dancers[place].practice.record(Kick { height, is_hit })
     }
     :choose(place, height) => @dancers[place].show_height = height
@@ -390,6 +390,7 @@ pub fn Game.truths(self) -> List<DancerTruth> {
     dancer = @dancers[place]
     truth.person == dancer.person
       and truth.talent == dancer.talent
+      and truth.shows.size == @night
       and truth.shows == dancer.earlier_shows + [dancer.perform(@show_throw())]
   }
 

@@ -107,22 +107,18 @@ test "each kick of a tour has its own throw, which isn't one of the single eveni
   for number in 1..=600 {
     var hits = List<Bool>()
     for is_tour in [false, true] {
-      var evening = Game(number, is_tour: is_tour)
+      var game = Game(number, is_tour: is_tour)
       loop {
         // The first dancer is made fresh each night, so that every kick is an even chance.
         talent = Talent { reach: 90, temperament: :erratic }
-        evening.dancers[0] = Dancer {
-          ..evening.dancers[0],
-          talent,
-          practice: rested_until(evening.night),
-        }
+        game.dancers[0] = Dancer { ..game.dancers[0], talent, practice: rested_until(game.night) }
 
-        for _ in 0..2 { expect evening.play(:kick(0, 90)) }
-        for place in 0..5 { _ = evening.play(:choose(place, 90)) }
-        expect evening.play(:perform)
-        hits.extend(evening.dancers[0].practice.kicks.map(kick => kick.is_hit))
-        hits.push(evening.acts()[0].kick.is_hit)
-        if not evening.play(:go_on) { break }
+        for _ in 0..2 { expect game.play(:kick(0, 90)) }
+        for place in 0..5 { _ = game.play(:choose(place, 90)) }
+        expect game.play(:perform)
+        hits.extend(game.dancers[0].practice.kicks.map(kick => kick.is_hit))
+        hits.push(game.acts()[0].kick.is_hit)
+        if not game.play(:go_on) { break }
       }
     }
 

@@ -10,8 +10,8 @@ fn danced(heights: [Height], practice: [(Place, Int)] = [], number: TroupeNumber
 }
 
 // Returns the kicks, those too high, too low and just right, and the average in tenths.
-fn figures(evenings: [Game]) -> List<Int> {
-  it = habit_over(evenings) else return []
+fn figures(games: [Game]) -> List<Int> {
+  it = habit_over(games) else return []
   [it.kicks, it.too_high, it.too_low, it.just_right, it.average_tenths]
 }
 
