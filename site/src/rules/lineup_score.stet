@@ -1,12 +1,11 @@
 // What a finished tour's line-ups lost, beside those of the perfect one.
 import ./perfect_tour { Lineup, Plan, perfect_tour, worth_of, worth_of_nights }
 import ./practice { Night }
-import ./score { best_worth, score_kick }
+import ./score { TourWorth, best_worth, score_kick }
 import ./troupe { count_by_place, sum_by_place }
 import ./truth { DancerTruth, Performance, performances_in }
 
-// `lost` is in hundredths of a point.
-pub data LineupScore { played: Plan, perfect: Plan, lost: Int }
+pub data LineupScore { played: Plan, perfect: Plan, lost: TourWorth }
 
 pub fn score_lineups(truths: [DancerTruth]) -> LineupScore {
   proved require truths.size == 5 and every truth in truths { truth.shows.size == 3 }

@@ -5,7 +5,7 @@ import ./game_score { score_of }
 import ./lineup_score { is_plan_of }
 import ./odds { Fatigue, Height, Talent }
 import ./perfect_tour { Plan }
-import ./score { KickScore, score_kick }
+import ./score { KickScore, TourWorth, score_kick }
 import ./troupe { Place, count_by_place, sum_by_place }
 import ./truth { DancerTruth, Performance, performances_in }
 
@@ -130,13 +130,11 @@ pub proof fn luck_never_changes_a_troupes_scores(one: [DancerTruth], other: [Dan
   }
 }
 
-proof fn sums_go_by_scores(one: [Performance], other: [Performance]) {
-  require scores_of(one) == scores_of(other)
-  claim one.sum(kick => score_kick(kick).earned) == other.sum(kick => score_kick(kick).earned)
-  claim one.sum(kick => score_kick(kick).lost_to_height)
-    == other.sum(kick => score_kick(kick).lost_to_height)
+proof fn a_total_goes_by_the_scores(one: [Performance], other: [Performance], lost: TourWorth) {
+  require scores_of(one) == scores_of(other) and 0 < one.size <= 15
+  claim score.total(one, lost) == score.total(other, lost)
 
-  // Each of these sums goes the same way as this one.
+  // Each of a total's sums goes the same way as this one.
   prove one.sum(kick => score_kick(kick).earned) == scores_of(one).sum(it => it.earned)
 }
 
@@ -159,9 +157,13 @@ pub proof fn luck_never_changes_the_score(a: Game, b: Game) {
 
   luck_never_changes_a_truth(a, b)
   luck_never_changes_a_troupes_scores(a.truths(), b.truths())
-  sums_go_by_scores(performances_in(a.truths()), performances_in(b.truths()))
   prove a.truths().map(truth => truth.talent) == b.truths().map(truth => truth.talent)
   if score_of(a)?.lineups is some(one) and score_of(b)?.lineups is some(other) {
     luck_never_changes_a_plan(a.truths(), b.truths(), one.played, other.played)
+  }
+
+  if score_of(a) is some(one) and score_of(b) is some(other) {
+    prove one.lineups?.lost == other.lineups?.lost
+    a_total_goes_by_the_scores(a.performances(), b.performances(), one.lineups?.lost else 0)
   }
 }

@@ -2,7 +2,7 @@
 import ./game { lineup_size }
 import ./odds { Talent }
 import ./practice { cost_of_show, tour_nights }
-import ./score { Worth, best_worth }
+import ./score { TourWorth, Worth, best_worth }
 import ./troupe { Place, all_places, troupe_size }
 
 // Whether each dancer is in the show, by their place.
@@ -52,7 +52,7 @@ fn won_by_dancer(form: Form, nights: [Bool; tour_nights]) -> Int {
   won
 }
 
-fn won_by(plan: Plan, forms: Forms) -> Int {
+fn won_by(plan: Plan, forms: Forms) -> TourWorth {
   all_places()
     .sum(place => won_by_dancer(forms[place], [plan[0][place], plan[1][place], plan[2][place]]))
 }
@@ -81,12 +81,13 @@ const lineups: List<Lineup> = [
 
 proof fn every_lineup_is_listed(lineup: Lineup) { claim lineups.has(lineup) }
 
-// `lead` is how much more it's worth than the plan that was played, in hundredths of a point.
-pub data PerfectTour { plan: Plan, worth: Int, lead: Int }
+// `lead` is how much more it's worth than the plan that was played.
+pub data PerfectTour { plan: Plan, worth: TourWorth, lead: TourWorth }
 
-spec fn is_sound(best: PerfectTour, played: Plan, talents: Talents) -> Bool {
+data Candidate { plan: Plan, worth: Int }
+
+spec fn is_sound(best: Candidate, played: Plan, talents: Talents) -> Bool {
   best.worth == worth_of(best.plan, talents)
-    and best.lead == best.worth - worth_of(played, talents)
     and (best.plan == played or best.worth > worth_of(played, talents))
 }
 
@@ -100,7 +101,7 @@ pub fn perfect_tour(talents: Talents, played: Plan) -> PerfectTour {
 
   forms: Forms = talents.map(talent => form_of(talent))
   as_played = won_by(played, forms)
-  var best = PerfectTour { plan: played, worth: as_played, lead: 0 }
+  var best = Candidate { plan: played, worth: as_played }
   prove every plan: Plan { won_by(plan, forms) == worth_of(plan, talents) } by {
     plans_win_their_worth(plan, talents)
   }
@@ -133,10 +134,10 @@ pub fn perfect_tour(talents: Talents, played: Plan) -> PerfectTour {
 
         plan = [first, second, third]
         worth = won_by(plan, forms)
-        if worth > best.worth { best = PerfectTour { plan, worth, lead: worth - as_played } }
+        if worth > best.worth { best = Candidate { plan, worth } }
       }
     }
   }
 
-  best
+  PerfectTour { plan: best.plan, worth: best.worth, lead: best.worth - as_played }
 }

@@ -6,6 +6,9 @@ import ./truth { Performance }
 // Points, in hundredths. A whole percentage of a whole number of points is exact in these.
 pub type Worth = Int where 0 <= it <= 4800
 
+// The same for a whole tour. It has room for five dancers on each of three nights.
+pub type TourWorth = Int where 0 <= it <= 15 * 4800
+
 // A hit in the show wins a point for each inch above six feet.
 pub fn points_for(height: Height) -> Int {
   claim result == height - 72
@@ -144,8 +147,8 @@ pub data Total {
 }
 
 // `lost_to_lineups` is what other line-ups could have won beyond these kicks at their best.
-pub fn total(performances: [Performance], lost_to_lineups: Int) -> Total {
-  require not performances.is_empty() and lost_to_lineups >= 0
+pub fn total(performances: [Performance], lost_to_lineups: TourWorth) -> Total {
+  require not performances.is_empty()
   claim result.lost_to_lineups == lost_to_lineups
   claim result.earned == performances.sum(performance => score_kick(performance).earned)
   claim result.lost_to_height
@@ -160,9 +163,10 @@ pub fn total(performances: [Performance], lost_to_lineups: Int) -> Total {
   claim 0 <= result.percent <= 100 and (result.percent == 100) == (result.earned == result.perfect)
 
   scores = performances.map(performance => score_kick(performance))
+  proof sum_bounds(scores, it => it.earned, 0, 4800)
+  proof sum_bounds(scores, it => it.perfect, 0, 4800)
   earned = scores.sum(it => it.earned)
   perfect = scores.sum(it => it.perfect) + lost_to_lineups
-  proof sum_bounds(scores, it => it.earned, 0, 4800)
   Total {
     earned,
     lost_to_height: scores.sum(it => it.lost_to_height),
