@@ -73,6 +73,7 @@ proof fn luck_never_changes_the_inches_off(a: Game, b: Game) {
   require alike_but_for_luck(a, b)
   claim inches_off(a) == inches_off(b)
 
+  // The two give out the same truths but for the hits, and no kick's score looks at those.
   luck_proofs.luck_never_changes_a_truth(a, b)
   luck_proofs.luck_never_changes_a_troupes_scores(a.truths(), b.truths())
 }
@@ -85,6 +86,4 @@ pub proof fn luck_never_changes_the_summary(one: [Game], other: [Game]) {
   prove every i in 0..one.size { inches_off(one[i]) == inches_off(other[i]) } by {
     luck_never_changes_the_inches_off(one[i], other[i])
   }
-
-  flat_map_same(one, it => inches_off(it), other, it => inches_off(it))
 }

@@ -163,6 +163,7 @@ pub proof fn luck_never_changes_the_score(a: Game, b: Game) {
   }
 
   if score_of(a) is some(one) and score_of(b) is some(other) {
+    // The same plans with the same talents lose the same.
     prove one.lineups?.lost == other.lineups?.lost
     a_total_goes_by_the_scores(a.performances(), b.performances(), one.lineups?.lost else 0)
   }

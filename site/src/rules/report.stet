@@ -106,7 +106,6 @@ pub fn report_on(game: Game) -> Report? {
   performances = game.performances()
   reviews = performances.map(performance => review(performance))
   prove every it in reviews { it.coach.worth == it.coach.chance * (it.coach.height - 72) }
-  proof sum_same(reviews, it => it.coach.worth, it => it.coach.chance * (it.coach.height - 72))
   Report {
     truths: game.truths(),
     reviews,

@@ -12,8 +12,6 @@ pub fn all_places() -> List<Place> { List.filled_by(troupe_size, place => place)
 pub proof fn count_by_place<T: Exact>(xs: [T], f: fn(T) -> Bool) {
   require xs.size == troupe_size
   claim xs.count(f) == Int(f(xs[0])) + Int(f(xs[1])) + Int(f(xs[2])) + Int(f(xs[3])) + Int(f(xs[4]))
-
-  prove identical(xs, [xs[0], xs[1], xs[2], xs[3], xs[4]])
 }
 
 pub proof fn sum_by_place<T: Exact>(xs: [T], f: fn(T) -> Int) {

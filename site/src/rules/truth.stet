@@ -66,10 +66,5 @@ pub proof fn one_show_each_keeps_the_order(truths: [DancerTruth]) {
   if truths.size > 0 {
     last = truths.size - 1
     one_show_each_keeps_the_order(truths[..last])
-    prove identical(truths[last].shows, [truths[last].shows[0]])
-    prove identical(
-      performances_in(truths),
-      performances_in(truths[..last]) + truths[last].performances(),
-    )
   }
 }
